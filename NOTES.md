@@ -1,0 +1,32 @@
+# Notes
+
+## Open questions about the spec
+- **How far does the front of the line get ahead?** The brief says that cartons are dealt "one at a time, favoring whoever has missed the most". Here that's read as dealing cards: one each down the line, and then round again. The other reading fills the front household's whole order first, which lets one large order take every egg.
+- **Should missed cartons ever be forgiven?** The brief doesn't say so, and here they add up for good. So a newcomer starts at the back, and a large order, which misses more, moves up faster than a small one. While there are fewer cartons than households, a household that asks for one can go without for weeks running. Counting short weeks in place of cartons would mend that, but it isn't the brief's rule.
+- **Does a week that the keeper never confirms count as going short?** Here it doesn't, since nobody knows what was handed out. To count a week with no eggs, the keeper confirms it with 0 cartons.
+
+## Rules that must always hold
+### Who may see and do what
+- A visitor can sign in or create an account, and sees nothing else.
+- Anyone with an account can ask to join the round, as one household. They get no eggs until a keeper lets them in.
+- A household sets its own order, skips its own weeks, and sees its own shares and its place in line.
+- A household never sees another's name, order, share or skipped weeks. A skip can mean an empty house.
+- A keeper sees every household, lets them in, takes them off the round, and confirms each week.
+- Nobody changes a household's order but that household. A keeper does it only for a household that has no account.
+
+### Eggs
+- Nobody gets more than they asked for.
+- No more cartons are dealt than are on hand, and none is held back while someone is short.
+- Whoever has missed the most cartons is at the front of the line.
+- A household that goes short gets at least as many as anyone behind it, and at most one fewer than anyone ahead.
+- A skipped week never counts as going short.
+- A confirmed week stays fixed.
+- Confirming is refused if a household changed its order after the keeper's screen was drawn.
+
+## Other rules
+- Of two households that have missed as many, the one that signed up first goes first.
+- A standing order is 0 to 12 cartons a week. An order of 0 is a pause, and counts as skipping.
+- A week runs from Monday to Sunday, in the time zone that the keeper sets, and can only be confirmed while it lasts.
+- A household can skip any of the next 12 weeks, or take a skip back, until that week is confirmed or over.
+- Skipping a later week isn't a change to this week's order, so it doesn't stop the keeper from confirming.
+- A household that skips keeps its place. One that's taken off the round keeps its missed cartons for when it comes back.
