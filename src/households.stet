@@ -14,5 +14,6 @@ export mutation ask_to_join(user: User, edit db: State, name: HouseholdName) {
     fail calls.invalid("You've already asked to join the round.")
   }
 
-  db.households.insert(user.id, Household { name, number: db.households.size(), status: :waiting })
+  number = db.households.size()
+  db.households.insert(user.id, Household { name, number, status: :waiting, has_account: true })
 }

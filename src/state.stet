@@ -16,13 +16,14 @@ pub type HouseholdName = Text
 pub type Status = waiting | on_round | off_round
 
 // `number` counts the households in the order that they signed up, and settles ties in the line.
-pub data Household { name: HouseholdName, number: Int, status: Status }
+// A household with no account is one that the keeper orders for.
+pub data Household { name: HouseholdName, number: Int, status: Status, has_account: Bool }
 
 pub type State {
   // By user id. Show these to others, and not email addresses.
   pub names: store.Table<Text, UserName> = store.Table(),
 
-  // A household's id is that of its account.
+  // A household's id is that of its account, if it has one.
   pub households: store.Table<Text, Household> = store.Table(),
 }
 

@@ -9,7 +9,9 @@ fn sample_state() -> State {
   sample
 }
 
-fn household(status: Status) -> Household { Household { name: "A household", number: 0, status } }
+fn household(status: Status) -> Household {
+  Household { name: "A household", number: 0, status, has_account: true }
+}
 
 // Returns whether the rules let `user_id` make this edit to the sample. Only "keeper" is a keeper.
 fn is_allowed(user_id: Str, make_edit: fn(edit State)) -> Bool {

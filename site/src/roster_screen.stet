@@ -1,0 +1,108 @@
+// The keeper's list of households.
+import avatar { Avatar }
+import calls
+import locale
+import widgets/dialog
+import ../../src/households { Status }
+import ../../src/people { Person }
+import ../../src/roster { Entry }
+import ./layout { Field, Shell }
+
+view RosterScreen() at "/households" in Shell {
+  live entries = await Server.roster.list()
+  live accounts = await Server.people.list()
+
+  <title>"Households"</title>
+  <header>
+    <h1>"Households"</h1>
+    <a class="button" href="/people">"Accounts"</a>
+  </header>
+  <div class="columns">
+    <div class="wide stack">
+      if @entries.is_empty() {
+        <p class="empty">
+          "Nobody is on the round yet. Give your customers this site's address, and let them in here once they've asked to join."
+        </p>
+      }
+      for status in Status.all {
+        <Group status={status} entries={with_status(@entries, status)} accounts={@accounts}/>
+      }
+    </div>
+    <div><AddForm/></div>
+  </div>
+}
+
+fn with_status(entries: [Entry], status: Status) -> List<Entry> {
+  var found = entries.filter(entry => entry.status == status)
+  locale.sort_by(edit found, entry => entry.name)
+  found
+}
+
+table heading(status: Status) -> Str {
+  :waiting   => "Waiting to join"
+  :on_round  => "On the round"
+  :off_round => "Off the round"
+}
+
+view Group(status: Status, entries: List<Entry>, accounts: List<Person>) {
+  if not entries.is_empty() {
+    <div class="card stack {status.name}">
+      <h2>"{heading(status)} ({entries.size})"</h2>
+      <ul class="list">
+        for entry in entries {
+          <EntryRow entry={entry} email={accounts.first_where(it => it.id == entry.id)?.email}/>
+        }
+      </ul>
+    </div>
+  }
+}
+
+view EntryRow(entry: Entry, email: Text?) {
+  live decision = calls.deciding_on(entry)
+
+  fn take_off() {
+    detail = "They'll get no eggs until you let them in. Their missed cartons are kept."
+    if await dialog.confirm("Leave {entry.name} off the round?", detail, accept: "Leave them off") {
+      await Server.roster.take_off(@decision.seen)
+    }
+  }
+
+  <li>
+    <Avatar name={entry.name}/>
+    <div>
+      <strong>{entry.name}</strong>
+      <small>{email else "No account: you order for them"}</small>
+    </div>
+    if entry.status != :on_round {
+      <button
+        aria-label="Let in {entry.name}"
+        on.click={await Server.roster.let_in(@decision.seen)}
+      >
+        "Let in"
+      </button>
+    }
+    if entry.status != :off_round {
+      verb = if entry.status == :waiting { "Turn down" } else { "Take off" }
+      <button class="ghost" aria-label="{verb} {entry.name}" on.click={await take_off()}>
+        {verb}
+      </button>
+    }
+  </li>
+}
+
+view AddForm() {
+  <form
+    class="card"
+    on.submit={
+      _ = await Server.roster.add(form)
+      form.reset()
+    }
+  >
+    <hgroup>
+      <h2>"Add a household"</h2>
+      <p>"For a neighbor who'd rather phone. You keep their order for them."</p>
+    </hgroup>
+    <Field label="Household name" name="name" required autocomplete="off"/>
+    <button class="primary">"Add to the round"</button>
+  </form>
+}

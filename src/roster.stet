@@ -1,0 +1,43 @@
+// The keeper's list of households, and who is on the round.
+import calls { Seen }
+import server/backend { Staff, Tx }
+import ./access
+import ./households { HouseholdName, Status }
+import ./state { Household, State }
+
+// What a keeper goes by when they let a household in, or take it off.
+pub data Entry { key id: Text, name: Text, status: Status, has_account: Bool }
+
+fn Entry.new(id: Str, household: Household) -> Entry {
+  Entry { id, name: household.name, status: household.status, has_account: household.has_account }
+}
+
+export query list(keeper: Staff, db: State) -> List<Entry> {
+  access.all_households(db, keeper).map(((id, household)) => Entry(id, household))
+}
+
+// For a neighbor who would rather phone. Returns the household's id.
+export mutation add(_keeper: Staff, edit db: State, edit tx: Tx, name: HouseholdName) -> Text {
+  (id, number) = (tx.new_id(), db.households.size())
+  db.households.insert(id, Household { name, number, status: :on_round, has_account: false })
+  id
+}
+
+export mutation let_in(keeper: Staff, edit db: State, edit tx: Tx, seen: Seen<Entry>) {
+  if tx.members.get(seen.value.id)?.disabled == true {
+    fail calls.invalid("Their account is disabled. Enable it under Accounts first.")
+  }
+
+  set_status(edit db, keeper, seen, :on_round)
+}
+
+export mutation take_off(keeper: Staff, edit db: State, seen: Seen<Entry>) {
+  set_status(edit db, keeper, seen, :off_round)
+}
+
+fn set_status(edit db: State, keeper: Staff, seen: Seen<Entry>, status: Status) {
+  id = seen.value.id
+  household = access.any_household(db, keeper, id)
+  seen.check_unchanged(Entry(id, household))
+  db.households.put(id, Household { ..household, status })
+}

@@ -1,0 +1,69 @@
+import test_tabs { css }
+import server/scenarios { TestClient }
+import ./account { joined, signed_in }
+import ./main { play }
+import ./people
+
+with scenarios
+
+pub fn entry_of(keeper: TestClient, name: Str) -> Entry {
+  entries = keeper.send(Server.roster.list())
+  copy (entries.first_where(entry => entry.name == name) else panic("not listed"))
+}
+
+// Returns someone who has asked to join, under their own name.
+pub fn newcomer(name: Str) -> TestClient {
+  client = joined(name)
+  client.send(Server.households.ask_to_join(name))
+  client
+}
+
+test "the keeper lets one household in, turns one down, and adds one" with test_tabs {
+  play(() => {
+    (cy, bo, _) = (newcomer("cy"), newcomer("bo"), newcomer("di"))
+    tab = signed_in("admin").open_tab("/households")
+    tab.click("Let in cy")
+    tab.click("Turn down bo")
+    tab.click("Leave them off")
+    tab.type("Household name", "Ada")
+    tab.click("Add to the round")
+
+    expect tab.texts(css(".wide h2"))
+      == ["Waiting to join (1)", "On the round (2)", "Off the round (1)"]
+    expect tab.texts(css(".on_round strong")) == ["Ada", "cy"]
+    expect tab.texts(css(".on_round small")) == ["No account: you order for them", "cy@example.com"]
+    expect cy.send(Server.households.my_status()) == :on_round
+    expect bo.send(Server.households.my_status()) == :off_round
+  })
+}
+
+test "a household can't let itself in, add another or see the list" {
+  play(() => {
+    ann = newcomer("ann")
+    seen = Seen.of(entry_of(signed_in("admin"), "ann"))
+    expect ann.send(Server.roster.let_in(seen)) fails e and e.kind is :forbidden
+    expect ann.send(Server.roster.add("Ann again")) fails e and e.kind is :forbidden
+    expect ann.send(Server.roster.list()) fails e and e.kind is :forbidden
+  })
+}
+
+test "a screen that's out of date can't turn down a household that has been let in" {
+  play(() => {
+    (keeper, _) = (signed_in("admin"), newcomer("ann"))
+    seen = Seen.of(entry_of(keeper, "ann"))
+    keeper.send(Server.roster.let_in(seen))
+    expect keeper.send(Server.roster.take_off(seen)) fails e and e.code == "changed_elsewhere"
+  })
+}
+
+test "a household is off the round while its account is disabled" {
+  play(() => {
+    (keeper, _) = (signed_in("admin"), newcomer("ann"))
+    keeper.send(Server.roster.let_in(Seen.of(entry_of(keeper, "ann"))))
+    keeper.send(Server.people.set_disabled(entry_of(keeper, "ann").id, true))
+    entry = entry_of(keeper, "ann")
+    expect entry.status == :off_round
+    expect keeper.send(Server.roster.let_in(Seen.of(entry))) fails e
+      and e.message.starts_with("Their account is disabled.")
+  })
+}
