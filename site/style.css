@@ -20,3 +20,4 @@
 .sign-in-again > .row { order: -1 }
 .sign-in-again::backdrop { background: var(--background) }
 fieldset[name=code] { display: contents }
+.join { width: 100%; max-width: 28rem; margin-inline: auto }

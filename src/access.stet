@@ -2,17 +2,48 @@
 // test the user themselves.
 import calls
 import server/backend { Staff, User }
-import ./state { Household, State }
+import server/private_rows
+import ./roles { Role }
+import ./state { Household, Order, State }
 
 // Returns none until the user has asked to join the round.
 pub fn own_household(db: State, user: User) -> Household? { db.households.get(user.id) }
 
+// Someone else's household gets the same answer as one that doesn't exist.
+pub fn household(db: State, user: User, id: Str) -> Household {
+  if may_see(user, id) and db.households.get(id) is some(found) { return found }
+  fail no_such_household()
+}
+
+pub fn order(db: State, user: User, id: Str) -> Order {
+  claim if succeeds { id == user.id or user.role >= Role.staff.rank() }
+
+  if not may_see(user, id) { fail no_such_household() }
+  stored = db.orders.get(id) else fail no_such_household()
+  stored.read(private_rows.read_as(id)) else fail no_such_household()
+}
+
+pub fn household_to_change(db: State, user: User, id: Str) -> Household {
+  found = household(db, user, id)
+  if not may_change(user, id, found) {
+    fail calls.forbidden("This household has its own account, so only it can change its order.")
+  }
+
+  found
+}
+
+pub fn may_change(user: User, id: Str, found: Household) -> Bool {
+  id == user.id or (is_keeper(user) and not found.has_account)
+}
+
+fn may_see(user: User, id: Str) -> Bool { id == user.id or is_keeper(user) }
+
+fn is_keeper(user: User) -> Bool { user.role >= Role.staff.rank() }
+
+fn no_such_household() -> calls.CallError { calls.not_found("There's no such household.") }
+
 // ## For keepers
 // Only the server library can make a `Staff`, so no other caller can reach these.
-
-pub fn any_household(db: State, _keeper: Staff, id: Str) -> Household {
-  db.households.get(id) else fail calls.not_found("There's no such household.")
-}
 
 pub fn all_households(db: State, _keeper: Staff) -> List<(Text, Household)> {
   db.households.all().to_list()

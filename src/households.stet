@@ -1,19 +1,33 @@
-// Joining the round.
-import calls
+// What a household does: it asks to join the round, and keeps its order up to date.
+import calls { Edit }
 import server/backend { User }
+import server/private_rows { Private }
+import ../share/cartons { Cartons }
 import ./access
-import ./state { Household, State }
+import ./state { Household, Order, State }
 
 pub type HouseholdName = state.HouseholdName
 pub type Status = state.Status
 
-export query my_status(user: User, db: State) -> Status? { access.own_household(db, user)?.status }
+pub data Details { name: HouseholdName, cartons: Cartons }
 
-export mutation ask_to_join(user: User, edit db: State, name: HouseholdName) {
+export mutation ask_to_join(user: User, edit db: State, name: HouseholdName, cartons: Cartons) {
   if access.own_household(db, user) is not none {
     fail calls.invalid("You've already asked to join the round.")
   }
 
   number = db.households.size()
   db.households.insert(user.id, Household { name, number, status: :waiting, has_account: true })
+  db.orders.put(user.id, Private(user.id, Order { cartons }))
+}
+
+export mutation update(user: User, edit db: State, id: Text, change: Edit<Details>) -> Details {
+  household = access.household_to_change(db, user, id)
+  var order = access.order(db, user, id)
+  details = change.over(Details { name: household.name, cartons: order.cartons })
+  if details.cartons != order.cartons { order.revision += 1 }
+  order.cartons = details.cartons
+  db.households.put(id, Household { ..household, name: details.name })
+  db.orders.put(id, Private(id, order))
+  details
 }

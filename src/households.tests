@@ -1,7 +1,9 @@
-import test_tabs { open_tab }
+import test_tabs { css, open_tab }
 import server/scenarios { anonymous }
-import ./account { join_by_form, joined }
+import ./account { join_by_form, joined, signed_in }
 import ./main { play }
+import ./overview
+import ./roster { regular }
 
 with scenarios
 
@@ -14,15 +16,70 @@ test "a newcomer creates an account, and asks to join the round" with test_tabs 
     expect tab.is_visible("Enter a name of up to 60 characters.")
     tab.type("Household name", "The Ashes")
     tab.click("Ask to join")
-    expect tab.is_visible("You've asked to join. The keeper hasn't let you in yet.")
+    expect tab.is_visible("Waiting for the keeper to let this household in.")
   })
 }
 
 test "an account has one household, and a visitor has none" {
   play(() => {
-    (ann, asking) = (joined("ann"), Server.households.ask_to_join("The Ashes"))
+    (ann, asking) = (joined("ann"), Server.households.ask_to_join("The Ashes", 2))
     ann.send(asking)
     expect ann.send(asking) fails e and e.message == "You've already asked to join the round."
     expect anonymous().send(asking) fails e and e.kind is :signed_out
   })
+}
+
+test "a household changes its order, but not to more than the limit" with test_tabs {
+  play(() => {
+    (ann, _) = regular(signed_in("admin"), "ann", 2)
+    tab = ann.open_tab("/")
+    tab.type("Cartons a week", "13")
+    tab.click("Save order")
+    expect tab.is_visible("Choose from 0 to 12 cartons.")
+    tab.type("Cartons a week", "3")
+    tab.type("Household name", "The Ashes")
+    tab.click("Save order")
+    expect ann.send(Server.overview.mine())?.details == Details { name: "The Ashes", cartons: 3 }
+  })
+}
+
+test "an order from one device doesn't overwrite a newer one from another" {
+  play(() => {
+    (ann, id) = regular(signed_in("admin"), "ann", 2)
+    _ = ann.send(reorder(id, "ann", from: 2, to: 4))
+    expect ann.send(reorder(id, "ann", from: 2, to: 1)) fails e and e.code == "changed_elsewhere"
+    expect ann.send(Server.overview.of(id)).details.cartons == 4
+  })
+}
+
+test "the keeper orders only for a household that has no account" with test_tabs {
+  play(() => {
+    keeper = signed_in("admin")
+    ((_, ann_id), gran_id) = (regular(keeper, "ann", 2), keeper.send(Server.roster.add("Gran", 1)))
+    tab = keeper.open_tab("/households")
+    tab.click("Gran")
+    tab.type("Cartons a week", "3")
+    tab.click("Save order")
+    expect keeper.send(Server.overview.of(gran_id)).details.cartons == 3
+
+    tab.visit("/households/{ann_id}")
+    expect tab.has_text(css(".order"), "2 cartons a week") and not tab.is_visible("Save order")
+    expect keeper.send(reorder(ann_id, "ann", from: 2, to: 0)) fails e and e.kind is :forbidden
+  })
+}
+
+test "a household can't see or change another's order" {
+  play(() => {
+    keeper = signed_in("admin")
+    ((_, ann_id), (bo, _)) = (regular(keeper, "ann", 2), regular(keeper, "bo", 2))
+    for id in [ann_id, keeper.send(Server.roster.add("ann", 2))] {
+      expect bo.send(Server.overview.of(id)) fails e and e.kind is :not_found
+      expect bo.send(reorder(id, "ann", from: 2, to: 0)) fails e and e.kind is :not_found
+    }
+  })
+}
+
+pub fn reorder(id: Str, name: Str, from: Cartons, to: Cartons) -> calls.ExportCall<Details> {
+  change = Edit.of(Details { name, cartons: from }, Details { name, cartons: to })
+  Server.households.update(id, change)
 }

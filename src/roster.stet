@@ -1,9 +1,11 @@
 // The keeper's list of households, and who is on the round.
 import calls { Seen }
-import server/backend { Staff, Tx }
+import server/backend { Staff, Tx, User }
+import server/private_rows { Private }
+import ../share/cartons { Cartons }
 import ./access
 import ./households { HouseholdName, Status }
-import ./state { Household, State }
+import ./state { Household, Order, State }
 
 // What a keeper goes by when they let a household in, or take it off.
 pub data Entry { key id: Text, name: Text, status: Status, has_account: Bool }
@@ -17,9 +19,16 @@ export query list(keeper: Staff, db: State) -> List<Entry> {
 }
 
 // For a neighbor who would rather phone. Returns the household's id.
-export mutation add(_keeper: Staff, edit db: State, edit tx: Tx, name: HouseholdName) -> Text {
+export mutation add(
+  _keeper: Staff,
+  edit db: State,
+  edit tx: Tx,
+  name: HouseholdName,
+  cartons: Cartons,
+) -> Text {
   (id, number) = (tx.new_id(), db.households.size())
   db.households.insert(id, Household { name, number, status: :on_round, has_account: false })
+  db.orders.put(id, Private(id, Order { cartons }))
   id
 }
 
@@ -37,7 +46,7 @@ export mutation take_off(keeper: Staff, edit db: State, seen: Seen<Entry>) {
 
 fn set_status(edit db: State, keeper: Staff, seen: Seen<Entry>, status: Status) {
   id = seen.value.id
-  household = access.any_household(db, keeper, id)
+  household = access.household(db, User.of_staff(keeper), id)
   seen.check_unchanged(Entry(id, household))
   db.households.put(id, Household { ..household, status })
 }

@@ -2,6 +2,7 @@ import test_tabs { css }
 import server/scenarios { TestClient }
 import ./account { joined, signed_in }
 import ./main { play }
+import ./overview
 import ./people
 
 with scenarios
@@ -12,10 +13,18 @@ pub fn entry_of(keeper: TestClient, name: Str) -> Entry {
 }
 
 // Returns someone who has asked to join, under their own name.
-pub fn newcomer(name: Str) -> TestClient {
+pub fn newcomer(name: Str, cartons: Cartons = 1) -> TestClient {
   client = joined(name)
-  client.send(Server.households.ask_to_join(name))
+  client.send(Server.households.ask_to_join(name, cartons))
   client
+}
+
+// Returns someone who is on the round, and their household's id.
+pub fn regular(keeper: TestClient, name: Str, cartons: Cartons) -> (TestClient, Text) {
+  client = newcomer(name, cartons)
+  entry = entry_of(keeper, name)
+  keeper.send(Server.roster.let_in(Seen.of(entry)))
+  (client, entry.id)
 }
 
 test "the keeper lets one household in, turns one down, and adds one" with test_tabs {
@@ -30,10 +39,10 @@ test "the keeper lets one household in, turns one down, and adds one" with test_
 
     expect tab.texts(css(".wide h2"))
       == ["Waiting to join (1)", "On the round (2)", "Off the round (1)"]
-    expect tab.texts(css(".on_round strong")) == ["Ada", "cy"]
+    expect tab.texts(css(".on_round a")) == ["Ada", "cy"]
     expect tab.texts(css(".on_round small")) == ["No account: you order for them", "cy@example.com"]
-    expect cy.send(Server.households.my_status()) == :on_round
-    expect bo.send(Server.households.my_status()) == :off_round
+    expect cy.send(Server.overview.mine())?.status == :on_round
+    expect bo.send(Server.overview.mine())?.status == :off_round
   })
 }
 
@@ -42,7 +51,7 @@ test "a household can't let itself in, add another or see the list" {
     ann = newcomer("ann")
     seen = Seen.of(entry_of(signed_in("admin"), "ann"))
     expect ann.send(Server.roster.let_in(seen)) fails e and e.kind is :forbidden
-    expect ann.send(Server.roster.add("Ann again")) fails e and e.kind is :forbidden
+    expect ann.send(Server.roster.add("Ann again", 1)) fails e and e.kind is :forbidden
     expect ann.send(Server.roster.list()) fails e and e.kind is :forbidden
   })
 }

@@ -1,8 +1,10 @@
 // What the server saves, and the rules that it follows. Rows are held in memory, and each change is
 // synced to a log on disk before the reply is sent.
 import server/members
+import server/private_rows { Private }
 import server/saved_state
 import server/store
+import ../share/cartons { Cartons }
 import ./roles { Role }
 
 // A form shows the message that follows each `where`.
@@ -19,12 +21,18 @@ pub type Status = waiting | on_round | off_round
 // A household with no account is one that the keeper orders for.
 pub data Household { name: HouseholdName, number: Int, status: Status, has_account: Bool }
 
+// `revision` goes up with each change, so that one is noticed even if it's then changed back.
+pub data Order { cartons: Cartons, revision: Int = 0 }
+
 pub type State {
   // By user id. Show these to others, and not email addresses.
   pub names: store.Table<Text, UserName> = store.Table(),
 
   // A household's id is that of its account, if it has one.
   pub households: store.Table<Text, Household> = store.Table(),
+
+  // Each is under its household's id, and is owned by that household.
+  pub orders: store.Table<Text, Private<Order>> = store.Table(),
 }
 
 pub State is store.Tables
@@ -49,7 +57,7 @@ pub State is saved_state.Stored {
   // This runs after every change, whichever mutation, job or sign-up made it. If a rule is broken,
   // nothing is saved. A `proved require` also shows that no change can break it.
   fn rules(before: State, after: State, edit tx: saved_state.Tx) {
-    State { names, households } = after
+    State { names, households, orders } = after
 
     is_keeper = tx.role >= Role.staff.rank()
 
@@ -63,5 +71,22 @@ pub State is saved_state.Stored {
     kept_status =
       tx.keeps_rule("only a keeper decides who is on the round", keeps_status or is_keeper)
     proved require kept_status
+
+    same_identity = households.all_changes(before.households, (_, earlier, later) => {
+      earlier is none
+        or (later?.number == earlier?.number and later?.has_account == earlier?.has_account)
+    })
+
+    kept_identity = tx.keeps_rule("a household keeps its seniority and its account", same_identity)
+    proved require kept_identity
+
+    only_own_order = orders.all_changes(before.orders, (id, _, later) => {
+      later?.owner == id
+        and (id == tx.user_id or (is_keeper and households.get(id)?.has_account == false))
+    })
+
+    kept_orders =
+      tx.keeps_rule("only a household changes its order, if it has an account", only_own_order)
+    proved require kept_orders
   }
 }

@@ -1,12 +1,18 @@
 // These tests break each rule in `State.rules` on purpose. The mutations never do, so nothing else
 // would notice if a rule were weakened or removed.
 
-// Ann is on the round, and Bo is waiting.
+// Ann is on the round, and so is Gran, who has no account. Bo is waiting.
 fn sample_state() -> State {
   var sample = State {}
   sample.households.insert("ann", household(:on_round))
   sample.households.insert("bo", household(:waiting))
+  sample.households.insert("gran", Household { ..household(:on_round), has_account: false })
+  for id in ["ann", "bo", "gran"] { set_order(edit sample, id, 2) }
   sample
+}
+
+fn set_order(edit db: State, id: Str, cartons: Cartons) {
+  db.orders.put(id, Private(id, Order { cartons }))
 }
 
 fn household(status: Status) -> Household {
@@ -34,4 +40,24 @@ test "only a keeper decides who is on the round" {
   expect not is_allowed("cy", db => db.households.put("cy", household(:on_round)))
   expect not is_allowed(each("ann", "bo"), db => db.households.put("bo", household(:on_round)))
   expect not is_allowed("bo", db => db.households.remove("ann"))
+}
+
+test "a household keeps its seniority and its account" {
+  ann = household(:on_round)
+  expect is_allowed("ann", db => db.households.put("ann", Household { ..ann, name: "The Ashes" }))
+  expect not is_allowed("ann", db => db.households.put("ann", Household { ..ann, number: -1 }))
+  expect not is_allowed("keeper", db => db.households.put("ann", Household {
+    ..ann,
+    has_account: false,
+  }))
+
+  expect not is_allowed("keeper", db => db.households.remove("ann"))
+}
+
+test "only a household changes its order, if it has an account" {
+  expect is_allowed("ann", db => set_order(edit db, "ann", 5))
+  expect is_allowed("keeper", db => set_order(edit db, "gran", 5))
+  expect not is_allowed(each("bo", "keeper"), db => set_order(edit db, "ann", 5))
+  expect not is_allowed("ann", db => set_order(edit db, "gran", 5))
+  expect not is_allowed("ann", db => db.orders.put("ann", Private("bo", Order { cartons: 2 })))
 }

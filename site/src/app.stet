@@ -4,7 +4,7 @@ import calls { CallError }
 import site
 import ./layout { Doorstep }
 import ./account_screen
-import ./eggs_screen
+import ./household_screens
 import ./people_screen
 import ./reset_screens
 import ./roster_screen

@@ -3,6 +3,7 @@ import avatar { Avatar }
 import icons { Icon }
 import router
 import widgets/dialog
+import widgets/toasts
 import ../../src/account
 import ./sign_in { SignInAgain }
 
@@ -53,6 +54,7 @@ pub view Shell(children: view()) in Layout {
     <main class="flow">children()</main>
   </div>
   <dialog.ConfirmDialog/>
+  <toasts.ToastList/>
 }
 
 view NavLink(to: Str, children: view()) {
@@ -64,3 +66,7 @@ view NavLink(to: Str, children: view()) {
 // An input and its label. If what's typed is refused, Stet puts the reason after the label, inside
 // the div.
 pub view Field(label: Str, ...input) {<div><label>{label} <input .../></label></div>}
+
+pub view CartonsField(...input) {
+  <Field label="Cartons a week" type="number" inputmode="numeric" min="0" required .../>
+}

@@ -6,7 +6,7 @@ import widgets/dialog
 import ../../src/households { Status }
 import ../../src/people { Person }
 import ../../src/roster { Entry }
-import ./layout { Field, Shell }
+import ./layout { CartonsField, Field, Shell }
 
 view RosterScreen() at "/households" in Shell {
   live entries = await Server.roster.list()
@@ -70,7 +70,7 @@ view EntryRow(entry: Entry, email: Text?) {
   <li>
     <Avatar name={entry.name}/>
     <div>
-      <strong>{entry.name}</strong>
+      <a href="/households/{entry.id}">{entry.name}</a>
       <small>{email else "No account: you order for them"}</small>
     </div>
     if entry.status != :on_round {
@@ -103,6 +103,7 @@ view AddForm() {
       <p>"For a neighbor who'd rather phone. You keep their order for them."</p>
     </hgroup>
     <Field label="Household name" name="name" required autocomplete="off"/>
+    <CartonsField name="cartons" value="1"/>
     <button class="primary">"Add to the round"</button>
   </form>
 }

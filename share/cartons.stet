@@ -1,0 +1,7 @@
+// How eggs are counted.
+
+pub const max_order = 12
+
+pub type Cartons = Int where 0 <= it <= max_order, "Choose from 0 to 12 cartons."
+
+pub fn in_cartons(count: Int) -> Text { count.with_noun("carton", "cartons") }
