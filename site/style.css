@@ -20,4 +20,6 @@
 .sign-in-again > .row { order: -1 }
 .sign-in-again::backdrop { background: var(--background) }
 fieldset[name=code] { display: contents }
-.join { width: 100%; max-width: 28rem; margin-inline: auto }
+
+/* A form that has the screen to itself */
+.alone { width: 100%; max-width: 28rem; margin-inline: auto }

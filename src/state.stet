@@ -1,5 +1,7 @@
 // What the server saves, and the rules that it follows. Rows are held in memory, and each change is
 // synced to a log on disk before the reply is sent.
+import time { Date }
+import tzdata
 import server/members
 import server/private_rows { Private }
 import server/saved_state
@@ -14,6 +16,18 @@ pub type UserName = Text
 pub type HouseholdName = Text
   where not it.is_blank() and it.char_count() <= 60, "Enter a name of up to 60 characters."
 
+pub type FlockName = Text
+  where not it.is_blank() and it.char_count() <= 30, "Enter a name of up to 30 characters."
+
+pub type Note = Text where it.char_count() <= 500, "Keep it to 500 characters."
+
+pub data Flock { name: FlockName = "Egg Round", pickup: Note = "", zone: Text = "UTC" }
+
+pub fn Flock.today(self, now: Moment) -> Date {
+  zone = tzdata.load(@zone) else panic("a zone is checked before it's saved")
+  zone.to_local(now).date
+}
+
 // Only a household that's on the round is dealt to.
 pub type Status = waiting | on_round | off_round
 
@@ -25,6 +39,8 @@ pub data Household { name: HouseholdName, number: Int, status: Status, has_accou
 pub data Order { cartons: Cartons, revision: Int = 0 }
 
 pub type State {
+  pub flock: Flock = Flock {},
+
   // By user id. Show these to others, and not email addresses.
   pub names: store.Table<Text, UserName> = store.Table(),
 
@@ -57,9 +73,13 @@ pub State is saved_state.Stored {
   // This runs after every change, whichever mutation, job or sign-up made it. If a rule is broken,
   // nothing is saved. A `proved require` also shows that no change can break it.
   fn rules(before: State, after: State, edit tx: saved_state.Tx) {
-    State { names, households, orders } = after
+    State { flock, names, households, orders } = after
 
     is_keeper = tx.role >= Role.staff.rank()
+
+    kept_flock =
+      tx.keeps_rule("only a keeper changes the flock's details", flock == before.flock or is_keeper)
+    proved require kept_flock
 
     only_own_name = names.all_changes(before.names, (member_id, _, _) => member_id == tx.user_id)
     tx.guard_rule("only a keeper can set someone else's name", only_own_name or is_keeper)

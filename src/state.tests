@@ -61,3 +61,8 @@ test "only a household changes its order, if it has an account" {
   expect not is_allowed("ann", db => set_order(edit db, "gran", 5))
   expect not is_allowed("ann", db => db.orders.put("ann", Private("bo", Order { cartons: 2 })))
 }
+
+test "only a keeper changes the flock's details" {
+  expect is_allowed("keeper", db => { db.flock.pickup = "At the gate" })
+  expect not is_allowed("ann", db => { db.flock.pickup = "At the gate" })
+}

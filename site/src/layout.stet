@@ -5,6 +5,7 @@ import router
 import widgets/dialog
 import widgets/toasts
 import ../../src/account
+import ../../src/flock
 import ./sign_in { SignInAgain }
 
 // Goes around every screen.
@@ -35,15 +36,17 @@ pub view Doorstep(children: view()) in Layout {
 pub view Shell(children: view()) in Layout {
   live name = await Server.account.my_name()
   live is_keeper = await Server.account.is_staff()
+  live flock_name = await Server.flock.name()
 
   task live { await Server.follow_changes() }
 
   <div class="shell">
     <header>
-      <a class="brand" href="/"><Icon name={icons.egg}/>"Egg Round"</a>
+      <a class="brand" href="/"><Icon name={icons.egg}/>{@flock_name}</a>
       if @is_keeper {
         <nav>
           <NavLink to="households"><Icon name={icons.house}/>"Households"</NavLink>
+          <NavLink to="flock"><Icon name={icons.bird}/>"Flock"</NavLink>
         </nav>
       }
       <div class="row">

@@ -7,7 +7,7 @@ import ../../src/overview { Overview }
 import ./layout { CartonsField, Field }
 
 pub view JoinForm() {
-  <form class="card join" on.submit={await Server.households.ask_to_join(form)}>
+  <form class="card alone" on.submit={await Server.households.ask_to_join(form)}>
     <hgroup>
       <h1>"Join the round"</h1>
       <p>

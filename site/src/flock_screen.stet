@@ -1,0 +1,44 @@
+// The keeper's settings.
+import editing { Draft }
+import locale
+import widgets/toasts
+import ../../src/flock
+import ./layout { Field, Shell }
+
+view FlockScreen() at "/flock" in Shell {
+  live details = await Server.flock.details()
+  live zones = await Server.flock.zones()
+  live today = await Server.flock.today()
+  var draft = Draft.of(@details)
+
+  <title>"Your flock"</title>
+  <form
+    class="card alone"
+    edits={edit @draft}
+    key={1}
+    on.submit={
+      await Server.flock.update(form)
+      toasts.show("Saved.", kind: :success)
+    }
+  >
+    <h1>"Your flock"</h1>
+    <Field label="Name of the round" value={edit @draft.name} required/>
+    <label>
+      "Where and when to collect"
+      <textarea
+        value={edit @draft.pickup}
+        placeholder="Saturdays from 9, in the cool box on the porch"
+      ></textarea>
+    </label>
+    <label>
+      "Time zone"
+      <select value={edit @draft.zone}>
+        for zone in @zones { <option value={zone}>{zone}</option> }
+      </select>
+    </label>
+    <small class="muted">
+      "A week ends at midnight on Sunday. In {@details.zone}, today is {locale.date(@today, :full)}."
+    </small>
+    <button class="primary">"Save"</button>
+  </form>
+}

@@ -1,0 +1,31 @@
+// What the keeper says about the flock: its name, where to collect, and its time zone.
+import calls { Edit }
+import time
+import tzdata
+import server/backend { Now, Staff, User }
+import ./state { State }
+
+pub type FlockName = state.FlockName
+pub type Note = state.Note
+
+pub data FlockDetails { name: FlockName, pickup: Note, zone: Text }
+
+// Where to collect may be the keeper's home, so that isn't shown to everyone who has an account.
+export query name(_user: User, db: State) -> Text { db.flock.name }
+
+export query details(_keeper: Staff, db: State) -> FlockDetails { FlockDetails(db.flock) }
+
+export query zones(_keeper: Staff) -> List<Text> { tzdata.names() }
+
+export query today(_keeper: Staff, db: State, now: Now) -> time.Date { db.flock.today(now) }
+
+export mutation update(_keeper: Staff, edit db: State, change: Edit<FlockDetails>) -> FlockDetails {
+  edited = change.over(FlockDetails(db.flock))
+  if tzdata.load(edited.zone) is none { fail calls.invalid("Choose a time zone from the list.") }
+  db.flock = state.Flock { name: edited.name, pickup: edited.pickup, zone: edited.zone }
+  edited
+}
+
+fn FlockDetails.new(flock: state.Flock) -> FlockDetails {
+  FlockDetails { name: flock.name, pickup: flock.pickup, zone: flock.zone }
+}
