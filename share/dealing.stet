@@ -1,0 +1,79 @@
+// How the line is formed, and how a week's cartons are dealt along it. The page previews a week
+// with the same code that the server confirms it with.
+import ./cartons { Cartons, max_order }
+
+// What a household asks for in one week, which is 0 if it skips. `missed` is how many cartons it
+// has gone short by in all past weeks, and `number` is lower for one that signed up earlier.
+pub data Request { key id: Text, name: Text, number: Int, missed: Int, asked: Cartons }
+
+pub data Share { request: Request, got: Cartons } where got <= request.asked
+
+pub fn Share.short(self) -> Cartons {
+  claim result + @got == @request.asked
+
+  // A skipped week never counts as going short.
+  claim if @request.asked == 0 { result == 0 }
+
+  @request.asked - @got
+}
+
+pub fn line_up(requests: [Request]) -> List<Request> {
+  claim is_permutation(result, requests)
+  claim every ahead in 0..result.size {
+    every behind in ahead + 1..result.size { may_go_before(result[ahead], result[behind]) }
+  }
+
+  requests.sorted_by(request => (-request.missed, request.number))
+}
+
+spec fn may_go_before(first: Request, second: Request) -> Bool {
+  first.missed > second.missed or (first.missed == second.missed and first.number <= second.number)
+}
+
+// Deals as one deals cards: a carton to each household that still wants one, from the front of the
+// line to the back, and then round again.
+pub fn deal(line: [Request], on_hand: Size) -> List<Share> {
+  claim result.size == line.size
+  claim every place in 0..line.size { result[place].request == line[place] }
+
+  // No carton is made up, and none is held back while someone is short.
+  claim result.sum(share => share.got) == min(on_hand, line.sum(request => request.asked))
+
+  claim every ahead in 0..result.size {
+    every behind in ahead + 1..result.size { is_fair(result[ahead], result[behind]) }
+  }
+
+  var shares = line.map(request => Share { request, got: 0 }), left = on_hand
+  for pass in 1..=max_order {
+    invariant has_reached(shares, line, pass, 0)
+      and shares.sum(share => share.got) + left == on_hand
+
+    for place, request in line {
+      invariant has_reached(shares, line, pass, place)
+        and shares.sum(share => share.got) + left == on_hand
+
+      if left == 0 { return shares }
+      if request.asked >= pass {
+        shares[place] = Share { request, got: pass }
+        left -= 1
+      }
+    }
+  }
+
+  shares
+}
+
+// Those ahead of `place` have had their turn in this pass, and the rest haven't.
+spec fn has_reached(shares: [Share], line: [Request], pass: Int, place: Int) -> Bool {
+  shares.size == line.size and every i in 0..line.size {
+    shares[i].request == line[i]
+      and shares[i].got == min(line[i].asked, if i < place { pass } else { pass - 1 })
+  }
+}
+
+// A household that goes short gets at least as many as one behind it, and at most one fewer than
+// one ahead of it.
+spec fn is_fair(ahead: Share, behind: Share) -> Bool {
+  (ahead.got == ahead.request.asked or ahead.got >= behind.got)
+    and (behind.got == behind.request.asked or behind.got >= ahead.got - 1)
+}
