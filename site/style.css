@@ -5,6 +5,7 @@
 :root {
   --radius: 0.75rem;
   --font-heading: "Iowan Old Style", Charter, Georgia, serif;
+  --straw: light-dark(#fdf3dc, #33291a);
 }
 
 /* Signing in */
@@ -23,3 +24,22 @@ fieldset[name=code] { display: contents }
 
 /* A form that has the screen to itself */
 .alone { width: 100%; max-width: 28rem; margin-inline: auto }
+
+/* The weeks to come */
+.planner { display: grid; grid-template-columns: repeat(auto-fill, minmax(8.25rem, 1fr)); gap: 0.5rem }
+.planner button {
+  display: grid;
+  gap: 0.125rem;
+  padding: 0.625rem 0.75rem;
+  border: 1px solid var(--border);
+  border-radius: var(--radius);
+  background: var(--straw);
+  opacity: 1;
+}
+.planner button:enabled:hover { border-color: var(--primary) }
+.planner span { display: flex; align-items: center; gap: 0.375rem; font-weight: 600 }
+.planner button[aria-pressed=true] {
+  border: 1px dashed var(--muted-foreground);
+  background: none;
+  color: var(--muted-foreground);
+}

@@ -2,7 +2,7 @@ import server/access_test { Customer }
 import server/scenarios { anonymous }
 import server/two_worlds
 import ./account { joined, signed_in }
-import ./households { reorder }
+import ./households { reorder, skip_week }
 import ./main { play }
 import ./people { invited }
 import ./roster { regular }
@@ -32,6 +32,7 @@ test "only staff can tell what a member's email address is" with scenarios {
       () => admin.post_call(Server.people.invite("Ann", "amy@example.com", :member)),
     )
     _ = bo.send(reorder(bo_id, "bo", from: 2, to: 3))
+    bo.send(skip_week(bo_id, 1))
   })
 }
 
@@ -45,7 +46,8 @@ const only_for_admins = """
 // prints a line to add here, and a release waits for that.
 fn set_up_users(name: Str) -> Customer {
   (signed_out, admin) = (joined("old-{name}"), signed_in("admin"))
-  (user, _) = regular(admin, name, 2)
+  (user, id) = regular(admin, name, 2)
+  user.send(skip_week(id, 3))
   expect signed_out.post("/_calls/sign_out", "").status() == 204
   ((clerk, _), (leaver, leaver_id)) =
     (invited("clerk-{name}", :staff), invited("left-{name}", :staff))

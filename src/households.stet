@@ -1,7 +1,9 @@
 // What a household does: it asks to join the round, and keeps its order up to date.
 import calls { Edit }
-import server/backend { User }
+import time { Date }
+import server/backend { Now, User }
 import server/private_rows { Private }
+import ../share/calendar
 import ../share/cartons { Cartons }
 import ./access
 import ./state { Household, Order, State }
@@ -30,4 +32,26 @@ export mutation update(user: User, edit db: State, id: Text, change: Edit<Detail
   db.households.put(id, Household { ..household, name: details.name })
   db.orders.put(id, Private(id, order))
   details
+}
+
+export mutation set_skip(
+  user: User,
+  edit db: State,
+  now: Now,
+  id: Text,
+  monday: Date,
+  is_skipped: Bool,
+) {
+  _ = access.household_to_change(db, user, id)
+  open_week = db.open_week(now)
+  if monday < open_week { fail calls.invalid("That week is over.") }
+  if not calendar.weeks_from(open_week).has(monday) {
+    fail calls.invalid("Choose one of the next {calendar.weeks_to_plan} weeks.")
+  }
+
+  var order = access.order(db, user, id)
+  if order.skips.has(monday) == is_skipped { return }
+  if is_skipped { order.skips.push(monday) } else { order.skips.retain(other => other != monday) }
+  if monday == open_week { order.revision += 1 }
+  db.orders.put(id, Private(id, order))
 }

@@ -1,7 +1,7 @@
 import test_tabs { css, open_tab }
 import server/scenarios { anonymous }
 import ./account { join_by_form, joined, signed_in }
-import ./main { play }
+import ./main { play, week }
 import ./overview
 import ./roster { regular }
 
@@ -65,6 +65,8 @@ test "the keeper orders only for a household that has no account" with test_tabs
     tab.visit("/households/{ann_id}")
     expect tab.has_text(css(".order"), "2 cartons a week") and not tab.is_visible("Save order")
     expect keeper.send(reorder(ann_id, "ann", from: 2, to: 0)) fails e and e.kind is :forbidden
+    expect tab.is_disabled("Skip Mar 1 – 7")
+    expect keeper.send(skip_week(ann_id, 0)) fails e and e.kind is :forbidden
   })
 }
 
@@ -75,8 +77,36 @@ test "a household can't see or change another's order" {
     for id in [ann_id, keeper.send(Server.roster.add("ann", 2))] {
       expect bo.send(Server.overview.of(id)) fails e and e.kind is :not_found
       expect bo.send(reorder(id, "ann", from: 2, to: 0)) fails e and e.kind is :not_found
+      expect bo.send(skip_week(id, 0)) fails e and e.kind is :not_found
     }
   })
+}
+
+test "a household skips two weeks, and takes one of them back" with test_tabs {
+  play(() => {
+    tab = regular(signed_in("admin"), "ann", 2).0.open_tab("/")
+    tab.click("Skip Mar 8 – 14")
+    tab.click("Skip Mar 29 – Apr 4")
+    expect tab.texts(css(".planner span"))[..3] == ["2 cartons", "Skipped", "2 cartons"]
+    tab.click("Skip Mar 8 – 14")
+    expect tab.texts(css(".planner [aria-pressed=true] small")) == ["Mar 29 – Apr 4"]
+  })
+}
+
+test "only the next twelve weeks can be skipped" {
+  play(() => {
+    (ann, id) = regular(signed_in("admin"), "ann", 2)
+    ann.send(skip_week(id, 11))
+    expect ann.send(skip_week(id, -1)) fails e and e.message == "That week is over."
+    for day in [week(12), calendar.days_after(week(0), 1)] {
+      expect ann.send(Server.households.set_skip(id, day, true)) fails e
+        and e.message == "Choose one of the next 12 weeks."
+    }
+  })
+}
+
+pub fn skip_week(id: Str, number: Int) -> calls.ExportCall<()> {
+  Server.households.set_skip(id, week(number), true)
 }
 
 pub fn reorder(id: Str, name: Str, from: Cartons, to: Cartons) -> calls.ExportCall<Details> {

@@ -1,5 +1,7 @@
 // Scenes run the real main on a simulated network, disk and clock.
+import time { Date }
 import server/scenarios
+import ../share/calendar
 import ./account { joined }  // so that stet eval has it
 
 // Starts the server and runs a scene. Put any settings that the server needs here, as in "LIMIT=5".
@@ -13,4 +15,9 @@ pub fn play(scene: fn()) {
   ]
 
   scenarios.run(main, settings: settings, scene)
+}
+
+// A scene starts on Monday 2027-03-01, which begins week 0.
+pub fn week(number: Int) -> Date {
+  calendar.days_after(Date.of(2027, 3, 1) else panic("that's a date"), 7 * number)
 }

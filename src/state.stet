@@ -35,8 +35,15 @@ pub type Status = waiting | on_round | off_round
 // A household with no account is one that the keeper orders for.
 pub data Household { name: HouseholdName, number: Int, status: Status, has_account: Bool }
 
-// `revision` goes up with each change, so that one is noticed even if it's then changed back.
-pub data Order { cartons: Cartons, revision: Int = 0 }
+// `skips` has the Monday of each skipped week. `revision` goes up with each change that touches the
+// week that's being dealt, so that one is noticed even if it's then changed back.
+pub data Order { cartons: Cartons, skips: List<Date> = [], revision: Int = 0 }
+
+pub fn Order.asked(self, monday: Date) -> Cartons {
+  claim result == 0 or (result == @cartons and every skipped in @skips { skipped != monday })
+
+  if @skips.has(monday) { 0 } else { @cartons }
+}
 
 pub type State {
   pub flock: Flock = Flock {},
@@ -52,6 +59,9 @@ pub type State {
 }
 
 pub State is store.Tables
+
+// The next week to be dealt.
+pub fn State.open_week(self, now: Moment) -> Date { @flock.today(now).monday() }
 
 pub const database = saved_state.Database<State>.new()
 

@@ -2,6 +2,7 @@
 import ../../src/overview { Overview }
 import ./layout { Shell }
 import ./order_forms { JoinForm, StandingOrder }
+import ./planner { Planner }
 
 view OwnHouseholdScreen() at "/" in Shell {
   live own = await Server.overview.mine()
@@ -25,5 +26,8 @@ view Household(household: Overview) {
     </p>
     :on_round => {}
   }
-  <StandingOrder household={household}/>
+  <div class="columns">
+    <Planner household={household}/>
+    <StandingOrder household={household}/>
+  </div>
 }

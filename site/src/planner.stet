@@ -1,0 +1,50 @@
+// The weeks to come, each of which a household can skip.
+import icons { Icon }
+import ../../share/cartons { in_cartons }
+import ../../src/households
+import ../../src/overview { Overview, PlannedWeek }
+import ./words { week_name }
+
+pub view Planner(household: Overview) {
+  <div class="card stack wide">
+    <hgroup>
+      <h2>"Weeks to come"</h2>
+      if household.may_change {
+        <p>
+          "Press a week to skip it. Skipping keeps your place, and never counts as going short."
+        </p>
+      }
+    </hgroup>
+    <div class="planner">
+      for week in household.planned {
+        <button
+          class="plain"
+          aria-label="Skip {week_name(week.monday)}"
+          aria-pressed={week.is_skipped}
+          disabled={not household.may_change}
+          on.click={
+            await Server.households.set_skip(household.id, week.monday, not week.is_skipped)
+          }
+        >
+          <WeekTile week={week} cartons={household.details.cartons}/>
+        </button>
+      }
+    </div>
+  </div>
+}
+
+view WeekTile(week: PlannedWeek, cartons: Int) {
+  <small>{week_name(week.monday)}</small>
+  <span>
+    if week.is_skipped {
+      <Icon name={icons.egg_off}/>
+      "Skipped"
+    } else if cartons == 0 {
+      <Icon name={icons.pause}/>
+      "Paused"
+    } else {
+      <Icon name={icons.egg}/>
+      {in_cartons(cartons)}
+    }
+  </span>
+}
