@@ -4,7 +4,15 @@ import ./cartons { Cartons, max_order }
 
 // What a household asks for in one week, which is 0 if it skips. `missed` is how many cartons it
 // has gone short by in all past weeks, and `number` is lower for one that signed up earlier.
-pub data Request { key id: Text, name: Text, number: Int, missed: Int, asked: Cartons }
+// `revision` is that of its order.
+pub data Request {
+  key id: Text,
+  name: Text,
+  number: Int,
+  missed: Int,
+  asked: Cartons,
+  revision: Int = 0,
+}
 
 pub data Share { request: Request, got: Cartons } where got <= request.asked
 

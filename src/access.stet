@@ -1,8 +1,10 @@
 // Who may see and do what. Queries and mutations get their rows from these functions, and don't
 // test the user themselves.
 import calls
+import time { Date }
 import server/backend { Staff, User }
-import server/private_rows
+import server/private_rows { Private }
+import ../share/dealing { Request }
 import ./roles { Role }
 import ./state { Household, Order, State }
 
@@ -19,8 +21,7 @@ pub fn order(db: State, user: User, id: Str) -> Order {
   claim if succeeds { id == user.id or user.role >= Role.staff.rank() }
 
   if not may_see(user, id) { fail no_such_household() }
-  stored = db.orders.get(id) else fail no_such_household()
-  stored.read(private_rows.read_as(id)) else fail no_such_household()
+  unseal(db.orders.get(id) else fail no_such_household())
 }
 
 pub fn household_to_change(db: State, user: User, id: Str) -> Household {
@@ -47,4 +48,37 @@ fn no_such_household() -> calls.CallError { calls.not_found("There's no such hou
 
 pub fn all_households(db: State, _keeper: Staff) -> List<(Text, Household)> {
   db.households.all().to_list()
+}
+
+pub fn line(db: State, _keeper: Staff, monday: Date) -> List<Request> { whole_line(db, monday) }
+
+// ## Reading private rows
+// These test nobody, so they mustn't be made `pub`.
+
+fn whole_line(db: State, monday: Date) -> List<Request> {
+  var requests = List<Request>()
+  for (id, member) in db.households.all().to_list() {
+    if member.status == :on_round { requests.push(request(db, id, member, monday)) }
+  }
+
+  dealing.line_up(requests)
+}
+
+fn request(db: State, id: Str, member: Household, monday: Date) -> Request {
+  standing = unseal(db.orders.get(id) else panic("a household is saved with its order"))
+  past_shares = db.shares.all_with_key(it => it.household, id)
+  Request {
+    id,
+    name: member.name,
+    number: member.number,
+    missed: past_shares.map(row => Int(unseal(row.value()).short())).sum(),
+    asked: standing.asked(monday),
+    revision: standing.revision,
+  }
+}
+
+fn unseal<T>(stored: Private<T>) -> read T {
+  from stored
+
+  stored.read(private_rows.read_as(stored.owner)) else never
 }

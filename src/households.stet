@@ -6,6 +6,7 @@ import server/private_rows { Private }
 import ../share/calendar
 import ../share/cartons { Cartons }
 import ./access
+import ./round
 import ./state { Household, Order, State }
 
 pub type HouseholdName = state.HouseholdName
@@ -43,8 +44,8 @@ export mutation set_skip(
   is_skipped: Bool,
 ) {
   _ = access.household_to_change(db, user, id)
+  round.check_is_open(db, now, monday)
   open_week = db.open_week(now)
-  if monday < open_week { fail calls.invalid("That week is over.") }
   if not calendar.weeks_from(open_week).has(monday) {
     fail calls.invalid("Choose one of the next {calendar.weeks_to_plan} weeks.")
   }

@@ -21,3 +21,5 @@ pub fn play(scene: fn()) {
 pub fn week(number: Int) -> Date {
   calendar.days_after(Date.of(2027, 3, 1) else panic("that's a date"), 7 * number)
 }
+
+pub fn pass_weeks(count: Int) { scenarios.wait(168h * count) }

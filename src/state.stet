@@ -6,7 +6,9 @@ import server/members
 import server/private_rows { Private }
 import server/saved_state
 import server/store
-import ../share/cartons { Cartons }
+import ../share/calendar
+import ../share/cartons { Cartons, Stock }
+import ../share/dealing { Share }
 import ./roles { Role }
 
 // A form shows the message that follows each `where`.
@@ -45,6 +47,14 @@ pub fn Order.asked(self, monday: Date) -> Cartons {
   if @skips.has(monday) { 0 } else { @cartons }
 }
 
+pub data Week { on_hand: Stock }
+
+pub data ShareIndexes { household: store.Index<Text> }
+
+pub ShareIndexes is store.Indexes<(Date, Int), Private<Share>> {
+  fn add_keys(edit self, _key: (Date, Int), share: Private<Share>) { @household.add(share.owner) }
+}
+
 pub type State {
   pub flock: Flock = Flock {},
 
@@ -56,12 +66,23 @@ pub type State {
 
   // Each is under its household's id, and is owned by that household.
   pub orders: store.Table<Text, Private<Order>> = store.Table(),
+
+  // The confirmed weeks, by their Mondays.
+  pub weeks: store.Table<Date, Week> = store.Table(),
+
+  // By week, and then by place in line. Each is owned by its household.
+  pub shares: store.Table<(Date, Int), Private<Share>, store.InMemory, ShareIndexes> =
+    store.Table(),
 }
 
 pub State is store.Tables
 
-// The next week to be dealt.
-pub fn State.open_week(self, now: Moment) -> Date { @flock.today(now).monday() }
+// The next week to be dealt, which is this one until it's confirmed.
+pub fn State.open_week(self, now: Moment) -> Date {
+  this_week = @flock.today(now).monday()
+  latest = @weeks.all().reversed().limit(1).keys().first() else return this_week
+  if latest < this_week { this_week } else { calendar.days_after(latest, 7) }
+}
 
 pub const database = saved_state.Database<State>.new()
 
@@ -83,7 +104,7 @@ pub State is saved_state.Stored {
   // This runs after every change, whichever mutation, job or sign-up made it. If a rule is broken,
   // nothing is saved. A `proved require` also shows that no change can break it.
   fn rules(before: State, after: State, edit tx: saved_state.Tx) {
-    State { flock, names, households, orders } = after
+    State { flock, names, households, orders, weeks, shares } = after
 
     is_keeper = tx.role >= Role.staff.rank()
 
@@ -118,5 +139,13 @@ pub State is saved_state.Stored {
     kept_orders =
       tx.keeps_rule("only a household changes its order, if it has an account", only_own_order)
     proved require kept_orders
+
+    stays_fixed = weeks.all_old_rows(before.weeks, _ => false)
+      and shares.all_changes(
+        before.shares,
+        (key, _, _) => not before.weeks.has(key.0) and weeks.has(key.0),
+      )
+    kept_fixed = tx.keeps_rule("a confirmed week stays fixed", stays_fixed)
+    proved require kept_fixed
   }
 }

@@ -1,6 +1,9 @@
 // These tests break each rule in `State.rules` on purpose. The mutations never do, so nothing else
 // would notice if a rule were weakened or removed.
 
+const this_week = time.date(Moment.epoch()).monday()
+const last_week = calendar.days_after(this_week, -7)
+
 // Ann is on the round, and so is Gran, who has no account. Bo is waiting.
 fn sample_state() -> State {
   var sample = State {}
@@ -8,7 +11,18 @@ fn sample_state() -> State {
   sample.households.insert("bo", household(:waiting))
   sample.households.insert("gran", Household { ..household(:on_round), has_account: false })
   for id in ["ann", "bo", "gran"] { set_order(edit sample, id, 2) }
+  confirm(edit sample, last_week, [("ann", 2, 1), ("gran", 2, 1)])
   sample
+}
+
+// Saves a week with no checks. Each row has a household, what it asked for and what it got.
+fn confirm(edit db: State, monday: Date, rows: [(Str, Cartons, Cartons)], on_hand: Stock = 2) {
+  db.weeks.put(monday, Week { on_hand })
+  for index, (id, asked, got) in rows { db.shares.put((monday, index + 1), share(id, asked, got)) }
+}
+
+fn share(id: Str, asked: Cartons, got: Cartons) -> Private<Share> {
+  Private(id, Share { request: dealing.Request { id, name: id, number: 0, missed: 0, asked }, got })
 }
 
 fn set_order(edit db: State, id: Str, cartons: Cartons) {
@@ -65,4 +79,12 @@ test "only a household changes its order, if it has an account" {
 test "only a keeper changes the flock's details" {
   expect is_allowed("keeper", db => { db.flock.pickup = "At the gate" })
   expect not is_allowed("ann", db => { db.flock.pickup = "At the gate" })
+}
+
+test "a confirmed week stays fixed" {
+  expect is_allowed("keeper", db => confirm(edit db, this_week, [("ann", 2, 1), ("gran", 2, 1)]))
+  expect not is_allowed("keeper", db => db.weeks.remove(last_week))
+  expect not is_allowed("keeper", db => db.shares.remove((last_week, 1)))
+  expect not is_allowed("keeper", db => db.shares.put((last_week, each(1, 3)), share("ann", 2, 2)))
+  expect not is_allowed("keeper", db => db.shares.put((this_week, 1), share("ann", 2, 0)))
 }

@@ -1,0 +1,58 @@
+// The week that's being dealt, and confirming it.
+import calls { Seen }
+import time { Date }
+import server/backend { Now, Staff, Tx }
+import server/private_rows { Private }
+import ../share/cartons { Stock }
+import ../share/dealing { Request, Share }
+import ./access
+import ./state { State, Week }
+
+// All that a week's shares depend on, apart from the cartons on hand.
+pub data Sheet { monday: Date, line: List<Request> }
+
+fn Sheet.new(db: State, keeper: Staff, monday: Date) -> Sheet {
+  Sheet { monday, line: access.line(db, keeper, monday) }
+}
+
+export query sheet(keeper: Staff, db: State, now: Now) -> Sheet {
+  Sheet(db, keeper, db.open_week(now))
+}
+
+const orders_changed = "The orders have changed since this screen was drawn, so nothing was confirmed. Check the shares, and confirm again."
+
+// `seen` comes from the browser, so it's only compared. The shares are dealt from the saved orders.
+export mutation confirm(
+  keeper: Staff,
+  edit db: State,
+  edit tx: Tx,
+  seen: Seen<Sheet>,
+  on_hand: Stock,
+) {
+  monday = seen.value.monday
+  check_is_open(db, tx.now, monday)
+  if monday != db.flock.today(tx.now).monday() { fail calls.invalid("That week hasn't begun yet.") }
+
+  current = Sheet(db, keeper, monday)
+  seen.check_unchanged(current, message: orders_changed)
+  save_shares(edit db, monday, dealing.deal(current.line, on_hand))
+  db.weeks.insert(monday, Week { on_hand })
+}
+
+fn save_shares(edit db: State, monday: Date, shares: [Share]) {
+  for index, share in shares {
+    invariant every key: (Date, Int) {
+      key.0 == monday or identical(db.shares.row(key), (old db).shares.row(key))
+    }
+
+    db.shares.insert((monday, index + 1), Private(share.request.id, share))
+  }
+}
+
+pub fn check_is_open(db: State, now: Moment, monday: Date) {
+  if db.weeks.has(monday) {
+    fail calls.invalid("That week has already been confirmed, and can't be changed.")
+  }
+
+  if monday < db.open_week(now) { fail calls.invalid("That week is over.") }
+}

@@ -1,0 +1,123 @@
+import server/scenarios { TestClient }
+import ./account { signed_in }
+import ./households { reorder, skip_week }
+import ./main { pass_weeks, play, week }
+import ./roster { entry_of, newcomer, regular }
+
+with scenarios
+
+pub fn confirm_week(keeper: TestClient, on_hand: Stock) { keeper.send(confirming(keeper, on_hand)) }
+
+// The call that the keeper's screen would make, if it were drawn now.
+pub fn confirming(keeper: TestClient, on_hand: Stock) -> calls.ExportCall<()> {
+  Server.round.confirm(Seen.of(keeper.send(Server.round.sheet())), on_hand)
+}
+
+// Each household in line, with the cartons that it has missed.
+pub fn standings(keeper: TestClient) -> List<Text> {
+  keeper.send(Server.round.sheet()).line.map(request => "{request.name} {request.missed}")
+}
+
+test "those who went short move to the front, and what they miss adds up" {
+  play(() => {
+    keeper = signed_in("admin")
+    _ = (regular(keeper, "ann", 1), regular(keeper, "bo", 2), regular(keeper, "cy", 3))
+    confirm_week(keeper, 2)
+    expect standings(keeper) == ["cy 3", "bo 1", "ann 0"]
+    pass_weeks(1)
+    confirm_week(keeper, 4)
+    expect standings(keeper) == ["cy 4", "bo 2", "ann 0"]
+  })
+}
+
+test "nobody goes short by skipping, pausing or waiting, or in a week that's never confirmed" {
+  play(() => {
+    keeper = signed_in("admin")
+    ((ann, ann_id), _, _) = (regular(keeper, "ann", 3), regular(keeper, "bo", 0), newcomer("cy", 3))
+    _ = regular(keeper, "di", 1)
+    ann.send(skip_week(ann_id, 1))
+    pass_weeks(1)
+    confirm_week(keeper, 0)
+    keeper.send(Server.roster.let_in(Seen.of(entry_of(keeper, "cy"))))
+    expect standings(keeper) == ["di 1", "ann 0", "bo 0", "cy 0"]
+  })
+}
+
+test "a household that comes back to the round still has its missed cartons" {
+  play(() => {
+    keeper = signed_in("admin")
+    _ = regular(keeper, "ann", 3)
+    confirm_week(keeper, 1)
+    keeper.send(Server.roster.take_off(Seen.of(entry_of(keeper, "ann"))))
+    pass_weeks(1)
+    confirm_week(keeper, 0)
+    keeper.send(Server.roster.let_in(Seen.of(entry_of(keeper, "ann"))))
+    expect standings(keeper) == ["ann 2"]
+  })
+}
+
+type Change = more | more_and_back | skip | skip_and_back | let_in | taken_off
+
+test "confirming is refused if an order changed after the screen was drawn" {
+  play(() => {
+    keeper = signed_in("admin")
+    ((ann, id), _) = (regular(keeper, "ann", 2), newcomer("bo"))
+    stale = confirming(keeper, 5)
+    change: Change = each(:more, :more_and_back, :skip, :skip_and_back, :let_in, :taken_off)
+    match change {
+      :more | :more_and_back => _ = ann.send(reorder(id, "ann", from: 2, to: 3))
+      :skip | :skip_and_back => ann.send(skip_week(id, 0))
+      :let_in => keeper.send(Server.roster.let_in(Seen.of(entry_of(keeper, "bo"))))
+      :taken_off => keeper.send(Server.roster.take_off(Seen.of(entry_of(keeper, "ann"))))
+    }
+
+    if change == :more_and_back { _ = ann.send(reorder(id, "ann", from: 3, to: 2)) }
+    if change == :skip_and_back { ann.send(Server.households.set_skip(id, week(0), false)) }
+    expect keeper.send(stale) fails e and e.message == orders_changed
+    confirm_week(keeper, 5)
+  })
+}
+
+test "skipping a later week, or saving an order as it was, doesn't hold the keeper up" {
+  play(() => {
+    keeper = signed_in("admin")
+    (ann, id) = regular(keeper, "ann", 2)
+    drawn = confirming(keeper, 5)
+    ann.send(skip_week(id, 1))
+    _ = ann.send(reorder(id, "ann", from: 2, to: 2))
+    keeper.send(drawn)
+  })
+}
+
+test "a confirmed week can't be confirmed again or skipped, and a new order leaves it alone" {
+  play(() => {
+    keeper = signed_in("admin")
+    (ann, id) = regular(keeper, "ann", 3)
+    again = confirming(keeper, 3)
+    confirm_week(keeper, 1)
+    expect keeper.send(again) fails e and e.message.contains("already been confirmed")
+    expect ann.send(skip_week(id, 0)) fails e and e.message.contains("already been confirmed")
+    _ = ann.send(reorder(id, "ann", from: 3, to: 12))
+    expect standings(keeper) == ["ann 2"]
+  })
+}
+
+test "a week can't be confirmed before it begins, or once it's over" {
+  play(() => {
+    keeper = signed_in("admin")
+    confirm_week(keeper, 1)
+    next = confirming(keeper, 1)
+    expect keeper.send(next) fails e and e.message == "That week hasn't begun yet."
+    pass_weeks(2)
+    expect keeper.send(next) fails e and e.message == "That week is over."
+  })
+}
+
+test "a household can't see the line or confirm a week" {
+  play(() => {
+    keeper = signed_in("admin")
+    (ann, _) = regular(keeper, "ann", 3)
+    expect ann.send(Server.round.sheet()) fails e and e.kind is :forbidden
+    expect ann.send(confirming(keeper, 3)) fails e and e.kind is :forbidden
+  })
+}
