@@ -21,7 +21,7 @@ pub fn order(db: State, user: User, id: Str) -> Order {
   claim if succeeds { id == user.id or user.role >= Role.staff.rank() }
 
   if not may_see(user, id) { fail no_such_household() }
-  unseal(db.orders.get(id) else fail no_such_household())
+  unseal(id, db.orders.get(id) else fail no_such_household())
 }
 
 pub fn household_to_change(db: State, user: User, id: Str) -> Household {
@@ -56,29 +56,33 @@ pub fn line(db: State, _keeper: Staff, monday: Date) -> List<Request> { whole_li
 // These test nobody, so they mustn't be made `pub`.
 
 fn whole_line(db: State, monday: Date) -> List<Request> {
+  claim every request in result {
+    db.has_ordered(private_rows.read_as(request.id), monday, request.asked)
+  }
+
   var requests = List<Request>()
   for (id, member) in db.households.all().to_list() {
-    if member.status == :on_round { requests.push(request(db, id, member, monday)) }
+    if member.status == :on_round { requests.push(request_of(db, id, member, monday)) }
   }
 
   dealing.line_up(requests)
 }
 
-fn request(db: State, id: Str, member: Household, monday: Date) -> Request {
-  standing = unseal(db.orders.get(id) else panic("a household is saved with its order"))
+fn request_of(db: State, id: Str, member: Household, monday: Date) -> Request {
+  standing = unseal(id, db.orders.get(id) else panic("a household is saved with its order"))
   past_shares = db.shares.all_with_key(it => it.household, id)
   Request {
     id,
     name: member.name,
     number: member.number,
-    missed: past_shares.map(row => Int(unseal(row.value()).short())).sum(),
+    missed: past_shares.map(row => Int(unseal(id, row.value()).short())).sum(),
     asked: standing.asked(monday),
     revision: standing.revision,
   }
 }
 
-fn unseal<T>(stored: Private<T>) -> read T {
+fn unseal<T>(owner: Str, stored: Private<T>) -> read T {
   from stored
 
-  stored.read(private_rows.read_as(stored.owner)) else never
+  stored.read(private_rows.read_as(owner)) else panic("a row is filed under its owner")
 }

@@ -40,9 +40,18 @@ export mutation confirm(
 }
 
 fn save_shares(edit db: State, monday: Date, shares: [Share]) {
+  proved require every share in shares {
+    db.has_ordered(private_rows.read_as(share.request.id), monday, share.request.asked)
+  }
+
   for index, share in shares {
+    // Each row is as it was, or is one of this week's and follows an order.
     invariant every key: (Date, Int) {
-      key.0 == monday or identical(db.shares.row(key), (old db).shares.row(key))
+      identical(db.shares.row(key), (old db).shares.row(key))
+        or (key.0 == monday
+          and db.shares.row(key) is some(stored)
+          and stored.read(private_rows.read_as(stored.owner)) is some(saved)
+          and (old db).has_ordered(private_rows.read_as(stored.owner), monday, saved.request.asked))
     }
 
     db.shares.insert((monday, index + 1), Private(share.request.id, share))

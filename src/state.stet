@@ -42,7 +42,7 @@ pub data Household { name: HouseholdName, number: Int, status: Status, has_accou
 pub data Order { cartons: Cartons, skips: List<Date> = [], revision: Int = 0 }
 
 pub fn Order.asked(self, monday: Date) -> Cartons {
-  claim result == 0 or (result == @cartons and every skipped in @skips { skipped != monday })
+  claim if any skipped in @skips { skipped == monday } { result == 0 } else { result == @cartons }
 
   if @skips.has(monday) { 0 } else { @cartons }
 }
@@ -82,6 +82,14 @@ pub fn State.open_week(self, now: Moment) -> Date {
   this_week = @flock.today(now).monday()
   latest = @weeks.all().reversed().limit(1).keys().first() else return this_week
   if latest < this_week { this_week } else { calendar.days_after(latest, 7) }
+}
+
+// Whether the reader's household is on the round, and asks for just so many cartons that week.
+pub fn State.has_ordered(self, reader: private_rows.Reader, monday: Date, count: Int) -> Bool {
+  @households.get(reader.owner)?.status == :on_round
+    and @orders.get(reader.owner) is some(stored)
+    and stored.read(reader) is some(order)
+    and order.asked(monday) == count
 }
 
 pub const database = saved_state.Database<State>.new()
@@ -147,5 +155,37 @@ pub State is saved_state.Stored {
       )
     kept_fixed = tx.keeps_rule("a confirmed week stays fixed", stays_fixed)
     proved require kept_fixed
+
+    in_its_time = weeks.all_changes(before.weeks, (monday, _, _) => {
+      is_keeper and monday == before.flock.today(tx.now).monday()
+    })
+
+    kept_time = tx.keeps_rule("only a keeper confirms a week, and only while it lasts", in_its_time)
+    proved require kept_time
+
+    // A Share can't hold more than it asks for, and isn't short if it asks for none. So this
+    // means that nobody gets more than their order, and that no skipped week counts as short.
+    follows_orders = shares.all_changes(before.shares, (key, _, later) => {
+      stored = later else return true
+      reader = private_rows.read_as(stored.owner)
+      stored.read(reader) is some(share) and before.has_ordered(reader, key.0, share.request.asked)
+    })
+
+    kept_to_orders =
+      tx.keeps_rule("a share is for what its household ordered that week", follows_orders)
+    proved require kept_to_orders
+
+    adds_up = weeks.all_changes(before.weeks, (monday, _, later) => {
+      var asked = 0, got = 0
+      for stored in shares.all().under(monday).values() {
+        share = stored.read(private_rows.read_as(stored.owner)) else never
+        asked += share.request.asked
+        got += share.got
+      }
+
+      got == min(asked, later?.on_hand else 0)
+    })
+
+    tx.guard_rule("no carton is made up, or held back while someone is short", adds_up)
   }
 }

@@ -4,13 +4,15 @@
 const this_week = time.date(Moment.epoch()).monday()
 const last_week = calendar.days_after(this_week, -7)
 
-// Ann is on the round, and so is Gran, who has no account. Bo is waiting.
+// Ann is on the round, and so is Gran, who has no account. Bo is waiting, and Di skips this week.
 fn sample_state() -> State {
   var sample = State {}
   sample.households.insert("ann", household(:on_round))
   sample.households.insert("bo", household(:waiting))
   sample.households.insert("gran", Household { ..household(:on_round), has_account: false })
   for id in ["ann", "bo", "gran"] { set_order(edit sample, id, 2) }
+  sample.households.insert("di", household(:on_round))
+  sample.orders.insert("di", Private("di", Order { cartons: 2, skips: [this_week] }))
   confirm(edit sample, last_week, [("ann", 2, 1), ("gran", 2, 1)])
   sample
 }
@@ -87,4 +89,25 @@ test "a confirmed week stays fixed" {
   expect not is_allowed("keeper", db => db.shares.remove((last_week, 1)))
   expect not is_allowed("keeper", db => db.shares.put((last_week, each(1, 3)), share("ann", 2, 2)))
   expect not is_allowed("keeper", db => db.shares.put((this_week, 1), share("ann", 2, 0)))
+}
+
+test "only a keeper confirms a week, and only while it lasts" {
+  expect not is_allowed("ann", db => confirm(edit db, this_week, [("ann", 2, 1), ("gran", 2, 1)]))
+  monday = calendar.days_after(this_week, each(-14, 1, 7))
+  expect not is_allowed("keeper", db => confirm(edit db, monday, [("ann", 2, 1), ("gran", 2, 1)]))
+}
+
+test "a share is for what its household ordered that week" {
+  expect is_allowed("keeper", db => confirm(edit db, this_week, [("ann", 2, 2), ("di", 0, 0)]))
+  expect not is_allowed("keeper", db => confirm(edit db, this_week, [("ann", 2, 2), ("di", 2, 0)]))
+  expect not is_allowed("keeper", db => confirm(edit db, this_week, [("ann", 3, 3)], on_hand: 3))
+  expect not is_allowed("keeper", db => confirm(edit db, this_week, [("bo", 2, 2)]))
+}
+
+test "no carton is made up, or held back while someone is short" {
+  on_hand: Stock = each(1, 3)
+  expect not is_allowed(
+    "keeper",
+    db => confirm(edit db, this_week, [("ann", 2, 1), ("gran", 2, 1)], on_hand),
+  )
 }
