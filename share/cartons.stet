@@ -4,6 +4,6 @@ pub const max_order = 12
 
 pub type Cartons = Int where 0 <= it <= max_order, "Choose from 0 to 12 cartons."
 
-pub type Stock = Int where 0 <= it <= 9_999, "Enter a whole number of cartons, from 0 to 9,999."
+pub type Stock = Int where 0 <= it <= 9_999, "Enter the cartons on hand, from 0 to 9,999."
 
 pub fn in_cartons(count: Int) -> Text { count.with_noun("carton", "cartons") }

@@ -85,3 +85,10 @@ spec fn is_fair(ahead: Share, behind: Share) -> Bool {
   (ahead.got == ahead.request.asked or ahead.got >= behind.got)
     and (behind.got == behind.request.asked or behind.got >= ahead.got - 1)
 }
+
+pub data Totals { asked: Int, dealt: Int, short: Int, spare: Int }
+
+pub fn Totals.new(shares: [Share], on_hand: Int) -> Totals {
+  (asked, dealt) = (shares.sum(share => share.request.asked), shares.sum(share => share.got))
+  Totals { asked, dealt, short: asked - dealt, spare: on_hand - dealt }
+}

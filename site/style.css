@@ -3,10 +3,17 @@
 @palette { color: #b45f12; gray: warm }
 
 :root {
-  --radius: 0.75rem;
+  --radius: 0.625rem;
+  --font-size: 1rem;
+  --spacing: 4.5px;
   --font-heading: "Iowan Old Style", Charter, Georgia, serif;
   --straw: light-dark(#fdf3dc, #33291a);
+  --shell: light-dark(#f3e0c2, #4a3a26);
+  --yolk: #e59a2b;
 }
+
+h2 { font-family: var(--font-heading); font-size: 1.375rem }
+.alert { max-width: none }
 
 /* Signing in */
 .doorstep { max-width: 27rem }
@@ -26,9 +33,10 @@ fieldset[name=code] { display: contents }
 .alone { width: 100%; max-width: 28rem; margin-inline: auto }
 
 /* The weeks to come */
-.planner { display: grid; grid-template-columns: repeat(auto-fill, minmax(8.25rem, 1fr)); gap: 0.5rem }
+.planner { display: grid; grid-template-columns: repeat(auto-fill, minmax(max(8.5rem, 21%), 1fr)); gap: 0.5rem }
 .planner button {
   display: grid;
+  justify-content: start;
   gap: 0.125rem;
   padding: 0.625rem 0.75rem;
   border: 1px solid var(--border);
@@ -42,4 +50,47 @@ fieldset[name=code] { display: contents }
   border: 1px dashed var(--muted-foreground);
   background: none;
   color: var(--muted-foreground);
+}
+
+/* Cartons: plain when they're only wanted, filled when dealt, and dashed when missed */
+.cartons { display: inline-flex; flex-wrap: wrap; gap: 0.25rem }
+.carton { width: var(--carton-width, 2.25rem); height: auto; fill: none; stroke: var(--muted-foreground); stroke-linejoin: round }
+.carton.dealt { stroke: light-dark(#7a4a1d, #1c1410) }
+.carton.dealt .eggs { fill: #f6d7a8 }
+.carton.dealt .tray { fill: var(--yolk) }
+.carton.missing { stroke: var(--destructive); stroke-dasharray: 2 2 }
+
+/* The line */
+.line a, .roster a { color: inherit; font-weight: 600; text-decoration: none }
+.line a:hover, .roster a:hover { text-decoration: underline }
+.line > li > * { align-self: center }
+.line .skipping { color: var(--muted-foreground) }
+.place {
+  display: grid;
+  flex: none;
+  place-items: center;
+  width: 2rem;
+  height: 2.5rem;
+  border-radius: 50% / 60% 60% 40% 40%;
+  background: var(--shell);
+  font-weight: 600;
+}
+.portion { display: flex; align-items: center; gap: 0.75rem; margin-inline-start: auto }
+.portion .cartons { justify-content: end }
+.portion strong { flex: none; min-width: 4rem; text-align: end; font-variant-numeric: tabular-nums }
+
+/* The week's count */
+.counter { display: flex; flex-flow: row wrap; align-items: center; gap: 1rem 2.5rem; max-width: none; background: var(--straw) }
+.counter > p, .counter > .figures { flex: 1 1 16rem }
+.counter > button { align-self: center }
+.counter > [role=alert] { flex-basis: 100% }
+.stock { display: grid; gap: 0.375rem }
+.stock input { width: 6rem; height: 3rem; font: 600 1.75rem var(--font-heading); text-align: center }
+.figures { display: grid; grid-template-columns: repeat(4, 1fr); gap: 1rem; margin: 0 }
+.figures dt { color: var(--muted-foreground) }
+.figures dd { margin: 0; font: 600 1.75rem var(--font-heading) }
+
+@media (max-width: 40rem) {
+  .portion { --carton-width: 1.5rem; flex-direction: column-reverse; align-items: end; gap: 0; max-width: 7rem }
+  .counter > button { width: 100% }
 }

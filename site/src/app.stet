@@ -4,6 +4,7 @@ import calls { CallError }
 import site
 import ./layout { Doorstep }
 import ./account_screen
+import ./deal_screen
 import ./flock_screen
 import ./household_screens
 import ./people_screen

@@ -1,4 +1,6 @@
 // One household's screen, as it sees it and as a keeper does.
+import router
+import ../../src/account
 import ../../src/overview { Overview }
 import ./layout { Shell }
 import ./order_forms { JoinForm, StandingOrder }
@@ -6,8 +8,19 @@ import ./planner { Planner }
 
 view OwnHouseholdScreen() at "/" in Shell {
   live own = await Server.overview.mine()
+  live is_keeper = await Server.account.is_staff()
 
-  if @own is some(household) { <Household household={household}/> } else { <JoinForm/> }
+  task go_to_the_week {
+    run while @is_keeper and @own is none
+
+    router.replace("/week")
+  }
+
+  if @own is some(household) {
+    <Household household={household}/>
+  } else if not @is_keeper {
+    <JoinForm/>
+  }
 }
 
 view HouseholdScreen(id: Text) at "/households/{id}" in Shell {

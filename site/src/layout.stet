@@ -6,6 +6,7 @@ import widgets/dialog
 import widgets/toasts
 import ../../src/account
 import ../../src/flock
+import ../../src/overview
 import ./sign_in { SignInAgain }
 
 // Goes around every screen.
@@ -37,6 +38,7 @@ pub view Shell(children: view()) in Layout {
   live name = await Server.account.my_name()
   live is_keeper = await Server.account.is_staff()
   live flock_name = await Server.flock.name()
+  live own = await Server.overview.mine()
 
   task live { await Server.follow_changes() }
 
@@ -45,8 +47,12 @@ pub view Shell(children: view()) in Layout {
       <a class="brand" href="/"><Icon name={icons.egg}/>{@flock_name}</a>
       if @is_keeper {
         <nav>
+          <NavLink to="week"><Icon name={icons.egg}/>"This week"</NavLink>
           <NavLink to="households"><Icon name={icons.house}/>"Households"</NavLink>
           <NavLink to="flock"><Icon name={icons.bird}/>"Flock"</NavLink>
+          if @own is not none {
+            <NavLink to=""><Icon name={icons.shopping_basket}/>"My eggs"</NavLink>
+          }
         </nav>
       }
       <div class="row">
@@ -61,7 +67,7 @@ pub view Shell(children: view()) in Layout {
 }
 
 view NavLink(to: Str, children: view()) {
-  <a href="/{to}" aria-current={if router.segments().first() == to { "page" }}>
+  <a href="/{to}" aria-current={if (router.segments().first() else "") == to { "page" }}>
     children()
   </a>
 }

@@ -48,7 +48,7 @@ view Group(status: Status, entries: List<Entry>, accounts: List<Person>) {
   if not entries.is_empty() {
     <div class="card stack {status.name}">
       <h2>"{heading(status)} ({entries.size})"</h2>
-      <ul class="list">
+      <ul class="list roster">
         for entry in entries {
           <EntryRow entry={entry} email={accounts.first_where(it => it.id == entry.id)?.email}/>
         }

@@ -1,0 +1,108 @@
+// Where the keeper enters the cartons on hand, sees how they'd be dealt, and confirms the week.
+import calls
+import icons { Icon }
+import widgets/dialog
+import ../../share/cartons { Stock, in_cartons }
+import ../../share/dealing { Request, Totals }
+import ../../src/roster
+import ../../src/round { Sheet }
+import ./layout { Shell }
+import ./line_list { LineRow, Portion, WeekFigures }
+import ./words { week_name }
+
+view DealScreen() at "/week" in Shell {
+  live sheet = await Server.round.sheet()
+  live entries = await Server.roster.list()
+  live waiting = @entries.count(entry => entry.status == :waiting)
+
+  <title>"This week"</title>
+  if @waiting > 0 {
+    <p class="alert primary">
+      <a href="/households">
+        "{@waiting.with_noun("household is", "households are")} waiting to join"
+      </a>
+    </p>
+  }
+  <Dealer sheet={@sheet} key={@sheet.monday}/>
+}
+
+view Dealer(sheet: Sheet) {
+  var on_hand: Stock? = none
+  var first_drawn = sheet.line
+  live decision = calls.deciding_on(sheet)
+  live shares = dealing.deal(sheet.line, @on_hand else 0)
+
+  fn confirm() {
+    count = @on_hand else fail calls.invalid("Enter the cartons on hand, from 0 to 9,999.")
+    detail = "{outcome(Totals(@shares, count))} A confirmed week can't be changed."
+    if await dialog.confirm("Confirm {week_name(sheet.monday)}?", detail, accept: "Confirm") {
+      await Server.round.confirm(@decision.seen, count)
+    }
+  }
+
+  <hgroup><h1>"This week's eggs"</h1><p>"{week_name(sheet.monday)} · not confirmed yet"</p></hgroup>
+  <form class="card counter" on.submit={await confirm()}>
+    <StockField on_hand={edit @on_hand}/>
+    if @on_hand is some(count) {
+      <WeekFigures totals={Totals(@shares, count)}/>
+    } else {
+      <p>
+        <strong>"{in_cartons(Totals(@shares, 0).asked)} ordered. "</strong>
+        "Enter what the hens have laid to see how it's dealt."
+      </p>
+    }
+    <button class="primary">"Confirm the week"</button>
+  </form>
+
+  <hgroup>
+    <h2>"The line"</h2>
+    <p>
+      "Whoever has missed most is in front. Each gets one carton in turn, and then it goes round again."
+    </p>
+  </hgroup>
+  if @shares.is_empty() {
+    <p class="empty">"Nobody is on the round yet." <a href="/households">"Add a household"</a></p>
+  }
+  <ol class="list line">
+    for index, share in @shares key share.request.id {
+      <LineRow place={index + 1} request={share.request}>
+        if not @first_drawn.has(share.request) { <span class="badge warning">"Just changed"</span> }
+        <Portion asked={share.request.asked} got={@on_hand.map(_ => Int(share.got))}/>
+      </LineRow>
+    }
+  </ol>
+}
+
+view StockField(edit on_hand: Stock?) {
+  fn step(by: Int) {
+    @on_hand = Stock.of((@on_hand else 0) + by) else @on_hand else 0
+  }
+
+  <div class="stock">
+    <label for="on-hand">"Cartons on hand"</label>
+    <div class="row">
+      <button type="button" class="icon" aria-label="One fewer" on.click={step(-1)}>
+        <Icon name={icons.minus}/>
+      </button>
+      <input
+        id="on-hand"
+        inputmode="numeric"
+        autocomplete="off"
+        data-never-store=""
+        value={edit @on_hand}
+      />
+      <button type="button" class="icon" aria-label="One more" on.click={step(1)}>
+        <Icon name={icons.plus}/>
+      </button>
+    </div>
+  </div>
+}
+
+fn outcome(totals: Totals) -> Text {
+  dealt: Text = "You'll deal {in_cartons(totals.dealt)}"
+  if totals.short == 0 {
+    "{dealt}, which fills every order."
+  } else {
+    "{dealt}, which is {totals.short} short."
+  }
+}
