@@ -78,6 +78,8 @@ fieldset[name=code] { display: contents }
 .portion { display: flex; align-items: center; gap: 0.75rem; margin-inline-start: auto }
 .portion .cartons { justify-content: end }
 .portion strong { flex: none; min-width: 4rem; text-align: end; font-variant-numeric: tabular-nums }
+.tick { display: grid; flex: none; place-items: center end; width: 2.25rem }
+.tick input { width: 1.5rem; height: 1.5rem }
 
 /* The week's count */
 .counter { display: flex; flex-flow: row wrap; align-items: center; gap: 1rem 2.5rem; max-width: none; background: var(--straw) }

@@ -4,7 +4,7 @@ import calls
 import time { Date }
 import server/backend { Staff, User }
 import server/private_rows { Private }
-import ../share/dealing { Request }
+import ../share/dealing { Request, Share }
 import ./roles { Role }
 import ./state { Household, Order, State }
 
@@ -51,6 +51,11 @@ pub fn all_households(db: State, _keeper: Staff) -> List<(Text, Household)> {
 }
 
 pub fn line(db: State, _keeper: Staff, monday: Date) -> List<Request> { whole_line(db, monday) }
+
+// They're in the order of that week's line.
+pub fn shares_of_week(db: State, _keeper: Staff, monday: Date) -> List<Share> {
+  db.shares.all().under(monday).values().map(stored => copy unseal(stored.owner, stored))
+}
 
 // ## Reading private rows
 // These test nobody, so they mustn't be made `pub`.

@@ -58,6 +58,7 @@ fn set_up_users(name: Str) -> Customer {
       "/_calls/people/*",
       "/_calls/roster/*",
       "/_calls/round/*",
+      "/_calls/history/*",
       "/_calls/flock/* except /_calls/flock/name",
     ],
     refused: [(signed_out, "/_calls/account/my_name"), (clerk, only_for_admins)],

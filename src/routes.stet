@@ -4,6 +4,7 @@ import server/http
 import ./account
 import ./account_mail
 import ./flock
+import ./history
 import ./households
 import ./overview
 import ./people
@@ -23,6 +24,7 @@ pub fn config() -> http.Config {
 pub fn add(edit router: backend.Router) {
   account.add_routes(edit router)
   flock.add_routes(edit router)
+  history.add_routes(edit router)
   households.add_routes(edit router)
   overview.add_routes(edit router)
   people.add_routes(edit router)

@@ -73,15 +73,23 @@ pub type State {
   // By week, and then by place in line. Each is owned by its household.
   pub shares: store.Table<(Date, Int), Private<Share>, store.InMemory, ShareIndexes> =
     store.Table(),
+
+  // Whether each share has been picked up, under the same key.
+  pub collected: store.Table<(Date, Int), Bool> = store.Table(),
 }
 
 pub State is store.Tables
 
-// The next week to be dealt, which is this one until it's confirmed.
+// This week, if it has been confirmed. After a change of time zone, it may be the one ahead.
+pub fn State.settled_week(self, now: Moment) -> Date? {
+  latest = try @weeks.all().reversed().limit(1).keys().first()
+  if latest >= @flock.today(now).monday() { latest } else { none }
+}
+
+// The next week to be dealt.
 pub fn State.open_week(self, now: Moment) -> Date {
-  this_week = @flock.today(now).monday()
-  latest = @weeks.all().reversed().limit(1).keys().first() else return this_week
-  if latest < this_week { this_week } else { calendar.days_after(latest, 7) }
+  settled = @settled_week(now) else return @flock.today(now).monday()
+  calendar.days_after(settled, 7)
 }
 
 // Whether the reader's household is on the round, and asks for just so many cartons that week.
@@ -112,7 +120,7 @@ pub State is saved_state.Stored {
   // This runs after every change, whichever mutation, job or sign-up made it. If a rule is broken,
   // nothing is saved. A `proved require` also shows that no change can break it.
   fn rules(before: State, after: State, edit tx: saved_state.Tx) {
-    State { flock, names, households, orders, weeks, shares } = after
+    State { flock, names, households, orders, weeks, shares, collected } = after
 
     is_keeper = tx.role >= Role.staff.rank()
 
@@ -187,5 +195,9 @@ pub State is saved_state.Stored {
     })
 
     tx.guard_rule("no carton is made up, or held back while someone is short", adds_up)
+
+    by_keeper = collected.all_changes(before.collected, (_, _, _) => is_keeper)
+    kept_ticks = tx.keeps_rule("only a keeper ticks off a share", by_keeper)
+    proved require kept_ticks
   }
 }

@@ -111,3 +111,8 @@ test "no carton is made up, or held back while someone is short" {
     db => confirm(edit db, this_week, [("ann", 2, 1), ("gran", 2, 1)], on_hand),
   )
 }
+
+test "only a keeper ticks off a share" {
+  expect is_allowed("keeper", db => db.collected.put((last_week, 1), true))
+  expect not is_allowed("ann", db => db.collected.put((last_week, 1), true))
+}

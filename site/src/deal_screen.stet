@@ -4,14 +4,17 @@ import icons { Icon }
 import widgets/dialog
 import ../../share/cartons { Stock, in_cartons }
 import ../../share/dealing { Request, Totals }
+import ../../src/history
 import ../../src/roster
 import ../../src/round { Sheet }
+import ./confirmed_week { PackingList }
 import ./layout { Shell }
 import ./line_list { LineRow, Portion, WeekFigures }
 import ./words { week_name }
 
 view DealScreen() at "/week" in Shell {
   live sheet = await Server.round.sheet()
+  live confirmed = await Server.history.current()
   live entries = await Server.roster.list()
   live waiting = @entries.count(entry => entry.status == :waiting)
 
@@ -23,7 +26,27 @@ view DealScreen() at "/week" in Shell {
       </a>
     </p>
   }
-  <Dealer sheet={@sheet} key={@sheet.monday}/>
+  if @confirmed is some(week) {
+    <PackingList week={week}/>
+    <NextLine sheet={@sheet}/>
+  } else {
+    <Dealer sheet={@sheet} key={@sheet.monday}/>
+  }
+}
+
+view NextLine(sheet: Sheet) {
+  <section>
+    <hgroup>
+      <h2>"The line for {week_name(sheet.monday)}"</h2><p>"You can deal that week from Monday."</p>
+    </hgroup>
+    <ol class="list line next">
+      for index, request in sheet.line {
+        <LineRow place={index + 1} request={request}>
+          <Portion asked={request.asked} got={none}/>
+        </LineRow>
+      }
+    </ol>
+  </section>
 }
 
 view Dealer(sheet: Sheet) {

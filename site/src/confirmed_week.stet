@@ -1,0 +1,47 @@
+// A confirmed week, which is the keeper's list to pack from and tick off.
+import icons { Icon }
+import time { Date }
+import ../../src/history { ConfirmedWeek, Parcel }
+import ./line_list { LineRow, Portion, WeekFigures }
+import ./words { week_name }
+
+pub view PackingList(week: ConfirmedWeek) {
+  live packed = week.parcels.count(parcel => parcel.got > 0)
+  live collected = week.parcels.count(parcel => parcel.is_collected)
+
+  <header>
+    <h1>"{week_name(week.monday)}"</h1>
+    <span class="badge success"><Icon name={icons.lock}/>"Confirmed"</span>
+  </header>
+  <div class="card counter"><WeekFigures totals={week.totals}/></div>
+  <hgroup>
+    <h2>"Who gets what"</h2>
+    if @packed > 0 {
+      <p>"Collected by {@collected} of {@packed.with_noun("household", "households")}"</p>
+    }
+  </hgroup>
+  <ol class="list line packing">
+    for parcel in week.parcels { <ParcelRow monday={week.monday} parcel={parcel}/> }
+  </ol>
+}
+
+view ParcelRow(monday: Date, parcel: Parcel) {
+  live request = parcel.request
+  live is_collected =
+    Server.history.set_collected.pending_for(parcel.place)?.is_collected else parcel.is_collected
+
+  <LineRow place={parcel.place} request={@request}>
+    <Portion asked={@request.asked} got={parcel.got}/>
+    <span class="tick">
+      if parcel.got > 0 {
+        <input
+          type="checkbox"
+          title="Collected"
+          aria-label="Collected by {@request.name}"
+          checked={@is_collected}
+          on.change={Server.history.set_collected(parcel.place, monday, checked)}
+        />
+      }
+    </span>
+  </LineRow>
+}

@@ -1,0 +1,40 @@
+// The confirmed weeks, as a keeper sees them.
+import calls
+import time { Date }
+import server/backend { Now, Staff }
+import ../share/dealing { Request, Totals }
+import ./access
+import ./state { State }
+
+pub data ConfirmedWeek { monday: Date, totals: Totals, parcels: List<Parcel> }
+pub data Parcel { key place: Int, request: Request, got: Int, is_collected: Bool }
+
+fn ConfirmedWeek.new(db: State, keeper: Staff, monday: Date) -> ConfirmedWeek {
+  saved = db.weeks.get(monday) else fail calls.not_found("That week hasn't been confirmed.")
+  shares = access.shares_of_week(db, keeper, monday)
+  parcels = List.filled_by(shares.size, index => {
+    (place, share) = (index + 1, shares[index])
+    is_collected = db.collected.get((monday, place)) == true
+    Parcel { place, request: share.request, got: share.got, is_collected }
+  })
+
+  ConfirmedWeek { monday, totals: Totals(shares, saved.on_hand), parcels }
+}
+
+// Gives none while this week is still to be dealt.
+export query current(keeper: Staff, db: State, now: Now) -> ConfirmedWeek? {
+  ConfirmedWeek(db, keeper, try db.settled_week(now))
+}
+
+// A tick is kept beside the week, and changes nobody's share or place.
+export mutation set_collected(
+  keeper: Staff,
+  edit db: State,
+  place: Int,
+  monday: Date,
+  is_collected: Bool,
+) {
+  parcel = ConfirmedWeek(db, keeper, monday).parcels.first_where(it => it.place == place)
+  if (parcel?.got else 0) == 0 { fail calls.not_found("There's nothing to collect.") }
+  db.collected.put((monday, place), is_collected)
+}
