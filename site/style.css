@@ -92,6 +92,18 @@ fieldset[name=code] { display: contents }
 .figures dt { color: var(--muted-foreground) }
 .figures dd { margin: 0; font: 600 1.75rem var(--font-heading) }
 
+/* A household's share and place */
+.hero { --carton-width: 3.5rem; --gap: 0.75rem }
+.hero h2 { color: var(--muted-foreground); font: 600 1rem var(--font-sans) }
+.share { background: var(--straw) }
+.headline { font: 600 2.25rem/1.1 var(--font-heading) }
+.pickup { display: flex; gap: 0.5rem; font-weight: 600; white-space: pre-line }
+.pickup svg { flex: none; margin-top: 0.2em }
+.queue { display: flex; flex-wrap: wrap; align-items: end; gap: 0.375rem }
+.queue svg { width: 2.5rem; height: 2.5rem; color: var(--primary-text) }
+.queue .place:not(.own) { width: 1.375rem; height: 1.75rem }
+.queue .own { background: var(--yolk); color: #2b1a08 }
+
 @media (max-width: 40rem) {
   .portion { --carton-width: 1.5rem; flex-direction: column-reverse; align-items: end; gap: 0; max-width: 7rem }
   .counter > button { width: 100% }

@@ -24,6 +24,29 @@ pub fn order(db: State, user: User, id: Str) -> Order {
   unseal(id, db.orders.get(id) else fail no_such_household())
 }
 
+// Each is with its week's Monday, and the oldest is first.
+pub fn past_shares(db: State, user: User, id: Str) -> List<(Date, Share)> {
+  claim if succeeds { id == user.id or user.role >= Role.staff.rank() }
+
+  if not may_see(user, id) { fail no_such_household() }
+  db.shares
+    .all_with_key(it => it.household, id)
+    .map(row => (row.key().0, copy unseal(id, row.value())))
+}
+
+pub data Place { number: Int, out_of: Int }
+
+// This is all that a household learns of the line. It counts those who are skipping too, so it
+// doesn't give away that anyone is.
+pub fn place(db: State, user: User, id: Str, monday: Date) -> Place? {
+  claim if succeeds { id == user.id or user.role >= Role.staff.rank() }
+
+  if household(db, user, id).status != :on_round { return none }
+  requests = whole_line(db, monday)
+  index = try requests.find_where(request => request.id == id)
+  Place { number: index + 1, out_of: requests.size }
+}
+
 pub fn household_to_change(db: State, user: User, id: Str) -> Household {
   found = household(db, user, id)
   if not may_change(user, id, found) {
@@ -75,12 +98,12 @@ fn whole_line(db: State, monday: Date) -> List<Request> {
 
 fn request_of(db: State, id: Str, member: Household, monday: Date) -> Request {
   standing = unseal(id, db.orders.get(id) else panic("a household is saved with its order"))
-  past_shares = db.shares.all_with_key(it => it.household, id)
+  shares = db.shares.all_with_key(it => it.household, id)
   Request {
     id,
     name: member.name,
     number: member.number,
-    missed: past_shares.map(row => Int(unseal(id, row.value()).short())).sum(),
+    missed: shares.map(row => Int(unseal(id, row.value()).short())).sum(),
     asked: standing.asked(monday),
     revision: standing.revision,
   }

@@ -14,6 +14,7 @@ test "each route keeps users apart" with scenarios {
   access_test.run(play, set_up_users, [
     :shared("/_calls/account/join"),
     :shared("/_calls/reset/*"),
+    :shared_reply("/_calls/overview/my_place"),  // A place in line counts the other households.
   ])
 }
 
@@ -59,6 +60,7 @@ fn set_up_users(name: Str) -> Customer {
       "/_calls/roster/*",
       "/_calls/round/*",
       "/_calls/history/*",
+      "/_calls/overview/place_of",
       "/_calls/flock/* except /_calls/flock/name",
     ],
     refused: [(signed_out, "/_calls/account/my_name"), (clerk, only_for_admins)],

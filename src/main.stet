@@ -20,6 +20,8 @@ import ./state { database }
 // Only these can look inside a private row.
 claim never uses private_rows.read_as except [
   access.order,
+  access.past_shares,
+  access.place,
   access.line,
   access.shares_of_week,
   state.State.rules,

@@ -1,20 +1,31 @@
 // All that's shown about one household, to itself or to a keeper.
+import fields
 import time { Date }
-import server/backend { Now, User }
+import server/backend { Now, Staff, User }
 import ../share/calendar
 import ./access
 import ./households { Details, Status }
 import ./state { State }
+
+pub type Place = access.Place
 
 pub data Overview {
   id: Text,
   details: Details,
   status: Status,
   may_change: Bool,
+  pickup: Text,
+  settled_week: Date?,  // This week, once it's confirmed.
   planned: List<PlannedWeek>,
+  past: List<PastShare>,
 }
 
 pub data PlannedWeek { key monday: Date, is_skipped: Bool }
+pub data PastShare { monday: Date, asked: Int, got: Int, short: Int }
+
+pub PastShare is fields.Fields
+
+export query has_own(user: User, db: State) -> Bool { access.own_household(db, user) is not none }
 
 // Gives none until the user has asked to join the round.
 export query mine(user: User, db: State, now: Now) -> Overview? {
@@ -26,14 +37,34 @@ export query of(user: User, db: State, now: Now, id: Text) -> Overview {
   Overview(db, user, now, id)
 }
 
+// A place depends on other households, so it's kept out of the Overview, which mustn't.
+export query my_place(user: User, db: State, now: Now) -> Place? {
+  if access.own_household(db, user) is none { return none }
+  access.place(db, user, user.id, db.open_week(now))
+}
+
+export query place_of(keeper: Staff, db: State, now: Now, id: Text) -> Place? {
+  access.place(db, User.of_staff(keeper), id, db.open_week(now))
+}
+
 fn Overview.new(db: State, user: User, now: Moment, id: Str) -> Overview {
   (household, order) = (access.household(db, user, id), access.order(db, user, id))
+  (settled_week, open_week) = (db.settled_week(now), db.open_week(now))
+  past = access.past_shares(db, user, id).map(((monday, share)) => {
+    PastShare { monday, asked: share.request.asked, got: share.got, short: share.short() }
+  })
+
+  has_eggs = past.any(share => share.monday == settled_week and share.got > 0)
+
   Overview {
     id,
     details: Details { name: household.name, cartons: order.cartons },
     status: household.status,
     may_change: access.may_change(user, id, household),
-    planned: calendar.weeks_from(db.open_week(now))
-      .map(monday => { PlannedWeek { monday, is_skipped: order.skips.has(monday) } }),
+    pickup: if has_eggs { db.flock.pickup } else { "" },
+    settled_week,
+    planned: calendar.weeks_from(open_week)
+      .map(monday => PlannedWeek { monday, is_skipped: order.skips.has(monday) }),
+    past,
   }
 }

@@ -1,13 +1,16 @@
 // One household's screen, as it sees it and as a keeper does.
 import router
 import ../../src/account
-import ../../src/overview { Overview }
+import ../../src/overview { Overview, Place }
 import ./layout { Shell }
 import ./order_forms { JoinForm, StandingOrder }
+import ./past_shares { PastShares }
 import ./planner { Planner }
+import ./share_cards { PlaceCard, ShareCard }
 
 view OwnHouseholdScreen() at "/" in Shell {
   live own = await Server.overview.mine()
+  live place = await Server.overview.my_place()
   live is_keeper = await Server.account.is_staff()
 
   task go_to_the_week {
@@ -17,7 +20,7 @@ view OwnHouseholdScreen() at "/" in Shell {
   }
 
   if @own is some(household) {
-    <Household household={household}/>
+    <Household household={household} place={@place}/>
   } else if not @is_keeper {
     <JoinForm/>
   }
@@ -25,12 +28,13 @@ view OwnHouseholdScreen() at "/" in Shell {
 
 view HouseholdScreen(id: Text) at "/households/{id}" in Shell {
   live household = await Server.overview.of(id)
+  live place = await Server.overview.place_of(id)
 
   <title>{@household.details.name}</title>
-  <Household household={@household}/>
+  <Household household={@household} place={@place}/>
 }
 
-view Household(household: Overview) {
+view Household(household: Overview, place: Place?) {
   <h1>{household.details.name}</h1>
   match household.status {
     :waiting => <p class="alert">"Waiting for the keeper to let this household in."</p>
@@ -39,8 +43,18 @@ view Household(household: Overview) {
     </p>
     :on_round => {}
   }
+
+  // A household that has just been taken off may still have this week's share to collect.
+  if household.status == :on_round
+      or household.past.any(it => it.monday == household.settled_week) {
+    <div class="columns">
+      <ShareCard household={household}/>
+      if place is some(in_line) { <PlaceCard household={household} place={in_line}/> }
+    </div>
+  }
   <div class="columns">
     <Planner household={household}/>
     <StandingOrder household={household}/>
   </div>
+  if not household.past.is_empty() { <PastShares shares={household.past}/> }
 }

@@ -38,7 +38,7 @@ pub view Shell(children: view()) in Layout {
   live name = await Server.account.my_name()
   live is_keeper = await Server.account.is_staff()
   live flock_name = await Server.flock.name()
-  live own = await Server.overview.mine()
+  live has_household = await Server.overview.has_own()
 
   task live { await Server.follow_changes() }
 
@@ -50,7 +50,7 @@ pub view Shell(children: view()) in Layout {
           <NavLink to="week"><Icon name={icons.egg}/>"This week"</NavLink>
           <NavLink to="households"><Icon name={icons.house}/>"Households"</NavLink>
           <NavLink to="flock"><Icon name={icons.bird}/>"Flock"</NavLink>
-          if @own is not none {
+          if @has_household {
             <NavLink to=""><Icon name={icons.shopping_basket}/>"My eggs"</NavLink>
           }
         </nav>

@@ -10,9 +10,7 @@ pub view Planner(household: Overview) {
     <hgroup>
       <h2>"Weeks to come"</h2>
       if household.may_change {
-        <p>
-          "Press a week to skip it. Skipping keeps your place, and never counts as going short."
-        </p>
+        <p>"Press a week to skip it. Press again to take that back."</p>
       }
     </hgroup>
     <div class="planner">

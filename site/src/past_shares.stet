@@ -1,0 +1,28 @@
+// The table of what one household has had.
+import locale
+import extra/data_table
+import ../../src/overview { PastShare }
+
+pub view PastShares(shares: List<PastShare>) {
+  live columns = [
+    data_table.column("monday", "Week of"),
+    data_table.column("asked", "Ordered"),
+    data_table.column("got", "Got"),
+    data_table.column("short", "Missed"),
+  ]
+  live table =
+    data_table.table(shares, share => "{share.monday}", @columns, default_sort: "-monday")
+
+  <h2>"Past weeks"</h2>
+  <data_table.Table table={@table} label="Past weeks" cards={false} class="weeks">
+    view cell(share, field) {
+      match field {
+        "monday" => "{locale.date(share.monday)}"
+        "asked" if share.asked == 0 => <span class="muted">"Skipped"</span>
+        "short" if share.short > 0 => <strong class="danger">"{share.short}"</strong>
+        else => "{@table.cell_text(share, field)}"
+      }
+    }
+  </data_table.Table>
+  if shares.size > 25 { <data_table.Footer table={@table}/> }
+}
