@@ -104,6 +104,19 @@ fieldset[name=code] { display: contents }
 .queue .place:not(.own) { width: 1.375rem; height: 1.75rem }
 .queue .own { background: var(--yolk); color: #2b1a08 }
 
+/* The chart of past weeks */
+.chart { display: flex; justify-content: center; gap: min(1rem, 1.2vw); font-size: 0.8125rem; text-align: center }
+.chart > div { flex: 0 1 5rem; min-width: 0 }
+.chart small { display: block; margin-top: 0.25rem; color: var(--muted-foreground); font-size: min(0.8125rem, 2.9vw) }
+.bar { display: flex; flex-direction: column; justify-content: end; height: 13rem }
+.bar span { display: grid; flex: none; place-content: center; border-radius: 0.25rem; font-weight: 600 }
+.bar-dealt { background: var(--yolk); color: #2b1a08 }
+.bar-short { border: 1px dashed var(--destructive); color: var(--destructive) }
+.bar-spare { background: light-dark(#cfe3c0, #3d5633) }
+.legend { display: flex; gap: 1rem; padding: 0; list-style: none }
+.legend li { display: flex; align-items: center; gap: 0.375rem; margin: 0 }
+.legend i { width: 0.875rem; height: 0.875rem; border-radius: 0.2rem }
+
 @media (max-width: 40rem) {
   .portion { --carton-width: 1.5rem; flex-direction: column-reverse; align-items: end; gap: 0; max-width: 7rem }
   .counter > button { width: 100% }

@@ -2,16 +2,18 @@ import server/access_test { Customer }
 import server/scenarios { anonymous }
 import server/two_worlds
 import ./account { joined, signed_in }
+import ./history
 import ./households { reorder, skip_week }
-import ./main { play }
+import ./main { pass_weeks, play, week }
 import ./people { invited }
 import ./roster { regular }
+import ./round { confirm_week }
 
 // This fails if a user can see or change what's another's, or use what's only for staff. It finds
 // each export by itself.
 test "each route keeps users apart" with scenarios {
   set_time_limit(5m)
-  access_test.run(play, set_up_users, [
+  access_test.run(play_after_a_week, set_up_users, [
     :shared("/_calls/account/join"),
     :shared("/_calls/reset/*"),
     :shared_reply("/_calls/overview/my_place"),  // A place in line counts the other households.
@@ -43,12 +45,23 @@ const only_for_admins = """
   /_calls/people/set_disabled
   """
 
+fn play_after_a_week(scene: fn()) {
+  play(() => {
+    keeper = signed_in("admin")
+    _ = keeper.send(Server.roster.add("Gran", 2))
+    confirm_week(keeper, 1)
+    pass_weeks(1)
+    scene()
+  })
+}
+
 // This is called for each of two users, on one server. If the test can't make an export work, it
 // prints a line to add here, and a release waits for that.
 fn set_up_users(name: Str) -> Customer {
   (signed_out, admin) = (joined("old-{name}"), signed_in("admin"))
   (user, id) = regular(admin, name, 2)
   user.send(skip_week(id, 3))
+  _ = admin.send(Server.history.week_of(week(0)))
   expect signed_out.post("/_calls/sign_out", "").status() == 204
   ((clerk, _), (leaver, leaver_id)) =
     (invited("clerk-{name}", :staff), invited("left-{name}", :staff))

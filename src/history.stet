@@ -1,5 +1,6 @@
 // The confirmed weeks, as a keeper sees them.
 import calls
+import fields
 import time { Date }
 import server/backend { Now, Staff }
 import ../share/dealing { Request, Totals }
@@ -24,6 +25,23 @@ fn ConfirmedWeek.new(db: State, keeper: Staff, monday: Date) -> ConfirmedWeek {
 // Gives none while this week is still to be dealt.
 export query current(keeper: Staff, db: State, now: Now) -> ConfirmedWeek? {
   ConfirmedWeek(db, keeper, try db.settled_week(now))
+}
+
+export query week_of(keeper: Staff, db: State, monday: Date) -> ConfirmedWeek {
+  ConfirmedWeek(db, keeper, monday)
+}
+
+pub data WeekSummary { monday: Date, asked: Int, dealt: Int, short: Int, spare: Int }
+
+pub WeekSummary is fields.Fields
+
+// The oldest is first.
+export query summaries(keeper: Staff, db: State) -> List<WeekSummary> {
+  db.weeks.all().to_list().map(((monday, week)) => {
+    Totals { asked, dealt, short, spare } =
+      Totals(access.shares_of_week(db, keeper, monday), week.on_hand)
+    WeekSummary { monday, asked, dealt, short, spare }
+  })
 }
 
 // A tick is kept beside the week, and changes nobody's share or place.

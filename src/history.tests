@@ -2,7 +2,7 @@ import test_tabs { css }
 import server/scenarios
 import ./account { signed_in }
 import ./households { reorder }
-import ./main { play, week }
+import ./main { pass_weeks, play, week }
 import ./roster { regular }
 import ./round { confirm_week }
 
@@ -44,5 +44,31 @@ test "the keeper ticks off the households that had something to collect" with te
     expect keeper.send(Server.history.set_collected(3, week(0), true)) fails e
       and e.message == "There's nothing to collect."
     expect ann.send(Server.history.set_collected(1, week(0), true)) fails e and e.kind is :forbidden
+  })
+}
+
+test "the history has each confirmed week in a chart and a table" with test_tabs {
+  play(() => {
+    keeper = signed_in("admin")
+    at_first = keeper.open_tab("/history")
+    expect at_first.is_visible("Each week that you confirm will be kept here.")
+    at_first.close()
+    _ = (regular(keeper, "ann", 3), regular(keeper, "bo", 4))
+    confirm_week(keeper, 10)
+    pass_weeks(2)
+    confirm_week(keeper, 5)
+
+    tab = keeper.open_tab("/history")
+    expect tab.texts(css("td")).chunks(5).map(row => row.join(" | "))
+      == ["Mar 15, 2027 | 7 | 5 | 2 | 0", "Mar 1, 2027 | 7 | 7 | 0 | 3"]
+    expect tab.texts(css(".chart small")) == ["Mar 1", "Mar 15"]
+    expect tab.texts(css(".bar .bar-dealt")) == ["7", "5"]
+    expect tab.attribute(css(".bar .bar-spare"), "style") == "height: 30%;"
+    expect tab.attribute(css(".bar .bar-short"), "style") == "height: 20%;"
+
+    tab.click("Mar 1, 2027")
+    expect tab.texts(css(".portion")) == ["3 of 3", "4 of 4"]
+    tab.visit("/history/2027-03-08")
+    expect tab.is_visible("That week hasn't been confirmed.")
   })
 }

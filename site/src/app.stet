@@ -6,6 +6,7 @@ import ./layout { Doorstep }
 import ./account_screen
 import ./deal_screen
 import ./flock_screen
+import ./history_screens
 import ./household_screens
 import ./people_screen
 import ./reset_screens

@@ -14,7 +14,7 @@ pub view PastShares(shares: List<PastShare>) {
     data_table.table(shares, share => "{share.monday}", @columns, default_sort: "-monday")
 
   <h2>"Past weeks"</h2>
-  <data_table.Table table={@table} label="Past weeks" cards={false} class="weeks">
+  <data_table.Table table={@table} label="Past weeks" cards={false}>
     view cell(share, field) {
       match field {
         "monday" => "{locale.date(share.monday)}"
@@ -24,5 +24,5 @@ pub view PastShares(shares: List<PastShare>) {
       }
     }
   </data_table.Table>
-  if shares.size > 25 { <data_table.Footer table={@table}/> }
+  if shares.size > data_table.Query {}.page_size { <data_table.Footer table={@table}/> }
 }

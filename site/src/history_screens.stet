@@ -1,0 +1,50 @@
+// The keeper's record of confirmed weeks.
+import locale
+import time { Date }
+import extra/data_table
+import ../../src/history { WeekSummary }
+import ./confirmed_week { PackingList }
+import ./laying_chart { LayingChart }
+import ./layout { Shell }
+
+view HistoryScreen() at "/history" in Shell {
+  live weeks = await Server.history.summaries()
+
+  <title>"History"</title>
+  <h1>"History"</h1>
+  if @weeks.is_empty() {
+    <p class="empty">"Each week that you confirm will be kept here."</p>
+  } else {
+    <LayingChart weeks={@weeks}/>
+    <WeeksTable weeks={@weeks}/>
+  }
+}
+
+view PastWeekScreen(monday: Date) at "/history/{monday}" in Shell {
+  live week = await Server.history.week_of(monday)
+
+  <title>"Week of {locale.date(monday)}"</title>
+  <PackingList week={@week}/>
+}
+
+view WeeksTable(weeks: List<WeekSummary>) {
+  live columns = [
+    data_table.column("monday", "Week of"),
+    data_table.column("asked", "Ordered"),
+    data_table.column("dealt", "Dealt"),
+    data_table.column("short", "Short"),
+    data_table.column("spare", "Spare"),
+  ]
+  live table = data_table.table(weeks, week => "{week.monday}", @columns, default_sort: "-monday")
+
+  <data_table.Table table={@table} label="Confirmed weeks">
+    view cell(week, field) {
+      match field {
+        "monday" => <a class="row-link" href="/history/{week.monday}">{locale.date(week.monday)}</a>
+        "short" if week.short > 0 => <strong class="danger">"{week.short}"</strong>
+        else => "{@table.cell_text(week, field)}"
+      }
+    }
+  </data_table.Table>
+  if weeks.size > data_table.Query {}.page_size { <data_table.Footer table={@table}/> }
+}
