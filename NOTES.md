@@ -29,5 +29,6 @@
 - A week runs from Monday to Sunday, in the time zone that the keeper sets, and can only be confirmed while it lasts.
 - A household can skip any of the next 12 weeks, or take a skip back, until that week is confirmed or over.
 - Skipping a later week isn't a change to this week's order, so it doesn't stop the keeper from confirming.
+- When a week is confirmed, each household that ordered is emailed its share, unless it has turned that off.
 - Where to collect is shown only to a household that has cartons this week, since it may be the keeper's home.
 - A household that skips, or is taken off the round, keeps its missed cartons for when it comes back.

@@ -12,7 +12,11 @@ import ./state { Household, Order, State }
 pub type HouseholdName = state.HouseholdName
 pub type Status = state.Status
 
-pub data Details { name: HouseholdName, cartons: Cartons }
+pub data Details { name: HouseholdName, cartons: Cartons, wants_mail: Bool = true }
+
+pub fn Details.new(household: Household, order: Order) -> Details {
+  Details { name: household.name, cartons: order.cartons, wants_mail: order.wants_mail }
+}
 
 export mutation ask_to_join(user: User, edit db: State, name: HouseholdName, cartons: Cartons) {
   if access.own_household(db, user) is not none {
@@ -27,9 +31,10 @@ export mutation ask_to_join(user: User, edit db: State, name: HouseholdName, car
 export mutation update(user: User, edit db: State, id: Text, change: Edit<Details>) -> Details {
   household = access.household_to_change(db, user, id)
   var order = access.order(db, user, id)
-  details = change.over(Details { name: household.name, cartons: order.cartons })
+  details = change.over(Details(household, order))
   if details.cartons != order.cartons { order.revision += 1 }
   order.cartons = details.cartons
+  order.wants_mail = details.wants_mail
   db.households.put(id, Household { ..household, name: details.name })
   db.orders.put(id, Private(id, order))
   details

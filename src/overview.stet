@@ -13,6 +13,7 @@ pub data Overview {
   id: Text,
   details: Details,
   status: Status,
+  has_account: Bool,
   may_change: Bool,
   pickup: Text,
   settled_week: Date?,  // This week, once it's confirmed.
@@ -58,8 +59,9 @@ fn Overview.new(db: State, user: User, now: Moment, id: Str) -> Overview {
 
   Overview {
     id,
-    details: Details { name: household.name, cartons: order.cartons },
+    details: Details(household, order),
     status: household.status,
+    has_account: household.has_account,
     may_change: access.may_change(user, id, household),
     pickup: if has_eggs { db.flock.pickup } else { "" },
     settled_week,

@@ -6,6 +6,7 @@ import server/private_rows { Private }
 import ../share/cartons { Stock }
 import ../share/dealing { Request, Share }
 import ./access
+import ./notices
 import ./state { State, Week }
 
 // All that a week's shares depend on, apart from the cartons on hand.
@@ -35,8 +36,10 @@ export mutation confirm(
 
   current = Sheet(db, keeper, monday)
   seen.check_unchanged(current, message: orders_changed)
-  save_shares(edit db, monday, dealing.deal(current.line, on_hand))
+  shares = dealing.deal(current.line, on_hand)
+  save_shares(edit db, monday, shares)
   db.weeks.insert(monday, Week { on_hand })
+  notices.queue(db, edit tx, keeper, monday, shares)
 }
 
 fn save_shares(edit db: State, monday: Date, shares: [Share]) {

@@ -39,7 +39,12 @@ pub data Household { name: HouseholdName, number: Int, status: Status, has_accou
 
 // `skips` has the Monday of each skipped week. `revision` goes up with each change that touches the
 // week that's being dealt, so that one is noticed even if it's then changed back.
-pub data Order { cartons: Cartons, skips: List<Date> = [], revision: Int = 0 }
+pub data Order {
+  cartons: Cartons,
+  skips: List<Date> = [],
+  revision: Int = 0,
+  wants_mail: Bool = true,
+}
 
 pub fn Order.asked(self, monday: Date) -> Cartons {
   claim if any skipped in @skips { skipped == monday } { result == 0 } else { result == @cartons }

@@ -46,6 +46,9 @@ view OrderForm(household: Overview) {
   >
     <CartonsField value={edit @draft.cartons}/>
     <Field label="Household name" value={edit @draft.name} required/>
+    if household.has_account {
+      <label><input type="checkbox" checked={edit @draft.wants_mail}/>"Email me my share"</label>
+    }
     <button class="primary">"Save order"</button>
     <small class="muted">"To pause for a while, order 0."</small>
   </form>

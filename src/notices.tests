@@ -1,0 +1,57 @@
+import test_tabs
+import server/scenarios { Checkpoint, checkpoint, last_as_reply, wait }
+import ./account { signed_in }
+import ./households { skip_week }
+import ./main { play }
+import ./overview { set_pickup }
+import ./roster { regular }
+import ./round { confirm_week }
+
+with scenarios
+
+// The paragraphs of the one email to them, without its footer.
+fn mailed_to(name: Str, since: Checkpoint) -> List<Text> {
+  sent = since.outgoing_calls("MAIL {name}@example.com")
+  expect sent.size == 1
+  body = last_as_reply(sent).body
+  lines = body.cut_text("To change your order").0.lines()
+  lines.filter(line => not line.is_blank()).map(line => Text(line))
+}
+
+test "each household is mailed its own share and its next place" {
+  play(() => {
+    keeper = signed_in("admin")
+    set_pickup(keeper, "On the porch")
+    _ = (regular(keeper, "ann", 1), regular(keeper, "bo", 4), regular(keeper, "cy", 2))
+    since = checkpoint()
+    confirm_week(keeper, 2)
+    wait(1m)
+    expect mailed_to("ann", since) == [
+      "You have 1 carton this week, which is your whole order.",
+      "On the porch",
+      "Next week you're number 3 of 3 in line.",
+    ]
+    expect mailed_to("bo", since)[0]
+      == "You have 1 carton this week, which is 3 fewer than you ordered."
+    expect mailed_to("cy", since) == [
+      "The hens laid too few, and there are none for you this week.",
+      "Next week you're number 2 of 3 in line.",
+    ]
+  })
+}
+
+test "nobody is mailed who skipped, has no account, or asked not to be" with test_tabs {
+  play(() => {
+    keeper = signed_in("admin")
+    ((ann, _), (bo, bo_id)) = (regular(keeper, "ann", 1), regular(keeper, "bo", 1))
+    _ = keeper.send(Server.roster.add("Gran", 1))
+    bo.send(skip_week(bo_id, 0))
+    tab = ann.open_tab("/")
+    tab.click("Email me my share")
+    tab.click("Save order")
+    since = checkpoint()
+    confirm_week(keeper, 9)
+    wait(1m)
+    expect since.outgoing_calls("MAIL").is_empty()
+  })
+}
