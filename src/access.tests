@@ -1,12 +1,13 @@
+import calls { Edit, Seen }
 import server/access_test { Customer }
 import server/scenarios { anonymous }
 import server/two_worlds
 import ./account { joined, signed_in }
 import ./history
-import ./households { reorder, skip_week }
+import ./households { Details, reorder, skip_week }
 import ./main { pass_weeks, play, week }
 import ./people { invited }
-import ./roster { regular }
+import ./roster { entry_of, newcomer, regular }
 import ./round { confirm_week }
 
 // This fails if a user can see or change what's another's, or use what's only for staff. It finds
@@ -20,14 +21,13 @@ test "each route keeps users apart" with scenarios {
   ])
 }
 
-// The test above lets a `:shared` route send anything. This one plays a scene twice, changing only
-// a secret, and fails if any route then sends an outsider something different. Copy it for each
-// thing that your app hides, such as a private title or a bid.
+// The test above lets a `:shared` route send anything. The next two play a scene twice, changing
+// only a secret, and fail if any route then sends an outsider something different.
 test "only staff can tell what a member's email address is" with scenarios {
   set_time_limit(5m)
   two_worlds.run(play, worlds => {
     admin = signed_in("admin")
-    (bo, bo_id) = regular(admin, "bo", 2)
+    ((bo, bo_id), _) = (regular(admin, "bo", 2), invited("cy"))
     _ = worlds.secretly_either(
       owner: admin,
       outsiders: [bo, anonymous()],
@@ -36,6 +36,28 @@ test "only staff can tell what a member's email address is" with scenarios {
     )
     _ = bo.send(reorder(bo_id, "bo", from: 2, to: 3))
     bo.send(skip_week(bo_id, 1))
+  })
+}
+
+test "a household can't tell what another is called, orders, or skips" with scenarios {
+  set_time_limit(5m)
+  two_worlds.run(play, worlds => {
+    (keeper, _) = invited("helper", :staff)
+    ((ann, ann_id), (bo, bo_id)) = (regular(keeper, "ann", 2), regular(keeper, "bo", 2))
+    _ = worlds.secretly(owner: ann, outsiders: [bo, anonymous()], () => {
+      for number in [0, 3] { ann.send(skip_week(ann_id, number)) }
+      change = Edit.of(Details { name: "ann", cartons: 2 }, Details { name: "Ashes", cartons: 5 })
+      ann.post_call(Server.households.update(ann_id, change))
+    })
+
+    // These are good weeks. In a lean one, Bo's own share has to depend on what others order.
+    for _ in 0..2 {
+      confirm_week(keeper, 9)
+      pass_weeks(1)
+    }
+
+    _ = bo.send(reorder(bo_id, "bo", from: 2, to: 3))
+    bo.send(skip_week(bo_id, 3))
   })
 }
 
@@ -59,12 +81,14 @@ fn play_after_a_week(scene: fn()) {
 // prints a line to add here, and a release waits for that.
 fn set_up_users(name: Str) -> Customer {
   (signed_out, admin) = (joined("old-{name}"), signed_in("admin"))
-  (user, id) = regular(admin, name, 2)
-  user.send(skip_week(id, 3))
+  user = newcomer(name, 2)
+  entry = entry_of(admin, name)
+  user.send(skip_week(entry.id, 3))
   _ = admin.send(Server.history.week_of(week(0)))
   expect signed_out.post("/_calls/sign_out", "").status() == 204
   ((clerk, _), (leaver, leaver_id)) =
     (invited("clerk-{name}", :staff), invited("left-{name}", :staff))
+  admin.send(Server.roster.let_in(Seen.of(entry)))
   Customer {
     people: [user],
     staff: [copy admin, copy clerk],  // They may see every user's data.
