@@ -14,6 +14,10 @@
 
 h2 { font-family: var(--font-heading); font-size: 1.375rem }
 .alert { max-width: none }
+.alert + :is(header, hgroup), .counter + hgroup { margin-top: 1.75rem }
+h1, .list li > div { overflow-wrap: anywhere }
+.list small { white-space: normal }
+.trouble { padding: 4rem 1rem; text-align: center }
 
 /* Signing in */
 .doorstep { max-width: 27rem }
@@ -33,10 +37,11 @@ fieldset[name=code] { display: contents }
 .alone { width: 100%; max-width: 28rem; margin-inline: auto }
 
 /* The weeks to come */
-.planner { display: grid; grid-template-columns: repeat(auto-fill, minmax(max(8.5rem, 21%), 1fr)); gap: 0.5rem }
+.plan { display: flex; flex-direction: column }
+.planner { display: grid; flex: 1; grid-template-columns: repeat(auto-fill, minmax(max(8.5rem, 21%), 1fr)); gap: 0.5rem }
 .planner button {
   display: grid;
-  justify-content: start;
+  place-content: center start;
   gap: 0.125rem;
   padding: 0.625rem 0.75rem;
   border: 1px solid var(--border);
@@ -63,7 +68,9 @@ fieldset[name=code] { display: contents }
 /* The line */
 .line a, .roster a { color: inherit; font-weight: 600; text-decoration: none }
 .line a:hover, .roster a:hover { text-decoration: underline }
-.line > li > * { align-self: center }
+.roster > li { flex-wrap: wrap }
+.roster > li > div { flex: 1 1 9rem }
+:is(.line, .roster) > li > * { align-self: center }
 .line .skipping { color: var(--muted-foreground) }
 .place {
   display: grid;
@@ -85,7 +92,7 @@ fieldset[name=code] { display: contents }
 .counter { display: flex; flex-flow: row wrap; align-items: center; gap: 1rem 2.5rem; max-width: none; background: var(--straw) }
 .counter > p, .counter > .figures { flex: 1 1 16rem }
 .counter > button { align-self: center }
-.counter > [role=alert] { flex-basis: 100% }
+.counter > [role=alert] { flex-basis: 100%; max-width: none }
 .stock { display: grid; gap: 0.375rem }
 .stock input { width: 6rem; height: 3rem; font: 600 1.75rem var(--font-heading); text-align: center }
 .figures { display: grid; grid-template-columns: repeat(4, 1fr); gap: 1rem; margin: 0 }

@@ -7,7 +7,8 @@ with scenarios
 
 test "the keeper names the round, and its days follow their time zone" with test_tabs {
   play(() => {
-    tab = signed_in("admin").open_tab("/flock")
+    tab = signed_in("admin").open_tab("/")
+    tab.click("Set your time zone, and say where to collect")
     expect tab.has_text(css("form"), "In UTC, today is Monday, March 1, 2027.")
     tab.type("Name of the round", "Hollin Hill Hens")
     tab.type("Time zone", "Pacific/Honolulu")

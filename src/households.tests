@@ -10,6 +10,7 @@ with scenarios
 test "a newcomer creates an account, and asks to join the round" with test_tabs {
   play(() => {
     tab = open_tab("/")
+    expect tab.has_text(css(".masthead"), "Egg Round")
     join_by_form(tab, "ann")
     tab.type("Household name", " ")
     tab.click("Ask to join")

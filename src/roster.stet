@@ -8,14 +8,15 @@ import ./households { HouseholdName, Status }
 import ./state { Household, Order, State }
 
 // What a keeper goes by when they let a household in, or take it off.
-pub data Entry { key id: Text, name: Text, status: Status, has_account: Bool }
+pub data Entry { key id: Text, name: Text, status: Status, cartons: Int }
 
-fn Entry.new(id: Str, household: Household) -> Entry {
-  Entry { id, name: household.name, status: household.status, has_account: household.has_account }
+fn Entry.new(db: State, keeper: Staff, id: Str, household: Household) -> Entry {
+  order = access.order(db, User.of_staff(keeper), id)
+  Entry { id, name: household.name, status: household.status, cartons: order.cartons }
 }
 
 export query list(keeper: Staff, db: State) -> List<Entry> {
-  access.all_households(db, keeper).map(((id, household)) => Entry(id, household))
+  access.all_households(db, keeper).map(((id, household)) => Entry(db, keeper, id, household))
 }
 
 // For a neighbor who would rather phone. Returns the household's id.
@@ -47,6 +48,6 @@ export mutation take_off(keeper: Staff, edit db: State, seen: Seen<Entry>) {
 fn set_status(edit db: State, keeper: Staff, seen: Seen<Entry>, status: Status) {
   id = seen.value.id
   household = access.household(db, User.of_staff(keeper), id)
-  seen.check_unchanged(Entry(id, household))
+  seen.check_unchanged(Entry(db, keeper, id, household))
   db.households.put(id, Household { ..household, status })
 }

@@ -29,7 +29,7 @@ pub fn regular(keeper: TestClient, name: Str, cartons: Cartons) -> (TestClient, 
 
 test "the keeper lets one household in, turns one down, and adds one" with test_tabs {
   play(() => {
-    (cy, bo, _) = (newcomer("cy"), newcomer("bo"), newcomer("di"))
+    (cy, bo, _) = (newcomer("cy", 3), newcomer("bo"), newcomer("di"))
     tab = signed_in("admin").open_tab("/households")
     tab.click("Let in cy")
     tab.click("Turn down bo")
@@ -40,7 +40,8 @@ test "the keeper lets one household in, turns one down, and adds one" with test_
     expect tab.texts(css(".wide h2"))
       == ["Waiting to join (1)", "On the round (2)", "Off the round (1)"]
     expect tab.texts(css(".on_round a")) == ["Ada", "cy"]
-    expect tab.texts(css(".on_round small")) == ["No account: you order for them", "cy@example.com"]
+    expect tab.texts(css(".on_round small"))
+      == ["1 carton a week · you order for them", "3 cartons a week · cy@example.com"]
     expect cy.send(Server.overview.mine())?.status == :on_round
     expect bo.send(Server.overview.mine())?.status == :off_round
   })

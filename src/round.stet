@@ -5,6 +5,7 @@ import server/backend { Now, Staff, Tx }
 import server/private_rows { Private }
 import ../share/cartons { Stock }
 import ../share/dealing { Request, Share }
+import ../share/refusals { orders_changed }
 import ./access
 import ./notices
 import ./state { State, Week }
@@ -19,8 +20,6 @@ fn Sheet.new(db: State, keeper: Staff, monday: Date) -> Sheet {
 export query sheet(keeper: Staff, db: State, now: Now) -> Sheet {
   Sheet(db, keeper, db.open_week(now))
 }
-
-const orders_changed = "The orders have changed since this screen was drawn, so nothing was confirmed. Check the shares, and confirm again."
 
 // `seen` comes from the browser, so it's only compared. The shares are dealt from the saved orders.
 export mutation confirm(

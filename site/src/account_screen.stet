@@ -3,17 +3,11 @@ import ../../src/account
 import ./layout { Field, Shell }
 
 view AccountScreen() at "/account" in Shell {
-  live is_staff = await Server.account.is_staff()
   var is_changed = false
 
   <title>"Your account"</title>
-  <nav class="row">
-    <a href="/">"Back"</a>
-    if @is_staff { <a href="/people">"People"</a> }
-  </nav>
-  <h1>"Your account"</h1>
   <form
-    class="card"
+    class="card alone"
     on.submit={
       @is_changed = false
       await Server.account.change_password(form)
@@ -21,6 +15,7 @@ view AccountScreen() at "/account" in Shell {
       @is_changed = true
     }
   >
+    <h1>"Your account"</h1>
     <Field
       label="Current password"
       name="old_password"
@@ -39,5 +34,6 @@ view AccountScreen() at "/account" in Shell {
     <p role="status">
       if @is_changed { "Your password has been changed." }
     </p>
+    <a href="/">"Back to the round"</a>
   </form>
 }

@@ -4,6 +4,8 @@ import icons { Icon }
 import widgets/dialog
 import ../../share/cartons { Stock, in_cartons }
 import ../../share/dealing { Request, Totals }
+import ../../share/refusals { orders_changed }
+import ../../src/flock
 import ../../src/history
 import ../../src/roster
 import ../../src/round { Sheet }
@@ -15,10 +17,14 @@ import ./words { week_name }
 view DealScreen() at "/week" in Shell {
   live sheet = await Server.round.sheet()
   live confirmed = await Server.history.current()
+  live details = await Server.flock.details()
   live entries = await Server.roster.list()
   live waiting = @entries.count(entry => entry.status == :waiting)
 
   <title>"This week"</title>
+  if @details.zone == "UTC" and @details.pickup.is_blank() {
+    <p class="alert"><a href="/flock">"Set your time zone, and say where to collect"</a></p>
+  }
   if @waiting > 0 {
     <p class="alert primary">
       <a href="/households">
@@ -59,7 +65,9 @@ view Dealer(sheet: Sheet) {
     count = @on_hand else fail calls.invalid("Enter the cartons on hand, from 0 to 9,999.")
     detail = "{outcome(Totals(@shares, count))} A confirmed week can't be changed."
     if await dialog.confirm("Confirm {week_name(sheet.monday)}?", detail, accept: "Confirm") {
-      await Server.round.confirm(@decision.seen, count)
+      await Server.round.confirm(@decision.seen, count) catch error {
+        fail if error.code == "changed_elsewhere" { calls.invalid(orders_changed) } else { error }
+      }
     }
   }
 

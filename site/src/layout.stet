@@ -22,7 +22,9 @@ pub view Layout(children: view()) {
 }
 
 // Goes around what a visitor can see.
-pub view Doorstep(children: view()) in Layout {
+pub view VisitorLayout(children: view()) in Layout { <Doorstep>children()</Doorstep> }
+
+pub view Doorstep(children: view()) {
   <main class="flow narrow doorstep">
     <div class="masthead">
       <Icon name={icons.egg}/>

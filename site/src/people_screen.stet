@@ -1,4 +1,4 @@
-// The staff's list of accounts. For anyone else the query is refused, and they get the error page.
+// The keepers' list of accounts. For anyone else the query is refused, and they get the error page.
 import ../../src/account
 import ../../src/people { Person }
 import ../../src/roles { Role }
@@ -8,13 +8,25 @@ view PeopleScreen() at "/people" in Shell {
   live everyone = await Server.people.list()
   live is_admin = await Server.account.is_admin()
 
-  <title>"People"</title>
-  <nav><a href="/account">"Back"</a></nav>
-  <h1>"People"</h1>
-  <ul class="list">
-    for person in @everyone { <PersonRow person={person} is_admin={@is_admin}/> }
-  </ul>
-  <h2>"Invite someone"</h2>
+  <title>"Accounts"</title>
+  <h1>"Accounts"</h1>
+  <div class="columns">
+    <div class="card wide">
+      <ul class="list">
+        for person in @everyone { <PersonRow person={person} is_admin={@is_admin}/> }
+      </ul>
+    </div>
+    <div><InviteForm is_admin={@is_admin}/></div>
+  </div>
+}
+
+table title_of(role: Role) -> Str {
+  :member => "customer"
+  :staff  => "keeper"
+  :admin  => "head keeper"
+}
+
+view InviteForm(is_admin: Bool) {
   <form
     class="card"
     on.submit={
@@ -22,18 +34,21 @@ view PeopleScreen() at "/people" in Shell {
       form.reset()
     }
   >
+    <h2>"Invite someone"</h2>
     <Field label="Their name" name="name" required autocomplete="off"/>
     <Field label="Their email" name="email" type="email" required autocomplete="off"/>
     <label>
       "Their role"
       <select name="role">
-        for role in Role.all.filter(it => @is_admin or it is :member) key role {
-          <option value={role}>{role.name}</option>
+        for role in Role.all.filter(it => is_admin or it is :member) key role {
+          <option value={role}>{title_of(role)}</option>
         }
       </select>
     </label>
-    if @is_admin {
-      <p class="muted">"An admin can demote or disable any other admin, including you."</p>
+    if is_admin {
+      <p class="muted">
+        "Any keeper can deal the eggs. A head keeper can also demote or disable any other, including you."
+      </p>
     }
     <button class="primary">"Invite"</button>
   </form>
@@ -42,23 +57,25 @@ view PeopleScreen() at "/people" in Shell {
 view PersonRow(person: Person, is_admin: Bool) {
   <li tabindex="-1">
     <div>
-      "{person.name} ({person.email})"
+      <strong>{person.name}</strong>
       <small>
-        {person.role.name}
+        "{person.email} · {title_of(person.role)}"
         if person.is_invited { ", invited" }
       </small>
     </div>
     if person.may_change {
       for role in Role.all.filter(it => is_admin and it != person.role) key role {
         <button
-          aria-label="Make {person.email} {role.name}"
+          class="ghost small"
+          aria-label="Make {person.email} {title_of(role)}"
           on.click={await Server.people.set_role(person.id, role)}
         >
-          "Make {role.name}"
+          "Make {title_of(role)}"
         </button>
       }
       verb = if person.is_disabled { "Enable" } else { "Disable" }
       <button
+        class="ghost small"
         aria-label="{verb} {person.email}"
         on.click={await Server.people.set_disabled(person.id, not person.is_disabled)}
       >
@@ -66,6 +83,7 @@ view PersonRow(person: Person, is_admin: Bool) {
       </button>
       if person.is_invited {
         <button
+          class="ghost small"
           aria-label="Delete {person.email}"
           on.click={await Server.people.withdraw(person.id)}
         >

@@ -6,7 +6,7 @@ import ../../src/overview { Overview, PlannedWeek }
 import ./words { week_name }
 
 pub view Planner(household: Overview) {
-  <div class="card stack wide">
+  <div class="card stack wide plan">
     <hgroup>
       <h2>"Weeks to come"</h2>
       if household.may_change {

@@ -3,6 +3,7 @@ import avatar { Avatar }
 import calls
 import locale
 import widgets/dialog
+import ../../share/cartons { in_cartons }
 import ../../src/households { Status }
 import ../../src/people { Person }
 import ../../src/roster { Entry }
@@ -71,22 +72,24 @@ view EntryRow(entry: Entry, email: Text?) {
     <Avatar name={entry.name}/>
     <div>
       <a href="/households/{entry.id}">{entry.name}</a>
-      <small>{email else "No account: you order for them"}</small>
+      <small>"{in_cartons(entry.cartons)} a week · {email else "you order for them"}"</small>
     </div>
-    if entry.status != :on_round {
-      <button
-        aria-label="Let in {entry.name}"
-        on.click={await Server.roster.let_in(@decision.seen)}
-      >
-        "Let in"
-      </button>
-    }
-    if entry.status != :off_round {
-      verb = if entry.status == :waiting { "Turn down" } else { "Take off" }
-      <button class="ghost" aria-label="{verb} {entry.name}" on.click={await take_off()}>
-        {verb}
-      </button>
-    }
+    <span class="row end">
+      if entry.status != :on_round {
+        <button
+          aria-label="Let in {entry.name}"
+          on.click={await Server.roster.let_in(@decision.seen)}
+        >
+          "Let in"
+        </button>
+      }
+      if entry.status != :off_round {
+        verb = if entry.status == :waiting { "Turn down" } else { "Take off" }
+        <button class="ghost" aria-label="{verb} {entry.name}" on.click={await take_off()}>
+          {verb}
+        </button>
+      }
+    </span>
   </li>
 }
 
