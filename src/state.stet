@@ -1,5 +1,7 @@
-// What the server saves, and the rules that it follows. Rows are held in memory, and each change is
-// synced to a log on disk before the reply is sent.
+// What the server saves. Rows are held in memory, and each change is synced to a log on disk before
+// the reply is sent.
+part state_rules
+
 import time { Date }
 import tzdata
 import server/members
@@ -97,14 +99,6 @@ pub fn State.open_week(self, now: Moment) -> Date {
   calendar.days_after(settled, 7)
 }
 
-// Whether the reader's household is on the round, and asks for just so many cartons that week.
-pub fn State.has_ordered(self, reader: private_rows.Reader, monday: Date, count: Int) -> Bool {
-  @households.get(reader.owner)?.status == :on_round
-    and @orders.get(reader.owner) is some(stored)
-    and stored.read(reader) is some(order)
-    and order.asked(monday) == count
-}
-
 pub const database = saved_state.Database<State>.new()
 
 // Users sign in with an email address that they've shown is theirs. Their session is in a cookie.
@@ -125,84 +119,45 @@ pub State is saved_state.Stored {
   // This runs after every change, whichever mutation, job or sign-up made it. If a rule is broken,
   // nothing is saved. A `proved require` also shows that no change can break it.
   fn rules(before: State, after: State, edit tx: saved_state.Tx) {
-    State { flock, names, households, orders, weeks, shares, collected } = after
-
+    // A new table won't compile until it's listed here, as a reminder to give it a rule.
+    State { flock, names, collected, households: _, orders: _, weeks: _, shares: _ } = after
     is_keeper = tx.role >= Role.staff.rank()
 
-    kept_flock =
-      tx.keeps_rule("only a keeper changes the flock's details", flock == before.flock or is_keeper)
-    proved require kept_flock
-
-    only_own_name = names.all_changes(before.names, (member_id, _, _) => member_id == tx.user_id)
-    tx.guard_rule("only a keeper can set someone else's name", only_own_name or is_keeper)
-
-    keeps_status = households.all_changes(before.households, (id, earlier, later) => {
-      id == tx.user_id and later?.status == some(earlier?.status else :waiting)
-    })
-
-    kept_status =
-      tx.keeps_rule("only a keeper decides who is on the round", keeps_status or is_keeper)
-    proved require kept_status
-
-    same_identity = households.all_changes(before.households, (_, earlier, later) => {
-      earlier is none
-        or (later?.number == earlier?.number and later?.has_account == earlier?.has_account)
-    })
-
-    kept_identity = tx.keeps_rule("a household keeps its seniority and its account", same_identity)
-    proved require kept_identity
-
-    only_own_order = orders.all_changes(before.orders, (id, _, later) => {
-      later?.owner == id
-        and (id == tx.user_id or (is_keeper and households.get(id)?.has_account == false))
-    })
-
-    kept_orders =
-      tx.keeps_rule("only a household changes its order, if it has an account", only_own_order)
-    proved require kept_orders
-
-    stays_fixed = weeks.all_old_rows(before.weeks, _ => false)
-      and shares.all_changes(
-        before.shares,
-        (key, _, _) => not before.weeks.has(key.0) and weeks.has(key.0),
-      )
-    kept_fixed = tx.keeps_rule("a confirmed week stays fixed", stays_fixed)
+    kept_fixed = tx.keeps_rule("a confirmed week stays fixed", weeks_stay_fixed(before, after))
     proved require kept_fixed
 
-    in_its_time = weeks.all_changes(before.weeks, (monday, _, _) => {
-      is_keeper and monday == before.flock.today(tx.now).monday()
-    })
-
+    in_its_time = only_this_week(before, after, tx.now, is_keeper)
     kept_time = tx.keeps_rule("only a keeper confirms a week, and only while it lasts", in_its_time)
     proved require kept_time
 
-    // A Share can't hold more than it asks for, and isn't short if it asks for none. So this
-    // means that nobody gets more than their order, and that no skipped week counts as short.
-    follows_orders = shares.all_changes(before.shares, (key, _, later) => {
-      stored = later else return true
-      reader = private_rows.read_as(stored.owner)
-      stored.read(reader) is some(share) and before.has_ordered(reader, key.0, share.request.asked)
-    })
+    as_ordered = shares_follow_orders(before, after)
+    kept_shares = tx.keeps_rule("a share is for what its household ordered that week", as_ordered)
+    proved require kept_shares
 
-    kept_to_orders =
-      tx.keeps_rule("a share is for what its household ordered that week", follows_orders)
-    proved require kept_to_orders
-
-    adds_up = weeks.all_changes(before.weeks, (monday, _, later) => {
-      var asked = 0, got = 0
-      for stored in shares.all().under(monday).values() {
-        share = stored.read(private_rows.read_as(stored.owner)) else never
-        asked += share.request.asked
-        got += share.got
-      }
-
-      got == min(asked, later?.on_hand else 0)
-    })
-
+    adds_up = weeks_add_up(before, after)
     tx.guard_rule("no carton is made up, or held back while someone is short", adds_up)
 
-    by_keeper = collected.all_changes(before.collected, (_, _, _) => is_keeper)
-    kept_ticks = tx.keeps_rule("only a keeper ticks off a share", by_keeper)
+    may_decide = is_keeper or only_joins_or_renames(before, after, tx.user_id)
+    kept_status = tx.keeps_rule("only a keeper decides who is on the round", may_decide)
+    proved require kept_status
+
+    same_identity = identities_stay(before, after)
+    kept_identity = tx.keeps_rule("a household keeps its seniority and its account", same_identity)
+    proved require kept_identity
+
+    is_own = only_own_orders(before, after, tx.user_id, is_keeper)
+    kept_orders = tx.keeps_rule("only a household changes its order, if it has an account", is_own)
+    proved require kept_orders
+
+    may_set_flock = is_keeper or flock == before.flock
+    kept_flock = tx.keeps_rule("only a keeper changes the flock's details", may_set_flock)
+    proved require kept_flock
+
+    may_tick = collected.all_changes(before.collected, (_, _, _) => is_keeper)
+    kept_ticks = tx.keeps_rule("only a keeper ticks off a share", may_tick)
     proved require kept_ticks
+
+    only_own_name = names.all_changes(before.names, (member_id, _, _) => member_id == tx.user_id)
+    tx.guard_rule("only a keeper can set someone else's name", only_own_name or is_keeper)
   }
 }

@@ -1,0 +1,70 @@
+// The tests behind each rule in `State.rules`. Each compares the State before a change and after.
+part of state
+
+// ## Weeks
+
+fn weeks_stay_fixed(before: State, after: State) -> Bool {
+  after.weeks.all_old_rows(before.weeks, _ => false)
+    and after.shares.all_changes(before.shares, ((monday, _), _, _) => {
+      not before.weeks.has(monday) and after.weeks.has(monday)
+    })
+}
+
+fn only_this_week(before: State, after: State, now: Moment, is_keeper: Bool) -> Bool {
+  after.weeks.all_changes(before.weeks, (monday, _, _) => {
+    is_keeper and monday == before.flock.today(now).monday()
+  })
+}
+
+// A Share can't hold more than it asks for, and isn't short if it asks for none. So this means that
+// nobody gets more than their order, and that no skipped week counts as short.
+fn shares_follow_orders(before: State, after: State) -> Bool {
+  after.shares.all_changes(before.shares, ((monday, _), _, later) => {
+    stored = later else return true
+    reader = private_rows.read_as(stored.owner)
+    stored.read(reader) is some(share) and before.has_ordered(reader, monday, share.request.asked)
+  })
+}
+
+// Whether the reader's household is on the round, and asks for just so many cartons that week.
+pub fn State.has_ordered(self, reader: private_rows.Reader, monday: Date, count: Int) -> Bool {
+  @households.get(reader.owner)?.status == :on_round
+    and @orders.get(reader.owner) is some(stored)
+    and stored.read(reader) is some(order)
+    and order.asked(monday) == count
+}
+
+fn weeks_add_up(before: State, after: State) -> Bool {
+  after.weeks.all_changes(before.weeks, (monday, _, later) => {
+    var asked = 0, got = 0
+    for stored in after.shares.all().under(monday).values() {
+      share = stored.read(private_rows.read_as(stored.owner)) else never
+      asked += share.request.asked
+      got += share.got
+    }
+
+    got == min(asked, later?.on_hand else 0)
+  })
+}
+
+// ## Households
+
+fn only_joins_or_renames(before: State, after: State, user_id: Str) -> Bool {
+  after.households.all_changes(before.households, (id, earlier, later) => {
+    id == user_id and later?.status == some(earlier?.status else :waiting)
+  })
+}
+
+fn identities_stay(before: State, after: State) -> Bool {
+  after.households.all_changes(before.households, (_, earlier, later) => {
+    earlier is none
+      or (later?.number == earlier?.number and later?.has_account == earlier?.has_account)
+  })
+}
+
+fn only_own_orders(before: State, after: State, user_id: Str, is_keeper: Bool) -> Bool {
+  after.orders.all_changes(before.orders, (id, _, later) => {
+    later?.owner == id
+      and (id == user_id or (is_keeper and after.households.get(id)?.has_account == false))
+  })
+}
