@@ -81,19 +81,31 @@ pub fn shares_of_week(db: State, _keeper: Staff, monday: Date) -> List<Share> {
 }
 
 // ## Reading private rows
-// These test nobody, so they mustn't be made `pub`.
+// These test nobody, so only the specs, which never run, may be `pub`.
 
 fn whole_line(db: State, monday: Date) -> List<Request> {
-  claim every request in result {
-    db.has_ordered(private_rows.read_as(request.id), monday, request.asked)
-  }
+  claim has_everyone(db, result)
+  claim every request in result { is_latest(db, request, monday) }
 
-  var requests = List<Request>()
-  for (id, member) in db.households.all().to_list() {
-    if member.status == :on_round { requests.push(request_of(db, id, member, monday)) }
-  }
-
+  members = db.households.all().to_list().filter(((_, member)) => member.status == :on_round)
+  requests = members.map(((id, member)) => request_of(db, id, member, monday))
+  prove has_everyone(db, requests)
   dealing.line_up(requests)
+}
+
+pub spec fn has_everyone(db: State, requests: [Request]) -> Bool {
+  every id: Text {
+    if db.households.row(id)?.status == :on_round {
+      any request in requests { request.id == id }
+    }
+  }
+}
+
+pub spec fn is_latest(db: State, request: Request, monday: Date) -> Bool {
+  reader = private_rows.read_as(request.id)
+  db.has_ordered(reader, monday, request.asked)
+    and db.orders.row(request.id) is some(stored)
+    and stored.read(reader)?.revision == request.revision
 }
 
 fn request_of(db: State, id: Str, member: Household, monday: Date) -> Request {

@@ -29,6 +29,8 @@ export mutation confirm(
   seen: Seen<Sheet>,
   on_hand: Stock,
 ) {
+  claim if succeeds { is_up_to_date(old db, seen.value) }
+
   monday = seen.value.monday
   check_is_open(db, tx.now, monday)
   if monday != db.flock.today(tx.now).monday() { fail calls.invalid("That week hasn't begun yet.") }
@@ -39,6 +41,12 @@ export mutation confirm(
   save_shares(edit db, monday, shares)
   db.weeks.insert(monday, Week { on_hand })
   notices.queue(db, edit tx, keeper, monday, shares)
+}
+
+// Every household on the round is on the sheet, and each is there with its latest order.
+spec fn is_up_to_date(db: State, drawn: Sheet) -> Bool {
+  access.has_everyone(db, drawn.line)
+    and every request in drawn.line { access.is_latest(db, request, drawn.monday) }
 }
 
 fn save_shares(edit db: State, monday: Date, shares: [Share]) {
