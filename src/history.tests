@@ -66,6 +66,14 @@ test "the history has each confirmed week in a chart and a table" with test_tabs
     expect tab.attribute(css(".bar .bar-spare"), "style") == "height: 30%;"
     expect tab.attribute(css(".bar .bar-short"), "style") == "height: 20%;"
 
+    // A lean week can be the tallest bar too.
+    _ = regular(keeper, "cy", 9)
+    tab.hide()
+    pass_weeks(1)
+    confirm_week(keeper, 0)
+    tab.show()
+    expect tab.attribute(css(".bar .bar-short", text: "16"), "style") == "height: 100%;"
+
     tab.click("Mar 1, 2027")
     expect tab.texts(css(".portion")) == ["3 of 3", "4 of 4"]
     tab.visit("/history/2027-03-08")

@@ -1,11 +1,11 @@
-import calls { Edit }
+import calls { Edit, Seen }
 import test_tabs { css }
 import server/scenarios { TestClient, becomes_true }
 import ./account { signed_in }
 import ./flock { FlockDetails }
 import ./households { skip_week }
 import ./main { pass_weeks, play }
-import ./roster { newcomer, regular }
+import ./roster { entry_of, newcomer, regular }
 import ./round { confirm_week }
 
 with scenarios, test_tabs
@@ -73,5 +73,22 @@ test "someone who hasn't been let in has no place, and isn't told where the eggs
     stranger = newcomer("mal")
     expect stranger.send(Server.overview.my_place()) is none
     expect stranger.send(Server.overview.mine())?.pickup == ""
+  })
+}
+
+test "a household that's taken off can still collect that week's share, but no later" {
+  play(() => {
+    keeper = signed_in("admin")
+    set_pickup(keeper, "On the porch")
+    (ann, _) = regular(keeper, "ann", 2)
+    confirm_week(keeper, 2)
+    keeper.send(Server.roster.take_off(Seen.of(entry_of(keeper, "ann"))))
+    tab = ann.open_tab("/")
+    expect tab.texts(css(".headline")) == ["2 of 2 cartons"] and tab.is_visible("On the porch")
+    tab.close()
+
+    pass_weeks(1)
+    expect ann.send(Server.overview.mine())?.pickup == ""
+    expect ann.open_tab("/").count(css(".headline")) == 0
   })
 }
