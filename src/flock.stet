@@ -8,7 +8,7 @@ import ./state { State }
 pub type FlockName = state.FlockName
 pub type Note = state.Note
 
-pub data FlockDetails { name: FlockName, pickup: Note, zone: Text }
+pub data FlockDetails { name: FlockName, pickup: Note, zone: Text? }
 
 // Where to collect may be the keeper's home, so that isn't shown to everyone who has an account.
 export query name(_user: User, db: State) -> Text { db.flock.name }
@@ -21,8 +21,9 @@ export query today(_keeper: Staff, db: State, now: Now) -> time.Date { db.flock.
 
 export mutation update(_keeper: Staff, edit db: State, change: Edit<FlockDetails>) -> FlockDetails {
   edited = change.over(FlockDetails(db.flock))
-  if tzdata.load(edited.zone) is none { fail calls.invalid("Choose a time zone from the list.") }
-  db.flock = state.Flock { name: edited.name, pickup: edited.pickup, zone: edited.zone }
+  zone = edited.zone else ""
+  if tzdata.load(zone) is none { fail calls.invalid("Choose a time zone from the list.") }
+  db.flock = state.Flock { name: edited.name, pickup: edited.pickup, zone }
   edited
 }
 

@@ -11,7 +11,8 @@ test "the keeper names the round, and its days follow their time zone" with test
     tab.click("Set your time zone, and say where to collect")
     expect tab.has_text(css("form"), "In UTC, today is Monday, March 1, 2027.")
     tab.type("Name of the round", "Hollin Hill Hens")
-    tab.type("Time zone", "Pacific/Honolulu")
+    tab.type("Time zone", "honol")
+    tab.click("Pacific/Honolulu")
     tab.click("Save")
     expect tab.has_text(css("form"), "today is Sunday, February 28, 2027.")
     expect joined("ann").open_tab("/").texts(css(".brand")) == ["Hollin Hill Hens"]

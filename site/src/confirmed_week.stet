@@ -36,7 +36,7 @@ view ParcelRow(monday: Date, parcel: Parcel) {
       if parcel.got > 0 {
         <input
           type="checkbox"
-          title="Collected"
+          data-tip="Collected"
           aria-label="Collected by {@request.name}"
           checked={@is_collected}
           on.change={Server.history.set_collected(parcel.place, monday, checked)}

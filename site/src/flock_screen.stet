@@ -1,6 +1,8 @@
 // The keeper's settings.
 import editing { Draft }
 import locale
+import text_search
+import widgets/combobox
 import widgets/toasts
 import ../../src/flock
 import ./layout { Field, Shell }
@@ -10,6 +12,9 @@ view FlockScreen() at "/flock" in Shell {
   live zones = await Server.flock.zones()
   live today = await Server.flock.today()
   var draft = Draft.of(@details)
+  var search = ""
+  live matches =
+    @zones.map(zone => zone_option(zone)).filter(it => text_search.contains(it.label, @search))
 
   <title>"Your flock"</title>
   <form
@@ -32,13 +37,21 @@ view FlockScreen() at "/flock" in Shell {
     </label>
     <label>
       "Time zone"
-      <select value={edit @draft.zone}>
-        for zone in @zones { <option value={zone}>{zone}</option> }
-      </select>
+      <combobox.SelectField
+        value={edit @draft.zone}
+        options={@matches}
+        saved={@details.zone.map(zone => zone_option(zone))}
+        no_options="Try the nearest large city."
+        on.search={@search = value}
+      />
     </label>
     <small class="muted">
-      "A week ends at midnight on Sunday. In {@details.zone}, today is {locale.date(@today, :full)}."
+      "A week ends at midnight on Sunday. In {@details.zone else "UTC"}, today is {locale.date(@today, :full)}."
     </small>
     <button class="primary">"Save"</button>
   </form>
+}
+
+fn zone_option(zone: Str) -> combobox.Option {
+  combobox.Option { value: zone, label: zone.replace("_", " ") }
 }
