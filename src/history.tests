@@ -58,7 +58,7 @@ test "the history has each confirmed week in a chart and a table" with test_tabs
     pass_weeks(2)
     confirm_week(keeper, 5)
 
-    tab = keeper.open_tab("/history")
+    var tab = keeper.open_tab("/history")
     expect tab.texts(css("td")).chunks(5).map(row => row.join(" | "))
       == ["Mar 15, 2027 | 7 | 5 | 2 | 0", "Mar 1, 2027 | 7 | 7 | 0 | 3"]
     expect tab.texts(css(".chart small")) == ["Mar 1", "Mar 15"]
@@ -68,10 +68,10 @@ test "the history has each confirmed week in a chart and a table" with test_tabs
 
     // A lean week can be the tallest bar too.
     _ = regular(keeper, "cy", 9)
-    tab.hide()
+    tab.close()
     pass_weeks(1)
     confirm_week(keeper, 0)
-    tab.show()
+    tab = keeper.open_tab("/history")
     expect tab.attribute(css(".bar .bar-short", text: "16"), "style") == "height: 100%;"
 
     tab.click("Mar 1, 2027")
