@@ -1,0 +1,64 @@
+#!/usr/bin/env python3
+"""Deals to 500 households through the built server, and reads the week back after a kill."""
+import http.cookiejar
+import json
+import os
+import socket
+import subprocess
+import tempfile
+import time
+import urllib.request
+from contextlib import contextmanager
+
+with socket.socket() as probe:
+    probe.bind(("127.0.0.1", 0))
+    port = probe.getsockname()[1]
+
+browser = urllib.request.build_opener(
+    urllib.request.ProxyHandler({}), urllib.request.HTTPCookieProcessor(http.cookiejar.CookieJar())
+)
+
+
+def call(export, **arguments):
+    request = urllib.request.Request(
+        f"http://127.0.0.1:{port}/_calls/{export}",
+        json.dumps(arguments).encode(),
+        {"content-type": "application/json"},
+    )
+    return json.load(browser.open(request, timeout=30))
+
+
+def wait_until_listening():
+    for _ in range(300):
+        with socket.socket() as attempt:
+            if attempt.connect_ex(("127.0.0.1", port)) == 0:
+                return
+        time.sleep(0.1)
+    raise TimeoutError("the server didn't start")
+
+
+@contextmanager
+def keeper_signed_in(data):
+    email, password = "keeper@example.com", "speckled-sussex-42"
+    settings = {"PORT": str(port), "DATA": data, "ADMIN_EMAIL": email, "ADMIN_PASSWORD": password}
+    server = subprocess.Popen([os.environ["PROGRAM"]], env=os.environ | settings)
+    try:
+        wait_until_listening()
+        call("account/sign_in", email=email, password=password)
+        yield
+    finally:
+        server.kill()
+        server.wait()
+
+
+with tempfile.TemporaryDirectory() as data:
+    with keeper_signed_in(data):
+        for number in range(500):
+            call("roster/add", name=f"House {number}".ljust(60, "."), cartons=12)
+        sheet = call("round/sheet")
+        call("round/confirm", seen=sheet, on_hand=1200)
+
+    with keeper_signed_in(data):
+        parcels = call("history/week_of", monday=sheet["monday"])["parcels"]
+        assert [parcel["got"] for parcel in parcels] == [3] * 200 + [2] * 300
+        assert call("round/sheet")["line"][0]["number"] == 200
