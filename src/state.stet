@@ -134,6 +134,8 @@ pub State is saved_state.Stored {
     kept_shares = tx.keeps_rule("a share is for what its household ordered that week", as_ordered)
     proved require kept_shares
 
+    tx.guard_rule("nobody has two shares in a week", one_share_each(before, after))
+
     adds_up = weeks_add_up(before, after)
     tx.guard_rule("no carton is made up, or held back while someone is short", adds_up)
 

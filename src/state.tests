@@ -104,6 +104,10 @@ test "a share is for what its household ordered that week" {
   expect not is_allowed("keeper", db => confirm(edit db, this_week, [("bo", 2, 2)]))
 }
 
+test "nobody has two shares in a week" {
+  expect not is_allowed("keeper", db => confirm(edit db, this_week, [("ann", 2, 1), ("ann", 2, 1)]))
+}
+
 test "no carton is made up, or held back while someone is short" {
   on_hand: Stock = each(1, 3)
   expect not is_allowed(

@@ -34,6 +34,13 @@ pub fn State.has_ordered(self, reader: private_rows.Reader, monday: Date, count:
     and order.asked(monday) == count
 }
 
+fn one_share_each(before: State, after: State) -> Bool {
+  after.weeks.all_changes(before.weeks, (monday, _, _) => {
+    owners = after.shares.all().under(monday).map(row => copy row.value().owner)
+    Set.of(owners).size == owners.size
+  })
+}
+
 fn weeks_add_up(before: State, after: State) -> Bool {
   after.weeks.all_changes(before.weeks, (monday, _, later) => {
     var asked = 0, got = 0
