@@ -29,6 +29,9 @@
 - A week runs from Monday to Sunday, in the time zone that the keeper sets, and can only be confirmed while it lasts.
 - A household can skip any of the next 12 weeks, or take a skip back, until that week is confirmed or over.
 - Skipping a later week isn't a change to this week's order, so it doesn't stop the keeper from confirming.
+- Letting a household in, taking one off or renaming one also stops a confirmation from an older screen.
+- Disabling an account takes its household off the round.
 - When a week is confirmed, each household that ordered is emailed its share, unless it has turned that off.
 - Where to collect is shown only to a household that has cartons this week, since it may be the keeper's home.
+- A share that's never collected still counts as dealt.
 - A household that skips, or is taken off the round, keeps its missed cartons for when it comes back.
