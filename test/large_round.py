@@ -10,10 +10,7 @@ import time
 import urllib.request
 from contextlib import contextmanager
 
-with socket.socket() as probe:
-    probe.bind(("127.0.0.1", 0))
-    port = probe.getsockname()[1]
-
+port = int(os.environ["PORT"])
 browser = urllib.request.build_opener(
     urllib.request.ProxyHandler({}), urllib.request.HTTPCookieProcessor(http.cookiejar.CookieJar())
 )
@@ -40,7 +37,7 @@ def wait_until_listening():
 @contextmanager
 def keeper_signed_in(data):
     email, password = "keeper@example.com", "speckled-sussex-42"
-    settings = {"PORT": str(port), "DATA": data, "ADMIN_EMAIL": email, "ADMIN_PASSWORD": password}
+    settings = {"DATA": data, "ADMIN_EMAIL": email, "ADMIN_PASSWORD": password}
     server = subprocess.Popen([os.environ["PROGRAM"]], env=os.environ | settings)
     try:
         wait_until_listening()
