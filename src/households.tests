@@ -1,5 +1,5 @@
 import test_tabs { css, open_tab }
-import server/scenarios { anonymous }
+import server/scenarios { TestClient, anonymous }
 import ./account { join_by_form, joined, signed_in }
 import ./main { play, week }
 import ./overview
@@ -113,4 +113,10 @@ pub fn skip_week(id: Str, number: Int) -> calls.ExportCall<()> {
 pub fn reorder(id: Str, name: Str, from: Cartons, to: Cartons) -> calls.ExportCall<Details> {
   change = Edit.of(Details { name, cartons: from }, Details { name, cartons: to })
   Server.households.update(id, change)
+}
+
+// Saves these over whatever the household has now.
+pub fn save_details(client: TestClient, id: Str, details: Details) {
+  saved = client.send(Server.overview.of(id)).details
+  _ = client.send(Server.households.update(id, Edit.of(saved, details)))
 }

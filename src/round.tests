@@ -1,7 +1,8 @@
 import server/scenarios { TestClient }
 import ./account { signed_in }
-import ./households { reorder, skip_week }
+import ./households { Details, reorder, save_details, skip_week }
 import ./main { pass_weeks, play, week }
+import ./people { invited }
 import ./roster { entry_of, newcomer, regular }
 
 with scenarios
@@ -56,19 +57,31 @@ test "a household that comes back to the round still has its missed cartons" {
   })
 }
 
-type Change = more | more_and_back | skip | skip_and_back | let_in | taken_off
+type Change =
+  | more
+  | more_and_back
+  | skip
+  | skip_and_back
+  | renamed
+  | let_in
+  | added
+  | taken_off
+  | disabled
 
-test "confirming is refused if an order changed after the screen was drawn" {
+test "confirming is refused if an order or the round changed after the screen was drawn" {
   play(() => {
     keeper = signed_in("admin")
     ((ann, id), _) = (regular(keeper, "ann", 2), newcomer("bo"))
     stale = confirming(keeper, 5)
-    change: Change = each(:more, :more_and_back, :skip, :skip_and_back, :let_in, :taken_off)
+    change = Change.all[each(0..Change.all.size)]
     match change {
       :more | :more_and_back => _ = ann.send(reorder(id, "ann", from: 2, to: 3))
       :skip | :skip_and_back => ann.send(skip_week(id, 0))
+      :renamed => save_details(ann, id, Details { name: "The Ashes", cartons: 2 })
       :let_in => keeper.send(Server.roster.let_in(Seen.of(entry_of(keeper, "bo"))))
+      :added => _ = keeper.send(Server.roster.add("Gran", 1))
       :taken_off => keeper.send(Server.roster.take_off(Seen.of(entry_of(keeper, "ann"))))
+      :disabled => keeper.send(Server.people.set_disabled(id, true))
     }
 
     if change == :more_and_back { _ = ann.send(reorder(id, "ann", from: 3, to: 2)) }
@@ -78,14 +91,53 @@ test "confirming is refused if an order changed after the screen was drawn" {
   })
 }
 
-test "skipping a later week, or saving an order as it was, doesn't hold the keeper up" {
+test "a change that leaves this week's orders alone doesn't hold the keeper up" {
   play(() => {
     keeper = signed_in("admin")
     (ann, id) = regular(keeper, "ann", 2)
     drawn = confirming(keeper, 5)
     ann.send(skip_week(id, 1))
+    ann.send(Server.households.set_skip(id, week(0), false))
     _ = ann.send(reorder(id, "ann", from: 2, to: 2))
+    save_details(ann, id, Details { name: "ann", cartons: 2, wants_mail: false })
+    _ = newcomer("bo")
     keeper.send(drawn)
+  })
+}
+
+test "a keeper who is disabled or demoted can't confirm from the screen that they still have" {
+  play(() => {
+    (head, (helper, id)) = (signed_in("admin"), invited("helper", :staff))
+    _ = regular(head, "ann", 2)
+    drawn = confirming(helper, 0)
+    if each(true, false) {
+      head.send(Server.people.set_disabled(id, true))
+      expect helper.send(drawn) fails e and e.kind is :signed_out
+    } else {
+      head.send(Server.people.set_role(id, :member))
+      expect helper.send(drawn) fails e and e.kind is :forbidden
+    }
+
+    expect standings(head) == ["ann 0"]
+  })
+}
+
+test "a keeper can't favor a household by sending a line of their own" {
+  play(() => {
+    keeper = signed_in("admin")
+    for name in ["Gran", "Tom"] { _ = keeper.send(Server.roster.add(name, 1)) }
+    drawn = keeper.send(Server.round.sheet())
+    (gran, tom) = (drawn.line[0], drawn.line[1])
+    forgeries: List<List<Request>> = [
+      [tom, gran],
+      [tom],
+      [gran, tom, tom],
+      [Request { ..tom, missed: 9 }, gran],
+    ]
+    for line in forgeries {
+      forged = Seen.of(Sheet { monday: drawn.monday, line })
+      expect keeper.send(Server.round.confirm(forged, 1)) fails e and e.message == orders_changed
+    }
   })
 }
 
