@@ -10,7 +10,7 @@ import ./round { confirm_week }
 with scenarios
 
 // The paragraphs of the one email to them, without its footer.
-fn mailed_to(name: Str, since: Checkpoint) -> List<Text> {
+pub fn mailed_to(name: Str, since: Checkpoint) -> List<Text> {
   sent = since.outgoing_calls("MAIL {name}@example.com")
   expect sent.size == 1
   body = last_as_reply(sent).body

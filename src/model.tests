@@ -1,0 +1,94 @@
+// A plain model of the round, written from NOTES.md, which shares no code with the server.
+// season.tests takes each step in both, and compares them.
+
+pub data Home {
+  id: Text,
+  number: Int,
+  name: Text = "",
+  cartons: Int,
+  has_account: Bool = false,
+  is_disabled: Bool = false,
+  is_on_round: Bool = true,
+  skips: Set<Int> = Set(),
+  missed: Int = 0,
+  asked: Int = 0,
+  got: Int = 0,
+}
+
+// Each carton goes to the first in line of those who still want one and have had the fewest.
+pub fn deal_by_hand(edit line: List<Home>, on_hand: Int) {
+  line.sort_with(goes_before)
+  for edit member in line { member.got = 0 }
+  for _ in 0..on_hand {
+    fewest = line.filter(it => it.got < it.asked).map(it => it.got).min() else break
+    place = line.find_where(it => it.got < it.asked and it.got == fewest) else break
+    line[place].got += 1
+  }
+
+  for edit member in line { member.missed += member.asked - member.got }
+}
+
+fn goes_before(a: Home, b: Home) -> Bool {
+  a.missed > b.missed or (a.missed == b.missed and a.number < b.number)
+}
+
+// Weeks count from 0, and so do homes, in the order that they signed up.
+pub data Model {
+  homes: List<Home> = [],
+  this_week: Int = 0,
+  confirmed: Map<Int, List<Home>> = Map(),
+
+  // What the keeper's screen shows, and who has changed their order since it was drawn.
+  drawn_week: Int = 0,
+  drawn_names: List<(Int, Text)> = [],
+  changed: Set<Int> = Set(),
+}
+
+pub fn Model.open_week(self) -> Int {
+  if @confirmed.has(@this_week) { @this_week + 1 } else { @this_week }
+}
+
+pub fn Model.line(self) -> List<Home> {
+  var line = @homes.filter(home => home.is_on_round)
+  for edit home in line { home.asked = if home.skips.has(@open_week()) { 0 } else { home.cartons } }
+  line.sort_with(goes_before)
+  line
+}
+
+// Its place, and the length of the line.
+pub fn Model.place(self, who: Int) -> (Int, Int)? {
+  if not @homes[who].is_on_round { return none }
+  line = @line()
+  (1 + line.count(other => goes_before(other, @homes[who])), line.size)
+}
+
+pub fn Model.reorder(edit self, who: Int, cartons: Int) {
+  if @homes[who].cartons != cartons { @changed.add(who) }
+  @homes[who].cartons = cartons
+}
+
+// Returns whether it's allowed.
+pub fn Model.toggle_skip(edit self, who: Int, week: Int) -> Bool {
+  if not (@open_week() <= week < @open_week() + 12) { return false }
+  if week == @open_week() { @changed.add(who) }
+  edit skips = @homes[who].skips
+  if skips.has(week) { skips.swap_remove(week) } else { skips.add(week) }
+  true
+}
+
+pub fn Model.draw(edit self) {
+  (@drawn_week, @drawn_names, @changed) = (@open_week(), @names(), Set())
+}
+
+// Confirms from the screen that was last drawn, and returns whether that's allowed.
+pub fn Model.confirm(edit self, on_hand: Int) -> Bool {
+  if @drawn_week != @this_week or @confirmed.has(@this_week) { return false }
+  var line = @line()
+  if @names() != @drawn_names or line.any(home => @changed.has(home.number)) { return false }
+  deal_by_hand(edit line, on_hand)
+  for home in line { @homes[home.number].missed = home.missed }
+  @confirmed[@this_week] = line
+  true
+}
+
+fn Model.names(self) -> List<(Int, Text)> { @line().map(home => (home.number, copy home.name)) }
