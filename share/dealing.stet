@@ -27,11 +27,15 @@ pub fn Share.short(self) -> Cartons {
 
 pub fn line_up(requests: [Request]) -> List<Request> {
   claim is_permutation(result, requests)
-  claim every ahead in 0..result.size {
-    every behind in ahead + 1..result.size { may_go_before(result[ahead], result[behind]) }
-  }
+  claim is_in_order(result)
 
   requests.sorted_by(request => (-request.missed, request.number))
+}
+
+pub spec fn is_in_order(line: [Request]) -> Bool {
+  every ahead in 0..line.size {
+    every behind in ahead + 1..line.size { may_go_before(line[ahead], line[behind]) }
+  }
 }
 
 spec fn may_go_before(first: Request, second: Request) -> Bool {

@@ -5,6 +5,7 @@ import time { Date }
 import server/backend { Staff, User }
 import server/private_rows { Private }
 import ../share/dealing { Request, Share }
+import ./line_spec { has_everyone, is_the_line }
 import ./roles { Role }
 import ./state { Household, Order, State }
 
@@ -81,44 +82,45 @@ pub fn shares_of_week(db: State, _keeper: Staff, monday: Date) -> List<Share> {
 }
 
 // ## Reading private rows
-// These test nobody, so only the specs, which never run, may be `pub`.
+// These test nobody, so none of them may be `pub`.
 
 fn whole_line(db: State, monday: Date) -> List<Request> {
-  claim has_everyone(db, result)
-  claim every request in result { is_latest(db, request, monday) }
+  claim is_the_line(db, result, monday)
 
   members = db.households.all().to_list().filter(((_, member)) => member.status == :on_round)
   requests = members.map(((id, member)) => request_of(db, id, member, monday))
   prove has_everyone(db, requests)
+  prove members.all_distinct(it => it.0)
+  prove requests.all_distinct(request => request.id)
+  prove every request in requests { line_spec.is_latest(db, request, monday) }
+  prove every request in requests { line_spec.has_its_standing(db, request) }
   dealing.line_up(requests)
-}
-
-pub spec fn has_everyone(db: State, requests: [Request]) -> Bool {
-  every id: Text {
-    if db.households.row(id)?.status == :on_round {
-      any request in requests { request.id == id }
-    }
-  }
-}
-
-pub spec fn is_latest(db: State, request: Request, monday: Date) -> Bool {
-  reader = private_rows.read_as(request.id)
-  db.has_ordered(reader, monday, request.asked)
-    and db.orders.row(request.id) is some(stored)
-    and stored.read(reader)?.revision == request.revision
 }
 
 fn request_of(db: State, id: Str, member: Household, monday: Date) -> Request {
   standing = unseal(id, db.orders.get(id) else panic("a household is saved with its order"))
-  shares = db.shares.all_with_key(it => it.household, id)
   Request {
     id,
     name: member.name,
     number: member.number,
-    missed: shares.map(row => Int(unseal(id, row.value()).short())).sum(),
+    missed: add_up_missed(db, id),
     asked: standing.asked(monday),
     revision: standing.revision,
   }
+}
+
+fn add_up_missed(db: State, id: Str) -> Int {
+  claim result == line_spec.missed_by(db, id)
+
+  rows = db.shares.all_with_key(it => it.household, id).to_list()
+  spec all = db.shares.entries()
+  prove rows.all_distinct(it => it.0)
+  prove all.all_distinct(it => it.0)
+  prove every row in rows { row.1.owner == id }
+  prove every row in rows { any entry in all { identical(entry, row) } }
+  prove every entry in all { if entry.1.owner == id { any row in rows { identical(entry, row) } } }
+  proof line_spec.own_rows_are_enough(rows, all, id)
+  rows.sum(((_, stored)) => Int(unseal(id, stored).short()))
 }
 
 fn unseal<T>(owner: Str, stored: Private<T>) -> read T {

@@ -7,6 +7,7 @@ import ../share/cartons { Stock }
 import ../share/dealing { Request, Share }
 import ../share/refusals { orders_changed }
 import ./access
+import ./line_spec { is_the_line }
 import ./notices
 import ./state { State, Week }
 
@@ -29,7 +30,7 @@ export mutation confirm(
   seen: Seen<Sheet>,
   on_hand: Stock,
 ) {
-  claim if succeeds { is_up_to_date(old db, seen.value) }
+  claim if succeeds { is_the_line(old db, seen.value.line, seen.value.monday) }
 
   monday = seen.value.monday
   check_is_open(db, tx.now, monday)
@@ -41,12 +42,6 @@ export mutation confirm(
   save_shares(edit db, monday, shares)
   db.weeks.insert(monday, Week { on_hand })
   notices.queue(db, edit tx, keeper, monday, shares)
-}
-
-// Every household on the round is on the sheet, and each is there with its latest order.
-spec fn is_up_to_date(db: State, drawn: Sheet) -> Bool {
-  access.has_everyone(db, drawn.line)
-    and every request in drawn.line { access.is_latest(db, request, drawn.monday) }
 }
 
 fn save_shares(edit db: State, monday: Date, shares: [Share]) {

@@ -1,0 +1,47 @@
+// What the line has to be, in terms of the saved rows alone. Claims use these, and they never run.
+part line_lemmas
+
+import time { Date }
+import server/private_rows { Private }
+import ../share/dealing { Request, Share }
+import ./state { State }
+
+// Each household on the round is there once, as it's saved, and whoever has missed most is first.
+pub spec fn is_the_line(db: State, line: [Request], monday: Date) -> Bool {
+  has_everyone(db, line)
+    and line.all_distinct(request => request.id)
+    and dealing.is_in_order(line)
+    and every request in line { is_latest(db, request, monday) and has_its_standing(db, request) }
+}
+
+pub spec fn has_everyone(db: State, requests: [Request]) -> Bool {
+  every id: Text {
+    if db.households.row(id)?.status == :on_round {
+      any request in requests { request.id == id }
+    }
+  }
+}
+
+pub spec fn is_latest(db: State, request: Request, monday: Date) -> Bool {
+  reader = private_rows.read_as(request.id)
+  db.has_ordered(reader, monday, request.asked)
+    and db.orders.row(request.id) is some(stored)
+    and stored.read(reader)?.revision == request.revision
+}
+
+pub spec fn has_its_standing(db: State, request: Request) -> Bool {
+  db.households.row(request.id) is some(household)
+    and request.name == household.name
+    and request.number == household.number
+    and request.missed == missed_by(db, request.id)
+}
+
+// This goes through every share that was ever saved, and doesn't use the index.
+pub spec fn missed_by(db: State, id: Str) -> Int {
+  db.shares.entries().sum(row => shortfall(row.1, id))
+}
+
+pub spec fn shortfall(stored: Private<Share>, id: Str) -> Int {
+  share = stored.read(private_rows.read_as(id)) else return 0
+  share.request.asked - share.got
+}
