@@ -12,6 +12,7 @@ import ../share/cartons { in_cartons }
 import ../share/dealing { Share }
 import ./access
 import ./mail_settings { Mailer }
+import ./roles { Role }
 import ./state { database, State }
 
 data Notice { household_id: Text, subject: Text, text: Text }
@@ -27,6 +28,9 @@ Notices is jobs.Queue {
 
 // Call this in the change that confirms the week, so that a crash can't lose the emails.
 pub fn queue(db: State, edit tx: Tx, keeper: Staff, monday: Date, shares: [Share]) {
+  // An email never holds up a confirmation.
+  claim if keeper.role >= Role.staff.rank() { succeeds }
+
   subject: Text = "Your eggs for the week of {zone.format("%B %-d", monday.start_of_day())}"
   next_line = access.line(db, keeper, calendar.days_after(monday, 7))
   for index, request in next_line {

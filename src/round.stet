@@ -9,6 +9,7 @@ import ../share/refusals { orders_changed }
 import ./access
 import ./line_spec { is_the_line }
 import ./notices
+import ./roles { Role }
 import ./state { State, Week }
 
 // All that a week's shares depend on, apart from the cartons on hand.
@@ -32,6 +33,19 @@ export mutation confirm(
 ) {
   claim if succeeds { is_the_line(old db, seen.value.line, seen.value.monday) }
 
+  // What's saved is the deal that the keeper's screen showed.
+  claim if succeeds {
+    db.weeks.row(seen.value.monday)?.on_hand == on_hand
+      and adds_just(old db, db, seen.value.monday, dealing.deal(seen.value.line, on_hand))
+  }
+
+  // A screen that's up to date is never refused.
+  claim if keeper.role >= Role.staff.rank() and is_due(old db, old tx.now, seen.value.monday) {
+    if access.line(old db, keeper, seen.value.monday) returns line {
+      if line == seen.value.line { succeeds }
+    }
+  }
+
   monday = seen.value.monday
   check_is_open(db, tx.now, monday)
   if monday != db.flock.today(tx.now).monday() { fail calls.invalid("That week hasn't begun yet.") }
@@ -44,20 +58,34 @@ export mutation confirm(
   notices.queue(db, edit tx, keeper, monday, shares)
 }
 
+// It's this week, and neither it nor a later one has been confirmed.
+spec fn is_due(db: State, now: Moment, monday: Date) -> Bool {
+  monday == db.flock.today(now).monday()
+    and every confirmed: Date { db.weeks.row(confirmed) is none or confirmed < monday }
+}
+
+// Each share is filed under its place and its own household, and no other row changes.
+spec fn adds_just(before: State, after: State, monday: Date, shares: [Share]) -> Bool {
+  every key: (Date, Int) {
+    if key.0 == monday and 1 <= key.1 <= shares.size {
+      share = shares[key.1 - 1]
+      after.shares.row(key) is some(stored)
+        and stored.read(private_rows.read_as(share.request.id)) == share
+    } else {
+      identical(after.shares.row(key), before.shares.row(key))
+    }
+  }
+}
+
 fn save_shares(edit db: State, monday: Date, shares: [Share]) {
   proved require every share in shares {
     db.has_ordered(private_rows.read_as(share.request.id), monday, share.request.asked)
   }
 
+  claim adds_just(old db, db, monday, shares)
+
   for index, share in shares {
-    // Each row is as it was, or is one of this week's and follows an order.
-    invariant every key: (Date, Int) {
-      identical(db.shares.row(key), (old db).shares.row(key))
-        or (key.0 == monday
-          and db.shares.row(key) is some(stored)
-          and stored.read(private_rows.read_as(stored.owner)) is some(saved)
-          and (old db).has_ordered(private_rows.read_as(stored.owner), monday, saved.request.asked))
-    }
+    invariant adds_just(old db, db, monday, shares[..index])
 
     db.shares.insert((monday, index + 1), Private(share.request.id, share))
   }
