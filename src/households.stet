@@ -25,7 +25,7 @@ export mutation ask_to_join(user: User, edit db: State, name: HouseholdName, car
 
   number = db.households.size()
   db.households.insert(user.id, Household { name, number, status: :waiting, has_account: true })
-  db.orders.put(user.id, Private(user.id, Order { cartons }))
+  db.orders.insert(user.id, Private(user.id, Order { cartons }))
 }
 
 export mutation update(user: User, edit db: State, id: Text, change: Edit<Details>) -> Details {
@@ -57,7 +57,7 @@ export mutation set_skip(
 
   var order = access.order(db, user, id)
   if order.skips.has(monday) == is_skipped { return }
-  if is_skipped { order.skips.push(monday) } else { order.skips.retain(other => other != monday) }
+  order.set_skip(monday, is_skipped)
   if monday == open_week { order.revision += 1 }
   db.orders.put(id, Private(id, order))
 }

@@ -29,7 +29,7 @@ export mutation add(
 ) -> Text {
   (id, number) = (tx.new_id(), db.households.size())
   db.households.insert(id, Household { name, number, status: :on_round, has_account: false })
-  db.orders.put(id, Private(id, Order { cartons }))
+  db.orders.insert(id, Private(id, Order { cartons }))
   id
 }
 

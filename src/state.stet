@@ -54,6 +54,14 @@ pub fn Order.asked(self, monday: Date) -> Cartons {
   if @skips.has(monday) { 0 } else { @cartons }
 }
 
+pub fn Order.set_skip(edit self, monday: Date, is_skipped: Bool) {
+  claim every day: Date {
+    @skips.has(day) == if day == monday { is_skipped } else { (old @skips).has(day) }
+  }
+
+  if is_skipped { @skips.push(monday) } else { @skips.retain(other => other != monday) }
+}
+
 pub data Week { on_hand: Stock }
 
 pub data ShareIndexes { household: store.Index<Text> }
@@ -89,6 +97,14 @@ pub State is store.Tables
 
 // This week, if it has been confirmed. After a change of time zone, it may be the one ahead.
 pub fn State.settled_week(self, now: Moment) -> Date? {
+  spec this_week = @flock.today(now).monday()
+  claim if result is some(settled) { @weeks.row(settled) is not none and settled >= this_week }
+  claim every monday: Date {
+    if @weeks.row(monday) is not none and monday >= this_week {
+      result is some(settled) and settled >= monday
+    }
+  }
+
   latest = try @weeks.all().reversed().limit(1).keys().first()
   if latest >= @flock.today(now).monday() { latest } else { none }
 }
@@ -150,6 +166,10 @@ pub State is saved_state.Stored {
     is_own = only_own_orders(before, after, tx.user_id, is_keeper)
     kept_orders = tx.keeps_rule("only a household changes its order, if it has an account", is_own)
     proved require kept_orders
+
+    is_counted = revisions_count_changes(before, after, tx.now)
+    kept_count = tx.keeps_rule("a change to this week's order raises its revision", is_counted)
+    proved require kept_count
 
     may_set_flock = is_keeper or flock == before.flock
     kept_flock = tx.keeps_rule("only a keeper changes the flock's details", may_set_flock)

@@ -28,7 +28,8 @@ fn share(id: Str, asked: Cartons, got: Cartons) -> Private<Share> {
 }
 
 fn set_order(edit db: State, id: Str, cartons: Cartons) {
-  db.orders.put(id, Private(id, Order { cartons }))
+  revision = if db.orders.has(id) { 2 } else { 1 }
+  db.orders.put(id, Private(id, Order { cartons, revision }))
 }
 
 fn household(status: Status) -> Household {
@@ -76,6 +77,22 @@ test "only a household changes its order, if it has an account" {
   expect not is_allowed(each("bo", "keeper"), db => set_order(edit db, "ann", 5))
   expect not is_allowed("ann", db => set_order(edit db, "gran", 5))
   expect not is_allowed("ann", db => db.orders.put("ann", Private("bo", Order { cartons: 2 })))
+}
+
+test "a change to this week's order raises its revision" {
+  saved = Order { cartons: 2, revision: 1 }
+  next_week = calendar.days_after(this_week, 7)
+  for changed in [Order { ..saved, cartons: 3 }, Order { ..saved, skips: [this_week] }] {
+    expect not may_save("ann", changed) and may_save("ann", Order { ..changed, revision: 2 })
+  }
+
+  expect not may_save("di", Order { cartons: 2 })
+  expect not may_save("ann", Order { ..saved, revision: 0 })
+  expect may_save("ann", Order { ..saved, skips: [next_week], wants_mail: false })
+}
+
+fn may_save(id: Str, order: Order) -> Bool {
+  is_allowed(id, db => db.orders.put(id, Private(id, order)))
 }
 
 test "only a keeper changes the flock's details" {

@@ -75,3 +75,22 @@ fn only_own_orders(before: State, after: State, user_id: Str, is_keeper: Bool) -
       and (id == user_id or (is_keeper and after.households.get(id)?.has_account == false))
   })
 }
+
+// A revision never goes down, so one that's as it was on the keeper's screen means that the order
+// hasn't changed at any time since. `only_own_orders` stops an order from being removed.
+fn revisions_count_changes(before: State, after: State, now: Moment) -> Bool {
+  is_none_edited = after.orders.all_old_rows(before.orders, _ => false)
+  if is_none_edited { return true }
+
+  monday = before.open_week(now)
+  after.orders.all_changes(before.orders, (id, earlier, later) => {
+    (some(old_row), some(new_row)) = (earlier, later) else return true
+    reader = private_rows.read_as(id)
+    old_order = old_row.read(reader) else return true
+    new_order = new_row.read(reader) else return false
+    if new_order.revision != old_order.revision { return new_order.revision > old_order.revision }
+
+    new_order.cartons == old_order.cartons
+      and new_order.skips.has(monday) == old_order.skips.has(monday)
+  })
+}
