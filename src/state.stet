@@ -163,6 +163,15 @@ pub State is saved_state.Stored {
     kept_identity = tx.keeps_rule("a household keeps its seniority and its account", same_identity)
     proved require kept_identity
 
+    in_turn = newcomer_gets_next_number(before, after)
+    kept_turn = tx.keeps_rule("a new household gets the next number", in_turn)
+    proved require kept_turn
+
+    // So no two have the same one, and a tie in the line is always settled.
+    if not tx.skips_proof {
+      proved require if before.is_numbered() { after.is_numbered() }
+    }
+
     is_own = only_own_orders(before, after, tx.user_id, is_keeper)
     kept_orders = tx.keeps_rule("only a household changes its order, if it has an account", is_own)
     proved require kept_orders

@@ -32,8 +32,8 @@ fn set_order(edit db: State, id: Str, cartons: Cartons) {
   db.orders.put(id, Private(id, Order { cartons, revision }))
 }
 
-fn household(status: Status) -> Household {
-  Household { name: "A household", number: 0, status, has_account: true }
+fn household(status: Status, number: Int = 0) -> Household {
+  Household { name: "A household", number, status, has_account: true }
 }
 
 // Returns whether the rules let `user_id` make this edit to the sample. Only "keeper" is a keeper.
@@ -52,9 +52,9 @@ test "only a keeper can set someone else's name" {
 }
 
 test "only a keeper decides who is on the round" {
-  expect is_allowed("cy", db => db.households.put("cy", household(:waiting)))
+  expect is_allowed("cy", db => db.households.put("cy", household(:waiting, number: 4)))
   expect is_allowed("keeper", db => db.households.put("bo", household(:on_round)))
-  expect not is_allowed("cy", db => db.households.put("cy", household(:on_round)))
+  expect not is_allowed("cy", db => db.households.put("cy", household(:on_round, number: 4)))
   expect not is_allowed(each("ann", "bo"), db => db.households.put("bo", household(:on_round)))
   expect not is_allowed("bo", db => db.households.remove("ann"))
 }
@@ -69,6 +69,15 @@ test "a household keeps its seniority and its account" {
   }))
 
   expect not is_allowed("keeper", db => db.households.remove("ann"))
+}
+
+test "a new household gets the next number" {
+  number = each(0, 3, 4, 5)
+  expect is_allowed("keeper", db => db.households.put("cy", household(:waiting, number)))
+    == (number == 4)
+  expect not is_allowed("keeper", db => {
+    for id in ["cy", "ed"] { db.households.put(id, household(:waiting, number)) }
+  })
 }
 
 test "only a household changes its order, if it has an account" {

@@ -69,6 +69,26 @@ fn identities_stay(before: State, after: State) -> Bool {
   })
 }
 
+fn newcomer_gets_next_number(before: State, after: State) -> Bool {
+  (count_before, count_after) = (before.households.size(), after.households.size())
+  after.households.all_changes(before.households, (_, earlier, later) => {
+    earlier is not none or (later?.number == count_before and count_after == count_before + 1)
+  })
+}
+
+// No two households have the same number, and the next to sign up will have a higher one than any.
+pub spec fn State.is_numbered(self) -> Bool {
+  every id: Text {
+    if @households.row(id) is some(household) {
+      household.number < @households.count_in(:all) and every other: Text {
+        other == id or @households.row(other)?.number != household.number
+      }
+    }
+  }
+}
+
+pub proof fn a_new_store_is_numbered() { claim State {}.is_numbered() }
+
 fn only_own_orders(before: State, after: State, user_id: Str, is_keeper: Bool) -> Bool {
   after.orders.all_changes(before.orders, (id, _, later) => {
     later?.owner == id
