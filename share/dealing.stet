@@ -42,6 +42,21 @@ spec fn may_go_before(first: Request, second: Request) -> Bool {
   first.missed > second.missed or (first.missed == second.missed and first.number <= second.number)
 }
 
+// The front of the line is number 1.
+pub data Place { number: Int, out_of: Int }
+
+pub fn place_in(line: [Request], id: Str) -> Place? {
+  claim is_place_in(line, id, result)
+
+  index = try line.find_where(request => request.id == id)
+  Place { number: index + 1, out_of: line.size }
+}
+
+pub spec fn is_place_in(line: [Request], id: Str, told: Place?) -> Bool {
+  place = told else return every request in line { request.id != id }
+  place.out_of == line.size and line.get(place.number - 1)?.id == id
+}
+
 // Deals as one deals cards: a carton to each household that still wants one, from the front of the
 // line to the back, and then round again.
 pub fn deal(line: [Request], on_hand: Size) -> List<Share> {

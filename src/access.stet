@@ -4,8 +4,8 @@ import calls
 import time { Date }
 import server/backend { Staff, User }
 import server/private_rows { Private }
-import ../share/dealing { Request, Share }
-import ./line_spec { has_everyone, is_the_line }
+import ../share/dealing { Place, Request, Share }
+import ./line_spec { has_everyone, is_its_place, is_the_line }
 import ./roles { Role }
 import ./state { Household, Order, State }
 
@@ -35,17 +35,17 @@ pub fn past_shares(db: State, user: User, id: Str) -> List<(Date, Share)> {
     .map(row => (row.key().0, copy unseal(id, row.value())))
 }
 
-pub data Place { number: Int, out_of: Int }
-
 // This is all that a household learns of the line. It counts those who are skipping too, so it
 // doesn't give away that anyone is.
 pub fn place(db: State, user: User, id: Str, monday: Date) -> Place? {
   claim if succeeds { id == user.id or user.role >= Role.staff.rank() }
+  claim if succeeds { is_its_place(db, id, result) }
 
   if household(db, user, id).status != :on_round { return none }
   requests = whole_line(db, monday)
-  index = try requests.find_where(request => request.id == id)
-  Place { number: index + 1, out_of: requests.size }
+  found = dealing.place_in(requests, id)
+  proof line_spec.one_line_settles_a_place(db, requests, monday, id, found)
+  found
 }
 
 pub fn household_to_change(db: State, user: User, id: Str) -> Household {
@@ -117,8 +117,16 @@ fn add_up_missed(db: State, id: Str) -> Int {
   prove rows.all_distinct(it => it.0)
   prove all.all_distinct(it => it.0)
   prove every row in rows { row.1.owner == id }
-  prove every row in rows { any entry in all { identical(entry, row) } }
-  prove every entry in all { if entry.1.owner == id { any row in rows { identical(entry, row) } } }
+  prove every row in rows {
+    any entry in all { identical(entry, row) }
+  }
+
+  prove every entry in all {
+    if entry.1.owner == id {
+      any row in rows { identical(entry, row) }
+    }
+  }
+
   proof line_spec.own_rows_are_enough(rows, all, id)
   rows.sum(((_, stored)) => Int(unseal(id, stored).short()))
 }

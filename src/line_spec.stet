@@ -3,7 +3,7 @@ part line_lemmas
 
 import time { Date }
 import server/private_rows { Private }
-import ../share/dealing { Request, Share }
+import ../share/dealing { Place, Request, Share }
 import ./state { State }
 
 // Each household on the round is there once, as it's saved, and whoever has missed most is first.
@@ -11,7 +11,19 @@ pub spec fn is_the_line(db: State, line: [Request], monday: Date) -> Bool {
   has_everyone(db, line)
     and line.all_distinct(request => request.id)
     and dealing.is_in_order(line)
-    and every request in line { is_latest(db, request, monday) and has_its_standing(db, request) }
+    and every request in line {
+      is_latest(db, request, monday) and has_its_standing(db, request)
+    }
+}
+
+// It's the household's place in any line that `round.confirm` could deal along. `State.rules` shows
+// that the households are always numbered.
+pub spec fn is_its_place(db: State, id: Str, told: Place?) -> Bool {
+  every line: List<Request> {
+    every monday: Date {
+      if db.is_numbered() and is_the_line(db, line, monday) { dealing.is_place_in(line, id, told) }
+    }
+  }
 }
 
 pub spec fn has_everyone(db: State, requests: [Request]) -> Bool {

@@ -50,7 +50,10 @@ pub fn Model.open_week(self) -> Int {
 
 pub fn Model.line(self) -> List<Home> {
   var line = @homes.filter(home => home.is_on_round)
-  for edit home in line { home.asked = if home.skips.has(@open_week()) { 0 } else { home.cartons } }
+  for edit home in line {
+    home.asked = if home.skips.has(@open_week()) { 0 } else { home.cartons }
+  }
+
   line.sort_with(goes_before)
   line
 }

@@ -9,8 +9,9 @@ import server/jobs
 import server/mail
 import ../share/calendar
 import ../share/cartons { in_cartons }
-import ../share/dealing { Share }
+import ../share/dealing { Place, Share }
 import ./access
+import ./line_spec
 import ./mail_settings { Mailer }
 import ./roles { Role }
 import ./state { database, State }
@@ -28,19 +29,33 @@ Notices is jobs.Queue {
 
 // Call this in the change that confirms the week, so that a crash can't lose the emails.
 pub fn queue(db: State, edit tx: Tx, keeper: Staff, monday: Date, shares: [Share]) {
+  // The week's shares are saved first, since they decide the next places.
+  proved require every place in 1..=shares.size { db.shares.row((monday, place)) is not none }
+
+  claim before add_notice(_, _, share, place, _) {
+    shares.has(share) and line_spec.is_its_place(db, share.request.id, place)
+  }
+
   // An email never holds up a confirmation.
   claim if keeper.role >= Role.staff.rank() { succeeds }
 
-  subject: Text = "Your eggs for the week of {zone.format("%B %-d", monday.start_of_day())}"
-  next_line = access.line(db, keeper, calendar.days_after(monday, 7))
-  for index, request in next_line {
-    share = shares.first_where(it => it.request.id == request.id) else continue
-    if share.request.asked == 0 or not wants_mail(db, keeper, request.id) { continue }
-
-    place: Text = "Next week you're number {index + 1} of {next_line.size} in line."
-    text: Text = "{news(share, db.flock.pickup)}\n\n{place}"
-    Notices {}.add(edit tx, request.id, Notice { household_id: request.id, subject, text })
+  next_week = calendar.days_after(monday, 7)
+  next_line = access.line(db, keeper, next_week)
+  for share in shares {
+    id = share.request.id
+    place = dealing.place_in(next_line, id) else panic("only those on the round have a share")
+    if share.request.asked == 0 or not wants_mail(db, keeper, id) { continue }
+    proof line_spec.one_line_settles_a_place(db, next_line, next_week, id, place)
+    add_notice(edit tx, monday, share, place, db.flock.pickup)
   }
+}
+
+fn add_notice(edit tx: Tx, monday: Date, share: Share, place: Place, pickup: Str) {
+  subject: Text = "Your eggs for the week of {zone.format("%B %-d", monday.start_of_day())}"
+  standing: Text = "Next week you're number {place.number} of {place.out_of} in line."
+  text: Text = "{news(share, pickup)}\n\n{standing}"
+  id = share.request.id
+  Notices {}.add(edit tx, id, Notice { household_id: id, subject, text })
 }
 
 fn wants_mail(db: State, keeper: Staff, id: Str) -> Bool {

@@ -3,11 +3,11 @@ import fields
 import time { Date }
 import server/backend { Now, Staff, User }
 import ../share/calendar
+import ../share/dealing { Place }
 import ./access
 import ./households { Details, Status }
+import ./line_spec { is_its_place }
 import ./state { State }
-
-pub type Place = access.Place
 
 pub data Overview {
   id: Text,
@@ -40,11 +40,15 @@ export query of(user: User, db: State, now: Now, id: Text) -> Overview {
 
 // A place depends on other households, so it's kept out of the Overview, which mustn't.
 export query my_place(user: User, db: State, now: Now) -> Place? {
+  claim succeeds and is_its_place(db, user.id, result)
+
   if access.own_household(db, user) is none { return none }
   access.place(db, user, user.id, db.open_week(now))
 }
 
 export query place_of(keeper: Staff, db: State, now: Now, id: Text) -> Place? {
+  claim if succeeds { is_its_place(db, id, result) }
+
   access.place(db, User.of_staff(keeper), id, db.open_week(now))
 }
 

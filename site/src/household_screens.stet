@@ -1,7 +1,8 @@
 // One household's screen, as it sees it and as a keeper does.
 import router
 import ../../src/account
-import ../../src/overview { Overview, Place }
+import ../../share/dealing { Place }
+import ../../src/overview { Overview }
 import ./layout { Shell }
 import ./order_forms { JoinForm, StandingOrder }
 import ./past_shares { PastShares }

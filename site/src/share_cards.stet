@@ -1,7 +1,8 @@
 // What a household wants to know first: its share this week, and its place in line.
 import icons { Icon }
 import ../../share/cartons { in_cartons }
-import ../../src/overview { Overview, PastShare, Place }
+import ../../share/dealing { Place }
+import ../../src/overview { Overview, PastShare }
 import ./line_list { CartonRow }
 import ./words { ordinal, week_name }
 
