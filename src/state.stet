@@ -155,6 +155,9 @@ pub State is saved_state.Stored {
     adds_up = weeks_add_up(before, after)
     tx.guard_rule("no carton is made up, or held back while someone is short", adds_up)
 
+    // This is proved of `round.confirm`. The guard is for any other way to confirm that's added.
+    tx.guard_rule("a week is dealt along the whole line", weeks_follow_the_line(before, after))
+
     may_decide = is_keeper or only_joins_or_renames(before, after, tx.user_id)
     kept_status = tx.keeps_rule("only a keeper decides who is on the round", may_decide)
     proved require kept_status

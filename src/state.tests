@@ -4,7 +4,8 @@
 const this_week = time.date(Moment.epoch()).monday()
 const last_week = calendar.days_after(this_week, -7)
 
-// Ann is on the round, and so is Gran, who has no account. Bo is waiting, and Di skips this week.
+// Ann is on the round, and so is Gran, who has no account and missed 2 cartons last week. Bo is
+// waiting, and Di skips this week.
 fn sample_state() -> State {
   var sample = State {}
   sample.households.insert("ann", household(:on_round))
@@ -13,18 +14,26 @@ fn sample_state() -> State {
   for id in ["ann", "bo", "gran"] { set_order(edit sample, id, 2) }
   sample.households.insert("di", household(:on_round))
   sample.orders.insert("di", Private("di", Order { cartons: 2, skips: [this_week] }))
-  confirm(edit sample, last_week, [("ann", 2, 1), ("gran", 2, 1)])
+  confirm(edit sample, last_week, [share("ann", 2, 2), share("gran", 2, 0)])
   sample
 }
 
-// Saves a week with no checks. Each row has a household, what it asked for and what it got.
-fn confirm(edit db: State, monday: Date, rows: [(Str, Cartons, Cartons)], on_hand: Stock = 2) {
+// How 2 cartons are dealt this week.
+const gran_share = share("gran", 2, 1, missed: 2)
+const ann_share = share("ann", 2, 1)
+const di_share = share("di", 0, 0)
+const fair_shares: List<Share> = [gran_share, ann_share, di_share]
+
+// Saves a week with no checks.
+fn confirm(edit db: State, monday: Date, shares: [Share], on_hand: Stock = 2) {
   db.weeks.put(monday, Week { on_hand })
-  for index, (id, asked, got) in rows { db.shares.put((monday, index + 1), share(id, asked, got)) }
+  for index, dealt in shares {
+    db.shares.put((monday, index + 1), Private(dealt.request.id, dealt))
+  }
 }
 
-fn share(id: Str, asked: Cartons, got: Cartons) -> Private<Share> {
-  Private(id, Share { request: dealing.Request { id, name: id, number: 0, missed: 0, asked }, got })
+fn share(id: Str, asked: Cartons, got: Cartons, missed: Int = 0, number: Int = 0) -> Share {
+  Share { request: dealing.Request { id, name: id, number, missed, asked }, got }
 }
 
 fn set_order(edit db: State, id: Str, cartons: Cartons) {
@@ -36,14 +45,24 @@ fn household(status: Status, number: Int = 0) -> Household {
   Household { name: "A household", number, status, has_account: true }
 }
 
-// Returns whether the rules let `user_id` make this edit to the sample. Only "keeper" is a keeper.
 fn is_allowed(user_id: Str, make_edit: fn(edit State)) -> Bool {
+  broken_rule(user_id, make_edit) is none
+}
+
+// The rules about weeks overlap, so their tests name the one that has to refuse.
+fn rule_against(shares: [Share], on_hand: Stock = 2) -> Text? {
+  broken_rule("keeper", db => confirm(edit db, this_week, shares, on_hand))
+}
+
+// Returns the first rule that `user_id` breaks by this edit to the sample. Only "keeper" is a
+// keeper.
+fn broken_rule(user_id: Str, make_edit: fn(edit State)) -> Text? {
   before = sample_state()
   role: Role = if user_id == "keeper" { :staff } else { :member }
   var after = copy before, tx = saved_state.fake_tx(user_id, Moment.epoch(), role.rank())
   make_edit(edit after)
   saved_state.run_rules(before, after, edit tx)
-  tx.broken_rule is none
+  Text((try tx.broken_rule).text())
 }
 
 test "only a keeper can set someone else's name" {
@@ -110,36 +129,54 @@ test "only a keeper changes the flock's details" {
 }
 
 test "a confirmed week stays fixed" {
-  expect is_allowed("keeper", db => confirm(edit db, this_week, [("ann", 2, 1), ("gran", 2, 1)]))
-  expect not is_allowed("keeper", db => db.weeks.remove(last_week))
-  expect not is_allowed("keeper", db => db.shares.remove((last_week, 1)))
-  expect not is_allowed("keeper", db => db.shares.put((last_week, each(1, 3)), share("ann", 2, 2)))
-  expect not is_allowed("keeper", db => db.shares.put((this_week, 1), share("ann", 2, 0)))
+  rule = "a confirmed week stays fixed"
+  expect broken_rule("keeper", db => db.weeks.remove(last_week)) == rule
+  expect broken_rule("keeper", db => db.weeks.put(last_week, Week { on_hand: 3 })) == rule
+  expect broken_rule("keeper", db => db.shares.remove((last_week, 1))) == rule
+  for key in [(last_week, 1), (last_week, 3), (this_week, 1)] {
+    expect broken_rule("keeper", db => db.shares.put(key, Private("ann", ann_share))) == rule
+  }
 }
 
 test "only a keeper confirms a week, and only while it lasts" {
-  expect not is_allowed("ann", db => confirm(edit db, this_week, [("ann", 2, 1), ("gran", 2, 1)]))
+  rule = "only a keeper confirms a week, and only while it lasts"
+  expect rule_against(fair_shares) is none
+  expect broken_rule("ann", db => confirm(edit db, this_week, fair_shares)) == rule
   monday = calendar.days_after(this_week, each(-14, 1, 7))
-  expect not is_allowed("keeper", db => confirm(edit db, monday, [("ann", 2, 1), ("gran", 2, 1)]))
+  expect broken_rule("keeper", db => confirm(edit db, monday, fair_shares)) == rule
 }
 
 test "a share is for what its household ordered that week" {
-  expect is_allowed("keeper", db => confirm(edit db, this_week, [("ann", 2, 2), ("di", 0, 0)]))
-  expect not is_allowed("keeper", db => confirm(edit db, this_week, [("ann", 2, 2), ("di", 2, 0)]))
-  expect not is_allowed("keeper", db => confirm(edit db, this_week, [("ann", 3, 3)], on_hand: 3))
-  expect not is_allowed("keeper", db => confirm(edit db, this_week, [("bo", 2, 2)]))
+  rule = "a share is for what its household ordered that week"
+  expect rule_against([gran_share, ann_share, share("di", 2, 0)]) == rule
+  expect rule_against([share("ann", 3, 3)], on_hand: 3) == rule
+  expect rule_against([share("bo", 2, 2)]) == rule
 }
 
 test "nobody has two shares in a week" {
-  expect not is_allowed("keeper", db => confirm(edit db, this_week, [("ann", 2, 1), ("ann", 2, 1)]))
+  expect rule_against([ann_share, ann_share, di_share]) == "nobody has two shares in a week"
 }
 
 test "no carton is made up, or held back while someone is short" {
-  on_hand: Stock = each(1, 3)
-  expect not is_allowed(
-    "keeper",
-    db => confirm(edit db, this_week, [("ann", 2, 1), ("gran", 2, 1)], on_hand),
-  )
+  expect rule_against(fair_shares, on_hand: each(1, 3))
+    == "no carton is made up, or held back while someone is short"
+}
+
+test "a week is dealt along the whole line" {
+  rule = "a week is dealt along the whole line"
+  expect rule_against([ann_share, gran_share, di_share]) == rule
+  expect rule_against([share("ann", 2, 2), di_share]) == rule
+  expect rule_against([share("gran", 2, 2, missed: 2), share("ann", 2, 0), di_share]) == rule
+  expect rule_against([share("ann", 2, 1, missed: 3), gran_share, di_share]) == rule
+  expect rule_against([gran_share, share("di", 0, 0, number: -1), ann_share]) == rule
+
+  // The last share is filed at the wrong place, or names another household.
+  for (place, last) in [(4, di_share), (3, share("bo", 0, 0))] {
+    expect broken_rule("keeper", db => {
+      confirm(edit db, this_week, [gran_share, ann_share])
+      db.shares.put((this_week, place), Private("di", last))
+    }) == rule
+  }
 }
 
 test "only a keeper ticks off a share" {

@@ -45,13 +45,40 @@ fn weeks_add_up(before: State, after: State) -> Bool {
   after.weeks.all_changes(before.weeks, (monday, _, later) => {
     var asked = 0, got = 0
     for stored in after.shares.all().under(monday).values() {
-      share = stored.read(private_rows.read_as(stored.owner)) else never
+      share = opened(stored)
       asked += share.request.asked
       got += share.got
     }
 
     got == min(asked, later?.on_hand else 0)
   })
+}
+
+// `shares_follow_orders` and `one_share_each` have passed, so a count shows that nobody's left out.
+fn weeks_follow_the_line(before: State, after: State) -> Bool {
+  after.weeks.all_changes(before.weeks, (monday, _, later) => {
+    var shares = List<Share>()
+    for ((_, place), stored) in after.shares.all().under(monday).to_list() {
+      share = opened(stored)
+      if place != shares.size + 1 or share.request.id != stored.owner { return false }
+      if not has_true_standing(before, share.request) { return false }
+      shares.push(share)
+    }
+
+    line = dealing.line_up(shares.map(share => copy share.request))
+    shares.size == before.households.all().values().count(it => it.status == :on_round)
+      and shares == dealing.deal(line, later?.on_hand else 0)
+  })
+}
+
+fn has_true_standing(db: State, request: dealing.Request) -> Bool {
+  past = db.shares.all_with_key(it => it.household, request.id).values()
+  request.number == db.households.get(request.id)?.number
+    and request.missed == past.sum(stored => Int(opened(stored).short()))
+}
+
+fn opened(stored: Private<Share>) -> read Share {
+  stored.read(private_rows.read_as(stored.owner)) else never
 }
 
 // ## Households
