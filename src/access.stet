@@ -32,7 +32,8 @@ pub fn past_shares(db: State, user: User, id: Str) -> List<(Date, Share)> {
   if not may_see(user, id) { fail no_such_household() }
   db.shares
     .all_with_key(it => it.household, id)
-    .map(row => (row.key().0, copy unseal(id, row.value())))
+    .to_list()
+    .map((((monday, _), stored)) => (monday, copy unseal(id, stored)))
 }
 
 // This is all that a household learns of the line. It counts those who are skipping too, so it

@@ -3,12 +3,13 @@ import server/access_test { Customer }
 import server/scenarios { anonymous }
 import server/two_worlds
 import ./account { joined, signed_in }
+import ./flock { FlockDetails }
 import ./history
 import ./households { Details, reorder, skip_week }
 import ./main { pass_weeks, play, week }
 import ./people { invited }
 import ./roster { entry_of, newcomer, regular }
-import ./round { confirm_week }
+import ./round { confirm_week, confirming }
 
 // This fails if a user can see or change what's another's, or use what's only for staff. It finds
 // each export by itself.
@@ -58,6 +59,42 @@ test "a household can't tell what another is called, orders, or skips" with scen
 
     _ = bo.send(reorder(bo_id, "bo", from: 2, to: 3))
     bo.send(skip_week(bo_id, 3))
+  })
+}
+
+test "a household can't tell what another was dealt, or how many it has missed" with scenarios {
+  set_time_limit(5m)
+  two_worlds.run(play, worlds => {
+    (keeper, _) = invited("helper", :staff)
+    (_, (bo, bo_id)) = (regular(keeper, "ann", 6), regular(keeper, "bo", 1))
+
+    // Either way, Bo gets his carton and is second in line.
+    (lean, leaner) = (confirming(keeper, 5), confirming(keeper, 3))
+    _ = worlds.secretly_either(
+      owner: keeper,
+      outsiders: [bo, anonymous()],
+      () => keeper.post_call(lean),
+      () => keeper.post_call(leaner),
+    )
+    _ = bo.send(reorder(bo_id, "bo", from: 1, to: 3))
+    bo.send(skip_week(bo_id, 1))
+  })
+}
+
+test "only a household with cartons to collect can tell where they are" with scenarios {
+  set_time_limit(5m)
+  two_worlds.run(play, worlds => {
+    (keeper, _) = invited("helper", :staff)
+    (_, (bo, bo_id)) = (regular(keeper, "ann", 1), regular(keeper, "bo", 1))
+    saved = keeper.send(Server.flock.details())
+    change = Edit.of(saved, FlockDetails { ..saved, pickup: "On the porch" })
+    _ = worlds.secretly(owner: keeper, outsiders: [bo, newcomer("mal"), anonymous()], () => {
+      keeper.post_call(Server.flock.update(change))
+    })
+
+    confirm_week(keeper, 1)
+    _ = bo.send(reorder(bo_id, "bo", from: 1, to: 3))
+    bo.send(skip_week(bo_id, 1))
   })
 }
 

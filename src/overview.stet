@@ -2,6 +2,7 @@
 import fields
 import time { Date }
 import server/backend { Now, Staff, User }
+import server/private_rows
 import ../share/calendar
 import ../share/dealing { Place }
 import ./access
@@ -53,6 +54,16 @@ export query place_of(keeper: Staff, db: State, now: Now, id: Text) -> Place? {
 }
 
 fn Overview.new(db: State, user: User, now: Moment, id: Str) -> Overview {
+  // Where to collect may be the keeper's home, so it's only for those with cartons this week.
+  claim if succeeds and result.pickup != "" {
+    any key: (Date, Int) {
+      key.0 == db.settled_week(now)
+        and db.shares.row(key) is some(stored)
+        and stored.read(private_rows.read_as(id)) is some(share)
+        and share.got > 0
+    }
+  }
+
   (household, order) = (access.household(db, user, id), access.order(db, user, id))
   (settled_week, open_week) = (db.settled_week(now), db.open_week(now))
   past = access.past_shares(db, user, id).map(((monday, share)) => {
