@@ -1,5 +1,5 @@
 // People who act at once, networks that lose things, and servers that crash.
-import calls { Edit }
+import calls { Edit, Seen }
 import tasks
 import test_tabs
 import server/scenarios { kill, start, wait }
@@ -7,10 +7,11 @@ import ./account { signed_in }
 import ./deal_screen { press_confirm }
 import ./flock { FlockDetails }
 import ./households { skip_week }
-import ./main { play, week }
+import ./main { pass_weeks, play, week }
 import ./people { invited }
-import ./roster { regular }
+import ./roster { entry_of, newcomer, regular }
 import ./round { confirm_week, confirming, standings }
+import ./history
 
 with scenarios
 
@@ -36,6 +37,19 @@ test "if a skip races the confirmation, just one of them goes through" {
       is_done = tasks.map_index(2, i => attempts[i].0.post_call(attempts[i].1).status() == 200)
       expect is_done[0] != is_done[1]
       expect standings(keeper) == [if is_done[0] { "ann 4" } else { "ann 0" }]
+    })
+  })
+}
+
+test "if letting a household in races disabling its account, it ends up off the round" {
+  play(() => {
+    (keeper, _) = (signed_in("admin"), newcomer("ann"))
+    entry = entry_of(keeper, "ann")
+    attempts = [Server.roster.let_in(Seen.of(entry)), Server.people.set_disabled(entry.id, true)]
+    simulate(only: [], () => {
+      statuses = tasks.map_index(2, i => keeper.post_call(attempts[i]).status())
+      expect statuses == [200, 200] or statuses == [400, 200]
+      expect entry_of(keeper, "ann").status == :off_round
     })
   })
 }
@@ -82,5 +96,29 @@ test "a week ends at the keeper's midnight, and a change of zone doesn't reopen 
     if each(true, false) { confirm_week(keeper, 1) } else { wait(1h) }
     _ = keeper.send(Server.flock.update(Edit.of(in_utc, in_hawaii)))
     expect keeper.send(earlier) fails e and e.message == "That week is over."
+  })
+}
+
+test "a week still ends at the keeper's midnight when the clocks have just gone forward" {
+  play(() => {
+    pass_weeks(3)
+    keeper = signed_in("admin")
+    in_utc = keeper.send(Server.flock.details())
+    _ = keeper.send(Server.flock.update(Edit.of(in_utc, FlockDetails {
+      ..in_utc,
+      zone: "Europe/London",
+    })))
+
+    drawn = confirming(keeper, 1)
+
+    // Summer time begins on Sunday March 28, so that day ends at 23:00 UTC.
+    wait(week(4).start_of_day() - 1h - 1s - Clock.now())
+    if each(true, false) {
+      keeper.send(drawn)
+      expect keeper.send(Server.history.current())?.monday == week(3)
+    } else {
+      wait(2s)
+      expect keeper.send(drawn) fails e and e.message == "That week is over."
+    }
   })
 }
