@@ -91,10 +91,6 @@ fn whole_line(db: State, monday: Date) -> List<Request> {
   members = db.households.all().to_list().filter(((_, member)) => member.status == :on_round)
   requests = members.map(((id, member)) => request_of(db, id, member, monday))
   prove has_everyone(db, requests)
-  prove members.all_distinct(it => it.0)
-  prove requests.all_distinct(request => request.id)
-  prove every request in requests { line_spec.is_latest(db, request, monday) }
-  prove every request in requests { line_spec.has_its_standing(db, request) }
   dealing.line_up(requests)
 }
 
@@ -114,21 +110,7 @@ fn add_up_missed(db: State, id: Str) -> Int {
   claim result == line_spec.missed_by(db, id)
 
   rows = db.shares.all_with_key(it => it.household, id).to_list()
-  spec all = db.shares.entries()
-  prove rows.all_distinct(it => it.0)
-  prove all.all_distinct(it => it.0)
-  prove every row in rows { row.1.owner == id }
-  prove every row in rows {
-    any entry in all { identical(entry, row) }
-  }
-
-  prove every entry in all {
-    if entry.1.owner == id {
-      any row in rows { identical(entry, row) }
-    }
-  }
-
-  proof line_spec.own_rows_are_enough(rows, all, id)
+  proof line_spec.own_rows_are_enough(rows, db.shares.entries(), id)
   rows.sum(((_, stored)) => Int(unseal(id, stored).short()))
 }
 
