@@ -21,7 +21,8 @@
 - A household that goes short gets at least as many as anyone behind it, and at most one fewer than anyone ahead.
 - A skipped week never counts as going short.
 - A confirmed week stays fixed.
-- Confirming is refused if a household changed its order after the keeper's screen was drawn.
+- Confirming is refused if a household changed its order after the keeper's screen was drawn, even if it then changed it back.
+- The place that a household is told is its place in the line that would be dealt next.
 
 ## Other rules
 - Of two households that have missed as many, the one that signed up first goes first.
@@ -29,7 +30,7 @@
 - A week runs from Monday to Sunday, in the time zone that the keeper sets, and can only be confirmed while it lasts.
 - A household can skip any of the next 12 weeks, or take a skip back, until that week is confirmed or over.
 - Skipping a later week isn't a change to this week's order, so it doesn't stop the keeper from confirming.
-- Letting a household in, taking one off or renaming one also stops a confirmation from an older screen.
+- Adding a household, letting one in, taking one off or renaming one also stops a confirmation from an older screen, unless it has been undone since.
 - Disabling an account takes its household off the round.
 - When a week is confirmed, each household that ordered is emailed its share, unless it has turned that off.
 - Where to collect is shown only to a household that has cartons this week, since it may be the keeper's home.

@@ -20,33 +20,50 @@ A head keeper can make others keepers or head keepers, under Households and then
 To check a change, run `stet prove --thorough` and then `stet test --thorough --scripts`, which needs Python 3.
 
 ## What's proved
-These take Stet's store and sign-in on trust.
+These take Stet's store and sign-in on trust. They say nothing of a request that panics, which saves nothing, or of rows that another release saved. Working out today's date in the keeper's time zone is only tested.
 
-For every change that the server can make:
+### For every change that the server can make
 - No share is larger than its household's order for that week, and only a household on the round has one.
 - The share for a skipped week is never short.
 - A confirmed week's count and shares are never changed, added to or removed.
-- Only a keeper confirms a week, and only the current one. Working out today's date in their time zone is only tested.
+- Only a keeper confirms a week, and only the current one.
 - Only a keeper lets a household in, takes it off, ticks off a share or changes the flock's details.
 - Nobody else changes the order of a household that has an account.
+- Households are numbered as they sign up. A number never changes, and no two are the same.
+- Changing a household's cartons, or its skip of the week that's next to be dealt, raises its order's revision, and nothing lowers that. This is how an order that's changed and then changed back is noticed.
 
-For the functions that decide:
-- The line is in order of missed cartons, and then of signing up. Adding up each household's missed cartons, and numbering the households, are only tested.
-- The deal hands out all the cartons on hand, or else fills every order. A household that goes short gets at least as many as anyone behind it, and at most one fewer than anyone ahead. That a confirmed week holds exactly this deal is only tested.
-- Confirming succeeds only if the keeper's screen had every household on the round, each with its current order. That an order which is changed and then changed back is noticed too is only tested, and so is that an up-to-date screen is accepted.
+### For the line and the deal
+- The line has each household on the round once, and nobody else. It's in order of missed cartons, and then of signing up.
+- A household's missed cartons are what it asked for less what it got, over all its saved shares.
+- The deal hands out all the cartons on hand, or else fills every order. A household that goes short gets at least as many as anyone behind it, and at most one fewer than anyone ahead.
+- Confirming succeeds only if the keeper's screen had that line, with each household's current name, order and revision. It saves the keeper's count and exactly the deal of that line.
+- An up-to-date screen for this week isn't refused, unless this week or a later one has been confirmed.
+- The place that's worked out for a household's screen, and for its email, is its place in the line that would be dealt next. No change of anyone's order, skips or name can move it, though a household that joins or leaves the round can.
+
+### For privacy
+- Another household's name, order and skips make no difference to what a household is sent about itself, or to the refusal if it asks about another. That covers the queries behind a household's screen. The other calls are only tested.
+- Those queries say where to collect only if the household was dealt a carton this week.
 - The functions that fetch one household's order, past shares and place refuse anyone but that household or a keeper. The compiler checks that the only other ways into those rows are the store's rules and two functions that need a keeper.
 
 ## What's checked on every save
-A week's cartons add up, and no household has two shares in it.
+These would stop a second way of confirming, if one were added and got it wrong:
+- A week has one share for each household on the round, and its cartons add up.
+- Those shares are the deal of the line, by each household's real number and missed cartons.
+
+Also, only a keeper sets the name on someone else's account.
 
 ## What's only tested
-- All that the page and the emails show.
-- That no call gives away another household's name, order or skips. In a lean week, a household's own share and place do depend on the others.
+- All that the page shows, and that it sends back the line that it drew.
+- The words of the emails, and who gets one.
+- That joining, ordering and skipping save what was asked for, and which weeks can be skipped.
+- That disabling an account takes its household off the round, and keeps it off.
+- That no call at all gives away another household's name, order, skips or share, or where to collect. In a lean week, a household's own share and place do depend on the others.
 - Two people acting at once, lost replies, crashes and restarts.
-- A thirty-week season against a plain model, and a round of 500 households on the built server.
+- Generated steps and thirty-week seasons against a plain model. Households join late, reorder, skip, leave and come back, and some weeks are never confirmed.
+- A round of 500 households on the built server.
 
 ## Reading the code
-Start with share/dealing.stet, which has the line and the deal, and src/round.stet, which confirms a week. src/state.stet has the saved data and its rules, and src/access.stet says who may see what. The screens are in site/src/.
+Start with share/dealing.stet, which has the line and the deal, and src/round.stet, which confirms a week. src/state.stet has the saved data and its rules, and src/access.stet says who may see what. The screens are in site/src/. src/line_spec.stet, src/line_lemmas.stet and src/privacy.stet are only for proofs.
 
 The page uses Stet's look, data_table, dialog, toasts, tooltips, combobox, avatar and icons. The line and the lists of households and accounts use the look's lists in place of data_table. The line's order is its meaning, so it mustn't be sorted, and the others are names with buttons. The chart is drawn by hand, since this copy of Stet has no part for one.
 
