@@ -33,6 +33,12 @@ export mutation confirm(
 ) {
   claim if succeeds { is_the_line(old db, seen.value.line, seen.value.monday) }
 
+  // It adds this week, and touches no other.
+  claim if succeeds {
+    is_due(old db, old tx.now, seen.value.monday)
+      and db.weeks.differs_only_at(old db.weeks, seen.value.monday)
+  }
+
   // What's saved is the deal that the keeper's screen showed.
   claim if succeeds {
     db.weeks.row(seen.value.monday)?.on_hand == on_hand
