@@ -2,7 +2,8 @@
 import calls { Edit, Seen }
 import tasks
 import test_tabs
-import server/scenarios { kill, start, wait }
+import server/scenarios { kill, move_clock, start, wait }
+import ../share/refusals { orders_changed }
 import ./account { signed_in }
 import ./deal_screen { press_confirm }
 import ./flock { FlockDetails }
@@ -96,6 +97,29 @@ test "a week ends at the keeper's midnight, and a change of zone doesn't reopen 
     if each(true, false) { confirm_week(keeper, 1) } else { wait(1h) }
     _ = keeper.send(Server.flock.update(Edit.of(in_utc, in_hawaii)))
     expect keeper.send(earlier) fails e and e.message == "That week is over."
+  })
+}
+
+test "a skip that's made and undone is noticed, even if the date has slipped back into last week" {
+  play(() => {
+    keeper = signed_in("admin")
+    (ann, id) = regular(keeper, "ann", 2)
+    stale = confirming(keeper, 1)
+
+    // Either way, it's 11 on Sunday night.
+    if each(true, false) {
+      in_utc = keeper.send(Server.flock.details())
+      in_hawaii = FlockDetails { ..in_utc, zone: "Pacific/Honolulu" }
+      _ = keeper.send(Server.flock.update(Edit.of(in_utc, in_hawaii)))
+    } else {
+      move_clock(-10h)
+    }
+
+    ann.send(skip_week(id, 0))
+    ann.send(Server.households.set_skip(id, week(0), false))
+    wait(2h)
+    expect keeper.send(stale) fails e and e.message == orders_changed
+    confirm_week(keeper, 1)
   })
 }
 
