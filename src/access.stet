@@ -102,7 +102,7 @@ fn request_of(db: State, id: Str, member: Household, monday: Date) -> Request {
     number: member.number,
     missed: add_up_missed(db, id),
     asked: standing.asked(monday),
-    revision: standing.revision,
+    revision: standing.revision_in(monday),
   }
 }
 

@@ -38,7 +38,7 @@ pub spec fn is_latest(db: State, request: Request, monday: Date) -> Bool {
   reader = private_rows.read_as(request.id)
   db.has_ordered(reader, monday, request.asked)
     and db.orders.row(request.id) is some(stored)
-    and stored.read(reader)?.revision == request.revision
+    and stored.read(reader)?.revision_in(monday) == request.revision
 }
 
 pub spec fn has_its_standing(db: State, request: Request) -> Bool {

@@ -54,6 +54,9 @@ pub fn Order.asked(self, monday: Date) -> Cartons {
   if @skips.has(monday) { 0 } else { @cartons }
 }
 
+// The revision that the keeper's screen for this week holds.
+pub fn Order.revision_in(self, _monday: Date) -> Int { @revision }
+
 pub fn Order.set_skip(edit self, monday: Date, is_skipped: Bool) {
   claim every day: Date {
     @skips.has(day) == if day == monday { is_skipped } else { (old @skips).has(day) }
@@ -179,8 +182,8 @@ pub State is saved_state.Stored {
     kept_orders = tx.keeps_rule("only a household changes its order, if it has an account", is_own)
     proved require kept_orders
 
-    is_counted = revisions_count_changes(before, after, tx.now)
-    kept_count = tx.keeps_rule("a change to this week's order raises its revision", is_counted)
+    is_counted = revisions_count_changes(before, after)
+    kept_count = tx.keeps_rule("a change to a week's order raises its revision", is_counted)
     proved require kept_count
 
     may_set_flock = is_keeper or flock == before.flock

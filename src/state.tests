@@ -107,16 +107,20 @@ test "only a household changes its order, if it has an account" {
   expect not is_allowed("ann", db => db.orders.put("ann", Private("bo", Order { cartons: 2 })))
 }
 
-test "a change to this week's order raises its revision" {
+test "a change to a week's order raises its revision" {
   saved = Order { cartons: 2, revision: 1 }
   next_week = calendar.days_after(this_week, 7)
-  for changed in [Order { ..saved, cartons: 3 }, Order { ..saved, skips: [this_week] }] {
+  for changed in [
+    Order { ..saved, cartons: 3 },
+    Order { ..saved, skips: [this_week] },
+    Order { ..saved, skips: [next_week] },
+  ] {
     expect not may_save("ann", changed) and may_save("ann", Order { ..changed, revision: 2 })
   }
 
   expect not may_save("di", Order { cartons: 2 })
   expect not may_save("ann", Order { ..saved, revision: 0 })
-  expect may_save("ann", Order { ..saved, skips: [next_week], wants_mail: false })
+  expect may_save("ann", Order { ..saved, wants_mail: false })
 }
 
 fn may_save(id: Str, order: Order) -> Bool {

@@ -125,19 +125,32 @@ fn only_own_orders(before: State, after: State, user_id: Str, is_keeper: Bool) -
 
 // A revision never goes down, so one that's as it was on the keeper's screen means that the order
 // hasn't changed at any time since. `only_own_orders` stops an order from being removed.
-fn revisions_count_changes(before: State, after: State, now: Moment) -> Bool {
-  is_none_edited = after.orders.all_old_rows(before.orders, _ => false)
-  if is_none_edited { return true }
-
-  monday = before.open_week(now)
+fn revisions_count_changes(before: State, after: State) -> Bool {
   after.orders.all_changes(before.orders, (id, earlier, later) => {
     (some(old_row), some(new_row)) = (earlier, later) else return true
     reader = private_rows.read_as(id)
     old_order = old_row.read(reader) else return true
-    new_order = new_row.read(reader) else return false
-    if new_order.revision != old_order.revision { return new_order.revision > old_order.revision }
-
-    new_order.cartons == old_order.cartons
-      and new_order.skips.has(monday) == old_order.skips.has(monday)
+    new_row.read(reader) is some(new_order) and is_counted_in_every_week(old_order, new_order)
   })
+}
+
+// A keeper's screen may be for any week, since the clock and the time zone can both go back.
+fn is_counted_in_every_week(earlier: Order, later: Order) -> Bool {
+  claim if result {
+    every monday: Date { is_counted_in(monday, earlier, later) }
+  }
+
+  has_kept_count(earlier.revision, later.revision, earlier.cartons != later.cartons)
+    and earlier.skips.all(monday => is_counted_in(monday, earlier, later))
+    and later.skips.all(monday => is_counted_in(monday, earlier, later))
+}
+
+fn is_counted_in(monday: Date, earlier: Order, later: Order) -> Bool {
+  is_changed =
+    earlier.cartons != later.cartons or earlier.skips.has(monday) != later.skips.has(monday)
+  has_kept_count(earlier.revision_in(monday), later.revision_in(monday), is_changed)
+}
+
+fn has_kept_count(earlier: Int, later: Int, is_changed: Bool) -> Bool {
+  if is_changed { later > earlier } else { later >= earlier }
 }
