@@ -4,7 +4,7 @@ import ./cartons { Cartons, max_order }
 
 // What a household asks for in one week, which is 0 if it skips. `missed` is how many cartons it
 // has gone short by in all past weeks, and `number` is lower for one that signed up earlier.
-// `revision` is that of its order.
+// `revision` is that of its order for the week.
 pub data Request {
   key id: Text,
   name: Text,

@@ -50,14 +50,12 @@ export mutation set_skip(
 ) {
   _ = access.household_to_change(db, user, id)
   round.check_is_open(db, now, monday)
-  open_week = db.open_week(now)
-  if not calendar.weeks_from(open_week).has(monday) {
+  if not calendar.weeks_from(db.open_week(now)).has(monday) {
     fail calls.invalid("Choose one of the next {calendar.weeks_to_plan} weeks.")
   }
 
   var order = access.order(db, user, id)
   if order.skips.has(monday) == is_skipped { return }
   order.set_skip(monday, is_skipped)
-  if monday == open_week { order.revision += 1 }
   db.orders.put(id, Private(id, order))
 }

@@ -39,12 +39,13 @@ pub type Status = waiting | on_round | off_round
 // A household with no account is one that the keeper orders for.
 pub data Household { name: HouseholdName, number: Int, status: Status, has_account: Bool }
 
-// `skips` has the Monday of each skipped week. `revision` goes up with each change that touches the
-// week that's being dealt, so that one is noticed even if it's then changed back.
+// `skips` has the Monday of each skipped week. `revision` goes up with each change to `cartons`,
+// and `skip_changes` counts how often each week has been skipped or taken back.
 pub data Order {
   cartons: Cartons,
   skips: List<Date> = [],
   revision: Int = 0,
+  skip_changes: Map<Date, Int> = Map(),
   wants_mail: Bool = true,
 }
 
@@ -54,15 +55,26 @@ pub fn Order.asked(self, monday: Date) -> Cartons {
   if @skips.has(monday) { 0 } else { @cartons }
 }
 
-// The revision that the keeper's screen for this week holds.
-pub fn Order.revision_in(self, _monday: Date) -> Int { @revision }
+// This goes up with each change that touches the week, so that one is noticed even if it's then
+// changed back.
+pub fn Order.revision_in(self, monday: Date) -> Int {
+  @revision + (@skip_changes.get(monday) else 0)
+}
 
 pub fn Order.set_skip(edit self, monday: Date, is_skipped: Bool) {
   claim every day: Date {
     @skips.has(day) == if day == monday { is_skipped } else { (old @skips).has(day) }
   }
 
+  // It makes a keeper's screen out of date if that shows this week, and not otherwise.
+  claim every day: Date {
+    @revision_in(day) == old @revision_in(day) + if day == monday { 1 } else { 0 }
+  }
+
+  claim is_counted_in_every_week(old self, self)
+
   if is_skipped { @skips.push(monday) } else { @skips.retain(other => other != monday) }
+  @skip_changes.get_or_insert(monday, 0) += 1
 }
 
 pub data Week { on_hand: Stock }

@@ -123,6 +123,16 @@ test "a change to a week's order raises its revision" {
   expect may_save("ann", Order { ..saved, wants_mail: false })
 }
 
+test "a skip is counted for its own week alone, and the count outlasts the skip" {
+  saved = Order { cartons: 2, revision: 1 }
+  var changed = copy saved
+  changed.set_skip(last_week, true)
+  expect may_save("ann", changed)
+  changed.set_skip(last_week, false)
+  expect changed.revision_in(last_week) == 3 and changed.revision_in(this_week) == 1
+  expect not is_counted_in_every_week(changed, saved)
+}
+
 fn may_save(id: Str, order: Order) -> Bool {
   is_allowed(id, db => db.orders.put(id, Private(id, order)))
 }

@@ -140,9 +140,12 @@ fn is_counted_in_every_week(earlier: Order, later: Order) -> Bool {
     every monday: Date { is_counted_in(monday, earlier, later) }
   }
 
+  // The first test covers all the weeks that neither order names.
   has_kept_count(earlier.revision, later.revision, earlier.cartons != later.cartons)
     and earlier.skips.all(monday => is_counted_in(monday, earlier, later))
     and later.skips.all(monday => is_counted_in(monday, earlier, later))
+    and earlier.skip_changes.all((monday, _) => is_counted_in(monday, earlier, later))
+    and later.skip_changes.all((monday, _) => is_counted_in(monday, earlier, later))
 }
 
 fn is_counted_in(monday: Date, earlier: Order, later: Order) -> Bool {
