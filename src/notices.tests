@@ -1,7 +1,7 @@
 import test_tabs
-import server/scenarios { Checkpoint, checkpoint, last_as_reply, wait }
+import server/scenarios { Checkpoint, checkpoint, last_as_reply, set_peer, wait }
 import ./account { signed_in }
-import ./households { skip_week }
+import ./households { Details, save_details, skip_week }
 import ./main { play }
 import ./overview { set_pickup }
 import ./roster { regular }
@@ -53,5 +53,21 @@ test "nobody is mailed who skipped, has no account, or asked not to be" with tes
     confirm_week(keeper, 9)
     wait(1m)
     expect since.outgoing_calls("MAIL").is_empty()
+  })
+}
+
+test "turning emails off stops one that's waiting for the relay" {
+  play(() => {
+    keeper = signed_in("admin")
+    ((ann, id), _) = (regular(keeper, "ann", 1), regular(keeper, "bo", 1))
+    set_peer("smtp", :down)
+    confirm_week(keeper, 9)
+    wait(1m)
+    save_details(ann, id, Details { name: "ann", cartons: 1, wants_mail: false })
+    since = checkpoint()
+    set_peer("smtp", :ok)
+    wait(1h)
+    expect since.outgoing_calls("MAIL ann@example.com").is_empty()
+    expect since.outgoing_calls("MAIL bo@example.com").size == 1
   })
 }
