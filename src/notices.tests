@@ -1,9 +1,10 @@
 import test_tabs
-import server/scenarios { Checkpoint, checkpoint, last_as_reply, set_peer, wait }
+import server/scenarios { Checkpoint, checkpoint, last_as_reply, set_peer, start, wait }
 import ./account { signed_in }
 import ./households { Details, save_details, skip_week }
 import ./main { play }
 import ./overview { set_pickup }
+import ./people
 import ./roster { regular }
 import ./round { confirm_week }
 
@@ -69,5 +70,48 @@ test "turning emails off stops one that's waiting for the relay" {
     wait(1h)
     expect since.outgoing_calls("MAIL ann@example.com").is_empty()
     expect since.outgoing_calls("MAIL bo@example.com").size == 1
+  })
+}
+
+type Who = ann | bo
+type Happening = saves_order(who: Who, wants_mail: Bool) | disabled(Who) | restart
+type Happenings = List<Happening> where it.size <= 5
+
+test "an email that's held up goes once to each household that still wants it, and to no other" (
+  is_relay_down: Bool,
+  happenings: Happenings,
+) {
+  set_time_limit(5m)
+  play(() => {
+    keeper = signed_in("admin")
+    homes = Map.of(Who.all, who => (who, regular(keeper, who.name, 1)))
+    if is_relay_down { set_peer("smtp", :down) } else { start(["MAIL_FROM=nonsense"]) }
+    since = checkpoint()
+    confirm_week(keeper, 9)
+    wait(1m)
+
+    var unwilling = Set<Who>(), disabled = Set<Who>()
+    for happening in happenings {
+      match happening {
+        :restart => start([])
+        :disabled(who) => {
+          keeper.send(Server.people.set_disabled(homes[who].1, true))
+          disabled.add(who)
+        }
+        :saves_order(who, wants_mail) => {
+          if disabled.has(who) { continue }
+          (client, id) = homes[who]
+          save_details(client, id, Details { name: who.name, cartons: 2, wants_mail })
+          if not wants_mail { unwilling.add(who) }
+        }
+      }
+    }
+
+    if is_relay_down { set_peer("smtp", :ok) } else { start(["MAIL_FROM=app@example.com"]) }
+    wait(15m)
+    for who in Who.all {
+      expect since.outgoing_calls("MAIL {who.name}@example.com").size
+        == if unwilling.has(who) or disabled.has(who) { 0 } else { 1 }
+    }
   })
 }
