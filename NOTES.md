@@ -32,7 +32,7 @@
 - Skipping a later week isn't a change to this week's order, so it doesn't stop the keeper from confirming.
 - Adding a household, letting one in, taking one off or renaming one also stops a confirmation from an older screen, unless it has been undone since.
 - Disabling an account takes its household off the round.
-- When a week is confirmed, each household that ordered is emailed its share, unless it has turned that off.
+- When a week is confirmed, each household that ordered is emailed its share, unless it has turned that off. Turning it off also cancels any email that's still waiting to be sent.
 - Where to collect is shown only to a household that has cartons this week, since it may be the keeper's home.
 - A share that's never collected still counts as dealt.
 - A household that skips, or is taken off the round, keeps its missed cartons for when it comes back.

@@ -1,11 +1,12 @@
 // What a household does: it asks to join the round, and keeps its order up to date.
 import calls { Edit }
 import time { Date }
-import server/backend { Now, User }
+import server/backend { Now, Tx, User }
 import server/private_rows { Private }
 import ../share/calendar
 import ../share/cartons { Cartons }
 import ./access
+import ./notices
 import ./round
 import ./state { Household, Order, State }
 
@@ -28,7 +29,13 @@ export mutation ask_to_join(user: User, edit db: State, name: HouseholdName, car
   db.orders.insert(user.id, Private(user.id, Order { cartons }))
 }
 
-export mutation update(user: User, edit db: State, id: Text, change: Edit<Details>) -> Details {
+export mutation update(
+  user: User,
+  edit db: State,
+  edit tx: Tx,
+  id: Text,
+  change: Edit<Details>,
+) -> Details {
   household = access.household_to_change(db, user, id)
   var order = access.order(db, user, id)
   details = change.over(Details(household, order))
@@ -37,6 +44,7 @@ export mutation update(user: User, edit db: State, id: Text, change: Edit<Detail
   order.wants_mail = details.wants_mail
   db.households.put(id, Household { ..household, name: details.name })
   db.orders.put(id, Private(id, order))
+  if not details.wants_mail { notices.cancel_for(edit tx, id) }
   details
 }
 
