@@ -3,6 +3,7 @@ import server/scenarios { TestClient, anonymous }
 import ./account { join_by_form, joined, signed_in }
 import ./main { play, week }
 import ./overview
+import ./people { invited }
 import ./roster { regular }
 
 with scenarios
@@ -15,6 +16,17 @@ test "a newcomer creates an account, and asks to join the round" with test_tabs 
     tab.type("Household name", " ")
     tab.click("Ask to join")
     expect tab.is_visible("Enter a name of up to 60 characters.")
+    tab.type("Household name", "The Ashes")
+    tab.click("Ask to join")
+    expect tab.is_visible("Waiting for the keeper to let this household in.")
+  })
+}
+
+test "a keeper can ask to join the round" with test_tabs {
+  play(() => {
+    tab = invited("ann", :staff).0.open_tab("/")
+    tab.click("Your account")
+    tab.click("Ask to join the round")
     tab.type("Household name", "The Ashes")
     tab.click("Ask to join")
     expect tab.is_visible("Waiting for the keeper to let this household in.")
