@@ -4,6 +4,7 @@ import ./account { join_by_form, joined, signed_in }
 import ./main { play, week }
 import ./overview
 import ./people { invited }
+import ./roles { Role }
 import ./roster { regular }
 
 with scenarios
@@ -22,14 +23,23 @@ test "a newcomer creates an account, and asks to join the round" with test_tabs 
   })
 }
 
-test "a keeper can ask to join the round" with test_tabs {
+test "whatever their role, someone can ask to join the round, and then keep their order"
+    with test_tabs {
   play(() => {
-    tab = invited("ann", :staff).0.open_tab("/")
+    tab = invited("ann", Role.all[each(0..Role.all.size)]).0.open_tab("/")
     tab.click("Your account")
     tab.click("Ask to join the round")
     tab.type("Household name", "The Ashes")
     tab.click("Ask to join")
     expect tab.is_visible("Waiting for the keeper to let this household in.")
+
+    tab.click("Your account")
+    expect not tab.is_visible("Ask to join the round")
+    tab.click("Back to the round")
+    tab.type("Cartons a week", "3")
+    tab.click("Save order")
+    tab.click("Skip Mar 1 – 7")
+    expect tab.texts(css(".planner span"))[..2] == ["Skipped", "3 cartons"]
   })
 }
 
