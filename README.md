@@ -3,7 +3,7 @@
 Standing egg orders for a small flock. When the hens lay too few, the households that went short before go first.
 
 - **A household** asks to join, sets its cartons a week, and skips the weeks that it's away. It sees its share and its place in line, and is emailed both when a week is confirmed.
-- **The keeper** lets households in, enters the cartons on hand, sees how they'd be dealt, and confirms the week. That gives a packing list to tick off, and a history. They can also keep the order of a neighbor who has no account.
+- **The keeper** lets households in, enters the cartons on hand, sees how they'd be dealt, and confirms the week. That gives a packing list to tick off, and a history. They can also keep the order of a neighbor who has no account, or join the round themselves from their account's page.
 - **The deal** goes down the line one carton at a time, and then round again. Whoever has missed the most cartons is at the front.
 
 NOTES.md has the rules, and the questions that the brief left open.

@@ -1,8 +1,10 @@
 // A user's own account.
 import ../../src/account
+import ../../src/overview
 import ./layout { Field, Shell }
 
 view AccountScreen() at "/account" in Shell {
+  live has_household = await Server.overview.has_own()
   var is_changed = false
 
   <title>"Your account"</title>
@@ -34,6 +36,7 @@ view AccountScreen() at "/account" in Shell {
     <p role="status">
       if @is_changed { "Your password has been changed." }
     </p>
+    if not @has_household { <a href="/join">"Ask to join the round"</a> }
     <a href="/">"Back to the round"</a>
   </form>
 }

@@ -27,6 +27,20 @@ view OwnHouseholdScreen() at "/" in Shell {
   }
 }
 
+// This is how a keeper joins, since their first screen is the week's deal.
+view JoinScreen() at "/join" in Shell {
+  live has_household = await Server.overview.has_own()
+
+  task go_to_the_household {
+    run while @has_household
+
+    router.replace("/")
+  }
+
+  <title>"Join the round"</title>
+  <JoinForm/>
+}
+
 view HouseholdScreen(id: Text) at "/households/{id}" in Shell {
   live household = await Server.overview.of(id)
   live place = await Server.overview.place_of(id)
