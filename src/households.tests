@@ -1,6 +1,6 @@
-import test_tabs { css, open_tab }
+import test_tabs { css, open_blank_tab, open_tab }
 import server/scenarios { TestClient, anonymous }
-import ./account { join_by_form, joined, signed_in }
+import ./account { join_by_form, joined, sign_in_by_form, signed_in }
 import ./main { play, week }
 import ./overview
 import ./people { invited }
@@ -113,6 +113,17 @@ test "a household skips two weeks, and takes one of them back" with test_tabs {
     expect tab.texts(css(".planner span"))[..3] == ["2 cartons", "Skipped", "2 cartons"]
     tab.click("Skip Mar 8 – 14")
     expect tab.texts(css(".planner [aria-pressed=true] small")) == ["Mar 29 – Apr 4"]
+  })
+}
+
+test "a week's name reads properly in Britain" with test_tabs {
+  play(() => {
+    _ = regular(signed_in("admin"), "ann", 2)
+    tab = open_blank_tab()
+    tab.set_language("en-GB")
+    tab.visit("/")
+    sign_in_by_form(tab, "ann", "a-password")
+    expect tab.texts(css(".planner small"))[0] == "1 Mar – 7 Mar"
   })
 }
 
