@@ -116,14 +116,22 @@ test "a household skips two weeks, and takes one of them back" with test_tabs {
   })
 }
 
-test "a week's name reads properly in Britain" with test_tabs {
+test "a week's name reads properly however the reader writes dates" with test_tabs {
   play(() => {
+    (language, in_one_month, in_two) = each(
+      ("en-US", "Mar 1 – 7", "Mar 29 – Apr 4"),
+      ("en-CA", "Mar 1 – 7", "Mar 29 – Apr 4"),
+      ("en-GB", "1 Mar – 7 Mar", "29 Mar – 4 Apr"),
+      ("en-AU", "1 Mar – 7 Mar", "29 Mar – 4 Apr"),
+      ("en-ZA", "01 Mar – 07 Mar", "29 Mar – 04 Apr"),
+    )
     _ = regular(signed_in("admin"), "ann", 2)
     tab = open_blank_tab()
-    tab.set_language("en-GB")
+    tab.set_language(language)
     tab.visit("/")
     sign_in_by_form(tab, "ann", "a-password")
-    expect tab.texts(css(".planner small"))[0] == "1 Mar – 7 Mar"
+    names = tab.texts(css(".planner small"))
+    expect (names[0], names[4]) == (in_one_month, in_two)
   })
 }
 
