@@ -3,16 +3,17 @@ import locale
 import time { Date }
 import ../../share/calendar
 
-// As in "Mar 1 – 7", or "Mar 29 – Apr 4".
+// As in "Mar 1 – 7", or "Mar 29 – Apr 4". Where the day comes first, it's "1 Mar – 7 Mar".
 pub fn week_name(monday: Date) -> Text {
   sunday = calendar.days_after(monday, 6)
-  end = if sunday.month == monday.month {
+  start = locale.date(monday, :month_and_day)
+  end = if sunday.month == monday.month and start.ends_with("{monday.day}") {
     "{sunday.day}"
   } else {
     locale.date(sunday, :month_and_day)
   }
 
-  "{locale.date(monday, :month_and_day)} – {end}"
+  "{start} – {end}"
 }
 
 pub fn ordinal(number: Int) -> Text { "{number}{ordinal_ending(number % 100 / 10, number % 10)}" }
