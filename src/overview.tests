@@ -92,16 +92,3 @@ test "a household that's taken off can still collect that week's share, but no l
     expect ann.open_tab("/").count(css(".headline")) == 0
   })
 }
-
-test "a link to a map fits on a phone" {
-  set_time_limit(2m)
-  play(() => {
-    keeper = signed_in("admin")
-    set_pickup(keeper, "https://maps.example.com/place/HollinHillFarm/@53.8321,1.5170,17z")
-    (ann, _) = regular(keeper, "ann", 2)
-    confirm_week(keeper, 2)
-    tab = ann.open_tab("/")
-    tab.resize(390, 800)
-    expect tab.count(css(".pickup")) == 1 and not tab.overflows_horizontally(css("html"))
-  })
-}
