@@ -5,7 +5,7 @@ import time { Date }
 import server/backend { Staff, User }
 import server/private_rows { Private }
 import ../share/dealing { Place, Request, Share }
-import ./line_spec { has_everyone, is_its_place, is_the_line }
+import ./line_spec { has_everyone, is_its_place, is_the_line, saved_share }
 import ./roles { Role }
 import ./state { Household, Order, State }
 
@@ -28,6 +28,21 @@ pub fn order(db: State, user: User, id: Str) -> Order {
 // Each is with its week's Monday, and the oldest is first.
 pub fn past_shares(db: State, user: User, id: Str) -> List<(Date, Share)> {
   claim if succeeds { id == user.id or user.role >= Role.staff.rank() }
+
+  // They're this household's saved shares, and all of them.
+  claim if succeeds {
+    every found in result {
+      any key: (Date, Int) { key.0 == found.0 and saved_share(db, key, id) == found.1 }
+    }
+  }
+
+  claim if succeeds {
+    every key: (Date, Int) {
+      if saved_share(db, key, id) is some(share) {
+        any found in result { found.0 == key.0 and found.1 == share }
+      }
+    }
+  }
 
   if not may_see(user, id) { fail no_such_household() }
   db.shares

@@ -20,6 +20,11 @@ pub fn Details.new(household: Household, order: Order) -> Details {
 }
 
 export mutation ask_to_join(user: User, edit db: State, name: HouseholdName, cartons: Cartons) {
+  // A keeper could change the order of a household that was saved as having no account.
+  claim if succeeds {
+    db.households.row(user.id)?.has_account == true and saved_order(db, user.id)?.cartons == cartons
+  }
+
   if access.own_household(db, user) is not none {
     fail calls.invalid("You've already asked to join the round.")
   }
@@ -36,6 +41,12 @@ export mutation update(
   id: Text,
   change: Edit<Details>,
 ) -> Details {
+  // The order that the form then shows is the one that's saved, and no skip is lost.
+  claim if succeeds {
+    saved_order(db, id)?.cartons == result.cartons
+      and saved_order(db, id)?.skips == saved_order(old db, id)?.skips
+  }
+
   household = access.household_to_change(db, user, id)
   var order = access.order(db, user, id)
   details = change.over(Details(household, order))
@@ -56,6 +67,16 @@ export mutation set_skip(
   monday: Date,
   is_skipped: Bool,
 ) {
+  // A skip that's accepted is saved, so it can't go on to count as a short week.
+  claim if succeeds {
+    saved_order(old db, id) is some(earlier)
+      and saved_order(db, id) is some(later)
+      and later.cartons == earlier.cartons
+      and every day: Date {
+        later.skips.has(day) == if day == monday { is_skipped } else { earlier.skips.has(day) }
+      }
+  }
+
   _ = access.household_to_change(db, user, id)
   round.check_is_open(db, now, monday)
   if not calendar.weeks_from(db.open_week(now)).has(monday) {
@@ -66,4 +87,8 @@ export mutation set_skip(
   if order.skips.has(monday) == is_skipped { return }
   order.set_skip(monday, is_skipped)
   db.orders.put(id, Private(id, order))
+}
+
+spec fn saved_order(db: State, id: Str) -> Order? {
+  (try db.orders.row(id)).read(private_rows.read_as(id))
 }

@@ -57,3 +57,8 @@ pub spec fn shortfall(stored: Private<Share>, id: Str) -> Int {
   share = stored.read(private_rows.read_as(id)) else return 0
   share.request.asked - share.got
 }
+
+// The share that's filed under this week and place, if it's this household's.
+pub spec fn saved_share(db: State, key: (Date, Int), id: Str) -> Share? {
+  (try db.shares.row(key)).read(private_rows.read_as(id))
+}

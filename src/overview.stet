@@ -7,7 +7,7 @@ import ../share/calendar
 import ../share/dealing { Place }
 import ./access
 import ./households { Details, Status }
-import ./line_spec { is_its_place }
+import ./line_spec { is_its_place, saved_share }
 import ./state { State }
 
 pub data Overview {
@@ -64,6 +64,20 @@ fn Overview.new(db: State, user: User, now: Moment, id: Str) -> Overview {
     }
   }
 
+  // A household is shown each share that it was dealt, as it was saved, and no other.
+  claim if succeeds {
+    every shown in result.past {
+      any key: (Date, Int) { is_saved_at(db, key, id, shown) }
+    }
+  }
+
+  claim if succeeds {
+    every key: (Date, Int) {
+      saved_share(db, key, id) is none
+        or any shown in result.past { is_saved_at(db, key, id, shown) }
+    }
+  }
+
   (household, order) = (access.household(db, user, id), access.order(db, user, id))
   (settled_week, open_week) = (db.settled_week(now), db.open_week(now))
   past = access.past_shares(db, user, id).map(((monday, share)) => {
@@ -84,4 +98,12 @@ fn Overview.new(db: State, user: User, now: Moment, id: Str) -> Overview {
       .map(monday => PlannedWeek { monday, is_skipped: order.skips.has(monday) }),
     past,
   }
+}
+
+spec fn is_saved_at(db: State, key: (Date, Int), id: Str, shown: PastShare) -> Bool {
+  saved_share(db, key, id) is some(share)
+    and shown.monday == key.0
+    and shown.asked == share.request.asked
+    and shown.got == share.got
+    and shown.short == shown.asked - shown.got
 }
