@@ -17,7 +17,7 @@ Open http://127.0.0.1:8081, sign in with those as the head keeper, and set your 
 
 A head keeper can make others keepers or head keepers, under Households and then Accounts. Any head keeper can demote or disable the others.
 
-To check a change, run `stet prove --thorough` and then `stet test --thorough --scripts`, which needs Python 3.
+To check a change, run `stet prove --thorough` and then `stet test --thorough --scripts`, which needs Python 3 and Chromium.
 
 ## What's proved
 These take Stet's store and sign-in on trust. They say nothing of a request that panics, which saves nothing, or of rows that another release saved. Working out today's date in the keeper's time zone is only tested.
@@ -28,9 +28,15 @@ These take Stet's store and sign-in on trust. They say nothing of a request that
 - A confirmed week's count and shares are never changed, added to or removed.
 - Only a keeper confirms a week, and only the current one.
 - Only a keeper lets a household in, takes it off, ticks off a share or changes the flock's details.
-- Nobody else changes the order of a household that has an account.
+- Nobody else changes the order of a household that's saved as having an account.
 - Households are numbered as they sign up. A number never changes, and no two are the same.
-- Changing a household's cartons, or its skip of the week that's next to be dealt, raises its order's revision, and nothing lowers that. This is how an order that's changed and then changed back is noticed.
+- Changing a household's cartons, or its skip of a week, raises its order's revision for that week, whatever the clock and the time zone say. Nothing lowers a revision. This is how an order that's changed and then changed back is noticed.
+
+### For a household's order and shares
+- If a request to join is accepted, the household is saved with those cartons, and as having an account.
+- If a skip is accepted, or taken back, that's saved, and the cartons and the other weeks stay as they were.
+- Saving an order keeps its skips, and the cartons that are sent back to the form are those that were saved.
+- The overview that's built for a household's screen has all of its saved shares and no others, each with the cartons asked for, dealt and missed.
 
 ### For the line and the deal
 - The line has each household on the round once, and nobody else. It's in order of missed cartons, and then of signing up.
@@ -53,9 +59,10 @@ These would stop a second way of confirming, if one were added and got it wrong:
 Also, only a keeper sets the name on someone else's account.
 
 ## What's only tested
-- All that the page shows, and that it sends back the line that it drew.
-- The words of the emails, and who gets one.
-- That joining, ordering and skipping save what was asked for, and which weeks can be skipped.
+- All that the page shows, that it fits a phone, and that it sends back the line that it drew.
+- The words of the emails, and who gets one, including after mail has been held up.
+- When joining, ordering and skipping are accepted, and that a new order is the one that was typed.
+- That the keeper's packing lists and history match the saved weeks.
 - That disabling an account takes its household off the round, and keeps it off.
 - That no call at all gives away another household's name, order, skips or share, or where to collect. In a lean week, a household's own share and place do depend on the others.
 - Two people acting at once, lost replies, crashes and restarts.
