@@ -4,12 +4,14 @@ import ./cartons { Cartons, max_order }
 
 // What a household asks for in one week, which is 0 if it skips. `missed` is how many cartons it
 // has gone short by in all past weeks, and `number` is lower for one that signed up earlier.
+// `empty_weeks` is how often it has asked and got nothing, since it was last dealt a carton.
 // `revision` is that of its order for the week.
 pub data Request {
   key id: Text,
   name: Text,
   number: Int,
   missed: Int,
+  empty_weeks: Int = 0,
   asked: Cartons,
   revision: Int = 0,
 }
@@ -25,11 +27,16 @@ pub fn Share.short(self) -> Cartons {
   @request.asked - @got
 }
 
+// Without this, a small order could go without for good, since large ones miss cartons faster.
+pub fn head_start(empty_weeks: Int) -> Int {
+  if empty_weeks >= 2 { empty_weeks } else { 0 }
+}
+
 pub fn line_up(requests: [Request]) -> List<Request> {
   claim is_permutation(result, requests)
   claim is_in_order(result)
 
-  requests.sorted_by(request => (-request.missed, request.number))
+  requests.sorted_by(request => (-head_start(request.empty_weeks), -request.missed, request.number))
 }
 
 pub spec fn is_in_order(line: [Request]) -> Bool {
@@ -39,6 +46,10 @@ pub spec fn is_in_order(line: [Request]) -> Bool {
 }
 
 spec fn may_go_before(first: Request, second: Request) -> Bool {
+  if first.empty_weeks != second.empty_weeks and max(first.empty_weeks, second.empty_weeks) >= 2 {
+    return first.empty_weeks > second.empty_weeks
+  }
+
   first.missed > second.missed or (first.missed == second.missed and first.number <= second.number)
 }
 

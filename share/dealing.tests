@@ -29,6 +29,15 @@ test "whoever has missed most goes first, and a tie goes to whoever signed up fi
   expect line_up(requests).map(request => request.number) == [2, 1, 3, 0]
 }
 
+test "two or more empty weeks go ahead of any missed cartons, and one doesn't" {
+  standings = [(0, 9, 0), (1, 1, 1), (2, 2, 2), (3, 4, 2), (4, 3, 3), (5, 4, 2)]
+  requests = standings.map(((number, missed, empty_weeks)) => {
+    Request { id: "{number}", name: "", number, missed, empty_weeks, asked: 1 }
+  })
+
+  expect line_up(requests).map(request => request.number) == [4, 3, 5, 2, 0, 1]
+}
+
 test "dealing matches a queue in which each takes a carton and goes to the back" (
   orders: List<Cartons>,
   on_hand: u8,

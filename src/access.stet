@@ -111,22 +111,28 @@ fn whole_line(db: State, monday: Date) -> List<Request> {
 
 fn request_of(db: State, id: Str, member: Household, monday: Date) -> Request {
   standing = unseal(id, db.orders.get(id) else panic("a household is saved with its order"))
+  (missed, empty_weeks) = gone_without(db, id)
   Request {
     id,
     name: member.name,
     number: member.number,
-    missed: add_up_missed(db, id),
+    missed,
+    empty_weeks,
     asked: standing.asked(monday),
     revision: standing.revision_in(monday),
   }
 }
 
-fn add_up_missed(db: State, id: Str) -> Int {
-  claim result == line_spec.missed_by(db, id)
+// Returns the household's missed cartons and its empty weeks.
+fn gone_without(db: State, id: Str) -> (Int, Int) {
+  claim result.0 == line_spec.missed_by(db, id)
 
   rows = db.shares.all_with_key(it => it.household, id).to_list()
   proof line_spec.own_rows_are_enough(rows, db.shares.entries(), id)
-  rows.sum(((_, stored)) => Int(unseal(id, stored).short()))
+  missed = rows.sum(((_, stored)) => Int(unseal(id, stored).short()))
+  last_dealt = rows.find_last_where(((_, stored)) => unseal(id, stored).got > 0)
+  since = rows[(last_dealt else -1) + 1..]
+  (missed, since.count(((_, stored)) => unseal(id, stored).request.asked > 0))
 }
 
 fn unseal<T>(owner: Str, stored: Private<T>) -> read T {

@@ -2,6 +2,7 @@ import calls { Edit, Seen }
 import server/access_test { Customer }
 import server/scenarios { anonymous }
 import server/two_worlds
+import ../share/cartons { Cartons }
 import ./account { joined, signed_in }
 import ./flock { FlockDetails }
 import ./history
@@ -96,6 +97,27 @@ test "only a household with cartons to collect can tell where they are" with sce
     _ = bo.send(reorder(bo_id, "bo", from: 1, to: 3))
     bo.send(skip_week(bo_id, 1))
   })
+}
+
+test "weeks that were dealt with no head start count toward one" {
+  var db = State {}
+  orders: List<(state.HouseholdName, Cartons)> = [("ann", 3), ("bo", 3), ("cy", 1)]
+  for number, (name, cartons) in orders {
+    db.households.insert(name, Household { name, number, status: :on_round, has_account: true })
+    db.orders.insert(name, Private(name, Order { cartons }))
+  }
+
+  // An earlier release saved no count of empty weeks, so each of its rows is read with 0.
+  shares = dealing.deal(whole_line(db, week(0)), 2)
+  for number in 0..3 {
+    for index, share in shares {
+      db.shares.insert((week(number), index + 1), Private(share.request.id, share))
+    }
+  }
+
+  next = dealing.deal(whole_line(db, week(3)), 2)
+  expect next.map(it => "{it.request.name} {it.got}") == ["cy 1", "ann 1", "bo 0"]
+  expect next.map(it => it.request.empty_weeks) == [3, 0, 0]
 }
 
 // List what a lower role may use after `except`, so that a route that's added later is refused too.

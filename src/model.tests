@@ -11,6 +11,7 @@ pub data Home {
   is_on_round: Bool = true,
   skips: Set<Int> = Set(),
   missed: Int = 0,
+  empty_weeks: Int = 0,
   asked: Int = 0,
   got: Int = 0,
 }
@@ -25,10 +26,16 @@ pub fn deal_by_hand(edit line: List<Home>, on_hand: Int) {
     line[place].got += 1
   }
 
-  for edit member in line { member.missed += member.asked - member.got }
+  for edit member in line {
+    member.missed += member.asked - member.got
+    if member.asked > 0 { member.empty_weeks += 1 }
+    if member.got > 0 { member.empty_weeks = 0 }
+  }
 }
 
 fn goes_before(a: Home, b: Home) -> Bool {
+  if a.empty_weeks >= 2 and a.empty_weeks > b.empty_weeks { return true }
+  if b.empty_weeks >= 2 and b.empty_weeks > a.empty_weeks { return false }
   a.missed > b.missed or (a.missed == b.missed and a.number < b.number)
 }
 
@@ -89,7 +96,7 @@ pub fn Model.confirm(edit self, on_hand: Int) -> Bool {
   var line = @line()
   if @names() != @drawn_names or line.any(home => @changed.has(home.number)) { return false }
   deal_by_hand(edit line, on_hand)
-  for home in line { @homes[home.number].missed = home.missed }
+  for home in line { @homes[home.number] = home }
   @confirmed[@this_week] = line
   true
 }

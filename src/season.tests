@@ -253,8 +253,8 @@ fn Season.check_mail(self, since: Checkpoint, dealt: [Home]) {
 fn Season.check_line(self) {
   sheet = @keeper.send(Server.round.sheet())
   expect sheet.monday == week(@model.open_week())
-  expect sheet.line.map(it => (it.id, it.name, it.missed, Int(it.asked)))
-    == @model.line().map(it => (it.id, it.name, it.missed, it.asked))
+  expect sheet.line.map(it => (it.id, it.name, it.missed, it.empty_weeks, Int(it.asked)))
+    == @model.line().map(it => (it.id, it.name, it.missed, it.empty_weeks, it.asked))
 
   for who, home in @model.homes {
     place = if @accounts.get(who) is some(client) {

@@ -19,7 +19,7 @@ fn sample_state() -> State {
 }
 
 // How 2 cartons are dealt this week.
-const gran_share = share("gran", 2, 1, missed: 2)
+const gran_share = share("gran", 2, 1, missed: 2, empty_weeks: 1)
 const ann_share = share("ann", 2, 1)
 const di_share = share("di", 0, 0)
 const fair_shares: List<Share> = [gran_share, ann_share, di_share]
@@ -32,8 +32,15 @@ fn confirm(edit db: State, monday: Date, shares: [Share], on_hand: Stock = 2) {
   }
 }
 
-fn share(id: Str, asked: Cartons, got: Cartons, missed: Int = 0, number: Int = 0) -> Share {
-  Share { request: dealing.Request { id, name: id, number, missed, asked }, got }
+fn share(
+  id: Str,
+  asked: Cartons,
+  got: Cartons,
+  missed: Int = 0,
+  empty_weeks: Int = 0,
+  number: Int = 0,
+) -> Share {
+  Share { request: dealing.Request { id, name: id, number, missed, empty_weeks, asked }, got }
 }
 
 fn set_order(edit db: State, id: Str, cartons: Cartons) {
@@ -180,9 +187,11 @@ test "a week is dealt along the whole line" {
   rule = "a week is dealt along the whole line"
   expect rule_against([ann_share, gran_share, di_share]) == rule
   expect rule_against([share("ann", 2, 2), di_share]) == rule
-  expect rule_against([share("gran", 2, 2, missed: 2), share("ann", 2, 0), di_share]) == rule
+  expect rule_against([Share { ..gran_share, got: 2 }, share("ann", 2, 0), di_share]) == rule
   expect rule_against([share("ann", 2, 1, missed: 3), gran_share, di_share]) == rule
   expect rule_against([gran_share, share("di", 0, 0, number: -1), ann_share]) == rule
+  expect rule_against([share("ann", 2, 1, empty_weeks: 2), gran_share, di_share]) == rule
+  expect rule_against([share("gran", 2, 1, missed: 2), ann_share, di_share]) == rule
 
   // The last share is filed at the wrong place, or names another household.
   for (place, last) in [(4, di_share), (3, share("bo", 0, 0))] {

@@ -73,7 +73,14 @@ fn weeks_follow_the_line(before: State, after: State) -> Bool {
 
 fn has_true_standing(db: State, request: dealing.Request) -> Bool {
   past = db.shares.all_with_key(it => it.household, request.id).values()
+  var empty_weeks = 0
+  for stored in past {
+    share = opened(stored)
+    if share.got > 0 { empty_weeks = 0 } else if share.request.asked > 0 { empty_weeks += 1 }
+  }
+
   request.number == db.households.get(request.id)?.number
+    and request.empty_weeks == empty_weeks
     and request.missed == past.sum(stored => Int(opened(stored).short()))
 }
 

@@ -1,0 +1,111 @@
+// Households that have gone without eggs, and their head start in the line.
+import calls { Seen }
+import server/scenarios { TestClient }
+import ../share/cartons { Stock }
+import ./account { signed_in }
+import ./history
+import ./households { reorder, skip_week }
+import ./main { pass_weeks, play, week }
+import ./roster { entry_of, regular }
+import ./round { confirm_week }
+
+with scenarios
+
+// Ann, Bo and Cy order 3, 3 and 1. Returns Cy, and Cy's id.
+fn two_large_orders_and_a_small(keeper: TestClient) -> (TestClient, Text) {
+  _ = (regular(keeper, "ann", 3), regular(keeper, "bo", 3))
+  regular(keeper, "cy", 1)
+}
+
+// Confirms this week and moves on to the next. Returns what each got, in the line's order.
+fn deal_week(keeper: TestClient, on_hand: Stock) -> List<Text> {
+  confirm_week(keeper, on_hand)
+  confirmed = keeper.send(Server.history.current()) else panic("it was just confirmed")
+  pass_weeks(1)
+  confirmed.parcels.map(parcel => "{parcel.request.name} {parcel.got}")
+}
+
+// Each household in line, with its empty weeks and its missed cartons.
+fn line(keeper: TestClient) -> List<(Text, Int, Int)> {
+  keeper.send(Server.round.sheet()).line.map(it => (copy it.name, it.empty_weeks, it.missed))
+}
+
+test "a small order goes first after two empty weeks, and to the back once it has a carton" {
+  play(() => {
+    keeper = signed_in("admin")
+    _ = two_large_orders_and_a_small(keeper)
+    for _ in 0..2 { expect deal_week(keeper, 2) == ["ann 1", "bo 1", "cy 0"] }
+    expect line(keeper) == [("cy", 2, 2), ("ann", 0, 4), ("bo", 0, 4)]
+    expect deal_week(keeper, 2) == ["cy 1", "ann 1", "bo 0"]
+    expect line(keeper) == [("bo", 1, 7), ("ann", 0, 6), ("cy", 0, 2)]
+    expect deal_week(keeper, 2) == ["bo 1", "ann 1", "cy 0"]
+    expect line(keeper)[2] == ("cy", 1, 3)
+  })
+}
+
+type Absence = skips | pauses | is_taken_off
+
+test "a week that's skipped, paused, spent off the round or never confirmed leaves the count alone" {
+  play(() => {
+    _ = two_large_orders_and_a_small(signed_in("admin"))
+    absence = Absence.all[each(0..Absence.all.size)]
+    expect deal_week(signed_in("admin"), 2) == ["ann 1", "bo 1", "cy 0"]
+    deal_without_cy(1, absence)
+    pass_weeks(1)
+
+    keeper = signed_in("admin")
+    expect line(keeper)[2] == ("cy", 1, 1)
+    expect deal_week(keeper, 2) == ["ann 1", "bo 1", "cy 0"]
+    expect line(keeper)[0] == ("cy", 2, 2)
+    deal_without_cy(4, absence)
+    expect line(keeper)[0] == ("cy", 2, 2)
+    expect deal_week(keeper, 2) == ["cy 1", "ann 1", "bo 0"]
+  })
+}
+
+fn deal_without_cy(week_number: Int, absence: Absence) {
+  (keeper, cy) = (signed_in("admin"), signed_in("cy"))
+  id = entry_of(keeper, "cy").id
+  match absence {
+    :skips => cy.send(skip_week(id, week_number))
+    :pauses => _ = cy.send(reorder(id, "cy", from: 1, to: 0))
+    :is_taken_off => keeper.send(Server.roster.take_off(Seen.of(entry_of(keeper, "cy"))))
+  }
+
+  expect deal_week(keeper, 2).filter(it => it != "cy 0") == ["ann 1", "bo 1"]
+  match absence {
+    :skips => {}
+    :pauses => _ = cy.send(reorder(id, "cy", from: 0, to: 1))
+    :is_taken_off => keeper.send(Server.roster.let_in(Seen.of(entry_of(keeper, "cy"))))
+  }
+}
+
+test "a week with no cartons is empty for everyone, and the most empty weeks go first" {
+  play(() => {
+    keeper = signed_in("admin")
+    _ = two_large_orders_and_a_small(keeper)
+    for on_hand in [2, 0, 0] { _ = deal_week(keeper, on_hand) }
+    expect line(keeper) == [("cy", 3, 3), ("ann", 2, 8), ("bo", 2, 8)]
+    expect deal_week(keeper, 1) == ["cy 1", "ann 0", "bo 0"]
+    expect line(keeper) == [("ann", 3, 11), ("bo", 3, 11), ("cy", 0, 3)]
+  })
+}
+
+test "a short week isn't an empty one" {
+  play(() => {
+    keeper = signed_in("admin")
+    _ = two_large_orders_and_a_small(keeper)
+    for _ in 0..3 { expect deal_week(keeper, 3) == ["ann 1", "bo 1", "cy 1"] }
+    expect line(keeper) == [("ann", 0, 6), ("bo", 0, 6), ("cy", 0, 0)]
+  })
+}
+
+test "a head start lasts for each time round, and then the large order is in front again" {
+  play(() => {
+    keeper = signed_in("admin")
+    _ = (regular(keeper, "ann", 12), regular(keeper, "bo", 3))
+    for _ in 0..2 { expect deal_week(keeper, 1) == ["ann 1", "bo 0"] }
+    expect deal_week(keeper, 3) == ["bo 2", "ann 1"]
+    expect line(keeper) == [("ann", 0, 33), ("bo", 0, 7)]
+  })
+}
