@@ -51,6 +51,13 @@ pub fn past_shares(db: State, user: User, id: Str) -> List<(Date, Share)> {
     .map((((monday, _), stored)) => (monday, copy unseal(id, stored)))
 }
 
+pub fn empty_weeks_of(db: State, user: User, id: Str) -> Int {
+  claim if succeeds { id == user.id or user.role >= Role.staff.rank() }
+
+  if not may_see(user, id) { fail no_such_household() }
+  gone_without(db, id).1
+}
+
 // This is all that a household learns of the line. It counts those who are skipping too, so it
 // doesn't give away that anyone is.
 pub fn place(db: State, user: User, id: Str, monday: Date) -> Place? {

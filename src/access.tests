@@ -82,6 +82,27 @@ test "a household can't tell what another was dealt, or how many it has missed" 
   })
 }
 
+test "a household can't tell how many empty weeks another has" with scenarios {
+  set_time_limit(5m)
+  two_worlds.run(play, worlds => {
+    (keeper, _) = invited("helper", :staff)
+    (_, (bo, bo_id)) = (regular(keeper, "ann", 2), regular(keeper, "bo", 0))
+    confirm_week(keeper, 0)
+    pass_weeks(1)
+
+    // Ann ends up with two empty weeks or with none, and either way Bo is second in line.
+    (empty, lean) = (confirming(keeper, 0), confirming(keeper, 1))
+    _ = worlds.secretly_either(
+      owner: keeper,
+      outsiders: [bo, anonymous()],
+      () => keeper.post_call(empty),
+      () => keeper.post_call(lean),
+    )
+    _ = bo.send(reorder(bo_id, "bo", from: 0, to: 3))
+    bo.send(skip_week(bo_id, 2))
+  })
+}
+
 test "only a household with cartons to collect can tell where they are" with scenarios {
   set_time_limit(5m)
   two_worlds.run(play, worlds => {

@@ -1,11 +1,13 @@
 // Households that have gone without eggs, and their head start in the line.
 import calls { Seen }
-import server/scenarios { TestClient }
+import test_tabs { css }
+import server/scenarios { TestClient, anonymous, checkpoint }
 import ../share/cartons { Stock }
 import ./account { signed_in }
 import ./history
 import ./households { reorder, skip_week }
 import ./main { pass_weeks, play, week }
+import ./notices { mailed_to }
 import ./roster { entry_of, regular }
 import ./round { confirm_week }
 
@@ -91,12 +93,13 @@ test "a week with no cartons is empty for everyone, and the most empty weeks go 
   })
 }
 
-test "a short week isn't an empty one" {
+test "a short week isn't an empty one" with test_tabs {
   play(() => {
     keeper = signed_in("admin")
     _ = two_large_orders_and_a_small(keeper)
     for _ in 0..3 { expect deal_week(keeper, 3) == ["ann 1", "bo 1", "cy 1"] }
     expect line(keeper) == [("ann", 0, 6), ("bo", 0, 6), ("cy", 0, 0)]
+    expect not keeper.open_tab("/week").screen().contains("without eggs")
   })
 }
 
@@ -107,5 +110,39 @@ test "a head start lasts for each time round, and then the large order is in fro
     for _ in 0..2 { expect deal_week(keeper, 1) == ["ann 1", "bo 0"] }
     expect deal_week(keeper, 3) == ["bo 2", "ann 1"]
     expect line(keeper) == [("ann", 0, 33), ("bo", 0, 7)]
+  })
+}
+
+test "from two empty weeks, the keeper and that household are shown them, with its new place"
+    with test_tabs {
+  play(() => {
+    keeper = signed_in("admin")
+    (cy, _) = two_large_orders_and_a_small(keeper)
+    _ = deal_week(keeper, 2)
+    for tab in [keeper.open_tab("/week"), cy.open_tab("/")] {
+      expect not tab.screen().contains("without eggs")
+      tab.close()
+    }
+
+    since = checkpoint()
+    _ = deal_week(keeper, 2)
+    expect keeper.open_tab("/week").texts(css(".line small"))
+      == ["2 missed before · 2 weeks without eggs", "4 missed before", "4 missed before"]
+    own = cy.open_tab("/")
+    expect own.is_visible("1st of 3")
+      and own.is_visible("2 cartons missed so far. 2 weeks without eggs.")
+    expect mailed_to("cy", since)[1].contains("number 1 of 3")
+    other = signed_in("ann").open_tab("/")
+    expect other.is_visible("2nd of 3") and not other.screen().contains("without eggs")
+  })
+}
+
+test "each screen that explains the line gives the exception" with test_tabs {
+  play(() => {
+    keeper = signed_in("admin")
+    (ann, _) = regular(keeper, "ann", 1)
+    for client in [keeper, ann, anonymous()] {
+      expect client.open_tab("/").has_text(css("main"), "anyone left with no eggs twice running")
+    }
   })
 }

@@ -22,6 +22,7 @@ import ./state { database }
 claim never uses private_rows.read_as except [
   access.order,
   access.past_shares,
+  access.empty_weeks_of,
   access.place,
   access.line,
   access.shares_of_week,

@@ -20,6 +20,7 @@ pub data Overview {
   settled_week: Date?,  // This week, once it's confirmed.
   planned: List<PlannedWeek>,
   past: List<PastShare>,
+  empty_weeks: Int,
 }
 
 pub data PlannedWeek { key monday: Date, is_skipped: Bool }
@@ -97,6 +98,7 @@ fn Overview.new(db: State, user: User, now: Moment, id: Str) -> Overview {
     planned: calendar.weeks_from(open_week)
       .map(monday => PlannedWeek { monday, is_skipped: order.skips.has(monday) }),
     past,
+    empty_weeks: access.empty_weeks_of(db, user, id),
   }
 }
 

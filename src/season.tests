@@ -280,8 +280,10 @@ fn Season.check_history(self) {
   }
 
   for who, home in @model.homes {
-    past = (@accounts.get(who) else @keeper).send(Server.overview.of(home.id)).past
+    shown = (@accounts.get(who) else @keeper).send(Server.overview.of(home.id))
+    past = shown.past
     expect past.sum(it => it.short) == home.missed
+    expect shown.empty_weeks == home.empty_weeks
     for number, line in @model.confirmed {
       expect past.first_where(it => it.monday == week(number)).map(it => (it.asked, it.got))
         == line.first_where(it => it.number == who).map(it => (it.asked, it.got))

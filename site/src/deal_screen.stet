@@ -12,7 +12,7 @@ import ../../src/round { Sheet }
 import ./confirmed_week { PackingList }
 import ./layout { Shell }
 import ./line_list { LineRow, Portion, WeekFigures }
-import ./words { week_name }
+import ./words { week_name, who_goes_first }
 
 view DealScreen() at "/week" in Shell {
   live sheet = await Server.round.sheet()
@@ -88,7 +88,7 @@ view Dealer(sheet: Sheet) {
   <hgroup>
     <h2>"The line"</h2>
     <p>
-      "Whoever has missed most is in front. Each gets one carton in turn, and then it goes round again."
+      "{who_goes_first} Each gets one carton in turn, and then it goes round again."
     </p>
   </hgroup>
   if @shares.is_empty() {

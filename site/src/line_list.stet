@@ -1,5 +1,6 @@
 // The parts that show a week: its line, each share and its totals.
 import ../../share/dealing { Request, Totals }
+import ./words { weeks_without_eggs }
 
 pub view LineRow(place: Int, request: Request, children: view()) {
   <li class.skipping={request.asked == 0}>
@@ -8,6 +9,7 @@ pub view LineRow(place: Int, request: Request, children: view()) {
       <a href="/households/{request.id}">{request.name}</a>
       <small>
         if request.missed == 0 { "None missed before" } else { "{request.missed} missed before" }
+        if weeks_without_eggs(request.empty_weeks) is some(wait) { " · " <strong>{wait}</strong> }
       </small>
     </div>
     children()

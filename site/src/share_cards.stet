@@ -4,7 +4,7 @@ import ../../share/cartons { in_cartons }
 import ../../share/dealing { Place }
 import ../../src/overview { Overview, PastShare }
 import ./line_list { CartonRow }
-import ./words { ordinal, week_name }
+import ./words { ordinal, week_name, weeks_without_eggs, who_goes_first }
 
 pub view ShareCard(household: Overview) {
   <div class="card stack hero share">
@@ -88,8 +88,9 @@ pub view PlaceCard(household: Overview, place: Place) {
         } else {
           "{in_cartons(@missed)} missed so far."
         }
+        if weeks_without_eggs(household.empty_weeks) is some(wait) { " {wait}." }
       </strong>
-      " Whoever has missed most goes first, and each gets one carton in turn. A tie goes to whoever signed up first."
+      " {who_goes_first} Each gets one carton in turn. A tie goes to whoever signed up first."
     </p>
   </div>
 }

@@ -2,6 +2,7 @@
 import locale
 import time { Date }
 import ../../share/calendar
+import ../../share/dealing
 
 // As in "Mar 1 – 7", or "Mar 29 – Apr 4". Where the day comes first, it's "1 Mar – 7 Mar".
 pub fn week_name(monday: Date) -> Text {
@@ -14,6 +15,14 @@ pub fn week_name(monday: Date) -> Text {
   }
 
   "{start} – {end}"
+}
+
+pub const who_goes_first = "Whoever has missed most goes first, except that anyone left with no eggs twice running goes ahead, longest wait first."
+
+// Gives none until they count toward a place in line.
+pub fn weeks_without_eggs(empty_weeks: Int) -> Text? {
+  if dealing.head_start(empty_weeks) == 0 { return none }
+  "{empty_weeks} weeks without eggs"
 }
 
 pub fn ordinal(number: Int) -> Text { "{number}{ordinal_ending(number % 100 / 10, number % 10)}" }
