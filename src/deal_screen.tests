@@ -82,7 +82,7 @@ test "an order that changes under the keeper's eyes is marked, and stops their f
     wait(5s)
     tab.click("Confirm")
     expect tab.has_text(css("body"), "The orders have changed since this screen was drawn")
-    expect tab.texts(css(".line li:has(.badge) a")) == ["ann"]
+    expect tab.texts(css(".line li:has(.badge.warning) a")) == ["ann"]
     expect standings(keeper) == ["ann 0", "bo 0"]
     press_confirm(tab)
     expect standings(keeper) == ["ann 3", "bo 0"]

@@ -33,14 +33,15 @@ test "the keeper ticks off the households that had something to collect" with te
       (regular(keeper, "ann", 2), regular(keeper, "bo", 3), regular(keeper, "cy", 1))
     confirm_week(keeper, 2)
     tab = keeper.open_tab("/week")
-    tab.click("Collected by bo")
+    tab.click("Collected by Household 2 (bo)")
     tab.reload()
     expect tab.is_visible("Collected by 1 of 2 households")
-    expect tab.is_checked("Collected by bo") and not tab.is_checked("Collected by ann")
-    tab.click("Collected by bo")
+    expect tab.is_checked("Collected by Household 2 (bo)")
+      and not tab.is_checked("Collected by Household 1 (ann)")
+    tab.click("Collected by Household 2 (bo)")
     expect tab.is_visible("Collected by 0 of 2 households")
 
-    expect not tab.is_visible("Collected by cy")
+    expect not tab.is_visible("Collected by Household 3 (cy)")
     expect keeper.send(Server.history.set_collected(3, week(0), true)) fails e
       and e.message == "There's nothing to collect."
     expect ann.send(Server.history.set_collected(1, week(0), true)) fails e and e.kind is :forbidden

@@ -1,7 +1,7 @@
 // How the screens fit a phone. This needs layout, so it runs in Chromium.
 import calls { Edit }
-import test_tabs { css }
-import server/scenarios
+import test_tabs { BrowserTab, css }
+import server/scenarios { becomes_true }
 import ./account { signed_in }
 import ./flock { FlockDetails }
 import ./households { Details, save_details }
@@ -42,4 +42,45 @@ test "every screen fits a phone, with the longest word that each field takes"
     expect tab.count(css(".pickup")) == 1
     expect too_wide == []
   })
+}
+
+test "a household's number can be read on a phone, whatever its name is" with scenarios, test_tabs {
+  set_time_limit(2m)
+  play(() => {
+    keeper = signed_in("admin")
+
+    // The second is forced right to left, and the third is a tower of accents.
+    names: List<Text> = [word(60), "\u{202e}{word(59)}", "a{"\u{30d}".repeat(59)}", "Household 1"]
+    tab = keeper.open_tab("/week")
+    for name in names { _ = keeper.send(Server.roster.add(name, 12)) }
+
+    // Each row is marked "Just changed", which leaves it the least room.
+    expect becomes_true(10s, () => tab.count(css(".line .badge.warning")) == 4)
+    width = each(320, 390)
+    tab.resize(width, 800)
+    check_numbers(tab, ".line", width)
+    confirm_week(keeper, 9)
+    lists: List<(Text, Text)> = [
+      ("/week", ".packing"),
+      ("/week", ".next"),
+      ("/households", ".roster"),
+      ("/history/{week(0)}", ".packing"),
+    ]
+    for (screen, list) in lists {
+      tab.visit(screen)
+      check_numbers(tab, list, width)
+    }
+  })
+}
+
+// Each of the four is whole, on the screen, and clear of everything else in the list.
+fn check_numbers(tab: BrowserTab, list: Str, width: Int) {
+  numbers = css("{list} .household .badge")
+  expect tab.texts(numbers).sorted() == ["Household 1", "Household 2", "Household 3", "Household 4"]
+  expect not tab.overflows_horizontally(css("html, {list} .household, {list} .badge"))
+  others = tab.bounding_boxes(css("{list} :is(a, small, button, .place, .portion)"))
+  for box in tab.bounding_boxes(numbers) {
+    expect box.x >= 0.0 and box.x + box.width <= F64(width)
+    expect not others.any(other => other.overlaps(box))
+  }
 }

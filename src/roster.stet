@@ -8,11 +8,17 @@ import ./households { HouseholdName, Status }
 import ./state { Household, Order, State }
 
 // What a keeper goes by when they let a household in, or take it off.
-pub data Entry { key id: Text, name: Text, status: Status, cartons: Int }
+pub data Entry { key id: Text, name: Text, number: Int, status: Status, cartons: Int }
 
 fn Entry.new(db: State, keeper: Staff, id: Str, household: Household) -> Entry {
   order = access.order(db, User.of_staff(keeper), id)
-  Entry { id, name: household.name, status: household.status, cartons: order.cartons }
+  Entry {
+    id,
+    name: household.name,
+    number: household.number,
+    status: household.status,
+    cartons: order.cartons,
+  }
 }
 
 export query list(keeper: Staff, db: State) -> List<Entry> {

@@ -1,9 +1,11 @@
-import test_tabs { css }
+import test_tabs { BrowserTab, css }
 import server/scenarios { TestClient }
 import ./account { joined, signed_in }
-import ./main { play }
+import ./households { Details, save_details }
+import ./main { play, week }
 import ./overview
 import ./people
+import ./round { confirm_week }
 
 with scenarios
 
@@ -31,8 +33,8 @@ test "the keeper lets one household in, turns one down, and adds one" with test_
   play(() => {
     (cy, bo, _) = (newcomer("cy", 3), newcomer("bo"), newcomer("di"))
     tab = signed_in("admin").open_tab("/households")
-    tab.click("Let in cy")
-    tab.click("Turn down bo")
+    tab.click("Let in Household 1 (cy)")
+    tab.click("Turn down Household 2 (bo)")
     tab.click("Leave them off")
     tab.type("Household name", "Ada")
     tab.click("Add to the round")
@@ -77,3 +79,37 @@ test "a household is off the round while its account is disabled" {
       and e.message.starts_with("Their account is disabled.")
   })
 }
+
+test "each of the keeper's lists tells two of the same name apart, by a number that stays"
+    with test_tabs {
+  play(() => {
+    keeper = signed_in("admin")
+    (_, (bo, id), _) =
+      (regular(keeper, "ann", 3), regular(keeper, "bo", 3), regular(keeper, "cy", 1))
+    save_details(bo, id, Details { name: "ann", cartons: 3 })
+    (first, second, third) = ("Household 1 ann", "Household 2 ann", "Household 3 cy")
+    tab = keeper.open_tab("/week")
+    expect listed(tab, ".line") == [first, second, third]
+    confirm_week(keeper, 4)
+
+    tab.visit("/households")
+    expect listed(tab, ".on_round") == [first, second, third]
+    tab.click("Take off Household 1 (ann)")
+    expect tab.is_visible("Leave Household 1 (ann) off the round?")
+    tab.click("Cancel")
+    tab.visit("/week")
+    expect listed(tab, ".packing") == [first, second, third]
+    expect listed(tab, ".next") == [second, first, third]
+
+    tab.visit("/households")
+    tab.click("Take off Household 1 (ann)")
+    tab.click("Leave them off")
+    expect listed(tab, ".on_round") == [second, third] and listed(tab, ".off_round") == [first]
+    tab.visit("/week")
+    expect listed(tab, ".next") == [second, third]
+    tab.visit("/history/{week(0)}")
+    expect listed(tab, ".packing") == [first, second, third]
+  })
+}
+
+fn listed(tab: BrowserTab, list: Str) -> List<Text> { tab.texts(css("{list} .household")) }

@@ -3,7 +3,7 @@ import icons { Icon }
 import time { Date }
 import ../../src/history { ConfirmedWeek, Parcel }
 import ./line_list { LineRow, Portion, WeekFigures }
-import ./words { week_name }
+import ./words { numbered_name, week_name }
 
 pub view PackingList(week: ConfirmedWeek) {
   live packed = week.parcels.count(parcel => parcel.got > 0)
@@ -37,7 +37,7 @@ view ParcelRow(monday: Date, parcel: Parcel) {
         <input
           type="checkbox"
           data-tip="Collected"
-          aria-label="Collected by {@request.name}"
+          aria-label="Collected by {numbered_name(@request.number, @request.name)}"
           checked={@is_collected}
           on.change={Server.history.set_collected(parcel.place, monday, checked)}
         />

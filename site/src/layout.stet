@@ -9,6 +9,7 @@ import ../../src/account
 import ../../src/flock
 import ../../src/overview
 import ./sign_in { SignInAgain }
+import ./words { household_number }
 
 // Goes around every screen.
 pub view Layout(children: view()) {
@@ -75,6 +76,14 @@ view NavLink(to: Str, children: view()) {
   <a href="/{to}" aria-current={if (router.segments().first() else "") == to { "page" }}>
     children()
   </a>
+}
+
+// How a keeper's lists name a household. Names are free, so only the number tells two apart.
+pub view HouseholdLink(id: Str, number: Int, name: Str) {
+  <div class="household">
+    <span class="badge">{household_number(number)}</span>
+    <a href="/households/{id}">{name}</a>
+  </div>
 }
 
 // An input and its label. If what's typed is refused, Stet puts the reason after the label, inside

@@ -1,12 +1,13 @@
 // The parts that show a week: its line, each share and its totals.
 import ../../share/dealing { Request, Totals }
+import ./layout { HouseholdLink }
 import ./words { weeks_without_eggs }
 
 pub view LineRow(place: Int, request: Request, children: view()) {
   <li class.skipping={request.asked == 0}>
     <span class="place">"{place}"</span>
     <div>
-      <a href="/households/{request.id}">{request.name}</a>
+      <HouseholdLink id={request.id} number={request.number} name={request.name}/>
       <small>
         if request.missed == 0 { "None missed before" } else { "{request.missed} missed before" }
         if weeks_without_eggs(request.empty_weeks) is some(wait) { " · " <strong>{wait}</strong> }

@@ -7,7 +7,8 @@ import ../../share/cartons { in_cartons }
 import ../../src/households { Status }
 import ../../src/people { Person }
 import ../../src/roster { Entry }
-import ./layout { CartonsField, Field, Shell }
+import ./layout { CartonsField, Field, HouseholdLink, Shell }
+import ./words { numbered_name }
 
 view RosterScreen() at "/households" in Shell {
   live entries = await Server.roster.list()
@@ -60,10 +61,11 @@ view Group(status: Status, entries: List<Entry>, accounts: List<Person>) {
 
 view EntryRow(entry: Entry, email: Text?) {
   live decision = calls.deciding_on(entry)
+  live who = numbered_name(entry.number, entry.name)
 
   fn take_off() {
     detail = "They'll get no eggs until you let them in. Their missed cartons are kept."
-    if await dialog.confirm("Leave {entry.name} off the round?", detail, accept: "Leave them off") {
+    if await dialog.confirm("Leave {@who} off the round?", detail, accept: "Leave them off") {
       await Server.roster.take_off(@decision.seen)
     }
   }
@@ -71,13 +73,13 @@ view EntryRow(entry: Entry, email: Text?) {
   <li>
     <Avatar name={entry.name}/>
     <div>
-      <a href="/households/{entry.id}">{entry.name}</a>
+      <HouseholdLink id={entry.id} number={entry.number} name={entry.name}/>
       <small>"{in_cartons(entry.cartons)} a week · {email else "you order for them"}"</small>
     </div>
     <span class="row end">
       if entry.status != :on_round {
         <button
-          aria-label="Let in {entry.name}"
+          aria-label="Let in {@who}"
           on.click={await Server.roster.let_in(@decision.seen)}
         >
           "Let in"
@@ -85,7 +87,7 @@ view EntryRow(entry: Entry, email: Text?) {
       }
       if entry.status != :off_round {
         verb = if entry.status == :waiting { "Turn down" } else { "Take off" }
-        <button class="ghost" aria-label="{verb} {entry.name}" on.click={await take_off()}>
+        <button class="ghost" aria-label="{verb} {@who}" on.click={await take_off()}>
           {verb}
         </button>
       }

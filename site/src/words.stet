@@ -1,4 +1,4 @@
-// How the screens word weeks and places.
+// How the screens word weeks, places and households.
 import locale
 import time { Date }
 import ../../share/calendar
@@ -24,6 +24,12 @@ pub fn weeks_without_eggs(empty_weeks: Int) -> Text? {
   if dealing.head_start(empty_weeks) == 0 { return none }
   "{empty_weeks} weeks without eggs"
 }
+
+// The saved numbers count from 0.
+pub fn household_number(number: Int) -> Text { "Household {number + 1}" }
+
+// The number comes first, where a name that's written right to left can't reorder it.
+pub fn numbered_name(number: Int, name: Str) -> Text { "{household_number(number)} ({name})" }
 
 pub fn ordinal(number: Int) -> Text { "{number}{ordinal_ending(number % 100 / 10, number % 10)}" }
 
