@@ -1,11 +1,12 @@
+import calls { Seen }
 import test_tabs
 import server/scenarios { Checkpoint, checkpoint, last_as_reply, set_peer, start, wait }
 import ./account { signed_in }
 import ./households { Details, save_details, skip_week }
-import ./main { play }
+import ./main { pass_weeks, play }
 import ./overview { set_pickup }
 import ./people
-import ./roster { regular }
+import ./roster { entry_of, regular }
 import ./round { confirm_week }
 
 with scenarios
@@ -70,6 +71,31 @@ test "turning emails off stops one that's waiting for the relay" {
     wait(1h)
     expect since.outgoing_calls("MAIL ann@example.com").is_empty()
     expect since.outgoing_calls("MAIL bo@example.com").size == 1
+  })
+}
+
+test "an email that's two weeks late is still true, and isn't sent to someone who was taken off" {
+  set_time_limit(2m)
+  play(() => {
+    keeper = signed_in("admin")
+    set_pickup(keeper, "On the porch")
+    _ = (regular(keeper, "ann", 1), regular(keeper, "bo", 1))
+    is_relay_down = each(true, false)
+    if is_relay_down { set_peer("smtp", :down) } else { start(["MAIL_FROM=nonsense"]) }
+    since = checkpoint()
+    confirm_week(keeper, 9)
+    keeper.send(Server.roster.take_off(Seen.of(entry_of(keeper, "ann"))))
+    keeper.send(Server.roster.let_in(Seen.of(entry_of(keeper, "ann"))))
+    pass_weeks(2)
+
+    if is_relay_down { set_peer("smtp", :ok) } else { start(["MAIL_FROM=app@example.com"]) }
+    wait(15m)
+    expect since.outgoing_calls("MAIL ann@example.com").is_empty()
+    expect mailed_to("bo", since) == [
+      "You have 1 carton for the week of March 1, which is your whole order.",
+      "On the porch",
+      "You're number 2 of 2 in line for the week of March 8.",
+    ]
   })
 }
 
