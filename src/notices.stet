@@ -53,6 +53,10 @@ pub fn queue(db: State, edit tx: Tx, keeper: Staff, monday: Date, shares: [Share
 // A notice may wait for days if mail can't be sent.
 pub fn cancel_for(edit tx: Tx, household_id: Str) { Notices {}.remove_for(edit tx, household_id) }
 
+pub fn is_waiting_for(tx: Tx, household_id: Str) -> Bool {
+  Notices {}.count_for(tx, household_id) > 0
+}
+
 fn add_notice(edit tx: Tx, monday: Date, share: Share, place: Place, pickup: Str) {
   subject: Text = "Your eggs for the week of {zone.format("%B %-d", monday.start_of_day())}"
   standing: Text = "Next week you're number {place.number} of {place.out_of} in line."

@@ -1,5 +1,6 @@
 import calls { Seen }
 import test_tabs
+import server/saved_state
 import server/scenarios { Checkpoint, checkpoint, last_as_reply, set_peer, start, wait }
 import ./account { signed_in }
 import ./households { Details, save_details, skip_week }
@@ -100,23 +101,34 @@ test "an email that's two weeks late is still true, and isn't sent to someone wh
 }
 
 type Who = ann | bo
-type Happening = saves_order(who: Who, wants_mail: Bool) | disabled(Who) | restart
-type Happenings = List<Happening> where it.size <= 5
 
-test "an email that's held up goes once to each household that still wants it, and to no other" (
+type Happening =
+  | saves_order(who: Who, wants_mail: Bool)
+  | disabled(Who)
+  | disabled_and_enabled(Who)
+  | taken_off(Who)
+  | let_in(Who)
+  | week_passes
+  | restart
+
+type Happenings = List<Happening> where it.size <= 5
+type Laid = Int where 0 <= it <= 2
+
+test "an email that's held up goes once, with its dates, to just those who stayed and still want it" (
   is_relay_down: Bool,
+  on_hand: Laid,
   happenings: Happenings,
 ) {
   set_time_limit(5m)
   play(() => {
-    keeper = signed_in("admin")
+    var keeper = signed_in("admin")
     homes = Map.of(Who.all, who => (who, regular(keeper, who.name, 1)))
     if is_relay_down { set_peer("smtp", :down) } else { start(["MAIL_FROM=nonsense"]) }
     since = checkpoint()
-    confirm_week(keeper, 9)
+    confirm_week(keeper, on_hand)
     wait(1m)
 
-    var unwilling = Set<Who>(), disabled = Set<Who>()
+    var canceled = Set<Who>(), disabled = Set<Who>()
     for happening in happenings {
       match happening {
         :restart => start([])
@@ -124,11 +136,34 @@ test "an email that's held up goes once to each household that still wants it, a
           keeper.send(Server.people.set_disabled(homes[who].1, true))
           disabled.add(who)
         }
+        :disabled_and_enabled(who) => {
+          for is_disabled in [true, false] {
+            keeper.send(Server.people.set_disabled(homes[who].1, is_disabled))
+          }
+
+          disabled.swap_remove(who)
+          canceled.add(who)
+        }
+        :taken_off(who) => {
+          keeper.send(Server.roster.take_off(Seen.of(entry_of(keeper, who.name))))
+          canceled.add(who)
+        }
+        :let_in(who) => if not disabled.has(who) {
+          keeper.send(Server.roster.let_in(Seen.of(entry_of(keeper, who.name))))
+        }
+        :week_passes => {
+          pass_weeks(1)
+          keeper = signed_in("admin")
+        }
         :saves_order(who, wants_mail) => {
           if disabled.has(who) { continue }
-          (client, id) = homes[who]
-          save_details(client, id, Details { name: who.name, cartons: 2, wants_mail })
-          if not wants_mail { unwilling.add(who) }
+          save_details(signed_in(who.name), homes[who].1, Details {
+            name: who.name,
+            cartons: 2,
+            wants_mail,
+          })
+
+          if not wants_mail { canceled.add(who) }
         }
       }
     }
@@ -136,8 +171,27 @@ test "an email that's held up goes once to each household that still wants it, a
     if is_relay_down { set_peer("smtp", :ok) } else { start(["MAIL_FROM=app@example.com"]) }
     wait(15m)
     for who in Who.all {
-      expect since.outgoing_calls("MAIL {who.name}@example.com").size
-        == if unwilling.has(who) or disabled.has(who) { 0 } else { 1 }
+      if canceled.has(who) or disabled.has(who) {
+        expect since.outgoing_calls("MAIL {who.name}@example.com").is_empty()
+        continue
+      }
+
+      [share, place] = mailed_to(who.name, since) else panic("a notice has two paragraphs")
+      expect share.contains("the week of March 1") and place.contains("the week of March 8")
+      expect not "{share} {place}".replace("the week of March", "").contains("week")
     }
   })
+}
+
+test "no change can take a household off, and leave its email waiting" {
+  var before = State {}, tx = saved_state.fake_tx("keeper", Moment.epoch(), Role.staff.rank())
+  ann = state.Household { name: "ann", number: 0, status: :on_round, has_account: true }
+  before.households.insert("ann", ann)
+  var after = copy before
+  after.households.put("ann", state.Household { ..ann, status: :off_round })
+
+  owner: Text = each("ann", "bo")
+  Notices {}.add(edit tx, owner, Notice { household_id: owner, subject: "", text: "" })
+  saved_state.run_rules(before, after, edit tx)
+  expect (tx.broken_rule is none) == (owner == "bo")
 }

@@ -11,6 +11,7 @@ import server/store
 import ../share/calendar
 import ../share/cartons { Cartons, Stock }
 import ../share/dealing { Share }
+import ./notices
 import ./roles { Role }
 
 // A form shows the message that follows each `where`.
@@ -176,6 +177,9 @@ pub State is saved_state.Stored {
     may_decide = is_keeper or only_joins_or_renames(before, after, tx.user_id)
     kept_status = tx.keeps_rule("only a keeper decides who is on the round", may_decide)
     proved require kept_status
+
+    is_canceled = leavers_have_no_mail(before, after, tx)
+    tx.guard_rule("taking a household off cancels its waiting emails", is_canceled)
 
     same_identity = identities_stay(before, after)
     kept_identity = tx.keeps_rule("a household keeps its seniority and its account", same_identity)

@@ -96,6 +96,13 @@ fn only_joins_or_renames(before: State, after: State, user_id: Str) -> Bool {
   })
 }
 
+fn leavers_have_no_mail(before: State, after: State, tx: saved_state.Tx) -> Bool {
+  after.households.all_changes(before.households, (id, earlier, later) => {
+    has_left = earlier?.status == :on_round and later?.status != :on_round
+    not (has_left and notices.is_waiting_for(tx, id))
+  })
+}
+
 fn identities_stay(before: State, after: State) -> Bool {
   after.households.all_changes(before.households, (_, earlier, later) => {
     earlier is none
