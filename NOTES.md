@@ -24,6 +24,10 @@ None.
 - Confirming is refused if a household changed its order after the keeper's screen was drawn, even if it then changed it back.
 - The place that a household is told is its place in the line that would be dealt next.
 
+### Emails
+- Taking a household off the round cancels its waiting emails, even if it's let in again. One that's already on its way to the relay may still arrive.
+- An email about a share names its weeks by date, and never says "this week" or "next week". Where to collect is in the keeper's own words.
+
 ## Other rules
 - A tie in the line goes to the household that signed up first.
 - The deal is one carton each down the line, and then round again.
@@ -40,6 +44,7 @@ None.
 - A household that keeps changing its order or its name holds up both confirming and being taken off. Disabling its account stops that.
 - Disabling an account takes its household off the round.
 - When a week is confirmed, each household that ordered is emailed its share, unless it has turned that off. Turning it off also cancels any email that's still waiting to be sent.
-- Where to collect is shown only to a household that has cartons this week, since it may be the keeper's home.
+- Any other email that's held up still goes, however late, with where to collect as it was when the week was confirmed. One that the relay refuses for good isn't tried again.
+- Where to collect is shown only to a household that has cartons this week, and emailed only with a share of a carton or more, since it may be the keeper's home.
 - A share that's never collected still counts as dealt.
 - A household that skips, or is taken off the round, keeps its missed cartons and its empty weeks for when it comes back.

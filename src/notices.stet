@@ -50,7 +50,7 @@ pub fn queue(db: State, edit tx: Tx, keeper: Staff, monday: Date, shares: [Share
   }
 }
 
-// A notice may wait for days if mail can't be sent.
+// A notice may wait for weeks if mail can't be sent.
 pub fn cancel_for(edit tx: Tx, household_id: Str) { Notices {}.remove_for(edit tx, household_id) }
 
 pub fn is_waiting_for(tx: Tx, household_id: Str) -> Bool {
@@ -58,9 +58,10 @@ pub fn is_waiting_for(tx: Tx, household_id: Str) -> Bool {
 }
 
 fn add_notice(edit tx: Tx, monday: Date, share: Share, place: Place, pickup: Str) {
-  subject: Text = "Your eggs for the week of {zone.format("%B %-d", monday.start_of_day())}"
-  standing: Text = "Next week you're number {place.number} of {place.out_of} in line."
-  text: Text = "{news(share, pickup)}\n\n{standing}"
+  subject: Text = "Your eggs for {week_of(monday)}"
+  next_week = week_of(calendar.days_after(monday, 7))
+  standing: Text = "You're number {place.number} of {place.out_of} in line for {next_week}."
+  text: Text = "{news(monday, share, pickup)}\n\n{standing}"
   id = share.request.id
   Notices {}.add(edit tx, id, Notice { household_id: id, subject, text })
 }
@@ -70,21 +71,28 @@ fn wants_mail(db: State, keeper: Staff, id: Str) -> Bool {
   access.household(db, user, id).has_account and access.order(db, user, id).wants_mail
 }
 
-fn news(share: Share, pickup: Str) -> Text {
+// An email may be read at any time, so it names each week by its date.
+fn week_of(monday: Date) -> Text { "the week of {zone.format("%B %-d", monday.start_of_day())}" }
+
+fn news(monday: Date, share: Share, pickup: Str) -> Text {
   if share.got == 0 {
-    return "The hens laid too few, and there are none for you this week."
+    return "The hens laid too few, and there are none for you for {week_of(monday)}."
   }
 
   short = share.short()
   extent: Text = if short == 0 { "your whole order" } else { "{short} fewer than you ordered" }
-  text: Text = "You have {in_cartons(share.got)} this week, which is {extent}.\n\n{pickup}"
+  text: Text =
+    "You have {in_cartons(share.got)} for {week_of(monday)}, which is {extent}.\n\n{pickup}"
   text.trim()
 }
 
 // Sends the notices until the server stops. account_mail logs what's wrong with the settings.
 pub fn send_all() {
   (mailer, site_url) = (mail_settings.mailer(), mail_settings.site_url()) catch _ { return }
-  Notices {}.run_calls(database, :one_peer, job => send(mailer, site_url, job))
+
+  // The eggs may still be waiting, however long the relay has been down.
+  options = jobs.Options { give_up: :not_ever }
+  Notices {}.run_calls(database, :one_peer, job => send(mailer, site_url, job), options: options)
 }
 
 fn send(mailer: Mailer, site_url: Href, job: jobs.Job<Notice>) {
@@ -99,5 +107,9 @@ fn send(mailer: Mailer, site_url: Href, job: jobs.Job<Notice>) {
     text: "{job.value.text}\n\nTo change your order or stop these emails:\n{site_url}\n",
   }
 
-  jobs.require_sent(mail.try_send_smtp(mailer.relay, job.idempotency_key, message))
+  verdict = mail.try_send_smtp(mailer.relay, job.idempotency_key, message)
+
+  // Otherwise this queue would go on offering an email that the relay has refused for good.
+  if verdict is :give_up(reason, _) { fail jobs.give_up(reason) }
+  jobs.require_sent(verdict)
 }

@@ -30,15 +30,15 @@ test "each household is mailed its own share and its next place" {
     confirm_week(keeper, 2)
     wait(1m)
     expect mailed_to("ann", since) == [
-      "You have 1 carton this week, which is your whole order.",
+      "You have 1 carton for the week of March 1, which is your whole order.",
       "On the porch",
-      "Next week you're number 3 of 3 in line.",
+      "You're number 3 of 3 in line for the week of March 8.",
     ]
     expect mailed_to("bo", since)[0]
-      == "You have 1 carton this week, which is 3 fewer than you ordered."
+      == "You have 1 carton for the week of March 1, which is 3 fewer than you ordered."
     expect mailed_to("cy", since) == [
-      "The hens laid too few, and there are none for you this week.",
-      "Next week you're number 2 of 3 in line.",
+      "The hens laid too few, and there are none for you for the week of March 1.",
+      "You're number 2 of 3 in line for the week of March 8.",
     ]
   })
 }
@@ -97,6 +97,20 @@ test "an email that's two weeks late is still true, and isn't sent to someone wh
       "On the porch",
       "You're number 2 of 2 in line for the week of March 8.",
     ]
+  })
+}
+
+test "an email that the relay refuses for good isn't offered again" {
+  play(() => {
+    keeper = signed_in("admin")
+    _ = regular(keeper, "ann", 1)
+    set_peer("smtp", :status(550))
+    confirm_week(keeper, 9)
+    wait(1m)
+    since = checkpoint()
+    set_peer("smtp", :ok)
+    wait(1h)
+    expect since.outgoing_calls("MAIL").is_empty()
   })
 }
 

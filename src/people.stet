@@ -10,6 +10,7 @@ import server/password_reset
 import ./account
 import ./account { UserName }
 import ./account_mail
+import ./notices
 import ./roles
 import ./roles { Role }
 import ./state { database, State }
@@ -91,6 +92,7 @@ export mutation set_disabled(
   if is_disabled {
     members.disable(edit tx, id, members.as_staff(staff), database)
     _ = db.households.update(id, household => { household.status = :off_round })
+    notices.cancel_for(edit tx, id)
   } else {
     members.enable(edit tx, id, members.as_staff(staff), database)
   }

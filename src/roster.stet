@@ -5,6 +5,7 @@ import server/private_rows { Private }
 import ../share/cartons { Cartons }
 import ./access
 import ./households { HouseholdName, Status }
+import ./notices
 import ./state { Household, Order, State }
 
 // What a keeper goes by when they let a household in, or take it off.
@@ -47,8 +48,9 @@ export mutation let_in(keeper: Staff, edit db: State, edit tx: Tx, seen: Seen<En
   set_status(edit db, keeper, seen, :on_round)
 }
 
-export mutation take_off(keeper: Staff, edit db: State, seen: Seen<Entry>) {
+export mutation take_off(keeper: Staff, edit db: State, edit tx: Tx, seen: Seen<Entry>) {
   set_status(edit db, keeper, seen, :off_round)
+  notices.cancel_for(edit tx, seen.value.id)
 }
 
 fn set_status(edit db: State, keeper: Staff, seen: Seen<Entry>, status: Status) {

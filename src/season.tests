@@ -2,6 +2,7 @@
 import calls { Seen }
 import random
 import test_tabs { css }
+import zone
 import server/scenarios { Checkpoint, TestClient, checkpoint, kill, start, wait }
 import ../share/cartons { Cartons, Stock }
 import ./account { signed_in }
@@ -246,7 +247,8 @@ fn Season.check_mail(self, since: Checkpoint, dealt: [Home]) {
     expect news.starts_with(
       if home.got == 0 { "The hens laid too few" } else { "You have {home.got} " }
     )
-    expect place == "Next week you're number {number} of {out_of} in line."
+    next_week = zone.format("%B %-d", week(@model.this_week + 1).start_of_day())
+    expect place == "You're number {number} of {out_of} in line for the week of {next_week}."
   }
 }
 
