@@ -97,14 +97,18 @@ pub fn send_all() {
 
 fn send(mailer: Mailer, site_url: Href, job: jobs.Job<Notice>) {
   member = database.members().get(job.value.household_id) else return
-  if member.disabled { return }
+
+  // An earlier release left an email waiting when its household was taken off, or disabled.
+  if database.state().households.get(member.id)?.status != :on_round { return }
+
+  text = with_dates(job.value, job.added_at)
   address =
     smtp.Address.parse_international(member.name) else fail jobs.give_up(error.other("bad address"))
   message = smtp.Mail {
     sender: smtp.Mailbox { name: "", address: mailer.sender },
     to: [smtp.Mailbox { name: "", address }],
     subject: job.value.subject,
-    text: "{job.value.text}\n\nTo change your order or stop these emails:\n{site_url}\n",
+    text: "{text}\n\nTo change your order or stop these emails:\n{site_url}\n",
   }
 
   verdict = mail.try_send_smtp(mailer.relay, job.idempotency_key, message)
@@ -112,4 +116,18 @@ fn send(mailer: Mailer, site_url: Href, job: jobs.Job<Notice>) {
   // Otherwise this queue would go on offering an email that the relay has refused for good.
   if verdict is :give_up(reason, _) { fail jobs.give_up(reason) }
   jobs.require_sent(verdict)
+}
+
+// A notice that an earlier release left waiting says "this week" and "Next week".
+fn with_dates(notice: Notice, confirmed_at: Moment) -> Text {
+  (share, last_line) = notice.text.cut_last('\n')
+  place = last_line?.strip_prefix("Next week you're ")?.strip_suffix(".") else return notice.text
+
+  // The subject has no year, and the keeper's date may have been a day either side of UTC's.
+  mondays = [-24h, 24h].map(offset => time.date(confirmed_at + offset).monday())
+  monday = mondays.first_where(it => notice.subject.ends_with(week_of(it)))
+    else panic("a week is confirmed while it lasts")
+  (start, rest) = share.cut_text("this week")
+  next_week = week_of(calendar.days_after(monday, 7))
+  "{start}for {week_of(monday)}{rest else ""}\nYou're {place} for {next_week}."
 }
