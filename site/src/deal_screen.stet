@@ -87,9 +87,7 @@ view Dealer(sheet: Sheet) {
 
   <hgroup>
     <h2>"The line"</h2>
-    <p>
-      "{who_goes_first} Each gets one carton in turn, and then it goes round again."
-    </p>
+    <p>"{who_goes_first} Each gets one carton in turn, and then it goes round again."</p>
   </hgroup>
   if @shares.is_empty() {
     <p class="empty">"Nobody is on the round yet." <a href="/households">"Add a household"</a></p>

@@ -31,7 +31,9 @@ pub view Doorstep(children: view()) {
     <div class="masthead">
       <Icon name={icons.egg}/>
       <strong>"Egg Round"</strong>
-      <p>"When the hens lay too few, whoever went short before goes first, after anyone left with no eggs twice running."</p>
+      <p>
+        "When the hens lay too few, whoever went short before goes first, after anyone left with no eggs twice running."
+      </p>
     </div>
     children()
   </main>

@@ -78,18 +78,13 @@ view EntryRow(entry: Entry, email: Text?) {
     </div>
     <span class="row end">
       if entry.status != :on_round {
-        <button
-          aria-label="Let in {@who}"
-          on.click={await Server.roster.let_in(@decision.seen)}
-        >
+        <button aria-label="Let in {@who}" on.click={await Server.roster.let_in(@decision.seen)}>
           "Let in"
         </button>
       }
       if entry.status != :off_round {
         verb = if entry.status == :waiting { "Turn down" } else { "Take off" }
-        <button class="ghost" aria-label="{verb} {@who}" on.click={await take_off()}>
-          {verb}
-        </button>
+        <button class="ghost" aria-label="{verb} {@who}" on.click={await take_off()}>{verb}</button>
       }
     </span>
   </li>
