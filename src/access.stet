@@ -5,7 +5,10 @@ import time { Date }
 import server/backend { Staff, User }
 import server/private_rows { Private }
 import ../share/dealing { Place, Request, Share }
-import ./line_spec { has_everyone, is_its_place, is_the_line, saved_share }
+import ./line_spec {
+  ShareRow, has_everyone, is_empty_week, is_its_place, is_the_line, own_rows_are_enough,
+  saved_share,
+}
 import ./roles { Role }
 import ./state { Household, Order, State }
 
@@ -133,13 +136,38 @@ fn request_of(db: State, id: Str, member: Household, monday: Date) -> Request {
 // Returns the household's missed cartons and its empty weeks.
 fn gone_without(db: State, id: Str) -> (Int, Int) {
   claim result.0 == line_spec.missed_by(db, id)
+  claim result.1 == line_spec.empty_weeks_of(db, id)
 
   rows = db.shares.all_with_key(it => it.household, id).to_list()
-  proof line_spec.own_rows_are_enough(rows, db.shares.entries(), id)
+  proof own_rows_are_enough(rows, db.shares.entries(), row => line_spec.shortfall(row.1, id))
   missed = rows.sum(((_, stored)) => Int(unseal(id, stored).short()))
-  last_dealt = rows.find_last_where(((_, stored)) => unseal(id, stored).got > 0)
-  since = rows[(last_dealt else -1) + 1..]
-  (missed, since.count(((_, stored)) => unseal(id, stored).request.asked > 0))
+
+  last_dealt = last_week_dealt(rows, id)
+  prove every row in rows {
+    has_asked_since(last_dealt, row, id) == is_empty_week(db, row.0, id)
+  }
+
+  proof own_rows_are_enough(rows, db.shares.entries(), row => Int(is_empty_week(db, row.0, id)))
+  (missed, rows.sum(row => Int(has_asked_since(last_dealt, row, id))))
+}
+
+fn last_week_dealt(rows: [ShareRow], id: Str) -> Date? {
+  claim every row in rows {
+    if unseal(id, row.1).got > 0 { result is some(last) and last >= row.0.0 }
+  }
+
+  claim if result is some(last) {
+    any row in rows { row.0.0 == last and unseal(id, row.1).got > 0 }
+  }
+
+  ((monday, _), stored) = try rows.max_by(row => (unseal(id, row.1).got > 0, row.0.0))
+  if unseal(id, stored).got > 0 { monday } else { none }
+}
+
+fn has_asked_since(last_dealt: Date?, row: ShareRow, id: Str) -> Bool {
+  ((monday, _), stored) = row
+  if last_dealt is some(last) and monday <= last { return false }
+  unseal(id, stored).request.asked > 0
 }
 
 fn unseal<T>(owner: Str, stored: Private<T>) -> read T {

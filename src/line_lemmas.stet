@@ -4,29 +4,29 @@ part of line_spec
 pub type ShareRow = ((Date, Int), Private<Share>)
 
 // Adding up a household's own shares, in any order, gives the same as going through everyone's.
-pub proof fn own_rows_are_enough(own: [ShareRow], all: [ShareRow], id: Str) {
+pub proof fn own_rows_are_enough(own: [ShareRow], all: [ShareRow], amount: fn(ShareRow) -> Int) {
   require own.all_distinct(row => row.0), all.all_distinct(row => row.0)
   require every row in own {
     any other in all { identical(other, row) }
   }
 
   require every other in all {
-    if other.1.owner == id {
+    if amount(other) != 0 {
       any row in own { identical(other, row) }
     }
   }
 
-  claim own.sum(row => shortfall(row.1, id)) == all.sum(row => shortfall(row.1, id))
+  claim own.sum(amount) == all.sum(amount)
   decreases all.size
 
   last = all.last() else return
   rest = all[..all.size - 1]
   if own.find_where(row => identical(row, last)) is some(at) {
-    sum_without(own, at, row => shortfall(row.1, id))
+    sum_without(own, at, amount)
     distinct_without(own, at, row => row.0)
-    own_rows_are_enough(own.without(at), rest, id)
+    own_rows_are_enough(own.without(at), rest, amount)
   } else {
-    own_rows_are_enough(own, rest, id)
+    own_rows_are_enough(own, rest, amount)
   }
 }
 
@@ -65,6 +65,7 @@ pub spec fn have_same_standings(db: State, other_db: State) -> Bool {
     db.households.row(id)?.status == other_db.households.row(id)?.status
       and db.households.row(id)?.number == other_db.households.row(id)?.number
       and missed_by(db, id) == missed_by(other_db, id)
+      and empty_weeks_of(db, id) == empty_weeks_of(other_db, id)
   }
 }
 
@@ -87,13 +88,19 @@ pub proof fn one_line_settles_a_place(
   }
 }
 
-data Rank { missed: Int, number: Int, id: Text }
+data Rank { head_start: Int, missed: Int, number: Int, id: Text }
 
 spec fn rank(request: Request) -> Rank {
-  Rank { missed: request.missed, number: request.number, id: request.id }
+  Rank {
+    head_start: dealing.head_start(request.empty_weeks),
+    missed: request.missed,
+    number: request.number,
+    id: request.id,
+  }
 }
 
 spec fn is_ahead(a: Rank, b: Rank) -> Bool {
+  if a.head_start != b.head_start { return a.head_start > b.head_start }
   a.missed > b.missed or (a.missed == b.missed and a.number < b.number)
 }
 

@@ -6,7 +6,7 @@ import server/private_rows { Private }
 import ../share/dealing { Place, Request, Share }
 import ./state { State }
 
-// Each household on the round is there once, as it's saved, and whoever has missed most is first.
+// Each household on the round is there once, as it's saved, and in the order of their standings.
 pub spec fn is_the_line(db: State, line: [Request], monday: Date) -> Bool {
   has_everyone(db, line)
     and line.all_distinct(request => request.id)
@@ -46,6 +46,7 @@ pub spec fn has_its_standing(db: State, request: Request) -> Bool {
     and request.name == household.name
     and request.number == household.number
     and request.missed == missed_by(db, request.id)
+    and request.empty_weeks == empty_weeks_of(db, request.id)
 }
 
 // This goes through every share that was ever saved, and doesn't use the index.
@@ -56,6 +57,17 @@ pub spec fn missed_by(db: State, id: Str) -> Int {
 pub spec fn shortfall(stored: Private<Share>, id: Str) -> Int {
   share = stored.read(private_rows.read_as(id)) else return 0
   share.request.asked - share.got
+}
+
+pub spec fn empty_weeks_of(db: State, id: Str) -> Int {
+  db.shares.entries().sum(row => Int(is_empty_week(db, row.0, id)))
+}
+
+// The household asked for eggs, and hasn't been dealt a carton in that week or since.
+pub spec fn is_empty_week(db: State, key: (Date, Int), id: Str) -> Bool {
+  saved_share(db, key, id) is some(share) and share.request.asked > 0 and every later: (Date, Int) {
+    if later.0 >= key.0 and saved_share(db, later, id) is some(other) { other.got == 0 }
+  }
 }
 
 // The share that's filed under this week and place, if it's this household's.

@@ -7,7 +7,7 @@ import ../share/calendar
 import ../share/dealing { Place }
 import ./access
 import ./households { Details, Status }
-import ./line_spec { is_its_place, saved_share }
+import ./line_spec { empty_weeks_of, is_its_place, saved_share }
 import ./state { State }
 
 pub data Overview {
@@ -78,6 +78,8 @@ fn Overview.new(db: State, user: User, now: Moment, id: Str) -> Overview {
         or any shown in result.past { is_saved_at(db, key, id, shown) }
     }
   }
+
+  claim if succeeds { result.empty_weeks == empty_weeks_of(db, id) }
 
   (household, order) = (access.household(db, user, id), access.order(db, user, id))
   (settled_week, open_week) = (db.settled_week(now), db.open_week(now))
