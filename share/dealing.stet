@@ -101,6 +101,13 @@ pub fn deal(line: [Request], on_hand: Size) -> List<Share> {
   shares
 }
 
+pub spec fn is_dealt_along(line: [Request], shares: [Share]) -> Bool {
+  shares.size == line.size and every ahead in 0..line.size {
+    shares[ahead].request == line[ahead]
+      and every behind in ahead + 1..line.size { is_fair(shares[ahead], shares[behind]) }
+  }
+}
+
 // Those ahead of `place` have had their turn in this pass, and the rest haven't.
 spec fn has_reached(shares: [Share], line: [Request], pass: Int, place: Int) -> Bool {
   shares.size == line.size and every i in 0..line.size {

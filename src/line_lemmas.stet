@@ -3,7 +3,7 @@ part of line_spec
 
 pub type ShareRow = ((Date, Int), Private<Share>)
 
-// Adding up a household's own shares, in any order, gives the same as going through everyone's.
+// Adding up just the rows that count, in any order, gives the same as going through them all.
 pub proof fn own_rows_are_enough(own: [ShareRow], all: [ShareRow], amount: fn(ShareRow) -> Int) {
   require own.all_distinct(row => row.0), all.all_distinct(row => row.0)
   require every row in own {
@@ -28,6 +28,29 @@ pub proof fn own_rows_are_enough(own: [ShareRow], all: [ShareRow], amount: fn(Sh
   } else {
     own_rows_are_enough(own, rest, amount)
   }
+}
+
+// The same, where just one row that counts is missing from `own`.
+pub proof fn one_more_row_counts(
+  own: [ShareRow],
+  all: [ShareRow],
+  at: Int,
+  amount: fn(ShareRow) -> Int,
+) {
+  require own.all_distinct(row => row.0), all.all_distinct(row => row.0), 0 <= at < all.size
+  require every row in own {
+    row.0 != all[at].0 and any other in all { identical(other, row) }
+  }
+
+  require every other in all {
+    if amount(other) != 0 and other.0 != all[at].0 {
+      any row in own { identical(other, row) }
+    }
+  }
+
+  claim own.sum(amount) + amount(all[at]) == all.sum(amount)
+
+  own_rows_are_enough(own + [all[at]], all, amount)
 }
 
 // Two states may differ in every order, skip and name, and still have the same line. So a place

@@ -8,6 +8,7 @@ import ../share/dealing { Request, Share }
 import ../share/refusals { orders_changed }
 import ./access
 import ./line_spec { is_the_line }
+import ./no_long_wait { Confirmation, is_dealt }
 import ./notices
 import ./roles { Role }
 import ./state { State, Week }
@@ -45,6 +46,17 @@ export mutation confirm(
       and adds_just(old db, db, seen.value.monday, dealing.deal(seen.value.line, on_hand))
   }
 
+  // So what no_long_wait.stet proves of a season holds of the weeks that are confirmed here.
+  claim if succeeds and (old db).has_no_stray_shares() {
+    is_dealt(Confirmation {
+      before: old db,
+      after: db,
+      monday: seen.value.monday,
+      line: seen.value.line,
+      shares: dealing.deal(seen.value.line, on_hand),
+    })
+  }
+
   // A screen that's up to date is never refused.
   claim if keeper.role >= Role.staff.rank() and is_due(old db, old tx.now, seen.value.monday) {
     if access.line(old db, keeper, seen.value.monday) returns line {
@@ -71,7 +83,7 @@ spec fn is_due(db: State, now: Moment, monday: Date) -> Bool {
 }
 
 // Each share is filed under its place and its own household, and no other row changes.
-spec fn adds_just(before: State, after: State, monday: Date, shares: [Share]) -> Bool {
+pub spec fn adds_just(before: State, after: State, monday: Date, shares: [Share]) -> Bool {
   every key: (Date, Int) {
     if key.0 == monday and 1 <= key.1 <= shares.size {
       share = shares[key.1 - 1]

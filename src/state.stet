@@ -158,6 +158,11 @@ pub State is saved_state.Stored {
     kept_fixed = tx.keeps_rule("a confirmed week stays fixed", weeks_stay_fixed(before, after))
     proved require kept_fixed
 
+    // So a new week's shares are later than all the others.
+    if not tx.skips_proof {
+      proved require if before.has_no_stray_shares() { after.has_no_stray_shares() }
+    }
+
     in_its_time = only_this_week(before, after, tx.now, is_keeper)
     kept_time = tx.keeps_rule("only a keeper confirms a week, and only while it lasts", in_its_time)
     proved require kept_time

@@ -10,6 +10,13 @@ fn weeks_stay_fixed(before: State, after: State) -> Bool {
     })
 }
 
+// Each share belongs to a confirmed week.
+pub spec fn State.has_no_stray_shares(self) -> Bool {
+  every key: (Date, Int) { @shares.row(key) is none or @weeks.row(key.0) is not none }
+}
+
+pub proof fn a_new_store_has_no_stray_shares() { claim State {}.has_no_stray_shares() }
+
 fn only_this_week(before: State, after: State, now: Moment, is_keeper: Bool) -> Bool {
   after.weeks.all_changes(before.weeks, (monday, _, _) => {
     is_keeper and monday == before.flock.today(now).monday()
