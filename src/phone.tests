@@ -40,6 +40,9 @@ test "every screen fits a phone, with the longest word that each field takes"
     }
 
     expect tab.count(css(".pickup")) == 1
+    tab.visit("/households")
+    tab.click("Take off Household 1 ({word(60)})")
+    if tab.overflows_horizontally(css("dialog")) { too_wide.push("the question") }
     expect too_wide == []
   })
 }
