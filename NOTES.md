@@ -32,6 +32,7 @@ None.
 - A tie in the line goes to the household that signed up first.
 - The deal is one carton each down the line, and then round again.
 - A week that's never confirmed counts for nothing.
+- Missed cartons are never forgiven.
 - Weeks that an earlier release confirmed count toward empty weeks, and keep their own order and shares.
 - From two empty weeks, the keeper's line and the household's own page say "2 weeks without eggs" beside its missed cartons. A confirmed week keeps the counts that it was dealt by.
 - Any screen that explains the line gives the exception too.

@@ -3,10 +3,12 @@
 Standing egg orders for a small flock. When the hens lay too few, the households that went short before go first.
 
 - **A household** asks to join, sets its cartons a week, and skips the weeks that it's away. It sees its share and its place in line, and is emailed both when a week is confirmed.
-- **The keeper** lets households in, enters the cartons on hand, sees how they'd be dealt, and confirms the week. That gives a packing list to tick off, and a history. They can also keep the order of a neighbor who has no account, or join the round themselves from their account's page.
-- **The deal** goes down the line one carton at a time, and then round again. Whoever has missed the most cartons is at the front.
+- **The keeper** lets households in, enters the cartons on hand, sees how they'd be dealt, and confirms the week. That gives a packing list to tick off, and a history. Their lists show each household's sign-up number, since two can have the same name. They can also keep the order of a neighbor who has no account, or join the round themselves from their account's page.
+- **The deal** goes down the line one carton at a time, and then round again. Whoever has missed the most cartons is at the front, except that households with two or more *empty weeks* go ahead, most first. Those are the confirmed weeks in which a household asked and got nothing, since its last carton.
 
-NOTES.md has the rules, and the questions that the brief left open.
+Missed cartons are never forgiven, and a large order gathers them faster than a small one. So in a long shortage a large order is in front more often, though it can't shut a small one out.
+
+NOTES.md has the rules.
 
 ## Starting it
 You need Stet, and Node 22.15 or later.
@@ -36,11 +38,13 @@ These take Stet's store and sign-in on trust. They say nothing of a request that
 - If a request to join is accepted, the household is saved with those cartons, and as having an account.
 - If a skip is accepted, or taken back, that's saved, and the cartons and the other weeks stay as they were.
 - Saving an order keeps its skips, and the cartons that are sent back to the form are those that were saved.
-- The overview that's built for a household's screen has all of its saved shares and no others, each with the cartons asked for, dealt and missed.
+- The overview that's built for a household's screen has all of its saved shares and no others, each with the cartons asked for, dealt and missed. It has the household's empty weeks too.
 
 ### For the line and the deal
-- The line has each household on the round once, and nobody else. It's in order of missed cartons, and then of signing up.
-- A household's missed cartons are what it asked for less what it got, over all its saved shares.
+- The line has each household on the round once, and nobody else. Those with two or more empty weeks are ahead of the rest, most first. Otherwise it's in order of missed cartons, and then of signing up.
+- A household's missed cartons are what it asked for less what it got, over all its saved shares. Its empty weeks are those of them that asked for eggs, and are later than the last that got a carton.
+- Confirming a week clears a household's empty weeks if it gets a carton, and adds one if it asks and gets none. If it skips, pauses or is off the round, they stay as they were.
+- Once a household has two empty weeks, then over any run of confirmed weeks in which it asks and still gets none, no other household is dealt more than one carton in all.
 - The deal hands out all the cartons on hand, or else fills every order. A household that goes short gets at least as many as anyone behind it, and at most one fewer than anyone ahead.
 - Confirming succeeds only if the keeper's screen had that line, with each household's current name, order and revision. It saves the keeper's count and exactly the deal of that line.
 - An up-to-date screen for this week isn't refused, unless this week or a later one has been confirmed.
@@ -54,23 +58,23 @@ These take Stet's store and sign-in on trust. They say nothing of a request that
 ## What's checked on every save
 These would stop a second way of confirming, if one were added and got it wrong:
 - A week has one share for each household on the round, and its cartons add up.
-- Those shares are the deal of the line, by each household's real number and missed cartons.
+- Those shares are the deal of the line, by each household's real number, missed cartons and empty weeks.
 
-Also, only a keeper sets the name on someone else's account.
+Also, a household that's taken off the round has no email left waiting, and only a keeper sets the name on someone else's account.
 
 ## What's only tested
-- All that the page shows, that it fits a phone, and that it sends back the line that it drew.
+- All that the page shows, including sign-up numbers and weeks without eggs, that it fits a phone, and that it sends back the line that it drew.
 - The words of the emails, and who gets one, including after mail has been held up.
 - When joining, ordering and skipping are accepted, and that a new order is the one that was typed.
 - That the keeper's packing lists and history match the saved weeks.
 - That disabling an account takes its household off the round, and keeps it off.
-- That no call at all gives away another household's name, order, skips or share, or where to collect. In a lean week, a household's own share and place do depend on the others.
+- That no call at all gives away another household's name, order, skips, share or empty weeks, or where to collect. In a lean week, and after one, a household's own share and place do depend on the others.
 - Two people acting at once, lost replies, crashes and restarts.
 - Generated steps and thirty-week seasons against a plain model. Households join late, reorder, skip, leave and come back, and some weeks are never confirmed.
 - A round of 500 households on the built server.
 
 ## Reading the code
-Start with share/dealing.stet, which has the line and the deal, and src/round.stet, which confirms a week. src/state.stet has the saved data and its rules, and src/access.stet says who may see what. The screens are in site/src/. src/line_spec.stet, src/line_lemmas.stet and src/privacy.stet are only for proofs.
+Start with share/dealing.stet, which has the line and the deal, and src/round.stet, which confirms a week. src/state.stet has the saved data and its rules, and src/access.stet says who may see what. The screens are in site/src/. src/line_spec.stet, src/line_lemmas.stet, src/no_long_wait.stet and src/privacy.stet are only for proofs.
 
 The page uses Stet's look, data_table, dialog, toasts, tooltips, combobox, avatar and icons. The line and the lists of households and accounts use the look's lists in place of data_table. The line's order is its meaning, so it mustn't be sorted, and the others are names with buttons. The chart is drawn by hand, since this copy of Stet has no part for one.
 
