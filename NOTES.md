@@ -11,6 +11,8 @@ None.
 - A household never sees another's name, order, share, skipped weeks or count of empty weeks. A skip can mean an empty house. In a very small round, its own share and place can still let it guess that someone skipped a lean week, or skipped while they had empty weeks.
 - A keeper sees every household, lets them in, takes them off the round, and confirms each week.
 - Nobody changes a household's order but that household. A keeper does it only for a household that has no account.
+- Only a household and the keepers see its price, its balance and its statement, with the notes on it.
+- Only a keeper sets a price, records or voids an entry, or opens Money.
 
 ### Eggs
 - Nobody gets more than they asked for.
@@ -24,9 +26,20 @@ None.
 - Confirming is refused if a household changed its order after the keeper's screen was drawn, even if it then changed it back.
 - The place that a household is told is its place in the line that would be dealt next.
 
+### Money
+- A household's **balance** is exactly its weeks' charges, extra charges and refunds, less its payments and write-offs. Each counts once, unless it's void. A balance below zero is credit.
+- A household is charged for a week only for the cartons that it was dealt, collected or not, at the price that the keeper confirmed. That charge never changes.
+- No price or balance ever changes anyone's share or place in line.
+- Confirming is refused if any household in the line has a different price than when the keeper's screen was drawn. Recording or voiding an entry doesn't stop it.
+- An **entry** is a payment, a write-off, a refund or an extra charge. It's never edited or deleted. A keeper can void it, for good, and it stays listed as void.
+- An entry that's sent again after a lost reply counts once.
+- **Paid** records a payment of the balance shown, and is refused if the balance is no longer that.
+- Amounts are exact. One that's out of range, or has more than two decimals, is refused and never rounded.
+
 ### Emails
 - Taking a household off the round cancels its waiting emails, even if it's let in again. One that's already on its way to the relay may still arrive.
 - An email about a share names its weeks by date, and never says "this week" or "next week". Where to collect is in the keeper's own words.
+- It gives the day of confirming and the balance just after it, however late it goes.
 
 ## Other rules
 - A tie in the line goes to the household that signed up first.
@@ -49,3 +62,15 @@ None.
 - Where to collect is shown only to a household that has cartons this week, and emailed only with a share of a carton or more, since it may be the keeper's home.
 - A share that's never collected still counts as dealt.
 - A household that skips, or is taken off the round, keeps its missed cartons and its empty weeks for when it comes back.
+- A carton's price is from 0 to 999.99, and starts at 0. A household's own price, in the same range, takes its place until it's removed. An own price of 0 is free eggs.
+- Weeks that were confirmed before there were prices cost nothing.
+- A new price stops a confirmation even if it's only that of a household that's skipping. One that has been changed back doesn't.
+- The sign is any 1 to 3 characters, and starts as "$". It's only a label, so a new one shows on old amounts too, though not in an email that's already waiting.
+- An amount is typed with a point, and may have a comma between thousands. "4,50" and "4.500" are refused.
+- A typed entry is from 0.01 to 9,999.99, with a note of up to 100 characters. Paid has no upper limit. Either is dated that day in the keeper's time zone.
+- A keeper can record an entry for any household, even one that's waiting, off the round, disabled or without an account, and for their own.
+- Voiding an entry that's already void changes nothing, and isn't refused.
+- A statement has each week's charge above 0 and each entry, newest first. A week is listed where it was confirmed, and not at its Monday.
+- Every packing list, even an old week's, shows that week's charge and the balance now. Paid and the tick for collecting don't affect each other.
+- Money lists each household whose balance isn't zero, on the round or not. Most owed is first, and a tie goes by sign-up number. What's owed and what's in credit are totaled separately.
+- An email's paragraph about money comes just before the place in line. It leaves out a charge of 0, and is left out if the balance is 0 too.
