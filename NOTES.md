@@ -66,7 +66,7 @@ None.
 - Weeks that were confirmed before there were prices cost nothing.
 - A new price stops a confirmation even if it's only that of a household that's skipping. One that has been changed back doesn't.
 - The sign is any 1 to 3 characters, and starts as "$". It's only a label, so a new one shows on old amounts too, though not in an email that's already waiting.
-- An amount is typed with a point, and may have a comma between thousands. "4,50" and "4.500" are refused.
+- An amount is typed as a plain number with a point, and no sign or comma. "4,50" and "4.500" are refused.
 - A typed entry is from 0.01 to 9,999.99, with a note of up to 100 characters. Paid has no upper limit. Either is dated that day in the keeper's time zone.
 - A keeper can record an entry for any household, even one that's waiting, off the round, disabled or without an account, and for their own.
 - Voiding an entry that's already void changes nothing, and isn't refused.

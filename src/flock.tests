@@ -1,5 +1,5 @@
 import test_tabs { css }
-import server/scenarios
+import server/scenarios { TestClient }
 import ./account { joined, signed_in }
 import ./main { play }
 
@@ -28,5 +28,50 @@ test "a made-up time zone is refused, and so is a change by a household" {
       and e.message == "Choose a time zone from the list."
     renamed = Edit.of(saved, FlockDetails { ..saved, name: "Ann's now" })
     expect joined("ann").send(Server.flock.update(renamed)) fails e and e.kind is :forbidden
+  })
+}
+
+pub fn set_price(keeper: TestClient, price: Price, sign: Sign = "$") {
+  saved = keeper.send(Server.flock.details())
+  _ = keeper.send(Server.flock.update(Edit.of(saved, FlockDetails { ..saved, price, sign })))
+}
+
+test "a price is saved exactly as it's typed, or else refused" with test_tabs {
+  play(() => {
+    keeper = signed_in("admin")
+    tab = keeper.open_tab("/flock")
+    expect tab.value("Price of a carton") == "0.00"
+    accepted: List<(Text, Price)> = [("4", 4), ("0", 0), ("999.99", 999.99), ("4.5", 4.5)]
+    for (typed, price) in accepted {
+      tab.type("Price of a carton", typed)
+      tab.click("Save")
+      expect keeper.send(Server.flock.details()).price == price
+    }
+
+    for typed in ["4.505", "-1", "1000", "four", "1.000", "4,50", ""] {
+      tab.type("Price of a carton", typed)
+      tab.click("Save")
+      expect tab.count(css(".field-error")) == 1
+      expect keeper.send(Server.flock.details()).price == 4.5
+    }
+  })
+}
+
+test "the sign is any one to three characters" with test_tabs {
+  play(() => {
+    keeper = signed_in("admin")
+    tab = keeper.open_tab("/flock")
+    (typed, saved) = each(("€", "€"), ("zł ", "zł "), ("Euro", "$"), ("", "$"))
+    tab.type("Currency sign", typed)
+    tab.click("Save")
+    expect keeper.send(Server.flock.details()).sign == saved
+  })
+}
+
+test "a household can't set the price" {
+  play(() => {
+    saved = signed_in("admin").send(Server.flock.details())
+    raised = Edit.of(saved, FlockDetails { ..saved, price: 9 })
+    expect joined("ann").send(Server.flock.update(raised)) fails e and e.kind is :forbidden
   })
 }

@@ -11,6 +11,7 @@ import server/store
 import ../share/calendar
 import ../share/cartons { Cartons, Stock }
 import ../share/dealing { Share }
+import ../share/money { Price, Sign }
 import ./notices
 import ./roles { Role }
 
@@ -26,7 +27,13 @@ pub type FlockName = Text
 
 pub type Note = Text where it.char_count() <= 500, "Keep it to 500 characters."
 
-pub data Flock { name: FlockName = "Egg Round", pickup: Note = "", zone: Text = "UTC" }
+pub data Flock {
+  name: FlockName = "Egg Round",
+  pickup: Note = "",
+  zone: Text = "UTC",
+  price: Price = 0,
+  sign: Sign = "$",
+}
 
 pub fn Flock.today(self, now: Moment) -> Date {
   zone = tzdata.load(@zone) else panic("a zone is checked before it's saved")

@@ -5,7 +5,7 @@ import text_search
 import widgets/combobox
 import widgets/toasts
 import ../../src/flock
-import ./layout { Field, Shell }
+import ./layout { Field, MoneyField, Shell }
 
 view FlockScreen() at "/flock" in Shell {
   live details = await Server.flock.details()
@@ -28,6 +28,8 @@ view FlockScreen() at "/flock" in Shell {
   >
     <h1>"Your flock"</h1>
     <Field label="Name of the round" value={edit @draft.name} required/>
+    <MoneyField label="Price of a carton" value={edit @draft.price} required/>
+    <Field label="Currency sign" value={edit @draft.sign} required/>
     <label>
       "Where and when to collect"
       <textarea
