@@ -1,11 +1,13 @@
 // How the line is formed, and how a week's cartons are dealt along it. The page previews a week
 // with the same code that the server confirms it with.
 import ./cartons { Cartons, max_order }
+import ./money { Money, Price }
 
 // What a household asks for in one week, which is 0 if it skips. `missed` is how many cartons it
 // has gone short by in all past weeks, and `number` is lower for one that signed up earlier.
 // `empty_weeks` is how often it has asked and got nothing, since it was last dealt a carton.
-// `revision` is that of its order for the week.
+// `revision` is that of its order for the week. `price` is what it pays for each carton, which was
+// nothing in the weeks that were saved before there were prices.
 pub data Request {
   key id: Text,
   name: Text,
@@ -14,6 +16,7 @@ pub data Request {
   empty_weeks: Int = 0,
   asked: Cartons,
   revision: Int = 0,
+  price: Price = 0,
 }
 
 pub data Share { request: Request, got: Cartons } where got <= request.asked
@@ -26,6 +29,8 @@ pub fn Share.short(self) -> Cartons {
 
   @request.asked - @got
 }
+
+pub fn Share.charge(self) -> Money { @request.price * @got }
 
 // Without this, a small order could go without for good, since large ones miss cartons faster.
 pub fn head_start(empty_weeks: Int) -> Int {
@@ -123,9 +128,10 @@ spec fn is_fair(ahead: Share, behind: Share) -> Bool {
     and (behind.got == behind.request.asked or behind.got >= ahead.got - 1)
 }
 
-pub data Totals { asked: Int, dealt: Int, short: Int, spare: Int }
+pub data Totals { asked: Int, dealt: Int, short: Int, spare: Int, charged: Money }
 
 pub fn Totals.new(shares: [Share], on_hand: Int) -> Totals {
   (asked, dealt) = (shares.sum(share => share.request.asked), shares.sum(share => share.got))
-  Totals { asked, dealt, short: asked - dealt, spare: on_hand - dealt }
+  charged = shares.sum(share => share.charge())
+  Totals { asked, dealt, short: asked - dealt, spare: on_hand - dealt, charged }
 }

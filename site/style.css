@@ -100,8 +100,9 @@ fieldset[name=code] { display: contents }
 .stock { display: grid; gap: 0.375rem }
 .stock input { width: 6rem; height: 3rem; font: 600 1.75rem var(--font-heading); text-align: center }
 .figures { display: grid; grid-template-columns: repeat(4, 1fr); gap: 1rem; margin: 0 }
-.figures dt { color: var(--muted-foreground) }
-.figures dd { margin: 0; font: 600 1.75rem var(--font-heading) }
+.amounts { display: flex; flex-wrap: wrap; gap: 1rem 2.5rem; margin: 0 }
+:is(.figures, .amounts) dt { color: var(--muted-foreground) }
+:is(.figures, .amounts) dd { margin: 0; font: 600 1.75rem var(--font-heading) }
 
 /* A household's share and place */
 .hero { --carton-width: 3.5rem; --gap: 0.75rem }

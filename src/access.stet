@@ -130,6 +130,7 @@ fn request_of(db: State, id: Str, member: Household, monday: Date) -> Request {
     empty_weeks,
     asked: standing.asked(monday),
     revision: standing.revision_in(monday),
+    price: db.flock.price,
   }
 }
 

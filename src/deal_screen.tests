@@ -81,7 +81,10 @@ test "an order that changes under the keeper's eyes is marked, and stops their f
     _ = ann.send(reorder(id, "ann", from: 2, to: 4))
     wait(5s)
     tab.click("Confirm")
-    expect tab.has_text(css("body"), "The orders have changed since this screen was drawn")
+    expect tab.has_text(
+      css("body"),
+      "The orders or prices have changed since this screen was drawn",
+    )
     expect tab.texts(css(".line li:has(.badge.warning) a")) == ["ann"]
     expect standings(keeper) == ["ann 0", "bo 0"]
     press_confirm(tab)

@@ -4,6 +4,7 @@ import fields
 import time { Date }
 import server/backend { Now, Staff }
 import ../share/dealing { Request, Totals }
+import ../share/money { Money }
 import ./access
 import ./state { State }
 
@@ -31,16 +32,23 @@ export query week_of(keeper: Staff, db: State, monday: Date) -> ConfirmedWeek {
   ConfirmedWeek(db, keeper, monday)
 }
 
-pub data WeekSummary { monday: Date, asked: Int, dealt: Int, short: Int, spare: Int }
+pub data WeekSummary {
+  monday: Date,
+  asked: Int,
+  dealt: Int,
+  short: Int,
+  spare: Int,
+  charged: Money,
+}
 
 pub WeekSummary is fields.Fields
 
 // The oldest is first.
 export query summaries(keeper: Staff, db: State) -> List<WeekSummary> {
   db.weeks.all().to_list().map(((monday, week)) => {
-    Totals { asked, dealt, short, spare } =
+    Totals { asked, dealt, short, spare, charged } =
       Totals(access.shares_of_week(db, keeper, monday), week.on_hand)
-    WeekSummary { monday, asked, dealt, short, spare }
+    WeekSummary { monday, asked, dealt, short, spare, charged }
   })
 }
 

@@ -60,8 +60,8 @@ test "the history has each confirmed week in a chart and a table" with test_tabs
     confirm_week(keeper, 5)
 
     var tab = keeper.open_tab("/history")
-    expect tab.texts(css("td")).chunks(5).map(row => row.join(" | "))
-      == ["Mar 15, 2027 | 7 | 5 | 2 | 0", "Mar 1, 2027 | 7 | 7 | 0 | 3"]
+    expect tab.texts(css("td")).chunks(6).map(row => row.join(" | "))
+      == ["Mar 15, 2027 | 7 | 5 | 2 | 0 | $0.00", "Mar 1, 2027 | 7 | 7 | 0 | 3 | $0.00"]
     expect tab.texts(css(".chart small")) == ["Mar 1", "Mar 15"]
     expect tab.texts(css(".bar .bar-dealt")) == ["7", "5"]
     expect tab.attribute(css(".bar .bar-spare"), "style") == "height: 30%;"

@@ -13,7 +13,7 @@ import ./notices
 import ./roles { Role }
 import ./state { State, Week }
 
-// All that a week's shares depend on, apart from the cartons on hand.
+// All that a week's shares and charges depend on, apart from the cartons on hand.
 pub data Sheet { monday: Date, line: List<Request> }
 
 fn Sheet.new(db: State, keeper: Staff, monday: Date) -> Sheet {

@@ -1,5 +1,6 @@
 import server/scenarios { TestClient }
 import ./account { signed_in }
+import ./flock { set_price }
 import ./households { Details, reorder, save_details, skip_week }
 import ./main { pass_weeks, play, week }
 import ./people { invited }
@@ -67,8 +68,9 @@ type Change =
   | added
   | taken_off
   | disabled
+  | repriced
 
-test "confirming is refused if an order or the round changed after the screen was drawn" {
+test "confirming is refused if an order, a price or the round changed after the screen was drawn" {
   play(() => {
     keeper = signed_in("admin")
     ((ann, id), _) = (regular(keeper, "ann", 2), newcomer("bo"))
@@ -82,6 +84,7 @@ test "confirming is refused if an order or the round changed after the screen wa
       :added => _ = keeper.send(Server.roster.add("Gran", 1))
       :taken_off => keeper.send(Server.roster.take_off(Seen.of(entry_of(keeper, "ann"))))
       :disabled => keeper.send(Server.people.set_disabled(id, true))
+      :repriced => set_price(keeper, 0.01)
     }
 
     if change == :more_and_back { _ = ann.send(reorder(id, "ann", from: 3, to: 2)) }
@@ -101,6 +104,8 @@ test "a change that leaves this week's orders alone doesn't hold the keeper up" 
     _ = ann.send(reorder(id, "ann", from: 2, to: 2))
     save_details(ann, id, Details { name: "ann", cartons: 2, wants_mail: false })
     _ = newcomer("bo")
+    set_price(keeper, 9)
+    set_price(keeper, 0, sign: "€")
     keeper.send(drawn)
   })
 }
@@ -133,6 +138,7 @@ test "a keeper can't favor a household by sending a line of their own" {
       [tom],
       [gran, tom, tom],
       [Request { ..tom, missed: 9 }, gran],
+      [Request { ..gran, price: 1 }, tom],
     ]
     for line in forgeries {
       forged = Seen.of(Sheet { monday: drawn.monday, line })

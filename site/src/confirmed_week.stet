@@ -5,7 +5,7 @@ import ../../src/history { ConfirmedWeek, Parcel }
 import ./line_list { LineRow, Portion, WeekFigures }
 import ./words { numbered_name, week_name }
 
-pub view PackingList(week: ConfirmedWeek) {
+pub view PackingList(week: ConfirmedWeek, sign: Str) {
   live packed = week.parcels.count(parcel => parcel.got > 0)
   live collected = week.parcels.count(parcel => parcel.is_collected)
 
@@ -13,7 +13,7 @@ pub view PackingList(week: ConfirmedWeek) {
     <h1>"{week_name(week.monday)}"</h1>
     <span class="badge success"><Icon name={icons.lock}/>"Confirmed"</span>
   </header>
-  <div class="card counter"><WeekFigures totals={week.totals}/></div>
+  <div class="card counter"><WeekFigures totals={week.totals} sign={sign}/></div>
   <hgroup>
     <h2>"Who gets what"</h2>
     if @packed > 0 {

@@ -4,6 +4,7 @@ import icons { Icon }
 import widgets/dialog
 import ../../share/cartons { Stock, in_cartons }
 import ../../share/dealing { Request, Totals }
+import ../../share/money { in_money }
 import ../../share/refusals { orders_changed }
 import ../../src/flock
 import ../../src/history
@@ -33,10 +34,10 @@ view DealScreen() at "/week" in Shell {
     </p>
   }
   if @confirmed is some(week) {
-    <PackingList week={week}/>
+    <PackingList week={week} sign={@details.sign}/>
     <NextLine sheet={@sheet}/>
   } else {
-    <Dealer sheet={@sheet} key={@sheet.monday}/>
+    <Dealer sheet={@sheet} sign={@details.sign} key={@sheet.monday}/>
   }
 }
 
@@ -55,7 +56,7 @@ view NextLine(sheet: Sheet) {
   </section>
 }
 
-view Dealer(sheet: Sheet) {
+view Dealer(sheet: Sheet, sign: Str) {
   var on_hand: Stock? = none
   var first_drawn = sheet.line
   live decision = calls.deciding_on(sheet)
@@ -63,7 +64,9 @@ view Dealer(sheet: Sheet) {
 
   fn confirm() {
     count = @on_hand else fail calls.invalid("Enter the cartons on hand, from 0 to 9,999.")
-    detail = "{outcome(Totals(@shares, count))} A confirmed week can't be changed."
+    totals = Totals(@shares, count)
+    cost = in_money(totals.charged, sign)
+    detail = "{outcome(totals)} That comes to {cost}. A confirmed week can't be changed."
     if await dialog.confirm("Confirm {week_name(sheet.monday)}?", detail, accept: "Confirm") {
       await Server.round.confirm(@decision.seen, count) catch error {
         fail if error.code == "changed_elsewhere" { calls.invalid(orders_changed) } else { error }
@@ -75,7 +78,7 @@ view Dealer(sheet: Sheet) {
   <form class="card counter" on.submit={await confirm()}>
     <StockField on_hand={edit @on_hand}/>
     if @on_hand is some(count) {
-      <WeekFigures totals={Totals(@shares, count)}/>
+      <WeekFigures totals={Totals(@shares, count)} sign={sign}/>
     } else {
       <p>
         <strong>"{in_cartons(Totals(@shares, 0).asked)} ordered. "</strong>

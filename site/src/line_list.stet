@@ -1,5 +1,6 @@
 // The parts that show a week: its line, each share and its totals.
 import ../../share/dealing { Request, Totals }
+import ../../share/money { in_money }
 import ./layout { HouseholdLink }
 import ./words { weeks_without_eggs }
 
@@ -50,11 +51,14 @@ pub view CartonRow(asked: Int, got: Int?) {
   </span>
 }
 
-pub view WeekFigures(totals: Totals) {
+pub view WeekFigures(totals: Totals, sign: Str) {
   <dl class="figures" aria-live="polite">
     <div><dt>"Ordered"</dt><dd>"{totals.asked}"</dd></div>
     <div><dt>"Dealt"</dt><dd>"{totals.dealt}"</dd></div>
     <div><dt>"Short"</dt><dd class.danger={totals.short > 0}>"{totals.short}"</dd></div>
     <div><dt>"Spare"</dt><dd>"{totals.spare}"</dd></div>
+  </dl>
+  <dl class="amounts total" aria-live="polite">
+    <div><dt>"Total"</dt><dd>{in_money(totals.charged, sign)}</dd></div>
   </dl>
 }
