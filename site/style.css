@@ -89,6 +89,8 @@ fieldset[name=code] { display: contents }
 .portion { display: flex; align-items: center; gap: 0.75rem; margin-inline-start: auto }
 .portion .cartons { justify-content: end }
 .portion strong { flex: none; min-width: 4rem; text-align: end; font-variant-numeric: tabular-nums }
+.line > li:has(.dues) { flex-wrap: wrap; row-gap: 0.25rem }
+.dues { display: flex; flex: 1 0 100%; flex-wrap: wrap; align-items: center; gap: 0.25rem 1rem; max-width: none; margin: 0; padding-inline-start: 2.85rem }
 .tick { display: grid; flex: none; place-items: center end; width: 2.25rem }
 .tick input { width: 1.5rem; height: 1.5rem }
 

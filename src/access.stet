@@ -5,6 +5,7 @@ import time { Date }
 import server/backend { Staff, User }
 import server/private_rows { Private }
 import ../share/dealing { Place, Request, Share }
+import ../share/money { Price }
 import ./line_spec {
   ShareRow, has_everyone, is_empty_week, is_its_place, is_the_line, own_rows_are_enough,
   saved_share,
@@ -74,6 +75,14 @@ pub fn place(db: State, user: User, id: Str, monday: Date) -> Place? {
   found
 }
 
+// Returns none if the household pays the flock's price.
+pub fn own_price(db: State, user: User, id: Str) -> Price? {
+  claim if succeeds { id == user.id or user.role >= Role.staff.rank() }
+
+  if not may_see(user, id) { fail no_such_household() }
+  saved_price(db, id)
+}
+
 pub fn household_to_change(db: State, user: User, id: Str) -> Household {
   found = household(db, user, id)
   if not may_change(user, id, found) {
@@ -130,9 +139,11 @@ fn request_of(db: State, id: Str, member: Household, monday: Date) -> Request {
     empty_weeks,
     asked: standing.asked(monday),
     revision: standing.revision_in(monday),
-    price: db.flock.price,
+    price: saved_price(db, id) else db.flock.price,
   }
 }
+
+fn saved_price(db: State, id: Str) -> Price? { unseal(id, try db.own_prices.get(id)) }
 
 // Returns the household's missed cartons and its empty weeks.
 fn gone_without(db: State, id: Str) -> (Int, Int) {

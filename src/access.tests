@@ -177,6 +177,7 @@ fn set_up_users(name: Str) -> Customer {
       "/_calls/roster/*",
       "/_calls/round/*",
       "/_calls/history/*",
+      "/_calls/ledger/*",
       "/_calls/overview/place_of",
       "/_calls/flock/* except /_calls/flock/name",
     ],

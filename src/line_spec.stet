@@ -37,6 +37,7 @@ pub spec fn has_everyone(db: State, requests: [Request]) -> Bool {
 pub spec fn is_latest(db: State, request: Request, monday: Date) -> Bool {
   reader = private_rows.read_as(request.id)
   db.has_ordered(reader, monday, request.asked)
+    and db.has_price(reader, request.price)
     and db.orders.row(request.id) is some(stored)
     and stored.read(reader)?.revision_in(monday) == request.revision
 }

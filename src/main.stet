@@ -24,6 +24,7 @@ claim never uses private_rows.read_as except [
   access.past_shares,
   access.empty_weeks_of,
   access.place,
+  access.own_price,
   access.line,
   access.shares_of_week,
   state.State.rules,

@@ -9,6 +9,7 @@ import ./access
 import ./households { Details, Status }
 import ./line_spec { empty_weeks_of, is_its_place, saved_share }
 import ./state { State }
+import ./statement { Statement }
 
 pub data Overview {
   id: Text,
@@ -21,6 +22,7 @@ pub data Overview {
   planned: List<PlannedWeek>,
   past: List<PastShare>,
   empty_weeks: Int,
+  statement: Statement,
 }
 
 pub data PlannedWeek { key monday: Date, is_skipped: Bool }
@@ -101,6 +103,7 @@ fn Overview.new(db: State, user: User, now: Moment, id: Str) -> Overview {
       .map(monday => PlannedWeek { monday, is_skipped: order.skips.has(monday) }),
     past,
     empty_weeks: access.empty_weeks_of(db, user, id),
+    statement: Statement(db, user, id),
   }
 }
 

@@ -98,6 +98,7 @@ pub spec fn adds_just(before: State, after: State, monday: Date, shares: [Share]
 fn save_shares(edit db: State, monday: Date, shares: [Share]) {
   proved require every share in shares {
     db.has_ordered(private_rows.read_as(share.request.id), monday, share.request.asked)
+      and db.has_price(private_rows.read_as(share.request.id), share.request.price)
   }
 
   claim adds_just(old db, db, monday, shares)

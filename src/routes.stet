@@ -6,6 +6,7 @@ import ./account_mail
 import ./flock
 import ./history
 import ./households
+import ./ledger
 import ./notices
 import ./overview
 import ./people
@@ -27,6 +28,7 @@ pub fn add(edit router: backend.Router) {
   flock.add_routes(edit router)
   history.add_routes(edit router)
   households.add_routes(edit router)
+  ledger.add_routes(edit router)
   overview.add_routes(edit router)
   people.add_routes(edit router)
   reset.add_routes(edit router)

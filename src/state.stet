@@ -114,6 +114,9 @@ pub type State {
 
   // Whether each share has been picked up, under the same key.
   pub collected: store.Table<(Date, Int), Bool> = store.Table(),
+
+  // For the households that don't pay the flock's price. Each is owned by its household.
+  pub own_prices: store.Table<Text, Private<Price>> = store.Table(),
 }
 
 pub State is store.Tables
@@ -159,7 +162,8 @@ pub State is saved_state.Stored {
   // nothing is saved. A `proved require` also shows that no change can break it.
   fn rules(before: State, after: State, edit tx: saved_state.Tx) {
     // A new table won't compile until it's listed here, as a reminder to give it a rule.
-    State { flock, names, collected, households: _, orders: _, weeks: _, shares: _ } = after
+    State { flock, names, collected, own_prices, households: _, orders: _, weeks: _, shares: _ } =
+      after
     is_keeper = tx.role >= Role.staff.rank()
 
     kept_fixed = tx.keeps_rule("a confirmed week stays fixed", weeks_stay_fixed(before, after))
@@ -177,6 +181,10 @@ pub State is saved_state.Stored {
     as_ordered = shares_follow_orders(before, after)
     kept_shares = tx.keeps_rule("a share is for what its household ordered that week", as_ordered)
     proved require kept_shares
+
+    as_priced = shares_follow_prices(before, after)
+    kept_prices = tx.keeps_rule("a share is at its household's price", as_priced)
+    proved require kept_prices
 
     tx.guard_rule("nobody has two shares in a week", one_share_each(before, after))
 
@@ -221,6 +229,13 @@ pub State is saved_state.Stored {
     may_tick = collected.all_changes(before.collected, (_, _, _) => is_keeper)
     kept_ticks = tx.keeps_rule("only a keeper ticks off a share", may_tick)
     proved require kept_ticks
+
+    may_set_price = own_prices.all_changes(before.own_prices, (id, _, later) => {
+      is_keeper and (later is none or later?.owner == id)
+    })
+
+    kept_own_prices = tx.keeps_rule("only a keeper gives a household its own price", may_set_price)
+    proved require kept_own_prices
 
     only_own_name = names.all_changes(before.names, (member_id, _, _) => member_id == tx.user_id)
     tx.guard_rule("only a keeper can set someone else's name", only_own_name or is_keeper)

@@ -174,6 +174,25 @@ test "a share is for what its household ordered that week" {
   expect rule_against([share("bo", 2, 2)]) == rule
 }
 
+test "a share is at its household's price" {
+  rule = "a share is at its household's price"
+  dearer = Share { ..ann_share, request: dealing.Request { ..ann_share.request, price: 1 } }
+  expect rule_against([gran_share, dearer, di_share]) == rule
+
+  var db = sample_state()
+  db.flock.price = 4.5
+  db.own_prices.put("ann", Private("ann", 0))
+  (ann, gran) = (private_rows.read_as("ann"), private_rows.read_as("gran"))
+  expect db.has_price(ann, 0) and not db.has_price(ann, 4.5)
+  expect db.has_price(gran, 4.5) and not db.has_price(gran, 0)
+}
+
+test "only a keeper gives a household its own price" {
+  expect is_allowed("keeper", db => db.own_prices.put("ann", Private("ann", 1)))
+  expect not is_allowed("ann", db => db.own_prices.put("ann", Private("ann", 1)))
+  expect not is_allowed("keeper", db => db.own_prices.put("ann", Private("bo", 1)))
+}
+
 test "nobody has two shares in a week" {
   expect rule_against([ann_share, ann_share, di_share]) == "nobody has two shares in a week"
 }

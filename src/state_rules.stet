@@ -41,6 +41,20 @@ pub fn State.has_ordered(self, reader: private_rows.Reader, monday: Date, count:
     and order.asked(monday) == count
 }
 
+fn shares_follow_prices(before: State, after: State) -> Bool {
+  after.shares.all_changes(before.shares, (_, _, later) => {
+    stored = later else return true
+    reader = private_rows.read_as(stored.owner)
+    stored.read(reader) is some(share) and before.has_price(reader, share.request.price)
+  })
+}
+
+// Whether that's what the reader's household pays for a carton.
+pub fn State.has_price(self, reader: private_rows.Reader, price: Price) -> Bool {
+  own = @own_prices.get(reader.owner) else return price == @flock.price
+  own.read(reader) == price
+}
+
 fn one_share_each(before: State, after: State) -> Bool {
   after.weeks.all_changes(before.weeks, (monday, _, _) => {
     owners = after.shares.all().under(monday).map(row => copy row.value().owner)

@@ -100,6 +100,9 @@ view Dealer(sheet: Sheet, sign: Str) {
       <LineRow place={index + 1} request={share.request}>
         if not @first_drawn.has(share.request) { <span class="badge warning">"Just changed"</span> }
         <Portion asked={share.request.asked} got={@on_hand.map(_ => Int(share.got))}/>
+        if share.request.price > 0 {
+          <p class="dues">"{in_money(share.request.price, sign)} a carton"</p>
+        }
       </LineRow>
     }
   </ol>

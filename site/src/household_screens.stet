@@ -3,6 +3,7 @@ import router
 import ../../src/account
 import ../../share/dealing { Place }
 import ../../src/overview { Overview }
+import ./household_money { HouseholdMoney }
 import ./layout { Shell }
 import ./order_forms { JoinForm, StandingOrder }
 import ./past_shares { PastShares }
@@ -21,7 +22,7 @@ view OwnHouseholdScreen() at "/" in Shell {
   }
 
   if @own is some(household) {
-    <Household household={household} place={@place}/>
+    <Household household={household} place={@place} is_keeper={@is_keeper}/>
   } else if not @is_keeper {
     <JoinForm/>
   }
@@ -46,10 +47,10 @@ view HouseholdScreen(id: Text) at "/households/{id}" in Shell {
   live place = await Server.overview.place_of(id)
 
   <title>{@household.details.name}</title>
-  <Household household={@household} place={@place}/>
+  <Household household={@household} place={@place} is_keeper={true}/>
 }
 
-view Household(household: Overview, place: Place?) {
+view Household(household: Overview, place: Place?, is_keeper: Bool) {
   <h1>{household.details.name}</h1>
   match household.status {
     :waiting => <p class="alert">"Waiting for the keeper to let this household in."</p>
@@ -71,5 +72,6 @@ view Household(household: Overview, place: Place?) {
     <Planner household={household}/>
     <StandingOrder household={household}/>
   </div>
+  <HouseholdMoney id={household.id} statement={household.statement} is_keeper={is_keeper}/>
   if not household.past.is_empty() { <PastShares shares={household.past}/> }
 }
