@@ -5,13 +5,13 @@ import time { Date }
 import server/backend { Staff, User }
 import server/private_rows { Private }
 import ../share/dealing { Place, Request, Share }
-import ../share/money { Price }
+import ../share/money { Money, Price }
 import ./line_spec {
   ShareRow, has_everyone, is_empty_week, is_its_place, is_the_line, own_rows_are_enough,
   saved_share,
 }
 import ./roles { Role }
-import ./state { Household, Order, State }
+import ./state { Entry, Household, Order, State }
 
 // Returns none until the user has asked to join the round.
 pub fn own_household(db: State, user: User) -> Household? { db.households.get(user.id) }
@@ -81,6 +81,27 @@ pub fn own_price(db: State, user: User, id: Str) -> Price? {
 
   if not may_see(user, id) { fail no_such_household() }
   saved_price(db, id)
+}
+
+// Each is with its number, and the oldest is first.
+pub fn entries(db: State, user: User, id: Str) -> List<(Int, Entry)> {
+  claim if succeeds { id == user.id or user.role >= Role.staff.rank() }
+
+  if not may_see(user, id) { fail no_such_household() }
+  db.ledger.all()
+    .under(id)
+    .to_list()
+    .map((((_, number), stored)) => (number, copy unseal(id, stored)))
+}
+
+// What the household owes. Below zero, it's in credit.
+pub fn balance(db: State, user: User, id: Str) -> Money {
+  claim if succeeds { id == user.id or user.role >= Role.staff.rank() }
+
+  if not may_see(user, id) { fail no_such_household() }
+  shares = db.shares.all_with_key(it => it.household, id).to_list()
+  recorded = db.ledger.all().under(id).to_list()
+  shares.sum(row => unseal(id, row.1).charge()) + recorded.sum(row => unseal(id, row.1).effect())
 }
 
 pub fn household_to_change(db: State, user: User, id: Str) -> Household {

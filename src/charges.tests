@@ -1,6 +1,7 @@
 // What confirming a week charges. The other tests about money start from `Neighbors` too.
 import test_tabs { css }
 import server/scenarios { TestClient, wait }
+import ../share/money { Money }
 import ../share/refusals { orders_changed }
 import ./account { signed_in }
 import ./deal_screen { press_confirm }
@@ -8,6 +9,7 @@ import ./flock { set_price }
 import ./history
 import ./households { skip_week }
 import ./main { pass_weeks, play, week }
+import ./overview
 import ./roster { regular }
 import ./round { confirm_week }
 
@@ -29,9 +31,21 @@ pub fn Neighbors.new() -> Neighbors {
   }
 }
 
+// Ann gets 2, Bo 2 and Cy 1.
+pub fn after_first_week() -> Neighbors {
+  neighbors = Neighbors()
+  confirm_week(neighbors.keeper, 5)
+  neighbors
+}
+
+pub fn Neighbors.balances(self) -> List<Money> {
+  [@ann.id, @bo.id, @cy.id].map(id => @keeper.send(Server.overview.of(id)).statement.balance)
+}
+
 test "a week's total is shown before it's confirmed, and a later price leaves it alone" {
   play(() => {
-    Neighbors { keeper, bo, .. } = Neighbors()
+    neighbors = Neighbors()
+    Neighbors { keeper, bo, .. } = neighbors
     var tab = keeper.open_tab("/week")
     tab.type("Cartons on hand", "5")
     expect tab.texts(css(".total dd")) == ["$22.50"]
@@ -39,11 +53,13 @@ test "a week's total is shown before it's confirmed, and a later price leaves it
     expect tab.has_text(css("dialog"), "That comes to $22.50.")
     tab.click("Confirm")
     tab.close()
+    expect neighbors.balances() == [9, 9, 4.5]
 
     set_price(keeper, 5)
     bo.client.send(skip_week(bo.id, 1))
     pass_weeks(1)
     confirm_week(keeper, 9)
+    expect neighbors.balances() == [24, 9, 9.5]
     tab = keeper.open_tab("/history")
     expect tab.texts(css("td:last-child")) == ["$20.00", "$22.50"]
 

@@ -25,6 +25,8 @@ claim never uses private_rows.read_as except [
   access.empty_weeks_of,
   access.place,
   access.own_price,
+  access.entries,
+  access.balance,
   access.line,
   access.shares_of_week,
   state.State.rules,

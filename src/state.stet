@@ -11,7 +11,7 @@ import server/store
 import ../share/calendar
 import ../share/cartons { Cartons, Stock }
 import ../share/dealing { Share }
-import ../share/money { Price, Sign }
+import ../share/money { EntryKind, EntryNote, Money, Price, Sign }
 import ./notices
 import ./roles { Role }
 
@@ -87,6 +87,21 @@ pub fn Order.set_skip(edit self, monday: Date, is_skipped: Bool) {
 
 pub data Week { on_hand: Stock }
 
+// `after_week` is the latest week that had been confirmed. It puts the entry in its place among the
+// weeks' charges, whatever the clock and the time zone have done.
+pub data Entry {
+  kind: EntryKind,
+  amount: Money,
+  day: Date,
+  note: EntryNote,
+  after_week: Date?,
+  is_void: Bool = false,
+} where amount > 0
+
+pub fn Entry.effect(self) -> Money {
+  if @is_void { 0 } else { @kind.effect(@amount) }
+}
+
 pub data ShareIndexes { household: store.Index<Text> }
 
 pub ShareIndexes is store.Indexes<(Date, Int), Private<Share>> {
@@ -117,9 +132,15 @@ pub type State {
 
   // For the households that don't pay the flock's price. Each is owned by its household.
   pub own_prices: store.Table<Text, Private<Price>> = store.Table(),
+
+  // By household, and then in the order of recording, from 0. Each is owned by its household. No
+  // balance is saved, so none can disagree with these and the shares.
+  pub ledger: store.Table<(Text, Int), Private<Entry>> = store.Table(),
 }
 
 pub State is store.Tables
+
+pub fn State.latest_week(self) -> Date? { @weeks.all().reversed().limit(1).keys().first() }
 
 // This week, if it has been confirmed. After a change of time zone, it may be the one ahead.
 pub fn State.settled_week(self, now: Moment) -> Date? {
@@ -131,7 +152,7 @@ pub fn State.settled_week(self, now: Moment) -> Date? {
     }
   }
 
-  latest = try @weeks.all().reversed().limit(1).keys().first()
+  latest = try @latest_week()
   if latest >= @flock.today(now).monday() { latest } else { none }
 }
 
@@ -162,8 +183,18 @@ pub State is saved_state.Stored {
   // nothing is saved. A `proved require` also shows that no change can break it.
   fn rules(before: State, after: State, edit tx: saved_state.Tx) {
     // A new table won't compile until it's listed here, as a reminder to give it a rule.
-    State { flock, names, collected, own_prices, households: _, orders: _, weeks: _, shares: _ } =
-      after
+    State {
+      flock,
+      names,
+      collected,
+      own_prices,
+      ledger,
+      households: _,
+      orders: _,
+      weeks: _,
+      shares: _,
+    } = after
+
     is_keeper = tx.role >= Role.staff.rank()
 
     kept_fixed = tx.keeps_rule("a confirmed week stays fixed", weeks_stay_fixed(before, after))
@@ -236,6 +267,16 @@ pub State is saved_state.Stored {
 
     kept_own_prices = tx.keeps_rule("only a keeper gives a household its own price", may_set_price)
     proved require kept_own_prices
+
+    may_record =
+      ledger.all_changes(before.ledger, ((id, _), _, later) => { is_keeper and later?.owner == id })
+
+    kept_ledger = tx.keeps_rule("only a keeper records or voids an entry", may_record)
+    proved require kept_ledger
+
+    only_voided = entries_are_only_voided(before, after)
+    kept_entries = tx.keeps_rule("an entry never changes, except to be voided", only_voided)
+    proved require kept_entries
 
     only_own_name = names.all_changes(before.names, (member_id, _, _) => member_id == tx.user_id)
     tx.guard_rule("only a keeper can set someone else's name", only_own_name or is_keeper)

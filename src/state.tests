@@ -5,7 +5,7 @@ const this_week = time.date(Moment.epoch()).monday()
 const last_week = calendar.days_after(this_week, -7)
 
 // Ann is on the round, and so is Gran, who has no account and missed 2 cartons last week. Bo is
-// waiting, and Di skips this week.
+// waiting, and Di skips this week. Ann has two payments, and the second is void.
 fn sample_state() -> State {
   var sample = State {}
   sample.households.insert("ann", household(:on_round))
@@ -15,6 +15,8 @@ fn sample_state() -> State {
   sample.households.insert("di", household(:on_round))
   sample.orders.insert("di", Private("di", Order { cartons: 2, skips: [this_week] }))
   confirm(edit sample, last_week, [share("ann", 2, 2), share("gran", 2, 0)])
+  save_entry(edit sample, 0, payment)
+  save_entry(edit sample, 1, Entry { ..payment, is_void: true })
   sample
 }
 
@@ -224,4 +226,31 @@ test "a week is dealt along the whole line" {
 test "only a keeper ticks off a share" {
   expect is_allowed("keeper", db => db.collected.put((last_week, 1), true))
   expect not is_allowed("ann", db => db.collected.put((last_week, 1), true))
+}
+
+const payment = Entry { kind: :payment, amount: 9, day: last_week, note: "", after_week: none }
+
+test "only a keeper records or voids an entry" {
+  expect is_allowed("keeper", db => db.ledger.put(("bo", 0), Private("bo", payment)))
+  expect not is_allowed("bo", db => db.ledger.put(("bo", 0), Private("bo", payment)))
+  expect not is_allowed("keeper", db => db.ledger.put(("bo", 0), Private("ann", payment)))
+  expect not is_allowed("ann", db => save_entry(edit db, 0, Entry { ..payment, is_void: true }))
+}
+
+test "an entry never changes, except to be voided" {
+  voided = Entry { ..payment, is_void: true }
+  expect is_allowed("keeper", db => save_entry(edit db, 0, voided))
+  expect not is_allowed("keeper", db => db.ledger.remove(("ann", each(0, 1))))
+  for (number, edited) in [
+    (0, Entry { ..payment, amount: 8 }),
+    (0, Entry { ..voided, note: "Never mind" }),
+    (1, payment),
+  ] {
+    expect broken_rule("keeper", db => save_entry(edit db, number, edited))
+      == "an entry never changes, except to be voided"
+  }
+}
+
+fn save_entry(edit db: State, number: Int, entry: Entry) {
+  db.ledger.put(("ann", number), Private("ann", entry))
 }

@@ -192,3 +192,14 @@ fn is_counted_in(monday: Date, earlier: Order, later: Order) -> Bool {
 fn has_kept_count(earlier: Int, later: Int, is_changed: Bool) -> Bool {
   if is_changed { later > earlier } else { later >= earlier }
 }
+
+// ## Money
+
+fn entries_are_only_voided(before: State, after: State) -> Bool {
+  after.ledger.all_changes(before.ledger, ((id, _), earlier, later) => {
+    reader = private_rows.read_as(id)
+    old_entry = earlier?.read(reader) else return true
+    later?.read(reader) is some(new_entry)
+      and (new_entry == old_entry or new_entry == Entry { ..old_entry, is_void: true })
+  })
+}

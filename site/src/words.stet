@@ -1,8 +1,9 @@
-// How the screens word weeks, places and households.
+// How the screens word weeks, places, households and balances.
 import locale
 import time { Date }
 import ../../share/calendar
 import ../../share/dealing
+import ../../share/money { Money, in_money }
 
 // As in "Mar 1 – 7", or "Mar 29 – Apr 4". Where the day comes first, it's "1 Mar – 7 Mar".
 pub fn week_name(monday: Date) -> Text {
@@ -30,6 +31,11 @@ pub fn household_number(number: Int) -> Text { "Household {number + 1}" }
 
 // The number comes first, where a name that's written right to left can't reorder it.
 pub fn numbered_name(number: Int, name: Str) -> Text { "{household_number(number)} ({name})" }
+
+pub fn balance_in_words(balance: Money, sign: Str) -> Text {
+  if balance == 0 { return "Nothing owed" }
+  "{in_money(balance.abs(), sign)} {if balance > 0 { "owed" } else { "in credit" }}"
+}
 
 pub fn ordinal(number: Int) -> Text { "{number}{ordinal_ending(number % 100 / 10, number % 10)}" }
 
