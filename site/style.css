@@ -118,6 +118,9 @@ fieldset[name=code] { display: contents }
 .queue .place:not(.own) { width: 1.375rem; height: 1.75rem }
 .queue .own { background: var(--yolk); color: #2b1a08 }
 
+/* Money */
+.entry small { display: block; font-weight: 400; white-space: normal; overflow-wrap: anywhere }
+
 /* The chart of past weeks */
 .chart { display: flex; justify-content: center; gap: min(1rem, 1.2vw); font-size: 0.8125rem; text-align: center }
 .chart > div { flex: 0 1 5rem; min-width: 0 }

@@ -3,7 +3,7 @@ import locale
 import time { Date }
 import ../../share/calendar
 import ../../share/dealing
-import ../../share/money { Money, in_money }
+import ../../share/money { EntryKind, Money, in_money }
 
 // As in "Mar 1 – 7", or "Mar 29 – Apr 4". Where the day comes first, it's "1 Mar – 7 Mar".
 pub fn week_name(monday: Date) -> Text {
@@ -35,6 +35,13 @@ pub fn numbered_name(number: Int, name: Str) -> Text { "{household_number(number
 pub fn balance_in_words(balance: Money, sign: Str) -> Text {
   if balance == 0 { return "Nothing owed" }
   "{in_money(balance.abs(), sign)} {if balance > 0 { "owed" } else { "in credit" }}"
+}
+
+pub table kind_name(kind: EntryKind) -> Str {
+  :payment      => "Payment"
+  :write_off    => "Write-off"
+  :refund       => "Refund"
+  :extra_charge => "Extra charge"
 }
 
 pub fn ordinal(number: Int) -> Text { "{number}{ordinal_ending(number % 100 / 10, number % 10)}" }
