@@ -15,7 +15,7 @@
 h2 { font-family: var(--font-heading); font-size: 1.375rem }
 .alert { max-width: none }
 .alert + :is(header, hgroup), .counter + hgroup { margin-top: 1.75rem }
-h1, dialog, .list li > div, .brand, .pickup { overflow-wrap: anywhere }
+h1, dialog, .toast, .list li > div, .brand, .pickup { overflow-wrap: anywhere }
 .brand { line-height: 1 }
 .list small { white-space: normal }
 .trouble { padding: 4rem 1rem; text-align: center }

@@ -1,12 +1,13 @@
 import calls { Edit, Seen }
 import server/access_test { Customer }
-import server/scenarios { anonymous }
+import server/scenarios { TestClient, anonymous }
 import server/two_worlds
 import ../share/cartons { Cartons }
 import ./account { joined, signed_in }
-import ./flock { FlockDetails }
+import ./flock { FlockDetails, set_price }
 import ./history
 import ./households { Details, reorder, skip_week }
+import ./ledger { give_price, recording }
 import ./main { pass_weeks, play, week }
 import ./people { invited }
 import ./roster { entry_of, newcomer, regular }
@@ -38,6 +39,7 @@ test "only staff can tell what a member's email address is" with scenarios {
     )
     _ = bo.send(reorder(bo_id, "bo", from: 2, to: 3))
     bo.send(skip_week(bo_id, 1))
+    try_paying_off(bo, bo_id)
   })
 }
 
@@ -60,6 +62,7 @@ test "a household can't tell what another is called, orders, or skips" with scen
 
     _ = bo.send(reorder(bo_id, "bo", from: 2, to: 3))
     bo.send(skip_week(bo_id, 3))
+    try_paying_off(bo, bo_id)
   })
 }
 
@@ -79,6 +82,7 @@ test "a household can't tell what another was dealt, or how many it has missed" 
     )
     _ = bo.send(reorder(bo_id, "bo", from: 1, to: 3))
     bo.send(skip_week(bo_id, 1))
+    try_paying_off(bo, bo_id)
   })
 }
 
@@ -100,6 +104,7 @@ test "a household can't tell how many empty weeks another has" with scenarios {
     )
     _ = bo.send(reorder(bo_id, "bo", from: 0, to: 3))
     bo.send(skip_week(bo_id, 2))
+    try_paying_off(bo, bo_id)
   })
 }
 
@@ -110,14 +115,43 @@ test "only a household with cartons to collect can tell where they are" with sce
     (_, (bo, bo_id)) = (regular(keeper, "ann", 1), regular(keeper, "bo", 1))
     saved = keeper.send(Server.flock.details())
     change = Edit.of(saved, FlockDetails { ..saved, pickup: "On the porch" })
-    _ = worlds.secretly(owner: keeper, outsiders: [bo, newcomer("mal"), anonymous()], () => {
+    mal = newcomer("mal")
+    _ = worlds.secretly(owner: keeper, outsiders: [bo, mal, anonymous()], () => {
       keeper.post_call(Server.flock.update(change))
     })
 
+    try_paying_off(mal, bo_id)
     confirm_week(keeper, 1)
     _ = bo.send(reorder(bo_id, "bo", from: 1, to: 3))
     bo.send(skip_week(bo_id, 1))
+    try_paying_off(bo, bo_id)
   })
+}
+
+test "a household can't tell another's price, charges, entries or balance" with scenarios {
+  set_time_limit(5m)
+  two_worlds.run(play, worlds => {
+    (keeper, _) = invited("helper", :staff)
+    set_price(keeper, 4.5)
+    ((_, ann_id), (bo, bo_id)) = (regular(keeper, "ann", 2), regular(keeper, "bo", 2))
+    _ = worlds.secretly(owner: keeper, outsiders: [bo, anonymous()], () => {
+      give_price(keeper, ann_id, 7)
+      keeper.send(recording(ann_id, :extra_charge, 12, "A new box"))
+      keeper.send(recording(ann_id, :payment, 3))
+      keeper.post_call(Server.ledger.void(ann_id, 1))
+    })
+
+    confirm_week(keeper, 3)
+    keeper.send(recording(bo_id, :payment, 1))
+    _ = bo.send(reorder(bo_id, "bo", from: 2, to: 3))
+    bo.send(skip_week(bo_id, 1))
+    try_paying_off(bo, ann_id)
+  })
+}
+
+// two_worlds can't make up this call's arguments by itself.
+fn try_paying_off(outsider: TestClient, id: Str) {
+  expect outsider.send(Server.ledger.pay_off(id, 26)) fails e and e.kind is :forbidden
 }
 
 test "weeks that were dealt with no head start count toward one" {
@@ -164,6 +198,9 @@ fn set_up_users(name: Str) -> Customer {
   user = newcomer(name, 2)
   entry = entry_of(admin, name)
   user.send(skip_week(entry.id, 3))
+  admin.send(recording(entry.id, :extra_charge, 5, "A box for {name}"))
+  admin.send(recording(entry.id, :payment, 2))
+  admin.send(Server.ledger.void(entry.id, 1))
   _ = admin.send(Server.history.week_of(week(0)))
   expect signed_out.post("/_calls/sign_out", "").status() == 204
   ((clerk, _), (leaver, leaver_id)) =

@@ -2,25 +2,45 @@
 import calls
 import fields
 import time { Date }
-import server/backend { Now, Staff }
+import server/backend { Now, Staff, User }
 import ../share/dealing { Request, Totals }
 import ../share/money { Money }
 import ./access
-import ./state { State }
+import ./state { State, Week }
 
 pub data ConfirmedWeek { monday: Date, totals: Totals, parcels: List<Parcel> }
-pub data Parcel { key place: Int, request: Request, got: Int, is_collected: Bool }
+
+// `charge` is for that week, and `balance` is the household's now.
+pub data Parcel {
+  key place: Int,
+  request: Request,
+  got: Int,
+  is_collected: Bool,
+  charge: Money,
+  balance: Money,
+}
 
 fn ConfirmedWeek.new(db: State, keeper: Staff, monday: Date) -> ConfirmedWeek {
-  saved = db.weeks.get(monday) else fail calls.not_found("That week hasn't been confirmed.")
+  saved = saved_week(db, monday)
   shares = access.shares_of_week(db, keeper, monday)
   parcels = List.filled_by(shares.size, index => {
     (place, share) = (index + 1, shares[index])
     is_collected = db.collected.get((monday, place)) == true
-    Parcel { place, request: share.request, got: share.got, is_collected }
+    Parcel {
+      place,
+      request: share.request,
+      got: share.got,
+      is_collected,
+      charge: share.charge(),
+      balance: access.balance(db, User.of_staff(keeper), share.request.id),
+    }
   })
 
   ConfirmedWeek { monday, totals: Totals(shares, saved.on_hand), parcels }
+}
+
+fn saved_week(db: State, monday: Date) -> Week {
+  db.weeks.get(monday) else fail calls.not_found("That week hasn't been confirmed.")
 }
 
 // Gives none while this week is still to be dealt.
@@ -60,7 +80,11 @@ export mutation set_collected(
   monday: Date,
   is_collected: Bool,
 ) {
-  parcel = ConfirmedWeek(db, keeper, monday).parcels.first_where(it => it.place == place)
-  if (parcel?.got else 0) == 0 { fail calls.not_found("There's nothing to collect.") }
+  _ = saved_week(db, monday)
+  shares = access.shares_of_week(db, keeper, monday)
+  if place < 1 or (shares.get(place - 1)?.got else 0) == 0 {
+    fail calls.not_found("There's nothing to collect.")
+  }
+
   db.collected.put((monday, place), is_collected)
 }

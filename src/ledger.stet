@@ -34,6 +34,18 @@ export mutation record(keeper: Staff, edit db: State, now: Now, id: Text, entry:
   add_entry(edit db, now, id, entry.kind, entry.amount, entry.note)
 }
 
+// Records a payment of the balance that the keeper was shown, however large that is.
+export mutation pay_off(keeper: Staff, edit db: State, now: Now, id: Text, shown: Money) {
+  if access.balance(db, User.of_staff(keeper), id) != shown {
+    fail calls.invalid(
+      "The balance has changed since this list was drawn, so no payment was recorded."
+    )
+  }
+
+  if shown <= 0 { fail calls.invalid("This household owes nothing.") }
+  add_entry(edit db, now, id, :payment, shown, "")
+}
+
 // Two keepers may both notice a mistake, so voiding it again isn't refused.
 export mutation void(keeper: Staff, edit db: State, id: Text, number: Int) {
   (_, entry) = access.entries(db, User.of_staff(keeper), id).first_where(it => it.0 == number)

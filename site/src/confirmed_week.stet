@@ -1,9 +1,12 @@
 // A confirmed week, which is the keeper's list to pack from and tick off.
 import icons { Icon }
 import time { Date }
+import widgets/toasts
+import ../../share/money { in_money }
 import ../../src/history { ConfirmedWeek, Parcel }
+import ../../src/ledger
 import ./line_list { LineRow, Portion, WeekFigures }
-import ./words { numbered_name, week_name }
+import ./words { balance_in_words, numbered_name, week_name }
 
 pub view PackingList(week: ConfirmedWeek, sign: Str) {
   live packed = week.parcels.count(parcel => parcel.got > 0)
@@ -21,11 +24,13 @@ pub view PackingList(week: ConfirmedWeek, sign: Str) {
     }
   </hgroup>
   <ol class="list line packing">
-    for parcel in week.parcels { <ParcelRow monday={week.monday} parcel={parcel}/> }
+    for parcel in week.parcels {
+      <ParcelRow monday={week.monday} parcel={parcel} sign={sign}/>
+    }
   </ol>
 }
 
-view ParcelRow(monday: Date, parcel: Parcel) {
+view ParcelRow(monday: Date, parcel: Parcel, sign: Str) {
   live request = parcel.request
   live is_collected =
     Server.history.set_collected.pending_for(parcel.place)?.is_collected else parcel.is_collected
@@ -43,5 +48,26 @@ view ParcelRow(monday: Date, parcel: Parcel) {
         />
       }
     </span>
+    <Dues parcel={parcel} sign={sign}/>
   </LineRow>
+}
+
+view Dues(parcel: Parcel, sign: Str) {
+  live who = numbered_name(parcel.request.number, parcel.request.name)
+
+  // One press is enough even if the balance has moved since the list was opened, so this doesn't
+  // use `deciding_on`. The toast says how much was recorded.
+  fn pay_off() {
+    recorded: Text = "Recorded {in_money(parcel.balance, sign)} from {@who}."
+    await Server.ledger.pay_off(parcel.request.id, parcel.balance)
+    toasts.show(recorded, kind: :success)
+  }
+
+  <p class="dues">
+    <span>"{in_money(parcel.charge, sign)} charged"</span>
+    <strong>{balance_in_words(parcel.balance, sign)}</strong>
+    if parcel.balance > 0 {
+      <button class="end" aria-label="Paid by {@who}" on.click={await pay_off()}>"Paid"</button>
+    }
+  </p>
 }
