@@ -215,6 +215,7 @@ fn set_up_users(name: Str) -> Customer {
       "/_calls/round/*",
       "/_calls/history/*",
       "/_calls/ledger/*",
+      "/_calls/balances/*",
       "/_calls/overview/place_of",
       "/_calls/flock/* except /_calls/flock/name",
     ],

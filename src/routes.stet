@@ -3,6 +3,7 @@ import server/backend
 import server/http
 import ./account
 import ./account_mail
+import ./balances
 import ./flock
 import ./history
 import ./households
@@ -25,6 +26,7 @@ pub fn config() -> http.Config {
 // A file's add_routes serves its queries and mutations.
 pub fn add(edit router: backend.Router) {
   account.add_routes(edit router)
+  balances.add_routes(edit router)
   flock.add_routes(edit router)
   history.add_routes(edit router)
   households.add_routes(edit router)

@@ -8,6 +8,7 @@ import ./deal_screen
 import ./flock_screen
 import ./history_screens
 import ./household_screens
+import ./money_screen
 import ./people_screen
 import ./reset_screens
 import ./roster_screen

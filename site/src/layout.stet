@@ -55,6 +55,7 @@ pub view Shell(children: view()) in Layout {
         <nav>
           <NavLink to="week"><Icon name={icons.egg}/>"This week"</NavLink>
           <NavLink to="households"><Icon name={icons.house}/>"Households"</NavLink>
+          <NavLink to="money"><Icon name={icons.coins}/>"Money"</NavLink>
           <NavLink to="history"><Icon name={icons.chart_column}/>"History"</NavLink>
           <NavLink to="flock"><Icon name={icons.bird}/>"Flock"</NavLink>
           if @has_household {

@@ -1,0 +1,76 @@
+import test_tabs { BrowserTab, css }
+import server/scenarios { wait }
+import ./charges { Neighbors, after_first_week }
+import ./ledger { give_price, recording }
+import ./main { play }
+import ./people
+import ./round { confirm_week }
+import ./roster
+
+with scenarios, test_tabs
+
+fn listed_in(tab: BrowserTab) -> List<Text> {
+  tab.texts(css(".balances :is(.badge, a, td:last-child)")).chunks(3).map(row => row.join(" | "))
+}
+
+test "most owed is first, and what's owed and what's in credit are totaled apart" {
+  play(() => {
+    Neighbors { keeper, ann, bo, cy } = after_first_week()
+    keeper.send(recording(ann.id, :payment, 20))
+    keeper.send(recording(bo.id, :write_off, 4.5, "Cracked box"))
+    keeper.send(recording(cy.id, :extra_charge, 12))
+    tab = keeper.open_tab("/week")
+    tab.click("Money")
+    expect listed_in(tab) == [
+      "Household 3 | cy | $16.50 owed",
+      "Household 2 | bo | $4.50 owed",
+      "Household 1 | ann | $11.00 in credit",
+    ]
+    expect tab.texts(css(".amounts dd")) == ["$21.00", "$11.00"]
+
+    keeper.send(recording(ann.id, :refund, 11))
+    wait(5s)
+    expect tab.texts(css(".balances a")) == ["cy", "bo"]
+    expect tab.texts(css(".amounts dd")) == ["$21.00", "$0.00"]
+  })
+}
+
+test "a tie goes by sign-up number" {
+  play(() => {
+    Neighbors { keeper, ann, bo, cy } = Neighbors()
+    give_price(keeper, cy.id, 0)
+    give_price(keeper, bo.id, 4)
+    keeper.send(recording(ann.id, :payment, 1))
+    confirm_week(keeper, 5)
+    keeper.send(recording(keeper.send(Server.roster.add("Ada", 1)), :extra_charge, 8))
+    expect listed_in(keeper.open_tab("/money")) == [
+      "Household 1 | ann | $8.00 owed",
+      "Household 2 | bo | $8.00 owed",
+      "Household 4 | Ada | $8.00 owed",
+    ]
+  })
+}
+
+test "a household that never collects and is disabled stays listed until it pays" {
+  play(() => {
+    Neighbors { keeper, ann, bo, cy } = after_first_week()
+    for neighbor in [ann, bo] { keeper.send(Server.ledger.pay_off(neighbor.id, 9)) }
+    keeper.send(Server.people.set_disabled(cy.id, true))
+    tab = keeper.open_tab("/money")
+    expect listed_in(tab) == ["Household 3 | cy | $4.50 owed"]
+    tab.click("cy")
+    tab.type("Amount", "4.50")
+    tab.click("Record")
+    tab.click("Money")
+    expect tab.is_visible("Nobody owes anything, and nobody is in credit.")
+  })
+}
+
+test "a household can't open Money" {
+  play(() => {
+    ann = after_first_week().ann.client
+    expect ann.send(Server.balances.list()) fails e and e.kind is :forbidden
+    expect not ann.open_tab("/").is_visible("Money")
+    expect not ann.open_tab("/money").screen().contains("$")
+  })
+}
