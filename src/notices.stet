@@ -10,6 +10,7 @@ import server/mail
 import ../share/calendar
 import ../share/cartons { in_cartons }
 import ../share/dealing { Place, Share }
+import ../share/money { Money, in_money }
 import ./access
 import ./line_spec
 import ./mail_settings { Mailer }
@@ -32,7 +33,7 @@ pub fn queue(db: State, edit tx: Tx, keeper: Staff, monday: Date, shares: [Share
   // The week's shares are saved first, since they decide the next places.
   proved require every place in 1..=shares.size { db.shares.row((monday, place)) is not none }
 
-  claim before add_notice(_, _, share, place, _) {
+  claim before add_notice(_, _, share, place, _, _) {
     shares.has(share) and line_spec.is_its_place(db, share.request.id, place)
   }
 
@@ -41,12 +42,18 @@ pub fn queue(db: State, edit tx: Tx, keeper: Staff, monday: Date, shares: [Share
 
   next_week = calendar.days_after(monday, 7)
   next_line = access.line(db, keeper, next_week)
+  today = db.flock.today(tx.now)
   for share in shares {
     id = share.request.id
     place = dealing.place_in(next_line, id) else panic("only those on the round have a share")
     if share.request.asked == 0 or not wants_mail(db, keeper, id) { continue }
     proof line_spec.one_line_settles_a_place(db, next_line, next_week, id, place)
-    add_notice(edit tx, monday, share, place, db.flock.pickup)
+    balance = access.balance(db, User.of_staff(keeper), id)
+    add_notice(edit tx, monday, share, place, db.flock.pickup, Bill {
+      today,
+      balance,
+      sign: db.flock.sign,
+    })
   }
 }
 
@@ -57,11 +64,15 @@ pub fn is_waiting_for(tx: Tx, household_id: Str) -> Bool {
   Notices {}.count_for(tx, household_id) > 0
 }
 
-fn add_notice(edit tx: Tx, monday: Date, share: Share, place: Place, pickup: Str) {
+// How things stood just after the week was confirmed.
+data Bill { today: Date, balance: Money, sign: Text }
+
+fn add_notice(edit tx: Tx, monday: Date, share: Share, place: Place, pickup: Str, bill: Bill) {
   subject: Text = "Your eggs for {week_of(monday)}"
   next_week = week_of(calendar.days_after(monday, 7))
   standing: Text = "You're number {place.number} of {place.out_of} in line for {next_week}."
-  text: Text = "{news(monday, share, pickup)}\n\n{standing}"
+  paragraphs = [news(monday, share, pickup), about_money(share.charge(), bill), standing]
+  text = paragraphs.filter(it => not it.is_empty()).join("\n\n")
   id = share.request.id
   Notices {}.add(edit tx, id, Notice { household_id: id, subject, text })
 }
@@ -72,7 +83,9 @@ fn wants_mail(db: State, keeper: Staff, id: Str) -> Bool {
 }
 
 // An email may be read at any time, so it names each week by its date.
-fn week_of(monday: Date) -> Text { "the week of {zone.format("%B %-d", monday.start_of_day())}" }
+fn week_of(monday: Date) -> Text { "the week of {day_name(monday)}" }
+
+fn day_name(day: Date) -> Text { zone.format("%B %-d", day.start_of_day()) }
 
 fn news(monday: Date, share: Share, pickup: Str) -> Text {
   if share.got == 0 {
@@ -84,6 +97,22 @@ fn news(monday: Date, share: Share, pickup: Str) -> Text {
   text: Text =
     "You have {in_cartons(share.got)} for {week_of(monday)}, which is {extent}.\n\n{pickup}"
   text.trim()
+}
+
+// This is empty if there's nothing to say.
+fn about_money(charge: Money, bill: Bill) -> Text {
+  if charge == 0 and bill.balance == 0 { return "" }
+  amount = in_money(bill.balance.abs(), bill.sign)
+  ending: Text = if bill.balance > 0 {
+    "you owe {amount}"
+  } else if bill.balance < 0 {
+    "you're {amount} in credit"
+  } else {
+    "you owe nothing"
+  }
+
+  as_of: Text = "As of {day_name(bill.today)}, {ending}."
+  if charge == 0 { as_of } else { "That comes to {in_money(charge, bill.sign)}. {as_of}" }
 }
 
 // Sends the notices until the server stops. account_mail logs what's wrong with the settings.

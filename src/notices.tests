@@ -1,14 +1,19 @@
-import calls { Seen }
+import calls { Edit, Seen }
 import test_tabs
 import server/saved_state
 import server/scenarios { Checkpoint, checkpoint, last_as_reply, set_peer, start, wait }
 import ./account { signed_in }
+import ./charges { Neighbors }
+import ./flock { FlockDetails, set_price }
+import ./ledger { recording }
 import ./households { Details, save_details, skip_week }
 import ./main { pass_weeks, play, week }
 import ./overview { set_pickup }
 import ./people
 import ./roster { entry_of, regular }
 import ./round { confirm_week }
+import ./balances
+import ./history
 
 with scenarios
 
@@ -97,6 +102,71 @@ test "an email that's two weeks late is still true, and isn't sent to someone wh
       "On the porch",
       "You're number 2 of 2 in line for the week of March 8.",
     ]
+  })
+}
+
+test "an email gives the charge, and the balance on the day of confirming, however late it goes" {
+  set_time_limit(2m)
+  play(() => {
+    Neighbors { keeper, ann, bo, cy } = Neighbors()
+    keeper.send(recording(ann.id, :payment, 2))
+    keeper.send(recording(bo.id, :payment, 9))
+    keeper.send(recording(cy.id, :payment, 10))
+    wait(48h)
+    set_peer("smtp", :down)
+    (since, on_hand) = (checkpoint(), each(5, 2))
+    confirm_week(keeper, on_hand)
+    keeper.send(recording(ann.id, :payment, 7))
+    pass_weeks(2)
+    set_peer("smtp", :ok)
+    wait(15m)
+
+    if on_hand == 5 {
+      expect ["ann", "bo", "cy"].map(name => copy mailed_to(name, since)[1]) == [
+        "That comes to $9.00. As of March 3, you owe $7.00.",
+        "That comes to $9.00. As of March 3, you owe nothing.",
+        "That comes to $4.50. As of March 3, you're $5.50 in credit.",
+      ]
+    } else {
+      expect mailed_to("cy", since)[1] == "As of March 3, you're $10.00 in credit."
+    }
+  })
+}
+
+test "money comes just before the place in line, with the keeper's date and sign" {
+  play(() => {
+    keeper = Neighbors().keeper
+    wait(48h)
+    saved = keeper.send(Server.flock.details())
+    moved = FlockDetails { ..saved, pickup: "On the porch", zone: "Pacific/Honolulu", sign: "€" }
+    _ = keeper.send(Server.flock.update(Edit.of(saved, moved)))
+    since = checkpoint()
+    confirm_week(keeper, 1)
+    wait(1m)
+    expect mailed_to("ann", since) == [
+      "You have 1 carton for the week of March 1, which is 2 fewer than you ordered.",
+      "On the porch",
+      "That comes to €4.50. As of March 2, you owe €4.50.",
+      "You're number 2 of 3 in line for the week of March 8.",
+    ]
+    expect mailed_to("cy", since).size == 2
+  })
+}
+
+test "weeks with no price say nothing of money, and cost nothing once there is one" {
+  play(() => {
+    keeper = signed_in("admin")
+    _ = (regular(keeper, "ann", 3), regular(keeper, "bo", 3), regular(keeper, "cy", 1))
+    for _ in 0..4 {
+      since = checkpoint()
+      confirm_week(keeper, 5)
+      pass_weeks(1)
+      expect mailed_to("ann", since).size == 2
+    }
+
+    set_price(keeper, 4.5)
+    expect keeper.send(Server.balances.list()).households.is_empty()
+    expect keeper.send(Server.history.summaries()).all(it => it.dealt == 5 and it.charged == 0)
   })
 }
 
