@@ -64,7 +64,7 @@ None.
 - A household that skips, or is taken off the round, keeps its missed cartons and its empty weeks for when it comes back.
 - A carton's price is from 0 to 999.99, and starts at 0. A household's own price, in the same range, takes its place until it's removed. An own price of 0 is free eggs.
 - Weeks that were confirmed before there were prices cost nothing.
-- A new price stops a confirmation even if it's only that of a household that's skipping. One that has been changed back doesn't.
+- A new price stops a confirmation even if it's only that of a household that's skipping. One that has been changed back only stops one press, and only if the keeper's screen showed it meanwhile.
 - The sign is any 1 to 3 characters, and starts as "$". It's only a label, so a new one shows on old amounts too, though not in an email that's already waiting.
 - An amount is typed as a plain number with a point, and no sign or comma. "4,50" and "4.500" are refused.
 - A typed entry is from 0.01 to 9,999.99, with a note of up to 100 characters. Paid has no upper limit. Either is dated that day in the keeper's time zone.

@@ -91,6 +91,7 @@ fieldset[name=code] { display: contents }
 .portion strong { flex: none; min-width: 4rem; text-align: end; font-variant-numeric: tabular-nums }
 .line > li:has(.dues) { flex-wrap: wrap; row-gap: 0.25rem }
 .dues { display: flex; flex: 1 0 100%; flex-wrap: wrap; align-items: center; gap: 0.25rem 1rem; max-width: none; margin: 0; padding-inline-start: 2.85rem }
+.packing .dues { min-height: 2.75rem }  /* So the rows don't move when a Paid button goes. */
 .tick { display: grid; flex: none; place-items: center end; width: 2.25rem }
 .tick input { width: 1.5rem; height: 1.5rem }
 
@@ -137,4 +138,9 @@ fieldset[name=code] { display: contents }
 @media (max-width: 40rem) {
   .portion { --carton-width: 1.5rem; flex-direction: column-reverse; align-items: end; gap: 0; max-width: 7rem }
   .counter > button { width: 100% }
+}
+
+/* A keeper who has a household has six links. */
+@media (max-width: 22rem) {
+  .shell nav a { font-size: 0.625rem }
 }

@@ -84,3 +84,19 @@ test "a price that changes while the keeper is being asked stops their answer" {
     expect keeper.send(Server.history.current())?.totals.charged == 25
   })
 }
+
+test "a price that's changed back stops one press, if the screen has shown the other" {
+  play(() => {
+    keeper = Neighbors().keeper
+    tab = keeper.open_tab("/week")
+    tab.type("Cartons on hand", "5")
+    set_price(keeper, 5)
+    wait(5s)
+    set_price(keeper, 4.5)
+    wait(5s)
+    press_confirm(tab)
+    expect tab.is_visible(orders_changed)
+    press_confirm(tab)
+    expect keeper.send(Server.history.current())?.totals.charged == 22.5
+  })
+}

@@ -3,8 +3,9 @@ import calls { Edit }
 import test_tabs { BrowserTab, css }
 import server/scenarios { becomes_true }
 import ./account { signed_in }
-import ./flock { FlockDetails }
+import ./flock { FlockDetails, set_price }
 import ./households { Details, save_details }
+import ./ledger { recording }
 import ./main { play, week }
 import ./people
 import ./roster { regular }
@@ -19,20 +20,30 @@ test "every screen fits a phone, with the longest word that each field takes"
   play(() => {
     keeper = signed_in("admin")
     saved = keeper.send(Server.flock.details())
-    longest = FlockDetails { ..saved, name: word(30), pickup: word(500) }
+    longest = FlockDetails {
+      ..saved,
+      name: word(30),
+      pickup: word(500),
+      price: 999.99,
+      sign: "WWW",
+    }
+
     _ = keeper.send(Server.flock.update(Edit.of(saved, longest)))
     keeper.send(Server.people.invite(word(100), "{word(60)}@example.com", :member))
     (ann, id) = regular(keeper, "ann", 12)
     save_details(ann, id, Details { name: word(60), cartons: 12 })
 
+    keeper.send(recording(id, :extra_charge, 9_999.99, word(100)))
+
     tab = keeper.open_tab("/week")
     tab.resize(390, 800)
+    tab.type("Cartons on hand", "12")
     var too_wide = List<Text>()
     if tab.overflows_horizontally(css("html")) { too_wide.push("the deal") }
     confirm_week(keeper, 2)
     screens: List<Text> = [
       "/week", "/households", "/people", "/history", "/history/{week(0)}", "/flock", "/account",
-      "/join", "/households/{id}",
+      "/join", "/money", "/households/{id}",
     ]
     for screen in screens {
       tab.visit(screen)
@@ -47,10 +58,40 @@ test "every screen fits a phone, with the longest word that each field takes"
   })
 }
 
+test "the largest amounts fit a small phone, and Paid and Void can be reached"
+    with scenarios, test_tabs {
+  set_time_limit(2m)
+  play(() => {
+    keeper = signed_in("admin")
+    keeper.send(Server.households.ask_to_join("The keeper", 1))  // This adds a link to the nav.
+    set_price(keeper, 999.99, sign: "WWW")
+    id = keeper.send(Server.roster.add(word(60), 12))
+    confirm_week(keeper, 12)
+    keeper.send(recording(id, :extra_charge, 9_999.99, word(100)))
+
+    tab = keeper.open_tab("/")
+    tab.resize(320, 700)
+    screens: List<Text> = ["/money", "/history", "/households/{id}", "/week"]
+    for screen in screens {
+      tab.visit(screen)
+      parts = css("nav a, .amounts dd, .dues > *, :is(.statement, .balances) :is(td, button)")
+      expect not tab.overflows_horizontally(css("html")) and not tab.overflows_horizontally(parts)
+      expect tab.bounding_boxes(parts).all(box => box.x >= 0.0 and box.x + box.width <= 320.0)
+    }
+
+    tab.click("Paid by Household 2 ({word(60)})")
+    expect not tab.overflows_horizontally(css("html, .toast"))
+    tab.visit("/households/{id}")
+    tab.click("Void the payment of WWW21,999.87")
+    expect not tab.overflows_horizontally(css("dialog"))
+  })
+}
+
 test "a household's number can be read on a phone, whatever its name is" with scenarios, test_tabs {
   set_time_limit(2m)
   play(() => {
     keeper = signed_in("admin")
+    set_price(keeper, 999.99)
 
     // The second is forced right to left, and the third is a tower of accents.
     names: List<Text> = [word(60), "\u{202e}{word(59)}", "a{"\u{30d}".repeat(59)}", "Household 1"]
@@ -67,6 +108,7 @@ test "a household's number can be read on a phone, whatever its name is" with sc
       ("/week", ".packing"),
       ("/week", ".next"),
       ("/households", ".roster"),
+      ("/money", ".balances"),
       ("/history/{week(0)}", ".packing"),
     ]
     for (screen, list) in lists {

@@ -72,7 +72,7 @@ fn signed_amount(line: Line, sign: Str) -> Text {
 view EntryTitle(entry: Recorded) {
   <div class="entry">
     {kind_name(entry.kind)}
-    if entry.is_void { " " <span class="badge">"Void"</span> }
+    if entry.is_void { " " <span class="badge danger">"Void"</span> }
     if not entry.note.is_blank() { <small class="muted">{entry.note}</small> }
   </div>
 }
