@@ -14,6 +14,12 @@ pub data Home {
   empty_weeks: Int = 0,
   asked: Int = 0,
   got: Int = 0,
+
+  // Money is in cents. Each entry is what it adds to the balance, which is 0 once it's void.
+  own_price: Int? = none,
+  balance: Int = 0,
+  entries: List<Int> = [],
+  last_charge: Int = 0,
 }
 
 // Each carton goes to the first in line of those who still want one and have had the fewest.
@@ -43,11 +49,13 @@ fn goes_before(a: Home, b: Home) -> Bool {
 pub data Model {
   homes: List<Home> = [],
   this_week: Int = 0,
+  price: Int = 0,
   confirmed: Map<Int, List<Home>> = Map(),
 
   // What the keeper's screen shows, and who has changed their order since it was drawn.
   drawn_week: Int = 0,
   drawn_names: List<(Int, Text)> = [],
+  drawn_prices: List<Int> = [],
   changed: Set<Int> = Set(),
 }
 
@@ -88,6 +96,7 @@ pub fn Model.toggle_skip(edit self, who: Int, week: Int) -> Bool {
 
 pub fn Model.draw(edit self) {
   (@drawn_week, @drawn_names, @changed) = (@open_week(), @names(), Set())
+  @drawn_prices = @prices()
 }
 
 // Confirms from the screen that was last drawn, and returns whether that's allowed.
@@ -95,10 +104,28 @@ pub fn Model.confirm(edit self, on_hand: Int) -> Bool {
   if @drawn_week != @this_week or @confirmed.has(@this_week) { return false }
   var line = @line()
   if @names() != @drawn_names or line.any(home => @changed.has(home.number)) { return false }
+  if @prices() != @drawn_prices { return false }
   deal_by_hand(edit line, on_hand)
+  for edit home in line {
+    home.last_charge = home.got * (home.own_price else @price)
+    home.balance += home.last_charge
+  }
+
   for home in line { @homes[home.number] = home }
   @confirmed[@this_week] = line
   true
 }
 
 fn Model.names(self) -> List<(Int, Text)> { @line().map(home => (home.number, copy home.name)) }
+
+fn Model.prices(self) -> List<Int> { @line().map(home => home.own_price else @price) }
+
+pub fn Home.record(edit self, change: Int) {
+  @entries.push(change)
+  @balance += change
+}
+
+pub fn Home.void(edit self, number: Int) {
+  @balance -= @entries[number]
+  @entries[number] = 0
+}

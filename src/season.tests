@@ -5,9 +5,13 @@ import test_tabs { css }
 import zone
 import server/scenarios { Checkpoint, TestClient, checkpoint, kill, start, wait }
 import ../share/cartons { Cartons, Stock }
+import ../share/money { EntryKind, Money }
 import ./account { signed_in }
+import ./balances
+import ./flock { set_price }
 import ./history
 import ./households { Details, save_details, skip_week }
+import ./ledger { give_price, recording }
 import ./main { pass_weeks, play, week }
 import ./model { Home, Model, deal_by_hand }
 import ./notices { mailed_to }
@@ -63,11 +67,16 @@ type Deed =
   | rename
   | reorder(Few)
   | toggle_skip(weeks_ahead: Few)
+  | own_price(Few?)
+  | record(EntryKind, Few)
+  | void(Few)
+  | pay_off
 
 type Step =
   | join(Few)
   | add(Few)
   | to_home(who: u8, deed: Deed)
+  | set_price(Few)
   | draw
   | confirm(Laid)
   | next_week
@@ -75,13 +84,13 @@ type Step =
 
 type Steps = List<Step> where it.size <= 16
 
-test "after any steps, the line, places, shares and emails are the model's" (steps: Steps)
+test "after any steps, the line, places, shares, balances and emails are the model's" (steps: Steps)
     with scenarios {
   set_time_limit(5m)
   play(() => {
     var season = Season()
     season.take_steps([
-      :join(2), :join(3), :add(3), :to_home(1, :let_in), :to_home(0, :let_in), :draw,
+      :join(2), :join(3), :add(3), :to_home(1, :let_in), :to_home(0, :let_in), :set_price(2), :draw,
     ])
     season.take_steps(steps)
     season.take_steps([:confirm(2), :next_week, :draw, :confirm(4)])
@@ -94,16 +103,24 @@ test "a season of newcomers, leavers, new orders and forgotten weeks goes as in 
   set_time_limit(5m)
   play(() => {
     var chance = random.new(each(1, 2)), season = Season(), refused = 0
-    season.take_steps([:join(3), :add(2), :to_home(0, :let_in)])
+    season.take_steps([:join(3), :add(2), :to_home(0, :let_in), :set_price(3)])
     for number in 0..30 {
       if number % 6 == 1 {
         season.take_steps([:join(2), :to_home(u8(season.model.homes.size), :let_in)])
       }
 
-      for _ in 0..3 { season.take_steps([some_step(edit chance)]) }
+      for _ in 0..3 {
+        season.take_steps([some_step(edit chance), money_step(edit chance)])
+      }
+
       if number % 7 != 3 {
         on_hand = chance.below(9)
-        season.take_steps([:draw, some_step(edit chance), :confirm(on_hand)])
+        season.take_steps([
+          :draw,
+          some_step(edit chance),
+          money_step(edit chance),
+          :confirm(on_hand),
+        ])
         if not season.model.confirmed.has(number) { refused += 1 }
         season.take_steps([:draw, :confirm(on_hand), some_step(edit chance)])
       }
@@ -130,6 +147,22 @@ fn some_step(edit chance: random.Rng) -> Step {
   :to_home(u8(chance.below(256)), deed)
 }
 
+fn money_step(edit chance: random.Rng) -> Step {
+  deed: Deed = match chance.below(10) {
+    0 => return :set_price(chance.below(4))
+    1 => :own_price(chance.below(4))
+    2 => :own_price(none)
+    3 | 4 => :void(chance.below(4))
+    5 => :pay_off
+    else => :record(EntryKind.all[chance.below(4)], chance.below(4))
+  }
+
+  :to_home(u8(chance.below(256)), deed)
+}
+
+// Prices and amounts are multiples of this, so that balances often tie, or come to nothing.
+const step_in_cents = 115
+
 // `accounts` has the households that can sign in, and `screen` is what the keeper last drew.
 data Season {
   keeper: TestClient,
@@ -152,6 +185,10 @@ fn Season.take_steps(edit self, steps: [Step]) {
       :add(cartons) => @sign_up(cartons, has_account: false)
       :to_home(who, deed) => @carry_out(Int(who) % @model.homes.size, deed)
       :confirm(on_hand) => @confirm(on_hand)
+      :set_price(steps_up) => {
+        @model.price = steps_up * step_in_cents
+        set_price(@keeper, Money.units(@model.price))
+      }
       :draw => {
         @screen = @keeper.send(Server.round.sheet())
         @model.draw()
@@ -169,6 +206,7 @@ fn Season.take_steps(edit self, steps: [Step]) {
     }
 
     @check_line()
+    @check_balances()
   }
 }
 
@@ -220,6 +258,26 @@ fn Season.carry_out(edit self, who: Int, deed: Deed) {
       call = Server.households.set_skip(home.id, week(number), not home.skips.has(number))
       expect is_accepted(client, call) == @model.toggle_skip(who, number)
     }
+    :own_price(steps_up) => {
+      cents = steps_up.map(it => it * step_in_cents)
+      give_price(@keeper, home.id, if cents is some(it) { Money.units(it) } else { none })
+      @model.homes[who].own_price = cents
+    }
+    :record(kind, steps_up) => {
+      cents = (1 + steps_up) * step_in_cents
+      @keeper.send(recording(home.id, kind, Money.units(cents)))
+      @model.homes[who].record(if kind is :payment | :write_off { -cents } else { cents })
+    }
+    :void(from_last) => {
+      number = home.entries.size - 1 - from_last
+      expect is_accepted(@keeper, Server.ledger.void(home.id, number)) == (number >= 0)
+      if number >= 0 { @model.homes[who].void(number) }
+    }
+    :pay_off => {
+      call = Server.ledger.pay_off(home.id, Money.units(home.balance))
+      expect is_accepted(@keeper, call) == (home.balance > 0)
+      if home.balance > 0 { @model.homes[who].record(-home.balance) }
+    }
   }
 }
 
@@ -243,13 +301,36 @@ fn Season.check_mail(self, since: Checkpoint, dealt: [Home]) {
   expect since.outgoing_calls("MAIL").size == mailed.size
   for home in mailed {
     (number, out_of) = @model.place(home.number) else panic("it was just dealt to")
-    [news, place] = mailed_to(login(home.number), since) else panic("a notice has two paragraphs")
+    paragraphs = mailed_to(login(home.number), since)
+    expect paragraphs[1..paragraphs.size - 1] == about_money(home, @model.this_week)
+    (news, place) = (paragraphs[0], paragraphs[paragraphs.size - 1])
     expect news.starts_with(
       if home.got == 0 { "The hens laid too few" } else { "You have {home.got} " }
     )
     next_week = zone.format("%B %-d", week(@model.this_week + 1).start_of_day())
     expect place == "You're number {number} of {out_of} in line for the week of {next_week}."
   }
+}
+
+// Weeks are confirmed on their Mondays here.
+fn about_money(home: Home, week_number: Int) -> List<Text> {
+  if home.last_charge == 0 and home.balance == 0 { return [] }
+  var text = "", ending = "you owe nothing"
+  if home.last_charge > 0 { text = "That comes to {dollars(home.last_charge)}. " }
+  if home.balance > 0 { ending = "you owe {dollars(home.balance)}" }
+  if home.balance < 0 { ending = "you're {dollars(-home.balance)} in credit" }
+  ["{text}As of {zone.format("%B %-d", week(week_number).start_of_day())}, {ending}."]
+}
+
+fn dollars(cents: Int) -> Text { "${cents / 100}.{(cents % 100).zero_pad(2)}" }
+
+fn Season.check_balances(self) {
+  shown = @keeper.send(Server.balances.list())
+  homes = @model.homes.filter(it => it.balance != 0).sorted_by(it => -it.balance)
+  expect shown.households.map(it => (it.number, it.amount.units))
+    == homes.map(it => (it.number, it.balance))
+  expect shown.owed.units == homes.filter(it => it.balance > 0).sum(it => it.balance)
+  expect shown.in_credit.units == -homes.filter(it => it.balance < 0).sum(it => it.balance)
 }
 
 fn Season.check_line(self) {
@@ -279,6 +360,8 @@ fn Season.check_history(self) {
   for number, line in @model.confirmed {
     parcels = @keeper.send(Server.history.week_of(week(number))).parcels
     expect parcels.map(it => (it.request.name, it.got)) == line.map(it => (it.name, it.got))
+    expect parcels.map(it => (it.charge.units, it.balance.units))
+      == line.map(it => (it.last_charge, @model.homes[it.number].balance))
   }
 
   for who, home in @model.homes {
@@ -286,6 +369,10 @@ fn Season.check_history(self) {
     past = shown.past
     expect past.sum(it => it.short) == home.missed
     expect shown.empty_weeks == home.empty_weeks
+    expect shown.statement.price.units == (home.own_price else @model.price)
+    counted = shown.statement.lines.filter(it => not (it.item is :entry(entry) and entry.is_void))
+    expect shown.statement.balance.units == home.balance
+    expect counted.sum(it => it.amount.units) == home.balance
     for number, line in @model.confirmed {
       expect past.first_where(it => it.monday == week(number)).map(it => (it.asked, it.got))
         == line.first_where(it => it.number == who).map(it => (it.asked, it.got))
