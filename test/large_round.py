@@ -1,5 +1,6 @@
 #!/usr/bin/env python3
-"""Deals to 500 households through the built server, and reads the week back after a kill."""
+"""Deals to 500 households through the built server, and reads the week and the money back
+after a kill."""
 import http.cookiejar
 import json
 import os
@@ -9,6 +10,7 @@ import tempfile
 import time
 import urllib.request
 from contextlib import contextmanager
+from decimal import Decimal
 
 port = int(os.environ["PORT"])
 browser = urllib.request.build_opener(
@@ -19,10 +21,10 @@ browser = urllib.request.build_opener(
 def call(export, **arguments):
     request = urllib.request.Request(
         f"http://127.0.0.1:{port}/_calls/{export}",
-        json.dumps(arguments).encode(),
+        json.dumps(arguments, default=float).encode(),
         {"content-type": "application/json"},
     )
-    return json.load(browser.open(request, timeout=30))
+    return json.load(browser.open(request, timeout=30), parse_float=Decimal)
 
 
 def wait_until_listening():
@@ -52,10 +54,20 @@ with tempfile.TemporaryDirectory() as data:
     with keeper_signed_in(data):
         for number in range(500):
             call("roster/add", name=f"House {number}".ljust(60, "."), cartons=12)
+        flock = call("flock/details")
+        call("flock/update", change={"was": flock, "now": flock | {"price": 999.99}})
         sheet = call("round/sheet")
         call("round/confirm", seen=sheet, on_hand=1200)
+        for request in sheet["line"][:100]:
+            call("ledger/pay_off", id=request["id"], shown=2999.97)
+        for request in sheet["line"][400:]:
+            entry = {"kind": "payment", "amount": 9999.99, "note": "x" * 100}
+            call("ledger/record", id=request["id"], entry=entry)
 
     with keeper_signed_in(data):
         parcels = call("history/week_of", monday=sheet["monday"])["parcels"]
         assert [parcel["got"] for parcel in parcels] == [3] * 200 + [2] * 300
         assert call("round/sheet")["line"][0]["number"] == 200
+        money = call("balances/list")
+        assert [household["number"] for household in money["households"]] == list(range(100, 500))
+        assert (money["owed"], money["in_credit"]) == (699_993, 800_001)
