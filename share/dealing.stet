@@ -113,6 +113,12 @@ pub spec fn is_dealt_along(line: [Request], shares: [Share]) -> Bool {
   }
 }
 
+// Two lines may differ in every price, and in all else but their orders, and are still dealt alike.
+pub proof fn only_orders_set_the_deal(line: [Request], other: [Request], on_hand: Size) {
+  require line.size == other.size, every at in 0..line.size { line[at].asked == other[at].asked }
+  claim every at in 0..line.size { deal(line, on_hand)[at].got == deal(other, on_hand)[at].got }
+}
+
 // Those ahead of `place` have had their turn in this pass, and the rest haven't.
 spec fn has_reached(shares: [Share], line: [Request], pass: Int, place: Int) -> Bool {
   shares.size == line.size and every i in 0..line.size {

@@ -10,6 +10,7 @@ import ./line_spec {
   ShareRow, has_everyone, is_empty_week, is_its_place, is_the_line, own_rows_are_enough,
   saved_share,
 }
+import ./money_spec { balance_of, charge_to, effect_on, saved_entry }
 import ./roles { Role }
 import ./state { Entry, Household, Order, State }
 
@@ -87,6 +88,17 @@ pub fn own_price(db: State, user: User, id: Str) -> Price? {
 pub fn entries(db: State, user: User, id: Str) -> List<(Int, Entry)> {
   claim if succeeds { id == user.id or user.role >= Role.staff.rank() }
 
+  // They're this household's saved entries, and all of them.
+  claim if succeeds {
+    every found in result { saved_entry(db, id, found.0) == found.1 }
+  }
+
+  claim if succeeds {
+    every number: Int {
+      saved_entry(db, id, number) is none or any found in result { found.0 == number }
+    }
+  }
+
   if not may_see(user, id) { fail no_such_household() }
   db.ledger.all()
     .under(id)
@@ -96,11 +108,14 @@ pub fn entries(db: State, user: User, id: Str) -> List<(Int, Entry)> {
 
 // What the household owes. Below zero, it's in credit.
 pub fn balance(db: State, user: User, id: Str) -> Money {
-  claim if succeeds { id == user.id or user.role >= Role.staff.rank() }
+  claim succeeds == (id == user.id or user.role >= Role.staff.rank())
+  claim if succeeds { result.units == balance_of(db, id) }
 
   if not may_see(user, id) { fail no_such_household() }
   shares = db.shares.all_with_key(it => it.household, id).to_list()
   recorded = db.ledger.all().under(id).to_list()
+  proof own_rows_are_enough(shares, db.shares.entries(), row => charge_to(id, row.1))
+  proof own_rows_are_enough(recorded, db.ledger.entries(), row => effect_on(id, row))
   shares.sum(row => unseal(id, row.1).charge()) + recorded.sum(row => unseal(id, row.1).effect())
 }
 

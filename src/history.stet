@@ -6,6 +6,7 @@ import server/backend { Now, Staff, User }
 import ../share/dealing { Request, Totals }
 import ../share/money { Money }
 import ./access
+import ./money_spec { balance_of }
 import ./state { State, Week }
 
 pub data ConfirmedWeek { monday: Date, totals: Totals, parcels: List<Parcel> }
@@ -21,6 +22,13 @@ pub data Parcel {
 }
 
 fn ConfirmedWeek.new(db: State, keeper: Staff, monday: Date) -> ConfirmedWeek {
+  claim if succeeds {
+    every parcel in result.parcels {
+      parcel.charge == parcel.request.price * parcel.got
+        and parcel.balance.units == balance_of(db, parcel.request.id)
+    }
+  }
+
   saved = saved_week(db, monday)
   shares = access.shares_of_week(db, keeper, monday)
   parcels = List.filled_by(shares.size, index => {

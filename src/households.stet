@@ -77,6 +77,13 @@ export mutation set_skip(
       }
   }
 
+  // The rule about revisions needs this.
+  claim if succeeds
+      and saved_order(old db, id) is some(earlier)
+      and saved_order(db, id) is some(later) {
+    identical(later, earlier) or state.is_counted_in_every_week(earlier, later)
+  }
+
   _ = access.household_to_change(db, user, id)
   round.check_is_open(db, now, monday)
   if not calendar.weeks_from(db.open_week(now)).has(monday) {

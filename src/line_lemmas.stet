@@ -4,7 +4,11 @@ part of line_spec
 pub type ShareRow = ((Date, Int), Private<Share>)
 
 // Adding up just the rows that count, in any order, gives the same as going through them all.
-pub proof fn own_rows_are_enough(own: [ShareRow], all: [ShareRow], amount: fn(ShareRow) -> Int) {
+pub proof fn own_rows_are_enough<K: Exact, V: Exact>(
+  own: [(K, V)],
+  all: [(K, V)],
+  amount: fn((K, V)) -> Int,
+) {
   require own.all_distinct(row => row.0), all.all_distinct(row => row.0)
   require every row in own {
     any other in all { identical(other, row) }
@@ -31,11 +35,11 @@ pub proof fn own_rows_are_enough(own: [ShareRow], all: [ShareRow], amount: fn(Sh
 }
 
 // The same, where just one row that counts is missing from `own`.
-pub proof fn one_more_row_counts(
-  own: [ShareRow],
-  all: [ShareRow],
+pub proof fn one_more_row_counts<K: Exact + Equal, V: Exact>(
+  own: [(K, V)],
+  all: [(K, V)],
   at: Int,
-  amount: fn(ShareRow) -> Int,
+  amount: fn((K, V)) -> Int,
 ) {
   require own.all_distinct(row => row.0), all.all_distinct(row => row.0), 0 <= at < all.size
   require every row in own {

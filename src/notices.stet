@@ -14,6 +14,7 @@ import ../share/money { Money, in_money }
 import ./access
 import ./line_spec
 import ./mail_settings { Mailer }
+import ./money_spec { balance_of }
 import ./roles { Role }
 import ./state { database, State }
 
@@ -35,6 +36,10 @@ pub fn queue(db: State, edit tx: Tx, keeper: Staff, monday: Date, shares: [Share
 
   claim before add_notice(_, _, share, place, _, _) {
     shares.has(share) and line_spec.is_its_place(db, share.request.id, place)
+  }
+
+  claim before add_notice(_, _, share, _, _, bill) {
+    bill.balance.units == balance_of(db, share.request.id)
   }
 
   // An email never holds up a confirmation.

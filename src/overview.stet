@@ -8,6 +8,7 @@ import ../share/dealing { Place }
 import ./access
 import ./households { Details, Status }
 import ./line_spec { empty_weeks_of, is_its_place, saved_share }
+import ./money_spec { balance_of, price_of }
 import ./state { State }
 import ./statement { Statement }
 
@@ -82,6 +83,10 @@ fn Overview.new(db: State, user: User, now: Moment, id: Str) -> Overview {
   }
 
   claim if succeeds { result.empty_weeks == empty_weeks_of(db, id) }
+  claim if succeeds {
+    result.statement.price == price_of(db, id)
+      and result.statement.balance.units == balance_of(db, id)
+  }
 
   (household, order) = (access.household(db, user, id), access.order(db, user, id))
   (settled_week, open_week) = (db.settled_week(now), db.open_week(now))

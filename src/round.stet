@@ -57,6 +57,8 @@ export mutation confirm(
     })
   }
 
+  claim identical(db.ledger, old db.ledger)
+
   // A screen that's up to date is never refused.
   claim if keeper.role >= Role.staff.rank() and is_due(old db, old tx.now, seen.value.monday) {
     if access.line(old db, keeper, seen.value.monday) returns line {

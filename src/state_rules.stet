@@ -170,7 +170,7 @@ fn revisions_count_changes(before: State, after: State) -> Bool {
 }
 
 // A keeper's screen may be for any week, since the clock and the time zone can both go back.
-fn is_counted_in_every_week(earlier: Order, later: Order) -> Bool {
+pub fn is_counted_in_every_week(earlier: Order, later: Order) -> Bool {
   claim if result {
     every monday: Date { is_counted_in(monday, earlier, later) }
   }
