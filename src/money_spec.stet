@@ -63,7 +63,6 @@ pub proof fn a_week_charges_for_what_it_deals(week: Confirmation, id: Str, price
     prove charge_to(id, rows[at].1) == got(week, id) * price.units
     one_more_row_counts(old_rows, rows, at, row => charge_to(id, row.1))
   } else {
-    prove got(week, id) == 0
     own_rows_are_enough(old_rows, rows, row => charge_to(id, row.1))
   }
 }
