@@ -2,9 +2,10 @@
 
 Standing egg orders for a small flock. When the hens lay too few, the households that went short before go first.
 
-- **A household** asks to join, sets its cartons a week, and skips the weeks that it's away. It sees its share and its place in line, and is emailed both when a week is confirmed.
+- **A household** asks to join, sets its cartons a week, and skips the weeks that it's away. It sees its share, its place in line and its balance, and is emailed them when a week is confirmed. Its page also has its price and a statement.
 - **The keeper** lets households in, enters the cartons on hand, sees how they'd be dealt, and confirms the week. That gives a packing list to tick off, and a history. Their lists show each household's sign-up number, since two can have the same name. They can also keep the order of a neighbor who has no account, or join the round themselves from their account's page.
 - **The deal** goes down the line one carton at a time, and then round again. Whoever has missed the most cartons is at the front, except that households with two or more *empty weeks* go ahead, most first. Those are the confirmed weeks in which a household asked and got nothing, since its last carton.
+- **Money.** The keeper sets a carton's price under Flock, and can give a household its own on that household's page. Confirming a week charges for each carton dealt. Paid, on the packing list, records a payment of all that's owed. Other payments, write-offs, refunds and extra charges are recorded on the household's page, and voided there if they're wrong. The Money screen lists who owes and who is in credit.
 
 Missed cartons are never forgiven, and a large order gathers them faster than a small one. So in a long shortage a large order is in front more often, though it can't shut a small one out.
 
@@ -15,7 +16,7 @@ You need Stet, and Node 22.15 or later.
 
     ADMIN_EMAIL=you@example.com ADMIN_PASSWORD='choose a long one' stet run --watch
 
-Open http://127.0.0.1:8081, sign in with those as the head keeper, and set your time zone under Flock. Emails, such as the code that a new account needs, are printed in the terminal. The server also starts with no settings, but then has no keeper.
+Open http://127.0.0.1:8081, sign in with those as the head keeper, and set your time zone and your price under Flock. Emails, such as the code that a new account needs, are printed in the terminal. The server also starts with no settings, but then has no keeper.
 
 A head keeper can make others keepers or head keepers, under Households and then Accounts. Any head keeper can demote or disable the others.
 
@@ -27,9 +28,11 @@ These take Stet's store and sign-in on trust. They say nothing of a request that
 ### For every change that the server can make
 - No share is larger than its household's order for that week, and only a household on the round has one.
 - The share for a skipped week is never short.
-- A confirmed week's count and shares are never changed, added to or removed.
+- A share is saved with the price that its household has at that moment.
+- A confirmed week's count, shares and prices are never changed, added to or removed.
 - Only a keeper confirms a week, and only the current one.
-- Only a keeper lets a household in, takes it off, ticks off a share or changes the flock's details.
+- Only a keeper lets a household in, takes it off, ticks off a share, changes the flock's details, sets a price, or records or voids an entry.
+- An entry is never changed or removed, except to be voided, and a void one stays void.
 - Nobody else changes the order of a household that's saved as having an account.
 - Households are numbered as they sign up. A number never changes, and no two are the same.
 - Changing a household's cartons, or its skip of a week, raises its order's revision for that week, whatever the clock and the time zone say. Nothing lowers a revision. This is how an order that's changed and then changed back is noticed.
@@ -46,14 +49,23 @@ These take Stet's store and sign-in on trust. They say nothing of a request that
 - Confirming a week clears a household's empty weeks if it gets a carton, and adds one if it asks and gets none. If it skips, pauses or is off the round, they stay as they were.
 - Once a household has two empty weeks, then over any run of confirmed weeks in which it asks and still gets none, no other household is dealt more than one carton in all.
 - The deal hands out all the cartons on hand, or else fills every order. A household that goes short gets at least as many as anyone behind it, and at most one fewer than anyone ahead.
-- Confirming succeeds only if the keeper's screen had that line, with each household's current name, order and revision. It saves the keeper's count and exactly the deal of that line.
+- Confirming succeeds only if the keeper's screen had that line, with each household's current name, order, revision and price. It saves the keeper's count and exactly the deal of that line.
 - An up-to-date screen for this week isn't refused, unless this week or a later one has been confirmed.
-- The place that's worked out for a household's screen, and for its email, is its place in the line that would be dealt next. No change of anyone's order, skips or name can move it, though a household that joins or leaves the round can.
+- The place that's worked out for a household's screen, and for its email, is its place in the line that would be dealt next. No change of anyone's order, skips, name, price or balance can move it, though a household that joins or leaves the round can.
+
+### For money
+- A household's balance is the cartons that it was dealt, each at its week's price, plus its extra charges and refunds, less its payments and write-offs. Each saved entry counts once, unless it's void. That's the balance that's worked out for its page, a packing list, Money and its email.
+- Confirming a week raises each household's balance by its cartons at its price, which is its own if it has one, and otherwise the flock's. That's also the price that's worked out for its page.
+- A keeper's entry is accepted for any household. It moves that balance by just its amount, in its kind's direction, and moves nobody else's.
+- A keeper's Paid is accepted just if the amount sent is the balance, and is above 0. It leaves that balance at 0, and the others as they were.
+- A keeper can void any entry, and that touches no other.
+- The list for Money has each household whose balance isn't zero, once, and no others. Most owed is first, and then by sign-up number.
+- No price or balance changes a share. The deal depends only on the cartons on hand, and on the orders as they stand in line.
 
 ### For privacy
-- Another household's name, order and skips make no difference to what a household is sent about itself, or to the refusal if it asks about another. That covers the queries behind a household's screen. The other calls are only tested.
+- Another household's name, order, skips and price make no difference to what a household is sent about itself, or to the refusal if it asks about another. That covers the queries behind a household's screen. The other calls are only tested, and so is the same of another's entries, though the balance and the entries that are fetched for a household are proved to be its own.
 - Those queries say where to collect only if the household was dealt a carton this week.
-- The functions that fetch one household's order, past shares and place refuse anyone but that household or a keeper. The compiler checks that the only other ways into those rows are the store's rules and two functions that need a keeper.
+- The functions that fetch one household's order, past shares, place, own price, entries and balance refuse anyone but that household or a keeper. The compiler checks that the only other ways into those rows are the store's rules and two functions that need a keeper.
 
 ## What's checked on every save
 These would stop a second way of confirming, if one were added and got it wrong:
@@ -67,16 +79,19 @@ Also, a household that's taken off the round has no email left waiting, and only
 - The words of the emails, and who gets one, including after mail has been held up.
 - When joining, ordering and skipping are accepted, and that a new order is the one that was typed.
 - That the keeper's packing lists and history match the saved weeks.
+- A week's total, the two totals under Money, and a statement's lines, dates and order.
+- That a typed amount is read exactly or refused, and that the flock's price is saved as it was typed.
+- That an entry whose reply is lost is saved once, even after a reload or a crash.
 - That disabling an account takes its household off the round, and keeps it off.
-- That no call at all gives away another household's name, order, skips, share or empty weeks, or where to collect. In a lean week, and after one, a household's own share and place do depend on the others.
+- That no call at all gives away another household's name, order, skips, share, empty weeks or money, or where to collect. In a lean week, and after one, a household's own share and place do depend on the others.
 - Two people acting at once, lost replies, crashes and restarts.
-- Generated steps and thirty-week seasons against a plain model. Households join late, reorder, skip, leave and come back, and some weeks are never confirmed.
+- Generated steps and thirty-week seasons against a plain model. Households join late, reorder, skip, pay, leave and come back, prices change, and some weeks are never confirmed.
 - A round of 500 households on the built server.
 
 ## Reading the code
-Start with share/dealing.stet, which has the line and the deal, and src/round.stet, which confirms a week. src/state.stet has the saved data and its rules, and src/access.stet says who may see what. The screens are in site/src/. src/line_spec.stet, src/line_lemmas.stet, src/no_long_wait.stet and src/privacy.stet are only for proofs.
+Start with share/dealing.stet, which has the line and the deal, and src/round.stet, which confirms a week. src/ledger.stet records entries. No balance is saved, and `access.balance` adds each one up. src/state.stet has the saved data and its rules, and src/access.stet says who may see what. The screens are in site/src/. src/line_spec.stet, src/line_lemmas.stet, src/no_long_wait.stet, src/money_spec.stet and src/privacy.stet are only for proofs.
 
-The page uses Stet's look, data_table, dialog, toasts, tooltips, combobox, avatar and icons. The line and the lists of households and accounts use the look's lists in place of data_table. The line's order is its meaning, so it mustn't be sorted, and the others are names with buttons. The chart is drawn by hand, since this copy of Stet has no part for one.
+The page uses Stet's look, data_table, dialog, toasts, tooltips, combobox, avatar and icons. The line, the packing list and the lists of households and accounts use the look's lists in place of data_table. The line's order is its meaning, so it mustn't be sorted, and the others are names with buttons. The chart is drawn by hand, since this copy of Stet has no part for one.
 
 ## Putting it online
 Stet's pages are experimental, and `stet doc KNOWN.pages` lists their known bugs.
