@@ -1,21 +1,25 @@
 # Notes
 
 ## Open questions about the spec
-None.
+- What should a week do that's both skipped and given its own number? The ticket doesn't say. For now, the later of the two decides what's ordered, as under Other rules.
 
 ## Rules that must always hold
 ### Who may see and do what
 - A visitor can sign in or create an account, and sees nothing else.
 - Anyone with an account can ask to join the round, as one household. They get no eggs until a keeper lets them in.
-- A household sets its own order, skips its own weeks, and sees its own shares and its place in line.
-- A household never sees another's name, order, share, skipped weeks or count of empty weeks. A skip can mean an empty house. In a very small round, its own share and place can still let it guess that someone skipped a lean week, or skipped while they had empty weeks.
+- A household sets its own order, skips its own weeks or gives them their own numbers, and sees its own shares and its place in line.
+- A household never sees another's name, order, own numbers, share, skipped weeks or count of empty weeks. A skip can mean an empty house. In a very small round, its own share and place can still let it guess that someone skipped a lean week, or skipped while they had empty weeks.
 - A keeper sees every household, lets them in, takes them off the round, and confirms each week.
-- Nobody changes a household's order but that household. A keeper does it only for a household that has no account.
+- Nobody changes a household's order, or a week's own number, but that household. A keeper does it only for a household that has no account.
 - Only a household and the keepers see its price, its balance and its statement, with the notes on it.
 - Only a keeper sets a price, records or voids an entry, or opens Money.
 
 ### Eggs
 - Nobody gets more than they asked for.
+- A week's **own number** takes the place of the standing order for that week: on every screen, and for the deal, the missed cartons, the charge and the email.
+- A week's own number never changes the standing order, or what's ordered for any other week.
+- Changing the standing order leaves each week's own number alone, even one that was equal to it.
+- A round in which nobody gives a week its own number is dealt and charged by its standing orders and skips alone.
 - No more cartons are dealt than are on hand, and none is held back while someone is short.
 - A household's **empty weeks** are the confirmed weeks in which it asked for eggs and was dealt none, since it was last dealt a carton. A week confirmed with 0 cartons counts. A week that it skips, pauses or spends off the round neither adds to them nor clears them.
 - Households with two or more empty weeks go ahead of all the others, most empty weeks first. This is the one exception to the brief. Otherwise, whoever has missed the most cartons goes first.
@@ -50,10 +54,15 @@ None.
 - From two empty weeks, the keeper's line and the household's own page say "2 weeks without eggs" beside its missed cartons. A confirmed week keeps the counts that it was dealt by.
 - Any screen that explains the line gives the exception too.
 - A household can take any name, with no approval. The keeper's lists show each one's sign-up number, counted from 1, as "Household 2", and no name can hide it.
-- A standing order is 0 to 12 cartons a week. An order of 0 is a pause, and counts as skipping.
+- A standing order is 0 to 12 cartons a week. An order of 0 is a pause, and counts as skipping, except in a week that has its own number.
 - A week runs from Monday to Sunday, in the time zone that the keeper sets, and can only be confirmed while it lasts.
 - A household can skip any of the next 12 weeks, or take a skip back, until that week is confirmed or over.
-- Skipping a later week isn't a change to this week's order, so it doesn't stop the keeper from confirming.
+- A week's own number is 1 to 12 cartons. It can be set, changed or removed for the same 12 weeks, and for as long.
+- A week with its own number is marked "One-off" under Weeks to come, even if that's equal to the standing order, or the week is skipped.
+- Skipping a week that has its own number orders nothing, and taking the skip back brings the number back. Saving a number for a skipped week takes the skip back. Removing one leaves the skip.
+- Setting, changing or removing this week's own number is a change to its order, and stops a confirmation from an older screen. So does a new standing order, even if this week has its own number.
+- Skipping a later week, or changing its own number, isn't a change to this week's order, so it doesn't stop the keeper from confirming.
+- The list under Households gives each standing order, whatever this week's own number is.
 - Adding a household, letting one in, taking one off or renaming one also stops a confirmation from an older screen, unless it has been undone since, which leaves the shares as they were shown.
 - A household that keeps changing its order or its name holds up both confirming and being taken off. Disabling its account stops that.
 - Disabling an account takes its household off the round.
@@ -72,5 +81,5 @@ None.
 - Voiding an entry that's already void changes nothing, and isn't refused.
 - A statement has each week's charge above 0 and each entry, newest first. A week is listed where it was confirmed, and not at its Monday.
 - Every packing list, even an old week's, shows that week's charge and the balance now. Paid and the tick for collecting don't affect each other.
-- Money lists each household whose balance isn't zero, on the round or not. Most owed is first, and a tie goes by sign-up number. What's owed and what's in credit are totaled separately.
+- Money lists each household whose balance isn't zero, on the round or not. Most owed is first, and a tie goes by sign-up number. What's owed and what's in credit are totaled separately. Each balance is beside its name, even on a phone.
 - An email's paragraph about money comes just before the place in line. It leaves out a charge of 0, and is left out if the balance is 0 too.
