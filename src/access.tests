@@ -6,7 +6,7 @@ import ../share/cartons { Cartons }
 import ./account { joined, signed_in }
 import ./flock { FlockDetails, set_price }
 import ./history
-import ./households { Details, reorder, skip_week }
+import ./households { Details, WeekChoice, number_week, reorder, skip_week }
 import ./ledger { give_price, recording }
 import ./main { pass_weeks, play, week }
 import ./people { invited }
@@ -39,6 +39,7 @@ test "only staff can tell what a member's email address is" with scenarios {
     )
     _ = bo.send(reorder(bo_id, "bo", from: 2, to: 3))
     bo.send(skip_week(bo_id, 1))
+    _ = bo.send(number_week(bo_id, 4, 5))
     try_paying_off(bo, bo_id)
   })
 }
@@ -62,6 +63,28 @@ test "a household can't tell what another is called, orders, or skips" with scen
 
     _ = bo.send(reorder(bo_id, "bo", from: 2, to: 3))
     bo.send(skip_week(bo_id, 3))
+    _ = bo.send(number_week(bo_id, 4, 5))
+    try_paying_off(bo, bo_id)
+  })
+}
+
+test "a household can't tell which weeks another has given their own numbers" with scenarios {
+  set_time_limit(5m)
+  two_worlds.run(play, worlds => {
+    (keeper, _) = invited("helper", :staff)
+    ((ann, ann_id), (bo, bo_id)) = (regular(keeper, "ann", 2), regular(keeper, "bo", 2))
+    _ = worlds.secretly(owner: ann, outsiders: [bo, anonymous()], () => {
+      _ = ann.send(number_week(ann_id, 0, 7))
+      ann.post_call(number_week(ann_id, 1, 5))
+    })
+
+    confirm_week(keeper, 9)
+
+    // A right guess at her number mustn't be refused differently from a wrong one.
+    expect bo.send(number_week(ann_id, 1, 1, from: 5)) fails e and e.kind is :not_found
+    _ = bo.send(reorder(bo_id, "bo", from: 2, to: 3))
+    bo.send(skip_week(bo_id, 3))
+    _ = bo.send(number_week(bo_id, 4, 5))
     try_paying_off(bo, bo_id)
   })
 }
@@ -82,6 +105,7 @@ test "a household can't tell what another was dealt, or how many it has missed" 
     )
     _ = bo.send(reorder(bo_id, "bo", from: 1, to: 3))
     bo.send(skip_week(bo_id, 1))
+    _ = bo.send(number_week(bo_id, 4, 5))
     try_paying_off(bo, bo_id)
   })
 }
@@ -104,6 +128,7 @@ test "a household can't tell how many empty weeks another has" with scenarios {
     )
     _ = bo.send(reorder(bo_id, "bo", from: 0, to: 3))
     bo.send(skip_week(bo_id, 2))
+    _ = bo.send(number_week(bo_id, 4, 5))
     try_paying_off(bo, bo_id)
   })
 }
@@ -124,6 +149,7 @@ test "only a household with cartons to collect can tell where they are" with sce
     confirm_week(keeper, 1)
     _ = bo.send(reorder(bo_id, "bo", from: 1, to: 3))
     bo.send(skip_week(bo_id, 1))
+    _ = bo.send(number_week(bo_id, 4, 5))
     try_paying_off(bo, bo_id)
   })
 }
@@ -145,6 +171,7 @@ test "a household can't tell another's price, charges, entries or balance" with 
     keeper.send(recording(bo_id, :payment, 1))
     _ = bo.send(reorder(bo_id, "bo", from: 2, to: 3))
     bo.send(skip_week(bo_id, 1))
+    _ = bo.send(number_week(bo_id, 4, 5))
     try_paying_off(bo, ann_id)
   })
 }
@@ -198,6 +225,10 @@ fn set_up_users(name: Str) -> Customer {
   user = newcomer(name, 2)
   entry = entry_of(admin, name)
   user.send(skip_week(entry.id, 3))
+  skipped = WeekChoice { is_skipped: true }
+  change = Edit.of(skipped, WeekChoice { ..skipped, own_number: 5 })
+  user.send(skip_week(entry.id, 4))
+  _ = user.send(Server.households.set_own_number(entry.id, week(4), change))
   admin.send(recording(entry.id, :extra_charge, 5, "A box for {name}"))
   admin.send(recording(entry.id, :payment, 2))
   admin.send(Server.ledger.void(entry.id, 1))

@@ -4,7 +4,7 @@ import time { Date }
 import server/backend { Now, Tx, User }
 import server/private_rows { Private }
 import ../share/calendar
-import ../share/cartons { Cartons }
+import ../share/cartons { Cartons, OwnNumber }
 import ./access
 import ./notices
 import ./round
@@ -85,15 +85,46 @@ export mutation set_skip(
   }
 
   _ = access.household_to_change(db, user, id)
-  round.check_is_open(db, now, monday)
-  if not calendar.weeks_from(db.open_week(now)).has(monday) {
-    fail calls.invalid("Choose one of the next {calendar.weeks_to_plan} weeks.")
-  }
-
+  check_is_to_come(db, now, monday)
   var order = access.order(db, user, id)
   if order.skips.has(monday) == is_skipped { return }
   order.set_skip(monday, is_skipped)
   db.orders.put(id, Private(id, order))
+}
+
+// `is_skipped` is only compared, so that a late save can't take back a skip that it didn't see.
+pub data WeekChoice { own_number: OwnNumber? = none, is_skipped: Bool = false }
+
+fn WeekChoice.new(order: Order, monday: Date) -> WeekChoice {
+  WeekChoice { own_number: order.own_numbers.get(monday), is_skipped: order.skips.has(monday) }
+}
+
+// Gives a week its own number, or removes that.
+export mutation set_own_number(
+  user: User,
+  edit db: State,
+  now: Now,
+  id: Text,
+  monday: Date,
+  change: Edit<WeekChoice>,
+) -> WeekChoice {
+  _ = access.household_to_change(db, user, id)
+  check_is_to_come(db, now, monday)
+  var order = access.order(db, user, id)
+  earlier = WeekChoice(order, monday)
+  order.set_own_number(monday, change.over(earlier).own_number)
+  later = WeekChoice(order, monday)
+
+  // A save that changes nothing mustn't hold the keeper up.
+  if later != earlier { db.orders.put(id, Private(id, order)) }
+  later
+}
+
+fn check_is_to_come(db: State, now: Moment, monday: Date) {
+  round.check_is_open(db, now, monday)
+  if not calendar.weeks_from(db.open_week(now)).has(monday) {
+    fail calls.invalid("Choose one of the next {calendar.weeks_to_plan} weeks.")
+  }
 }
 
 spec fn saved_order(db: State, id: Str) -> Order? {

@@ -151,6 +151,17 @@ pub fn skip_week(id: Str, number: Int) -> calls.ExportCall<()> {
   Server.households.set_skip(id, week(number), true)
 }
 
+// `from` is what the week had before, and none removes it.
+pub fn number_week(
+  id: Str,
+  number: Int,
+  to: OwnNumber?,
+  from: OwnNumber? = none,
+) -> calls.ExportCall<WeekChoice> {
+  change = Edit.of(WeekChoice { own_number: from }, WeekChoice { own_number: to })
+  Server.households.set_own_number(id, week(number), change)
+}
+
 pub fn reorder(id: Str, name: Str, from: Cartons, to: Cartons) -> calls.ExportCall<Details> {
   change = Edit.of(Details { name, cartons: from }, Details { name, cartons: to })
   Server.households.update(id, change)

@@ -4,6 +4,7 @@ import time { Date }
 import server/backend { Now, Staff, User }
 import server/private_rows
 import ../share/calendar
+import ../share/cartons { Cartons, OwnNumber }
 import ../share/dealing { Place }
 import ./access
 import ./households { Details, Status }
@@ -26,7 +27,7 @@ pub data Overview {
   statement: Statement,
 }
 
-pub data PlannedWeek { key monday: Date, is_skipped: Bool }
+pub data PlannedWeek { key monday: Date, asked: Cartons, is_skipped: Bool, own_number: OwnNumber? }
 pub data PastShare { monday: Date, asked: Int, got: Int, short: Int }
 
 pub PastShare is fields.Fields
@@ -104,8 +105,12 @@ fn Overview.new(db: State, user: User, now: Moment, id: Str) -> Overview {
     may_change: access.may_change(user, id, household),
     pickup: if has_eggs { db.flock.pickup } else { "" },
     settled_week,
-    planned: calendar.weeks_from(open_week)
-      .map(monday => PlannedWeek { monday, is_skipped: order.skips.has(monday) }),
+    planned: calendar.weeks_from(open_week).map(monday => PlannedWeek {
+      monday,
+      asked: order.asked(monday),
+      is_skipped: order.skips.has(monday),
+      own_number: order.own_numbers.get(monday),
+    }),
     past,
     empty_weeks: access.empty_weeks_of(db, user, id),
     statement: Statement(db, user, id),

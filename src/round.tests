@@ -1,7 +1,7 @@
 import server/scenarios { TestClient }
 import ./account { signed_in }
 import ./flock { set_price }
-import ./households { Details, reorder, save_details, skip_week }
+import ./households { Details, number_week, reorder, save_details, skip_week }
 import ./main { pass_weeks, play, week }
 import ./people { invited }
 import ./roster { entry_of, newcomer, regular }
@@ -63,6 +63,8 @@ type Change =
   | more_and_back
   | skip
   | skip_and_back
+  | own_number
+  | own_number_and_back
   | renamed
   | let_in
   | added
@@ -79,6 +81,7 @@ test "confirming is refused if an order, a price or the round changed after the 
     match change {
       :more | :more_and_back => _ = ann.send(reorder(id, "ann", from: 2, to: 3))
       :skip | :skip_and_back => ann.send(skip_week(id, 0))
+      :own_number | :own_number_and_back => _ = ann.send(number_week(id, 0, 3))
       :renamed => save_details(ann, id, Details { name: "The Ashes", cartons: 2 })
       :let_in => keeper.send(Server.roster.let_in(Seen.of(entry_of(keeper, "bo"))))
       :added => _ = keeper.send(Server.roster.add("Gran", 1))
@@ -89,6 +92,7 @@ test "confirming is refused if an order, a price or the round changed after the 
 
     if change == :more_and_back { _ = ann.send(reorder(id, "ann", from: 3, to: 2)) }
     if change == :skip_and_back { ann.send(Server.households.set_skip(id, week(0), false)) }
+    if change == :own_number_and_back { _ = ann.send(number_week(id, 0, none, from: 3)) }
     expect keeper.send(stale) fails e and e.message == orders_changed
     confirm_week(keeper, 5)
   })
@@ -98,8 +102,11 @@ test "a change that leaves this week's orders alone doesn't hold the keeper up" 
   play(() => {
     keeper = signed_in("admin")
     (ann, id) = regular(keeper, "ann", 2)
+    _ = ann.send(number_week(id, 0, 4))
     drawn = confirming(keeper, 5)
     ann.send(skip_week(id, 1))
+    _ = ann.send(number_week(id, 2, 5))
+    _ = ann.send(number_week(id, 0, 4, from: 4))
     ann.send(Server.households.set_skip(id, week(0), false))
     _ = ann.send(reorder(id, "ann", from: 2, to: 2))
     save_details(ann, id, Details { name: "ann", cartons: 2, wants_mail: false })

@@ -9,7 +9,7 @@ import server/private_rows { Private }
 import server/saved_state
 import server/store
 import ../share/calendar
-import ../share/cartons { Cartons, Stock }
+import ../share/cartons { Cartons, OwnNumber, Stock }
 import ../share/dealing { Share }
 import ../share/money { EntryKind, EntryNote, Money, Price, Sign }
 import ./notices
@@ -47,26 +47,35 @@ pub type Status = waiting | on_round | off_round
 // A household with no account is one that the keeper orders for.
 pub data Household { name: HouseholdName, number: Int, status: Status, has_account: Bool }
 
-// `skips` has the Monday of each skipped week. `revision` goes up with each change to `cartons`,
-// and `skip_changes` counts how often each week has been skipped or taken back.
+// `cartons` is the standing order, and `skips` and `own_numbers` go by a week's Monday. `revision`
+// goes up with each change to `cartons`, and `week_changes` counts those to each single week.
 pub data Order {
   cartons: Cartons,
   skips: List<Date> = [],
   revision: Int = 0,
-  skip_changes: Map<Date, Int> = Map(),
+  week_changes: Map<Date, Int> = Map(),
   wants_mail: Bool = true,
+  own_numbers: Map<Date, OwnNumber> = Map(),
 }
 
-pub fn Order.asked(self, monday: Date) -> Cartons {
-  claim if any skipped in @skips { skipped == monday } { result == 0 } else { result == @cartons }
+pub Order is store.Row { week_changes as "skip_changes" }
 
-  if @skips.has(monday) { 0 } else { @cartons }
+pub fn Order.asked(self, monday: Date) -> Cartons {
+  claim if any skipped in @skips { skipped == monday } {
+    result == 0
+  } else if @own_numbers.has(monday) {
+    result == @own_numbers[monday]
+  } else {
+    result == @cartons
+  }
+
+  if @skips.has(monday) { 0 } else { @own_numbers.get(monday) else @cartons }
 }
 
 // This goes up with each change that touches the week, so that one is noticed even if it's then
 // changed back.
 pub fn Order.revision_in(self, monday: Date) -> Int {
-  @revision + (@skip_changes.get(monday) else 0)
+  @revision + (@week_changes.get(monday) else 0)
 }
 
 pub fn Order.set_skip(edit self, monday: Date, is_skipped: Bool) {
@@ -82,7 +91,19 @@ pub fn Order.set_skip(edit self, monday: Date, is_skipped: Bool) {
   claim is_counted_in_every_week(old self, self)
 
   if is_skipped { @skips.push(monday) } else { @skips.retain(other => other != monday) }
-  @skip_changes.get_or_insert(monday, 0) += 1
+  @week_changes.get_or_insert(monday, 0) += 1
+}
+
+// A household that asks for a number wants eggs that week, so that takes back a skip.
+pub fn Order.set_own_number(edit self, monday: Date, number: OwnNumber?) {
+  if number is some(count) {
+    @own_numbers[monday] = count
+    @skips.retain(other => other != monday)
+  } else {
+    @own_numbers.swap_remove(monday)
+  }
+
+  @week_changes.get_or_insert(monday, 0) += 1
 }
 
 pub data Week { on_hand: Stock }

@@ -123,6 +123,7 @@ test "a change to a week's order raises its revision" {
     Order { ..saved, cartons: 3 },
     Order { ..saved, skips: [this_week] },
     Order { ..saved, skips: [next_week] },
+    Order { ..saved, own_numbers: Map.of_pairs([(next_week, 2)]) },
   ] {
     expect not may_save("ann", changed) and may_save("ann", Order { ..changed, revision: 2 })
   }
@@ -140,6 +141,15 @@ test "a skip is counted for its own week alone, and the count outlasts the skip"
   changed.set_skip(last_week, false)
   expect changed.revision_in(last_week) == 3 and changed.revision_in(this_week) == 1
   expect not is_counted_in_every_week(changed, saved)
+}
+
+test "changing or removing a week's own number has to be counted too" {
+  var saved = Order { cartons: 2 }
+  saved.set_own_number(this_week, 5)
+  var changed = copy saved
+  changed.set_own_number(this_week, if each(true, false) { 4 } else { none })
+  expect is_counted_in_every_week(saved, changed)
+  expect not is_counted_in_every_week(saved, Order { ..changed, week_changes: saved.week_changes })
 }
 
 fn may_save(id: Str, order: Order) -> Bool {

@@ -179,13 +179,16 @@ pub fn is_counted_in_every_week(earlier: Order, later: Order) -> Bool {
   has_kept_count(earlier.revision, later.revision, earlier.cartons != later.cartons)
     and earlier.skips.all(monday => is_counted_in(monday, earlier, later))
     and later.skips.all(monday => is_counted_in(monday, earlier, later))
-    and earlier.skip_changes.all((monday, _) => is_counted_in(monday, earlier, later))
-    and later.skip_changes.all((monday, _) => is_counted_in(monday, earlier, later))
+    and earlier.own_numbers.all((monday, _) => is_counted_in(monday, earlier, later))
+    and later.own_numbers.all((monday, _) => is_counted_in(monday, earlier, later))
+    and earlier.week_changes.all((monday, _) => is_counted_in(monday, earlier, later))
+    and later.week_changes.all((monday, _) => is_counted_in(monday, earlier, later))
 }
 
 fn is_counted_in(monday: Date, earlier: Order, later: Order) -> Bool {
-  is_changed =
-    earlier.cartons != later.cartons or earlier.skips.has(monday) != later.skips.has(monday)
+  is_changed = earlier.cartons != later.cartons
+    or earlier.skips.has(monday) != later.skips.has(monday)
+    or earlier.own_numbers.get(monday) != later.own_numbers.get(monday)
   has_kept_count(earlier.revision_in(monday), later.revision_in(monday), is_changed)
 }
 

@@ -1,0 +1,83 @@
+// A week's own number of cartons, in place of the standing order.
+import calls { Edit }
+import server/scenarios { checkpoint, wait }
+import ../share/calendar
+import ./charges { Neighbor, Neighbors }
+import ./households { WeekChoice, number_week, skip_week }
+import ./main { pass_weeks, play, week }
+import ./notices { mailed_to }
+import ./overview { Overview }
+import ./round { confirm_week }
+
+with scenarios
+
+fn overview_of(neighbor: Neighbor) -> Overview {
+  neighbor.client.send(Server.overview.of(neighbor.id))
+}
+
+test "a week's own number is dealt, charged and emailed, and the weeks around it are as usual" {
+  play(() => {
+    Neighbors { keeper, cy, .. } = Neighbors()
+    _ = cy.client.send(number_week(cy.id, 1, 4))
+    var news = List<Text>()
+    for _ in 0..3 {
+      since = checkpoint()
+      confirm_week(keeper, 20)
+      pass_weeks(1)
+      news.push(mailed_to("cy", since)[0])
+      expect overview_of(cy).details.cartons == 1
+    }
+
+    expect news[1] == "You have 4 cartons for the week of March 8, which is your whole order."
+    expect overview_of(cy).past.map(it => it.got) == [1, 4, 1]
+    expect overview_of(cy).statement.balance == 27
+  })
+}
+
+test "only the twelve weeks to come can have their own numbers" {
+  play(() => {
+    Neighbors { keeper, ann, .. } = Neighbors()
+    _ = ann.client.send(number_week(ann.id, 11, 5))
+    expect ann.client.send(number_week(ann.id, -1, 5)) fails e and e.message == "That week is over."
+    change = Edit.of(WeekChoice {}, WeekChoice { own_number: 5 })
+    for day in [week(12), calendar.days_after(week(0), 1)] {
+      expect ann.client.send(Server.households.set_own_number(ann.id, day, change)) fails e
+        and e.message == "Choose one of the next 12 weeks."
+    }
+
+    _ = ann.client.send(number_week(ann.id, 0, 2))
+    confirm_week(keeper, 20)
+    _ = ann.client.send(number_week(ann.id, 12, 5))
+    for call in [number_week(ann.id, 0, 5, from: 2), number_week(ann.id, 0, none, from: 2)] {
+      expect ann.client.send(call) fails e and e.message.contains("already been confirmed")
+    }
+  })
+}
+
+test "a late save doesn't undo a newer number or a newer skip" {
+  play(() => {
+    ann = Neighbors().ann
+    late = number_week(ann.id, 0, 5)
+    is_skipped = each(true, false)
+    if is_skipped {
+      ann.client.send(skip_week(ann.id, 0))
+    } else {
+      _ = ann.client.send(number_week(ann.id, 0, 1))
+    }
+
+    expect ann.client.send(late) fails e and e.code == "changed_elsewhere"
+    expect overview_of(ann).planned[0].asked == if is_skipped { 0 } else { 1 }
+  })
+}
+
+test "a skipped week isn't dealt, charged or missed, whatever its own number is" {
+  play(() => {
+    Neighbors { keeper, ann, .. } = Neighbors()
+    _ = ann.client.send(number_week(ann.id, 0, 5))
+    ann.client.send(skip_week(ann.id, 0))
+    confirm_week(keeper, each(0, 20))
+    shown = overview_of(ann)
+    expect shown.past.map(it => (it.asked, it.got, it.short)) == [(0, 0, 0)]
+    expect shown.empty_weeks == 0 and shown.statement.balance == 0
+  })
+}
