@@ -40,23 +40,24 @@ fieldset[name=code] { display: contents }
 /* The weeks to come */
 .plan { display: flex; flex-direction: column }
 .planner { display: grid; flex: 1; grid-template-columns: repeat(auto-fill, minmax(max(8.5rem, 21%), 1fr)); gap: 0.5rem }
-.planner button {
+.week { display: flex; flex-direction: column; border: 1px solid var(--border); border-radius: var(--radius); background: var(--straw) }
+.week > button {
   display: grid;
-  place-content: center start;
+  flex: 1;
+  place-content: start;
   gap: 0.125rem;
   padding: 0.625rem 0.75rem;
-  border: 1px solid var(--border);
-  border-radius: var(--radius);
-  background: var(--straw);
+  border-radius: inherit;
+  background: none;
   opacity: 1;
 }
-.planner button:enabled:hover { border-color: var(--primary) }
+.week > footer { display: flex; align-items: center }
+.week .badge { margin: 0.375rem 0 0.375rem 0.75rem; background: var(--yolk); color: #2b1a08; white-space: nowrap }
+.week.one-off { border-color: var(--yolk) }
 .planner span { display: flex; align-items: center; gap: 0.375rem; font-weight: 600 }
-.planner button[aria-pressed=true] {
-  border: 1px dashed var(--muted-foreground);
-  background: none;
-  color: var(--muted-foreground);
-}
+.week.skipped { border: 1px dashed var(--muted-foreground); background: none }
+.week.skipped > button { color: var(--muted-foreground) }
+.week:has(> button:enabled:hover) { border-color: var(--primary) }
 
 /* Cartons: plain when they're only wanted, filled when dealt, and dashed when missed */
 .cartons { display: inline-flex; flex-wrap: wrap; gap: 0.25rem }

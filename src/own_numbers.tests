@@ -1,18 +1,27 @@
 // A week's own number of cartons, in place of the standing order.
 import calls { Edit }
+import test_tabs { BrowserTab, css }
 import server/scenarios { checkpoint, wait }
 import ../share/calendar
 import ./charges { Neighbor, Neighbors }
-import ./households { WeekChoice, number_week, skip_week }
+import ./deal_screen { press_confirm }
+import ./households { WeekChoice, number_week, reorder, skip_week }
 import ./main { pass_weeks, play, week }
 import ./notices { mailed_to }
 import ./overview { Overview }
 import ./round { confirm_week }
 
-with scenarios
+with scenarios, test_tabs
 
 fn overview_of(neighbor: Neighbor) -> Overview {
   neighbor.client.send(Server.overview.of(neighbor.id))
+}
+
+// What the first four of the weeks to come show.
+fn first_weeks(tab: BrowserTab) -> List<Text> {
+  List.filled_by(4, index => {
+    tab.texts(css(".week:nth-child({index + 1}) :is(span, .badge)")).join(", ")
+  })
 }
 
 test "a week's own number is dealt, charged and emailed, and the weeks around it are as usual" {
@@ -31,6 +40,51 @@ test "a week's own number is dealt, charged and emailed, and the weeks around it
     expect news[1] == "You have 4 cartons for the week of March 8, which is your whole order."
     expect overview_of(cy).past.map(it => it.got) == [1, 4, 1]
     expect overview_of(cy).statement.balance == 27
+  })
+}
+
+test "the keeper's screen and a lean deal go by each week's own number" {
+  play(() => {
+    Neighbors { keeper, ann, bo, cy } = Neighbors()
+    _ = (ann.client.send(number_week(ann.id, 0, 1)), cy.client.send(number_week(cy.id, 0, 4)))
+    tab = keeper.open_tab("/week")
+    expect tab.has_text(css(".counter"), "8 cartons ordered.")
+    tab.type("Cartons on hand", "6")
+    press_confirm(tab)
+    expect tab.texts(css(".packing .portion")) == ["1 of 1", "3 of 3", "2 of 4"]
+    expect tab.texts(css(".total dd")) == ["$27.00"]
+    expect [ann, bo, cy].map(it => overview_of(it).past[0].short) == [0, 0, 2]
+    expect tab.texts(css(".next a")) == ["cy", "ann", "bo"]
+    expect tab.texts(css(".next .portion")) == ["Wants 1", "Wants 3", "Wants 3"]
+  })
+}
+
+test "a paused household orders for a single week, which counts like any other" {
+  play(() => {
+    Neighbors { keeper, ann, bo, cy } = Neighbors()
+    _ = (
+      cy.client.send(reorder(cy.id, "cy", from: 1, to: 0)),
+      cy.client.send(number_week(cy.id, 0, 2)),
+    )
+    tab = cy.client.open_tab("/")
+    expect tab.texts(css(".share .headline")) == ["2 cartons ordered"]
+    expect first_weeks(tab) == ["2 cartons, One-off", "Paused", "Paused", "Paused"]
+    tab.close()
+
+    since = checkpoint()
+    for on_hand in [2, 0] {
+      confirm_week(keeper, on_hand)
+      pass_weeks(1)
+      shown = overview_of(cy)
+      expect shown.past.sum(it => it.short) == 2 and shown.empty_weeks == 1
+      expect shown.statement.balance == 0
+
+      // This also fails if there's a second email.
+      expect mailed_to("cy", since)[0]
+        == "The hens laid too few, and there are none for you for the week of March 1."
+    }
+
+    expect [ann, bo].map(it => overview_of(it).past[0].got) == [1, 1]
   })
 }
 

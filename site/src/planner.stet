@@ -15,34 +15,39 @@ pub view Planner(household: Overview) {
     </hgroup>
     <div class="planner">
       for week in household.planned {
-        <button
-          class="plain"
-          aria-label="Skip {week_name(week.monday)}"
-          aria-pressed={week.is_skipped}
-          disabled={not household.may_change}
-          on.click={
-            await Server.households.set_skip(household.id, week.monday, not week.is_skipped)
-          }
-        >
-          <WeekTile week={week} cartons={household.details.cartons}/>
-        </button>
+        <div class="week" class.skipped={week.is_skipped} class.one-off={week.own_number is not none}>
+          <button
+            class="plain"
+            aria-label="Skip {week_name(week.monday)}"
+            aria-pressed={week.is_skipped}
+            disabled={not household.may_change}
+            on.click={
+              await Server.households.set_skip(household.id, week.monday, not week.is_skipped)
+            }
+          >
+            <WeekTile week={week}/>
+          </button>
+          <footer>
+            if week.own_number is not none { <strong class="badge">"One-off"</strong> }
+          </footer>
+        </div>
       }
     </div>
   </div>
 }
 
-view WeekTile(week: PlannedWeek, cartons: Int) {
+view WeekTile(week: PlannedWeek) {
   <small>{week_name(week.monday)}</small>
   <span>
     if week.is_skipped {
       <Icon name={icons.egg_off}/>
       "Skipped"
-    } else if cartons == 0 {
+    } else if week.asked == 0 {
       <Icon name={icons.pause}/>
       "Paused"
     } else {
       <Icon name={icons.egg}/>
-      {in_cartons(cartons)}
+      {in_cartons(week.asked)}
     }
   </span>
 }

@@ -22,7 +22,7 @@ pub view ShareCard(household: Overview) {
       <div class="row">
         <h2>"This week, {week_name(week.monday)}"</h2><span class="badge end">"Not dealt yet"</span>
       </div>
-      <OpenShare asked={if week.is_skipped { 0 } else { household.details.cartons }}/>
+      <OpenShare asked={week.asked}/>
     }
   </div>
 }
