@@ -40,7 +40,7 @@ fieldset[name=code] { display: contents }
 /* The weeks to come */
 .plan { display: flex; flex-direction: column }
 .planner { display: grid; flex: 1; grid-template-columns: repeat(auto-fill, minmax(max(8.5rem, 21%), 1fr)); gap: 0.5rem }
-.week { display: flex; flex-direction: column; border: 1px solid var(--border); border-radius: var(--radius); background: var(--straw) }
+.week { position: relative; display: flex; flex-direction: column; border: 1px solid var(--border); border-radius: var(--radius); background: var(--straw) }
 .week > button {
   display: grid;
   flex: 1;
@@ -51,8 +51,10 @@ fieldset[name=code] { display: contents }
   background: none;
   opacity: 1;
 }
+.week > button::after { content: ""; position: absolute; inset: 0 }  /* All of the tile skips, but for its pencil. */
 .week > footer { display: flex; align-items: center }
-.week .badge { margin: 0.375rem 0 0.375rem 0.75rem; background: var(--yolk); color: #2b1a08; white-space: nowrap }
+.week > footer > button { position: relative; min-width: 2.75rem; min-height: 2.75rem; margin-inline-start: auto }
+.week .badge { margin-block: 0.375rem; margin-inline-start: 0.75rem; background: var(--yolk); color: #2b1a08; white-space: nowrap }
 .week.one-off { border-color: var(--yolk) }
 .planner span { display: flex; align-items: center; gap: 0.375rem; font-weight: 600 }
 .week.skipped { border: 1px dashed var(--muted-foreground); background: none }

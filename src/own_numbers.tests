@@ -1,7 +1,7 @@
 // A week's own number of cartons, in place of the standing order.
 import calls { Edit }
 import test_tabs { BrowserTab, css }
-import server/scenarios { checkpoint, wait }
+import server/scenarios { checkpoint, kill, start, wait }
 import ../share/calendar
 import ./charges { Neighbor, Neighbors }
 import ./deal_screen { press_confirm }
@@ -9,6 +9,7 @@ import ./households { WeekChoice, number_week, reorder, skip_week }
 import ./main { pass_weeks, play, week }
 import ./notices { mailed_to }
 import ./overview { Overview }
+import ./roster
 import ./round { confirm_week }
 
 with scenarios, test_tabs
@@ -22,6 +23,17 @@ fn first_weeks(tab: BrowserTab) -> List<Text> {
   List.filled_by(4, index => {
     tab.texts(css(".week:nth-child({index + 1}) :is(span, .badge)")).join(", ")
   })
+}
+
+fn save_number(tab: BrowserTab, week_name: Str, typed: Str) {
+  tab.click("Change cartons for {week_name}")
+  tab.type("Cartons", typed)
+  tab.click("Save")
+}
+
+fn remove_number(tab: BrowserTab, week_name: Str) {
+  tab.click("Change cartons for {week_name}")
+  tab.click("Remove")
 }
 
 test "a week's own number is dealt, charged and emailed, and the weeks around it are as usual" {
@@ -85,6 +97,107 @@ test "a paused household orders for a single week, which counts like any other" 
     }
 
     expect [ann, bo].map(it => overview_of(it).past[0].got) == [1, 1]
+  })
+}
+
+test "a new standing order leaves own numbers alone, and a week goes back to it when one is removed" {
+  play(() => {
+    tab = Neighbors().bo.client.open_tab("/")
+    save_number(tab, "Mar 8 – 14", "5")
+    save_number(tab, "Mar 15 – 21", "3")
+    tab.type("Cartons a week", "2")
+    tab.click("Save order")
+    expect first_weeks(tab)
+      == ["2 cartons", "5 cartons, One-off", "3 cartons, One-off", "2 cartons"]
+
+    remove_number(tab, "Mar 8 – 14")
+    if each(false, true) {
+      kill()
+      start([])
+      tab.reload()
+    }
+
+    expect first_weeks(tab) == ["2 cartons", "2 cartons", "3 cartons, One-off", "2 cartons"]
+    expect tab.count(css(".planner .badge")) == 1 and tab.count(css("dialog")) == 0
+  })
+}
+
+test "an own number is a whole number from 1 to 12" {
+  play(() => {
+    tab = Neighbors().ann.client.open_tab("/")
+    save_number(tab, "Mar 1 – 7", "1")
+    expect first_weeks(tab)[0] == "1 carton, One-off"
+    save_number(tab, "Mar 1 – 7", "12")
+    for typed in ["0", "13", "-1", "2.5", ""] {
+      save_number(tab, "Mar 1 – 7", typed)
+      expect tab.count(css("dialog .field-error")) == 1
+      expect tab.is_visible("Choose from 1 to 12 cartons.") == (typed is "0" | "13" | "-1")
+      tab.click("Cancel")
+      expect first_weeks(tab)[0] == "12 cartons, One-off"
+    }
+
+    tab.click("Change cartons for Mar 1 – 7")
+    expect tab.value("Cartons") == "12"
+  })
+}
+
+test "the keeper gives an own number only to a household that has no account" {
+  play(() => {
+    Neighbors { keeper, ann, bo, .. } = Neighbors()
+    gran_id = keeper.send(Server.roster.add("Gran", 2))
+    tab = keeper.open_tab("/households/{gran_id}")
+    save_number(tab, "Mar 1 – 7", "6")
+    confirm_week(keeper, 20)
+    gran = keeper.send(Server.overview.of(gran_id))
+    expect gran.past[0].got == 6 and gran.statement.balance == 27
+
+    _ = ann.client.send(number_week(ann.id, 1, 5))
+    tab.visit("/households/{ann.id}")
+    expect first_weeks(tab)[0] == "5 cartons, One-off"
+    expect not tab.is_visible("Change cartons for Mar 8 – 14")
+    expect bo.client.send(Server.overview.of(ann.id)) fails e and e.kind is :not_found
+    for call in [number_week(ann.id, 1, 4, from: 5), number_week(ann.id, 1, none, from: 5)] {
+      expect keeper.send(call) fails e and e.kind is :forbidden
+      expect bo.client.send(call) fails e and e.kind is :not_found
+    }
+  })
+}
+
+test "one press skips a week that has its own number, and the later of the two decides" {
+  play(() => {
+    tab = Neighbors().ann.client.open_tab("/")
+    save_number(tab, "Mar 1 – 7", "5")
+    tab.click("Skip Mar 1 – 7")
+    expect first_weeks(tab)[0] == "Skipped, One-off"
+      and tab.texts(css(".share .headline")) == ["Skipped"]
+    tab.click("Skip Mar 1 – 7")
+    expect first_weeks(tab)[0] == "5 cartons, One-off"
+
+    // Even the number that it already has takes the skip back.
+    tab.click("Skip Mar 1 – 7")
+    tab.click("Change cartons for Mar 1 – 7")
+    expect tab.has_text(css("dialog"), "Saving a number takes the skip back.")
+    tab.click("Save")
+    expect first_weeks(tab)[0] == "5 cartons, One-off"
+
+    tab.click("Skip Mar 1 – 7")
+    remove_number(tab, "Mar 1 – 7")
+    expect first_weeks(tab)[0] == "Skipped"
+  })
+}
+
+test "a household is told if the week is confirmed while it's choosing a number" {
+  play(() => {
+    Neighbors { keeper, ann, .. } = Neighbors()
+    tab = ann.client.open_tab("/")
+    tab.click("Change cartons for Mar 1 – 7")
+    tab.type("Cartons", "5")
+    confirm_week(keeper, 20)
+    wait(5s)
+    expect tab.is_visible("That week has been confirmed or is over, so it can't be changed.")
+    tab.click("Close")
+    expect tab.texts(css(".share .headline")) == ["3 of 3 cartons"]
+    expect tab.count(css(".planner .badge, dialog")) == 0
   })
 }
 

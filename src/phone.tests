@@ -4,7 +4,7 @@ import test_tabs { BrowserTab, css }
 import server/scenarios { becomes_true }
 import ./account { signed_in }
 import ./flock { FlockDetails, set_price }
-import ./households { Details, save_details }
+import ./households { Details, number_week, save_details, skip_week }
 import ./ledger { recording }
 import ./main { play, week }
 import ./people
@@ -84,6 +84,30 @@ test "the largest amounts fit a small phone, and Paid and Void can be reached"
     tab.visit("/households/{id}")
     tab.click("Void the payment of WWW21,999.87")
     expect not tab.overflows_horizontally(css("dialog"))
+  })
+}
+
+test "the weeks to come fit a phone, and so does choosing an own number" with scenarios, test_tabs {
+  set_time_limit(2m)
+  play(() => {
+    (ann, id) = regular(signed_in("admin"), "ann", 12)
+    for number in [0, 4] { _ = ann.send(number_week(id, number, 12)) }
+    ann.send(skip_week(id, 4))
+    tab = ann.open_tab("/")
+    tab.resize(each(320, 360, 390), 700)
+    expect not tab.overflows_horizontally(css("html, .week, .week > *"))
+    pencils = tab.bounding_boxes(css(".week footer button"))
+    expect pencils.size == 12 and pencils.all(box => box.width >= 44.0 and box.height >= 44.0)
+    for box in tab.bounding_boxes(css(".week :is(small, span, .badge)")) {
+      expect not pencils.any(pencil => pencil.overlaps(box))
+    }
+
+    tab.click("Change cartons for Mar 29 – Apr 4")
+    expect not tab.overflows_horizontally(css("html, dialog"))
+    tab.click("Remove")
+    tab.click("Skip Mar 1 – 7")
+    expect tab.texts(css(".skipped small")) == ["Mar 1 – 7", "Mar 29 – Apr 4"]
+    expect tab.texts(css(".one-off small")) == ["Mar 1 – 7"]
   })
 }
 

@@ -1,21 +1,31 @@
-// The weeks to come, each of which a household can skip.
+// The weeks to come, each of which a household can skip, or give its own number.
 import icons { Icon }
+import time { Date }
 import ../../share/cartons { in_cartons }
 import ../../src/households
 import ../../src/overview { Overview, PlannedWeek }
+import ./own_number_dialog { OwnNumberDialog }
 import ./words { week_name }
 
 pub view Planner(household: Overview) {
+  var changing: Date? = none
+
   <div class="card stack wide plan">
     <hgroup>
       <h2>"Weeks to come"</h2>
       if household.may_change {
-        <p>"Press a week to skip it. Press again to take that back."</p>
+        <p>
+          "Press a week to skip it. Press again to take that back. Its pencil sets a different number for just that week."
+        </p>
       }
     </hgroup>
     <div class="planner">
       for week in household.planned {
-        <div class="week" class.skipped={week.is_skipped} class.one-off={week.own_number is not none}>
+        <div
+          class="week"
+          class.skipped={week.is_skipped}
+          class.one-off={week.own_number is not none}
+        >
           <button
             class="plain"
             aria-label="Skip {week_name(week.monday)}"
@@ -29,11 +39,23 @@ pub view Planner(household: Overview) {
           </button>
           <footer>
             if week.own_number is not none { <strong class="badge">"One-off"</strong> }
+            if household.may_change {
+              <button
+                class="ghost icon"
+                aria-label="Change cartons for {week_name(week.monday)}"
+                on.click={@changing = week.monday}
+              >
+                <Icon name={icons.pencil}/>
+              </button>
+            }
           </footer>
         </div>
       }
     </div>
   </div>
+  if @changing is some(monday) {
+    <OwnNumberDialog household={household} monday={monday} on.close={@changing = none}/>
+  }
 }
 
 view WeekTile(week: PlannedWeek) {

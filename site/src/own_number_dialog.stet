@@ -1,0 +1,70 @@
+// Where one of the weeks to come is given its own number of cartons.
+import calls { Edit }
+import editing { Draft }
+import time { Date }
+import widgets/dialog
+import ../../share/cartons { in_cartons }
+import ../../src/households { WeekChoice }
+import ../../src/overview { Overview, PlannedWeek }
+import ./layout { Field }
+import ./words { week_name }
+
+pub view OwnNumberDialog(household: Overview, monday: Date, on.close) {
+  <dialog.Dialog aria-label={week_name(monday)} on.close={on.close()}>
+    if household.planned.first_where(it => it.monday == monday) is some(week) {
+      <OwnNumberForm household={household} week={week} on.close={on.close()}/>
+    } else {
+      <div class="stack">
+        <h2>{week_name(monday)}</h2>
+        <p role="alert">"That week has been confirmed or is over, so it can't be changed."</p>
+        <button on.click={on.close()}>"Close"</button>
+      </div>
+    }
+  </dialog.Dialog>
+}
+
+view OwnNumberForm(household: Overview, week: PlannedWeek, on.close) {
+  live saved = WeekChoice { own_number: week.own_number, is_skipped: week.is_skipped }
+  var draft = Draft.of(@saved)
+
+  fn remove() {
+    change = Edit.of(@saved, WeekChoice { ..@saved, own_number: none })
+    _ = await Server.households.set_own_number(household.id, week.monday, change)
+    await on.close()
+  }
+
+  <form
+    edits={edit @draft}
+    key={(household.id, week.monday)}
+    on.submit={
+      await Server.households.set_own_number(household.id, week.monday, form)
+      await on.close()
+    }
+  >
+    <hgroup>
+      <h2>"Just for {week_name(week.monday)}"</h2>
+      count = household.details.cartons
+      <p>
+        "The standing order stays {if count == 0 { "paused" } else { "at {in_cartons(count)}" }}."
+      </p>
+    </hgroup>
+    if week.is_skipped {
+      <p class="alert warning">"That week is skipped. Saving a number takes the skip back."</p>
+    }
+    <Field
+      label="Cartons"
+      type="number"
+      inputmode="numeric"
+      value={edit @draft.own_number}
+      required
+      autofocus
+    />
+    <footer>
+      <button class="primary">"Save"</button>
+      if week.own_number is not none {
+        <button type="button" on.click={await remove()}>"Remove"</button>
+      }
+      <button type="button" class="ghost" on.click={on.close()}>"Cancel"</button>
+    </footer>
+  </form>
+}
