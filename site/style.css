@@ -141,6 +141,9 @@ fieldset[name=code] { display: contents }
 @media (max-width: 40rem) {
   .portion { --carton-width: 1.5rem; flex-direction: column-reverse; align-items: end; gap: 0; max-width: 7rem }
   .counter > button { width: 100% }
+  .balances :is(th, td) { padding: 0.375rem 0; white-space: normal }
+  .balances :is(th, td):last-child { padding-inline-start: 0.75rem; text-align: end }
+  .balances a { overflow-wrap: anywhere }
 }
 
 /* A keeper who has a household has six links. */

@@ -111,6 +111,27 @@ test "the weeks to come fit a phone, and so does choosing an own number" with sc
   })
 }
 
+test "on a phone, Money has each balance beside its name" with scenarios, test_tabs {
+  set_time_limit(2m)
+  play(() => {
+    keeper = signed_in("admin")
+    set_price(keeper, 4.5)
+    for number in 0..6 { _ = keeper.send(Server.roster.add("House {number}", 3)) }
+    confirm_week(keeper, 18)
+    tab = keeper.open_tab("/money")
+    tab.resize(each(320, 390), 800)
+    names = tab.bounding_boxes(css(".balances .household"))
+    balances = tab.bounding_boxes(css(".balances td:last-child"))
+    expect names.size == 6
+    for row, name in names {
+      expect balances[row].x >= name.x + name.width and balances[row].y <= name.y
+    }
+
+    // All six are above the links at the foot of the screen.
+    expect names[5].y + names[5].height <= tab.bounding_boxes(css("nav"))[0].y
+  })
+}
+
 test "a household's number can be read on a phone, whatever its name is" with scenarios, test_tabs {
   set_time_limit(2m)
   play(() => {

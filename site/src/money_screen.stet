@@ -32,7 +32,7 @@ view BalanceTable(households: List<Balance>, sign: Text) {
   ]
   live table = data_table.table(households, it => it.id, @columns)
 
-  <data_table.Table table={@table} label="Balances" class="balances">
+  <data_table.Table table={@table} label="Balances" class="balances" cards={false}>
     view cell(balance, field) {
       if field == "name" {
         <HouseholdLink id={balance.id} number={balance.number} name={balance.name}/>
