@@ -7,8 +7,9 @@ import ../share/refusals { orders_changed }
 import ./account { signed_in }
 import ./deal_screen { press_confirm }
 import ./flock { FlockDetails }
-import ./households { skip_week }
+import ./households { number_week, skip_week }
 import ./main { pass_weeks, play, week }
+import ./overview
 import ./people { invited }
 import ./roster { entry_of, newcomer, regular }
 import ./round { confirm_week, confirming, standings }
@@ -38,6 +39,39 @@ test "if a skip races the confirmation, just one of them goes through" {
       is_done = tasks.map_index(2, i => attempts[i].0.post_call(attempts[i].1).status() == 200)
       expect is_done[0] != is_done[1]
       expect standings(keeper) == [if is_done[0] { "ann 4" } else { "ann 0" }]
+    })
+  })
+}
+
+test "if an own number races the confirmation, just one of them goes through" {
+  play(() => {
+    keeper = signed_in("admin")
+    (ann, id) = regular(keeper, "ann", 5)
+    (confirmation, numbering) = (confirming(keeper, 1), number_week(id, 0, 2))
+    simulate(only: [], () => {
+      statuses = tasks.map_index(2, i => {
+        if i == 0 {
+          keeper.post_call(confirmation).status()
+        } else {
+          ann.post_call(numbering).status()
+        }
+      })
+
+      expect statuses == [200, 400] or statuses == [400, 200]
+      expect standings(keeper) == [if statuses[0] == 200 { "ann 4" } else { "ann 0" }]
+    })
+  })
+}
+
+test "of own numbers that are saved at once, each week keeps one" {
+  play(() => {
+    (ann, id) = regular(signed_in("admin"), "ann", 2)
+    attempts = [number_week(id, 0, 4), number_week(id, 0, 5), number_week(id, 1, 6)]
+    simulate(only: [], () => {
+      statuses = tasks.map_index(3, i => ann.post_call(attempts[i]).status())
+      expect statuses == [200, 400, 200] or statuses == [400, 200, 200]
+      expect ann.send(Server.overview.of(id)).planned[..3].map(it => Int(it.asked))
+        == [if statuses[0] == 200 { 4 } else { 5 }, 6, 2]
     })
   })
 }

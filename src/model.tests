@@ -10,6 +10,7 @@ pub data Home {
   is_disabled: Bool = false,
   is_on_round: Bool = true,
   skips: Set<Int> = Set(),
+  own_numbers: Map<Int, Int> = Map(),
   missed: Int = 0,
   empty_weeks: Int = 0,
   asked: Int = 0,
@@ -20,6 +21,15 @@ pub data Home {
   balance: Int = 0,
   entries: List<Int> = [],
   last_charge: Int = 0,
+}
+
+pub fn Home.wants(self, week: Int) -> Int {
+  var count = @cartons
+  for own_week, own_number in @own_numbers {
+    if own_week == week { count = own_number }
+  }
+
+  if @skips.has(week) { 0 } else { count }
 }
 
 // Each carton goes to the first in line of those who still want one and have had the fewest.
@@ -65,10 +75,7 @@ pub fn Model.open_week(self) -> Int {
 
 pub fn Model.line(self) -> List<Home> {
   var line = @homes.filter(home => home.is_on_round)
-  for edit home in line {
-    home.asked = if home.skips.has(@open_week()) { 0 } else { home.cartons }
-  }
-
+  for edit home in line { home.asked = home.wants(@open_week()) }
   line.sort_with(goes_before)
   line
 }
@@ -91,6 +98,21 @@ pub fn Model.toggle_skip(edit self, who: Int, week: Int) -> Bool {
   if week == @open_week() { @changed.add(who) }
   edit skips = @homes[who].skips
   if skips.has(week) { skips.swap_remove(week) } else { skips.add(week) }
+  true
+}
+
+// Returns whether it's allowed. None removes the week's own number.
+pub fn Model.set_own_number(edit self, who: Int, week: Int, cartons: Int?) -> Bool {
+  if not (@open_week() <= week < @open_week() + 12) { return false }
+  earlier = copy @homes[who]
+  edit home = @homes[who]
+  home.own_numbers.swap_remove(week)
+  if cartons is some(count) {
+    home.own_numbers[week] = count
+    home.skips.swap_remove(week)
+  }
+
+  if @homes[who] != earlier and week == @open_week() { @changed.add(who) }
   true
 }
 

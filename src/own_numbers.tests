@@ -201,6 +201,25 @@ test "a household is told if the week is confirmed while it's choosing a number"
   })
 }
 
+test "a number is saved and removed without complaint, whatever the network does" {
+  play(() => {
+    tab = Neighbors().ann.client.open_tab("/")
+    trouble = each(0..3)
+    for is_removing in [false, true] {
+      tab.set_network(match trouble {
+        0 => :lost_request(1)
+        1 => :lost_reply(1)
+        else => :repeat(5s)
+      })
+
+      if is_removing { remove_number(tab, "Mar 1 – 7") } else { save_number(tab, "Mar 1 – 7", "5") }
+      wait(45s)
+      expect first_weeks(tab)[0] == if is_removing { "3 cartons" } else { "5 cartons, One-off" }
+      expect tab.count(css("dialog")) == 0
+    }
+  })
+}
+
 test "only the twelve weeks to come can have their own numbers" {
   play(() => {
     Neighbors { keeper, ann, .. } = Neighbors()

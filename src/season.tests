@@ -1,16 +1,16 @@
 // Whole seasons through the server, compared with the plain model in model.tests.
-import calls { Seen }
+import calls { Edit, Seen }
 import random
 import test_tabs { css }
 import zone
 import server/scenarios { Checkpoint, TestClient, checkpoint, kill, start, wait }
-import ../share/cartons { Cartons, Stock }
+import ../share/cartons { Cartons, OwnNumber, Stock }
 import ../share/money { EntryKind, Money }
 import ./account { signed_in }
 import ./balances
 import ./flock { set_price }
 import ./history
-import ./households { Details, save_details, skip_week }
+import ./households { Details, WeekChoice, save_details, skip_week }
 import ./ledger { give_price, recording }
 import ./main { pass_weeks, play, week }
 import ./model { Home, Model, deal_by_hand }
@@ -67,6 +67,7 @@ type Deed =
   | rename
   | reorder(Few)
   | toggle_skip(weeks_ahead: Few)
+  | own_number(weeks_ahead: Few, cartons: OwnNumber?)
   | own_price(Few?)
   | record(EntryKind, Few)
   | void(Few)
@@ -110,7 +111,11 @@ test "a season of newcomers, leavers, new orders and forgotten weeks goes as in 
       }
 
       for _ in 0..3 {
-        season.take_steps([some_step(edit chance), money_step(edit chance)])
+        season.take_steps([
+          some_step(edit chance),
+          money_step(edit chance),
+          own_number_step(edit chance),
+        ])
       }
 
       if number % 7 != 3 {
@@ -119,6 +124,7 @@ test "a season of newcomers, leavers, new orders and forgotten weeks goes as in 
           :draw,
           some_step(edit chance),
           money_step(edit chance),
+          own_number_step(edit chance),
           :confirm(on_hand),
         ])
         if not season.model.confirmed.has(number) { refused += 1 }
@@ -145,6 +151,11 @@ fn some_step(edit chance: random.Rng) -> Step {
   }
 
   :to_home(u8(chance.below(256)), deed)
+}
+
+fn own_number_step(edit chance: random.Rng) -> Step {
+  cartons = OwnNumber.of(chance.below(5))  // A 0 removes it.
+  :to_home(u8(chance.below(256)), :own_number(chance.below(3), cartons))
 }
 
 fn money_step(edit chance: random.Rng) -> Step {
@@ -258,6 +269,18 @@ fn Season.carry_out(edit self, who: Int, deed: Deed) {
       call = Server.households.set_skip(home.id, week(number), not home.skips.has(number))
       expect is_accepted(client, call) == @model.toggle_skip(who, number)
     }
+    :own_number(weeks_ahead, cartons) => if orderer is some(client) {
+      number = @model.this_week + weeks_ahead
+      seen = WeekChoice {
+        own_number: OwnNumber.of(home.own_numbers.get(number) else 0),
+        is_skipped: home.skips.has(number),
+      }
+
+      change = Edit.of(seen, WeekChoice { ..seen, own_number: cartons })
+      call = Server.households.set_own_number(home.id, week(number), change)
+      expect is_accepted(client, call)
+        == @model.set_own_number(who, number, cartons.map(it => Int(it)))
+    }
     :own_price(steps_up) => {
       cents = steps_up.map(it => it * step_in_cents)
       give_price(@keeper, home.id, if cents is some(it) { Money.units(it) } else { none })
@@ -282,7 +305,7 @@ fn Season.carry_out(edit self, who: Int, deed: Deed) {
 }
 
 // A 500 doesn't count as a refusal, since it means that a store rule was broken, or a panic.
-fn is_accepted(client: TestClient, call: calls.ExportCall<()>) -> Bool {
+fn is_accepted<T: Owned>(client: TestClient, call: calls.ExportCall<T>) -> Bool {
   status = client.post_call(call).status()
   expect status < 500
   status == 200
@@ -366,6 +389,13 @@ fn Season.check_history(self) {
 
   for who, home in @model.homes {
     shown = (@accounts.get(who) else @keeper).send(Server.overview.of(home.id))
+    expect shown.details.cartons == home.cartons
+    for ahead, planned in shown.planned {
+      number = @model.open_week() + ahead
+      expect planned.asked == home.wants(number)
+      expect (planned.own_number is not none) == home.own_numbers.has(number)
+    }
+
     past = shown.past
     expect past.sum(it => it.short) == home.missed
     expect shown.empty_weeks == home.empty_weeks
