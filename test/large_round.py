@@ -1,6 +1,6 @@
 #!/usr/bin/env python3
-"""Deals to 500 households through the built server, and reads the week and the money back
-after a kill."""
+"""Deals to 500 households through the built server, and reads the week, the money and
+the own numbers back after a kill."""
 import http.cookiejar
 import json
 import os
@@ -8,6 +8,7 @@ import socket
 import subprocess
 import tempfile
 import time
+import urllib.error
 import urllib.request
 from contextlib import contextmanager
 from decimal import Decimal
@@ -25,6 +26,12 @@ def call(export, **arguments):
         {"content-type": "application/json"},
     )
     return json.load(browser.open(request, timeout=30), parse_float=Decimal)
+
+
+def give_own_number(id, monday, number):
+    was = {"own_number": None, "is_skipped": False}
+    change = {"was": was, "now": was | {"own_number": number}}
+    call("households/set_own_number", id=id, monday=monday, change=change)
 
 
 def wait_until_listening():
@@ -64,10 +71,29 @@ with tempfile.TemporaryDirectory() as data:
             entry = {"kind": "payment", "amount": 9999.99, "note": "x" * 100}
             call("ledger/record", id=request["id"], entry=entry)
 
+        first_id = sheet["line"][0]["id"]
+        mondays = [week["monday"] for week in call("overview/of", id=first_id)["planned"]]
+
+        # The page wouldn't send these.
+        for number in [0, 13, -1, 2.5]:
+            try:
+                give_own_number(first_id, mondays[0], number)
+                raise AssertionError(f"{number} was accepted")
+            except urllib.error.HTTPError as refusal:
+                assert refusal.code == 400
+
+        for request in sheet["line"]:
+            for ahead, monday in enumerate(mondays):
+                give_own_number(request["id"], monday, 1 + (request["number"] + ahead) % 12)
+
     with keeper_signed_in(data):
         parcels = call("history/week_of", monday=sheet["monday"])["parcels"]
         assert [parcel["got"] for parcel in parcels] == [3] * 200 + [2] * 300
-        assert call("round/sheet")["line"][0]["number"] == 200
+        line = call("round/sheet")["line"]
+        assert line[0]["number"] == 200
+        assert all(request["asked"] == 1 + request["number"] % 12 for request in line)
+        planned = call("overview/of", id=first_id)["planned"]
+        assert [week["asked"] for week in planned] == list(range(1, 13))
         money = call("balances/list")
         assert [household["number"] for household in money["households"]] == list(range(100, 500))
         assert (money["owed"], money["in_credit"]) == (699_993, 800_001)
