@@ -41,10 +41,11 @@ export mutation update(
   id: Text,
   change: Edit<Details>,
 ) -> Details {
-  // The order that the form then shows is the one that's saved, and no skip is lost.
+  // The order that the form then shows is the one that's saved, and no skip or own number is lost.
   claim if succeeds {
     saved_order(db, id)?.cartons == result.cartons
       and saved_order(db, id)?.skips == saved_order(old db, id)?.skips
+      and identical(saved_order(db, id)?.own_numbers, saved_order(old db, id)?.own_numbers)
   }
 
   household = access.household_to_change(db, user, id)
@@ -72,6 +73,7 @@ export mutation set_skip(
     saved_order(old db, id) is some(earlier)
       and saved_order(db, id) is some(later)
       and later.cartons == earlier.cartons
+      and identical(later.own_numbers, earlier.own_numbers)
       and every day: Date {
         later.skips.has(day) == if day == monday { is_skipped } else { earlier.skips.has(day) }
       }
@@ -108,6 +110,42 @@ export mutation set_own_number(
   monday: Date,
   change: Edit<WeekChoice>,
 ) -> WeekChoice {
+  // The week then orders the number that was sent. With none, it's back on the standing order,
+  // unless it's skipped.
+  claim if succeeds {
+    saved_order(old db, id) is some(before)
+      and saved_order(db, id) is some(after)
+      and change.over(WeekChoice(before, monday)) returns sent
+      and after.own_numbers.get(monday) == sent.own_number
+      and after.asked(monday)
+        == (sent.own_number else if before.skips.has(monday) { 0 } else { before.cartons })
+  }
+
+  // It never changes the standing order, or what's ordered for another week or by anyone else.
+  claim if succeeds {
+    db.orders.differs_only_at(old db.orders, id)
+      and saved_order(old db, id) is some(before)
+      and saved_order(db, id) is some(after)
+      and after.cartons == before.cartons
+      and every day: Date {
+        day == monday
+          or (after.asked(day) == before.asked(day)
+            and after.own_numbers.get(day) == before.own_numbers.get(day))
+      }
+  }
+
+  // Nobody is told that a number is saved when it's too late to be dealt.
+  claim if succeeds {
+    db.weeks.row(monday) is none and monday >= db.flock.today(now).monday()
+  }
+
+  // The rule about revisions needs this.
+  claim if succeeds
+      and saved_order(old db, id) is some(before)
+      and saved_order(db, id) is some(after) {
+    identical(after, before) or state.is_counted_in_every_week(before, after)
+  }
+
   _ = access.household_to_change(db, user, id)
   check_is_to_come(db, now, monday)
   var order = access.order(db, user, id)
@@ -127,6 +165,6 @@ fn check_is_to_come(db: State, now: Moment, monday: Date) {
   }
 }
 
-spec fn saved_order(db: State, id: Str) -> Order? {
+pub spec fn saved_order(db: State, id: Str) -> Order? {
   (try db.orders.row(id)).read(private_rows.read_as(id))
 }

@@ -7,7 +7,7 @@ import ../share/calendar
 import ../share/cartons { Cartons, OwnNumber }
 import ../share/dealing { Place }
 import ./access
-import ./households { Details, Status }
+import ./households { Details, Status, saved_order }
 import ./line_spec { empty_weeks_of, is_its_place, saved_share }
 import ./money_spec { balance_of, price_of }
 import ./state { State }
@@ -81,6 +81,16 @@ fn Overview.new(db: State, user: User, now: Moment, id: Str) -> Overview {
       saved_share(db, key, id) is none
         or any shown in result.past { is_saved_at(db, key, id, shown) }
     }
+  }
+
+  // Each week to come is shown with what it would be dealt by, and with any own number.
+  claim if succeeds {
+    result.planned.size == 12
+      and saved_order(db, id) is some(saved)
+      and every week in result.planned {
+        week.asked == saved.asked(week.monday)
+          and week.own_number == saved.own_numbers.get(week.monday)
+      }
   }
 
   claim if succeeds { result.empty_weeks == empty_weeks_of(db, id) }

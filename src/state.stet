@@ -96,6 +96,21 @@ pub fn Order.set_skip(edit self, monday: Date, is_skipped: Bool) {
 
 // A household that asks for a number wants eggs that week, so that takes back a skip.
 pub fn Order.set_own_number(edit self, monday: Date, number: OwnNumber?) {
+  claim every day: Date {
+    @own_numbers.get(day) == if day == monday { number } else { (old @own_numbers).get(day) }
+  }
+
+  claim every day: Date {
+    @skips.has(day) == ((old @skips).has(day) and (day != monday or number is none))
+  }
+
+  // It makes a keeper's screen out of date if that shows this week, and not otherwise.
+  claim every day: Date {
+    @revision_in(day) == old @revision_in(day) + if day == monday { 1 } else { 0 }
+  }
+
+  claim is_counted_in_every_week(old self, self)
+
   if number is some(count) {
     @own_numbers[monday] = count
     @skips.retain(other => other != monday)
