@@ -2,7 +2,7 @@
 
 Standing egg orders for a small flock. When the hens lay too few, the households that went short before go first.
 
-- **A household** asks to join, sets its cartons a week, and skips the weeks that it's away. It sees its share, its place in line and its balance, and is emailed them when a week is confirmed. Its page also has its price and a statement.
+- **A household** asks to join, sets its cartons a week, and skips the weeks that it's away. It can give any of the next twelve weeks its *own number* of cartons, in place of that standing order, and the week is then marked One-off. It sees its share, its place in line and its balance, and is emailed them when a week is confirmed. Its page also has its price and a statement.
 - **The keeper** lets households in, enters the cartons on hand, sees how they'd be dealt, and confirms the week. That gives a packing list to tick off, and a history. Their lists show each household's sign-up number, since two can have the same name. They can also keep the order of a neighbor who has no account, or join the round themselves from their account's page.
 - **The deal** goes down the line one carton at a time, and then round again. Whoever has missed the most cartons is at the front, except that households with two or more *empty weeks* go ahead, most first. Those are the confirmed weeks in which a household asked and got nothing, since its last carton.
 - **Money.** The keeper sets a carton's price under Flock, and can give a household its own on that household's page. Confirming a week charges for each carton dealt. Paid, on the packing list, records a payment of all that's owed. Other payments, write-offs, refunds and extra charges are recorded on the household's page, and voided there if they're wrong. The Money screen lists who owes and who is in credit.
@@ -26,22 +26,24 @@ To check a change, run `stet prove --thorough` and then `stet test --thorough --
 These take Stet's store and sign-in on trust. They say nothing of a request that panics, which saves nothing, or of rows that another release saved. Working out today's date in the keeper's time zone is only tested.
 
 ### For every change that the server can make
-- No share is larger than its household's order for that week, and only a household on the round has one.
+- No share is larger than its household's order for that week, and only a household on the round has one. That order is none if the week is skipped, or else the week's own number, or else the standing order.
 - The share for a skipped week is never short.
 - A share is saved with the price that its household has at that moment.
 - A confirmed week's count, shares and prices are never changed, added to or removed.
 - Only a keeper confirms a week, and only the current one.
 - Only a keeper lets a household in, takes it off, ticks off a share, changes the flock's details, sets a price, or records or voids an entry.
 - An entry is never changed or removed, except to be voided, and a void one stays void.
-- Nobody else changes the order of a household that's saved as having an account.
+- Nobody else changes the order, the skips or the own numbers of a household that's saved as having an account.
 - Households are numbered as they sign up. A number never changes, and no two are the same.
-- Changing a household's cartons, or its skip of a week, raises its order's revision for that week, whatever the clock and the time zone say. Nothing lowers a revision. This is how an order that's changed and then changed back is noticed.
+- Changing a household's standing order, or a week's skip or own number, raises its order's revision for that week, whatever the clock and the time zone say. Nothing lowers a revision. This is how an order that's changed and then changed back is noticed.
 
 ### For a household's order and shares
 - If a request to join is accepted, the household is saved with those cartons, and as having an account.
-- If a skip is accepted, or taken back, that's saved, and the cartons and the other weeks stay as they were.
-- Saving an order keeps its skips, and the cartons that are sent back to the form are those that were saved.
-- The overview that's built for a household's screen has all of its saved shares and no others, each with the cartons asked for, dealt and missed. It has the household's empty weeks too.
+- If a skip is accepted, or taken back, that's saved, and the standing order, every own number and the other weeks stay as they were.
+- If a week's own number is accepted, the week then orders the number that was sent. If it's removed, the week is back on the standing order, unless it's skipped. Neither is accepted once the week is confirmed or over.
+- Neither changes the standing order, what's ordered for any other week, or another household's order.
+- Saving a standing order keeps the skips and the own numbers, and the cartons that are sent back to the form are those that were saved.
+- The overview that's built for a household's screen has all of its saved shares and no others, each with the cartons asked for, dealt and missed. It has the household's empty weeks too, and twelve weeks to come, each with what's ordered for it and any own number.
 
 ### For the line and the deal
 - The line has each household on the round once, and nobody else. Those with two or more empty weeks are ahead of the rest, most first. Otherwise it's in order of missed cartons, and then of signing up.
@@ -51,7 +53,7 @@ These take Stet's store and sign-in on trust. They say nothing of a request that
 - The deal hands out all the cartons on hand, or else fills every order. A household that goes short gets at least as many as anyone behind it, and at most one fewer than anyone ahead.
 - Confirming succeeds only if the keeper's screen had that line, with each household's current name, order, revision and price. It saves the keeper's count and exactly the deal of that line.
 - An up-to-date screen for this week isn't refused, unless this week or a later one has been confirmed.
-- The place that's worked out for a household's screen, and for its email, is its place in the line that would be dealt next. No change of anyone's order, skips, name, price or balance can move it, though a household that joins or leaves the round can.
+- The place that's worked out for a household's screen, and for its email, is its place in the line that would be dealt next. No change of anyone's order, skips, own numbers, name, price or balance can move it, though a household that joins or leaves the round can.
 
 ### For money
 - A household's balance is the cartons that it was dealt, each at its week's price, plus its extra charges and refunds, less its payments and write-offs. Each saved entry counts once, unless it's void. That's the balance that's worked out for its page, a packing list, Money and its email.
@@ -63,7 +65,7 @@ These take Stet's store and sign-in on trust. They say nothing of a request that
 - No price or balance changes a share. The deal depends only on the cartons on hand, and on the orders as they stand in line.
 
 ### For privacy
-- Another household's name, order, skips and price make no difference to what a household is sent about itself, or to the refusal if it asks about another. That covers the queries behind a household's screen. The other calls are only tested, and so is the same of another's entries, though the balance and the entries that are fetched for a household are proved to be its own.
+- Another household's name, order, skips, own numbers and price make no difference to what a household is sent about itself, or to the refusal if it asks about another. That covers the queries behind a household's screen. The other calls are only tested, and so is the same of another's entries, though the balance and the entries that are fetched for a household are proved to be its own.
 - Those queries say where to collect only if the household was dealt a carton this week.
 - The functions that fetch one household's order, past shares, place, own price, entries and balance refuse anyone but that household or a keeper. The compiler checks that the only other ways into those rows are the store's rules and two functions that need a keeper.
 
@@ -75,21 +77,21 @@ These would stop a second way of confirming, if one were added and got it wrong:
 Also, a household that's taken off the round has no email left waiting, and only a keeper sets the name on someone else's account.
 
 ## What's only tested
-- All that the page shows, including sign-up numbers and weeks without eggs, that it fits a phone, and that it sends back the line that it drew.
+- All that the page shows, including sign-up numbers, weeks without eggs and One-off marks, that it fits a phone, and that it sends back the line that it drew.
 - The words of the emails, and who gets one, including after mail has been held up.
-- When joining, ordering and skipping are accepted, and that a new order is the one that was typed.
+- When joining, ordering, skipping and own numbers are accepted, which twelve weeks are offered, and that a new order or number is the one that was typed.
 - That the keeper's packing lists and history match the saved weeks.
 - A week's total, the two totals under Money, and a statement's lines, dates and order.
 - That a typed amount is read exactly or refused, and that the flock's price is saved as it was typed.
 - That an entry whose reply is lost is saved once, even after a reload or a crash.
 - That disabling an account takes its household off the round, and keeps it off.
-- That no call at all gives away another household's name, order, skips, share, empty weeks or money, or where to collect. In a lean week, and after one, a household's own share and place do depend on the others.
+- That no call at all gives away another household's name, order, skips, own numbers, share, empty weeks or money, or where to collect. In a lean week, and after one, a household's own share and place do depend on the others.
 - Two people acting at once, lost replies, crashes and restarts.
-- Generated steps and thirty-week seasons against a plain model. Households join late, reorder, skip, pay, leave and come back, prices change, and some weeks are never confirmed.
+- Generated steps and thirty-week seasons against a plain model. Households join late, reorder, skip, give weeks their own numbers, pay, leave and come back, prices change, and some weeks are never confirmed.
 - A round of 500 households on the built server.
 
 ## Reading the code
-Start with share/dealing.stet, which has the line and the deal, and src/round.stet, which confirms a week. src/ledger.stet records entries. No balance is saved, and `access.balance` adds each one up. src/state.stet has the saved data and its rules, and src/access.stet says who may see what. The screens are in site/src/. src/line_spec.stet, src/line_lemmas.stet, src/no_long_wait.stet, src/money_spec.stet and src/privacy.stet are only for proofs.
+Start with share/dealing.stet, which has the line and the deal, and src/round.stet, which confirms a week. `Order.asked` says what a household orders for a week. src/ledger.stet records entries. No balance is saved, and `access.balance` adds each one up. src/state.stet has the saved data and its rules, and src/access.stet says who may see what. The screens are in site/src/. src/line_spec.stet, src/line_lemmas.stet, src/no_long_wait.stet, src/money_spec.stet and src/privacy.stet are only for proofs.
 
 The page uses Stet's look, data_table, dialog, toasts, tooltips, combobox, avatar and icons. The line, the packing list and the lists of households and accounts use the look's lists in place of data_table. The line's order is its meaning, so it mustn't be sorted, and the others are names with buttons. The chart is drawn by hand, since this copy of Stet has no part for one.
 
