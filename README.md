@@ -23,7 +23,7 @@ A head keeper can make others keepers or head keepers, under Households and then
 To check a change, run `stet prove --thorough` and then `stet test --thorough --scripts`, which needs Python 3 and Chromium.
 
 ## What's proved
-These take Stet's store and sign-in on trust. They say nothing of a request that panics, which saves nothing, or of rows that another release saved. Working out today's date in the keeper's time zone is only tested.
+These are about what the server saves and works out. What the page shows and sends is only tested, and so is working out today's date in the keeper's time zone. The proofs take Stet's store and sign-in on trust. They say nothing of a request that panics, which saves nothing, or of rows that another release saved.
 
 ### For every change that the server can make
 - No share is larger than its household's order for that week, and only a household on the round has one. That order is none if the week is skipped, or else the week's own number, or else the standing order.
@@ -35,39 +35,42 @@ These take Stet's store and sign-in on trust. They say nothing of a request that
 - An entry is never changed or removed, except to be voided, and a void one stays void.
 - Nobody else changes the order, the skips or the own numbers of a household that's saved as having an account.
 - Households are numbered as they sign up. A number never changes, and no two are the same.
-- Changing a household's standing order, or a week's skip or own number, raises its order's revision for that week, whatever the clock and the time zone say. Nothing lowers a revision. This is how an order that's changed and then changed back is noticed.
+- Each change to a standing order, or to a week's skip or own number, raises a count for that household and week, called its *revision*. Nothing lowers it, so an order that's changed and then changed back is still noticed.
 
 ### For a household's order and shares
 - If a request to join is accepted, the household is saved with those cartons, and as having an account.
-- If a skip is accepted, or taken back, that's saved, and the standing order, every own number and the other weeks stay as they were.
-- If a week's own number is accepted, the week then orders the number that was sent. If it's removed, the week is back on the standing order, unless it's skipped. Neither is accepted once the week is confirmed or over.
-- Neither changes the standing order, what's ordered for any other week, or another household's order.
-- Saving a standing order keeps the skips and the own numbers, and the cartons that are sent back to the form are those that were saved.
-- The overview that's built for a household's screen has all of its saved shares and no others, each with the cartons asked for, dealt and missed. It has the household's empty weeks too, and twelve weeks to come, each with what's ordered for it and any own number.
+- Once the server accepts a skip, or takes one back, that's saved. The standing order, the own numbers and the other weeks stay as they were.
+- If a week's own number is accepted, the week then orders the number that was sent. If it's removed, the week is back on the standing order, unless it's skipped.
+- An own number can't be set or removed once its week is confirmed or over.
+- Setting or removing an own number never changes the standing order, what's ordered for any other week, or another household's order.
+- Saving a standing order keeps the skips and the own numbers. The server replies with the cartons that it saved.
+- What's worked out for a household's page has all of its past shares and no others, each with the cartons asked for, dealt and missed. It also has its empty weeks, and twelve weeks to come, each with what's ordered and any own number.
 
 ### For the line and the deal
 - The line has each household on the round once, and nobody else. Those with two or more empty weeks are ahead of the rest, most first. Otherwise it's in order of missed cartons, and then of signing up.
-- A household's missed cartons are what it asked for less what it got, over all its saved shares. Its empty weeks are those of them that asked for eggs, and are later than the last that got a carton.
+- A household's missed cartons are what it asked for less what it got, over all confirmed weeks. Its empty weeks are the confirmed weeks in which it asked for eggs, since it last got a carton.
 - Confirming a week clears a household's empty weeks if it gets a carton, and adds one if it asks and gets none. If it skips, pauses or is off the round, they stay as they were.
-- Once a household has two empty weeks, then over any run of confirmed weeks in which it asks and still gets none, no other household is dealt more than one carton in all.
+- While a household with two or more empty weeks goes on asking every week and getting none, no other household is dealt more than one carton in all.
 - The deal hands out all the cartons on hand, or else fills every order. A household that goes short gets at least as many as anyone behind it, and at most one fewer than anyone ahead.
-- Confirming succeeds only if the keeper's screen had that line, with each household's current name, order, revision and price. It saves the keeper's count and exactly the deal of that line.
-- An up-to-date screen for this week isn't refused, unless this week or a later one has been confirmed.
-- The place that's worked out for a household's screen, and for its email, is its place in the line that would be dealt next. No change of anyone's order, skips, own numbers, name, price or balance can move it, though a household that joins or leaves the round can.
+- Confirming succeeds only if the line that the keeper's screen sends is the current one, with each household's name, order, revision and price. It saves the keeper's count and exactly the deal of that line.
+- The server accepts an up-to-date line for this week, unless this week or a later one has been confirmed. The page is stricter: if the line changes while it's open, it stops the next press of Confirm, even though it has caught up.
+- The place that's worked out for a household's screen, and for its email, is its place in the line that would be dealt next. It moves only when a week is confirmed, or a household joins or leaves the round. Changing an order, a skip, an own number, a name, a price or a balance doesn't move it.
 
 ### For money
 - A household's balance is the cartons that it was dealt, each at its week's price, plus its extra charges and refunds, less its payments and write-offs. Each saved entry counts once, unless it's void. That's the balance that's worked out for its page, a packing list, Money and its email.
 - Confirming a week raises each household's balance by its cartons at its price, which is its own if it has one, and otherwise the flock's. That's also the price that's worked out for its page.
 - A keeper's entry is accepted for any household. It moves that balance by just its amount, in its kind's direction, and moves nobody else's.
-- A keeper's Paid is accepted just if the amount sent is the balance, and is above 0. It leaves that balance at 0, and the others as they were.
+- A keeper's Paid is accepted if the amount sent is the balance and is above 0, and otherwise it's refused. It leaves that balance at 0, and the others as they were.
 - A keeper can void any entry, and that touches no other.
 - The list for Money has each household whose balance isn't zero, once, and no others. Most owed is first, and then by sign-up number.
 - No price or balance changes a share. The deal depends only on the cartons on hand, and on the orders as they stand in line.
 
 ### For privacy
-- Another household's name, order, skips, own numbers and price make no difference to what a household is sent about itself, or to the refusal if it asks about another. That covers the queries behind a household's screen. The other calls are only tested, and so is the same of another's entries, though the balance and the entries that are fetched for a household are proved to be its own.
-- Those queries say where to collect only if the household was dealt a carton this week.
-- The functions that fetch one household's order, past shares, place, own price, entries and balance refuse anyone but that household or a keeper. The compiler checks that the only other ways into those rows are the store's rules and two functions that need a keeper.
+These cover what's fetched for a household's page. That nothing leaks any other way is only tested.
+- A household that isn't a keeper learns nothing when another changes its name, order, skips, own numbers or price, even by asking about it. That lasts until the week is confirmed, since a lean week's shares, and the places after it, depend on everyone's orders.
+- The past shares, entries and balance that are fetched for a household are its own.
+- Where to collect is filled in only if the household was dealt a carton this week.
+- A household's order, past shares, place, own price, entries and balance can be fetched only by that household or a keeper. The compiler checks that nothing else reads those rows, but for the store's rules and two functions that need a keeper.
 
 ## What's checked on every save
 These would stop a second way of confirming, if one were added and got it wrong:
@@ -79,13 +82,15 @@ Also, a household that's taken off the round has no email left waiting, and only
 ## What's only tested
 - All that the page shows, including sign-up numbers, weeks without eggs and One-off marks, that it fits a phone, and that it sends back the line that it drew.
 - The words of the emails, and who gets one, including after mail has been held up.
-- When joining, ordering, skipping and own numbers are accepted, which twelve weeks are offered, and that a new order or number is the one that was typed.
+- That a valid request to join, order, skip or set an own number is accepted.
+- That an order or own number from an out-of-date form is refused. REVIEWS.md has a case that gets through.
+- Which twelve weeks are offered, that a skip is refused once its week is confirmed or over, and that a new order or number is the one that was typed.
 - That the keeper's packing lists and history match the saved weeks.
 - A week's total, the two totals under Money, and a statement's lines, dates and order.
 - That a typed amount is read exactly or refused, and that the flock's price is saved as it was typed.
 - That an entry whose reply is lost is saved once, even after a reload or a crash.
 - That disabling an account takes its household off the round, and keeps it off.
-- That no call at all gives away another household's name, order, skips, own numbers, share, empty weeks or money, or where to collect. In a lean week, and after one, a household's own share and place do depend on the others.
+- That no call at all gives away another household's name, order, skips, own numbers, share, empty weeks or money, or where to collect.
 - Two people acting at once, lost replies, crashes and restarts.
 - Generated steps and thirty-week seasons against a plain model. Households join late, reorder, skip, give weeks their own numbers, pay, leave and come back, prices change, and some weeks are never confirmed.
 - A round of 500 households on the built server.
