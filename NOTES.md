@@ -1,7 +1,7 @@
 # Notes
 
 ## Open questions about the spec
-- What should a week do that's both skipped and given its own number? The ticket doesn't say. For now, the later of the two decides what's ordered, as under Other rules.
+None.
 
 ## Rules that must always hold
 ### Who may see and do what
@@ -59,7 +59,7 @@
 - A household can skip any of the next 12 weeks, or take a skip back, until that week is confirmed or over.
 - A week's own number is 1 to 12 cartons. It can be set, changed or removed for the same 12 weeks, and for as long.
 - A week with its own number is marked "One-off" under Weeks to come, even if that's equal to the standing order, or the week is skipped.
-- Skipping a week that has its own number orders nothing, and taking the skip back brings the number back. Saving a number for a skipped week takes the skip back. Removing one leaves the skip.
+- Of a skip and an own number, the later decides. Skipping a week that has its own number orders nothing, and taking the skip back brings the number back. Saving a number for a skipped week takes the skip back. Removing one leaves the skip.
 - Setting, changing or removing this week's own number is a change to its order, and stops a confirmation from an older screen. So does a new standing order, even if this week has its own number.
 - Skipping a later week, or changing its own number, isn't a change to this week's order, so it doesn't stop the keeper from confirming.
 - Saving or removing an own number is refused if that week's number or skip has changed since it was shown.
