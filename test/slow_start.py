@@ -50,6 +50,24 @@ def check_first_try_counts(client, attempt):
     tab.close()
 
 
+def addresses(**holes):
+    """Every screen's address, read from the source so that a new one is tried too."""
+    files = sorted(Path(__file__).parent.parent.glob("site/src/*.stet"))
+    found = [at for file in files for at in re.findall(r'\bat "(/[^"]*)"', file.read_text())]
+    assert "/" in found
+    return [address.format(**holes) for address in found + ["/no-such-screen"]]
+
+
+def has_early_controls(client, address):
+    """Whether anything can be pressed or typed in before the script is there to hear of it."""
+    tab = Tab(browser, client, address)
+    early = tab.shown("button, input, select, textarea")
+    tab.let_scripts_come()
+    wait_for(f"the screen at {address}", lambda: tab.shown("h1"))
+    tab.close()
+    return bool(early)
+
+
 with tempfile.TemporaryDirectory() as folder:
     log_file = Path(folder, "log")
     with (
@@ -68,3 +86,12 @@ with tempfile.TemporaryDirectory() as folder:
         pages = [client.call("overview/mine") for client in [ann, bo, cy]]
         assert [page["past"][0]["got"] for page in pages] == [0, 0, 1]
         assert [page["statement"]["balance"] for page in pages] == [0, 0, 4.5]
+
+        people = {"visitor": Client(), "household": ann, "keeper": keeper}
+        too_early = [
+            (who, address)
+            for who, client in people.items()
+            for address in addresses(id=sheet["line"][0]["id"], monday=sheet["monday"])
+            if has_early_controls(client, address)
+        ]
+        assert too_early == [], too_early
