@@ -17,6 +17,7 @@ None.
 ### Eggs
 - Nobody gets more than they asked for.
 - A week's **own number** takes the place of the standing order for that week: on every screen, and for the deal, the missed cartons, the charge and the email.
+- A press that looks as if it would change an order either does so, or says that it didn't.
 - A week's own number never changes the standing order, or what's ordered for any other week.
 - Changing the standing order leaves each week's own number alone, even one that was equal to it.
 - A round in which nobody gives a week its own number is dealt and charged by its standing orders and skips alone.
@@ -46,6 +47,7 @@ None.
 - It gives the day of confirming and the balance just after it, however late it goes.
 
 ## Other rules
+- Until the page is ready, every screen says "Loading…" and shows no controls.
 - A tie in the line goes to the household that signed up first.
 - The deal is one carton each down the line, and then round again.
 - A week that's never confirmed counts for nothing.

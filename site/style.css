@@ -20,6 +20,9 @@ h1, dialog, .toast, .list li > div, .brand, .pickup { overflow-wrap: anywhere }
 .list small { white-space: normal }
 .trouble { padding: 4rem 1rem; text-align: center }
 
+/* Until the script has drawn a screen */
+body:not(:has(main, .trouble))::before { content: "Loading…"; display: block; padding: 4rem 1rem; color: var(--muted-foreground); text-align: center }
+
 /* Signing in */
 .doorstep { max-width: 27rem }
 .masthead { display: grid; justify-items: center; gap: 0.25rem; text-align: center }

@@ -58,12 +58,18 @@ def addresses(**holes):
     return [address.format(**holes) for address in found + ["/no-such-screen"]]
 
 
+def says_loading(tab):
+    return "Loading" in tab.run("getComputedStyle(document.body, '::before').content")
+
+
 def has_early_controls(client, address):
     """Whether anything can be pressed or typed in before the script is there to hear of it."""
     tab = Tab(browser, client, address)
     early = tab.shown("button, input, select, textarea")
+    assert says_loading(tab)
     tab.let_scripts_come()
     wait_for(f"the screen at {address}", lambda: tab.shown("h1"))
+    assert not says_loading(tab)
     tab.close()
     return bool(early)
 

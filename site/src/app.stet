@@ -14,8 +14,8 @@ import ./reset_screens
 import ./roster_screen
 import ./sign_in { SignInForm }
 
-// The page's settings, which an ordinary app leaves as they are.
-const config = site.Config {}
+// If the server drew a screen, it would look ready before its script had come, and lose a press.
+const config = site.Config { render: :in_browser }
 
 // This takes a screen's place if there's no such address, or if a query that the screen awaits is
 // refused.
