@@ -1,0 +1,107 @@
+// What's made of the text in each field that takes an amount or a price.
+import test_tabs { BrowserTab, css, open_blank_tab }
+import server/scenarios
+import ../share/money { Money }
+import ./account { sign_in_by_form }
+import ./charges { Neighbors }
+import ./flock
+import ./main { play }
+import ./overview
+
+with scenarios, test_tabs
+
+table MoneyField | label: Str          | button: Str {
+  payment        | "Amount"            | "Record"
+  own_price      | "Own price"         | "Save price"
+  flock_price    | "Price of a carton" | "Save"
+}
+
+// The keeper, at one of those fields. The payments and the own price are Bo's.
+data Typist { neighbors: Neighbors, field: MoneyField, tab: BrowserTab }
+
+fn Typist.new(language: Str, field: MoneyField) -> Typist {
+  neighbors = Neighbors()
+  tab = open_blank_tab()
+  tab.set_language(language)
+  tab.visit(if field is :flock_price { "/flock" } else { "/households/{neighbors.bo.id}" })
+  sign_in_by_form(tab, "admin", "a-password")
+  Typist { neighbors, field, tab }
+}
+
+// For payments, it's their total.
+fn Typist.saved(self) -> Money? {
+  statement = @neighbors.keeper.send(Server.overview.of(@neighbors.bo.id)).statement
+  match @field {
+    :payment => -statement.balance
+    :own_price => statement.own_price.price
+    :flock_price => @neighbors.keeper.send(Server.flock.details()).price
+  }
+}
+
+fn Typist.enter(self, typed: Str) {
+  @tab.type(@field.label, typed)
+  @tab.click(@field.button)
+}
+
+fn Typist.check_refused(self, typed: Str) {
+  before = @saved()
+  @enter(typed)
+  expect (typed, @saved()) == (typed, before)
+  expect @tab.value(@field.label) == typed
+  expect @tab.texts(css("label:has(+ .field-error)")) == [@field.label]
+}
+
+test "in an American browser, a payment is digits and a point" {
+  play(() => {
+    keeper = Typist("en-US", :payment)
+    for typed in ["4,500", "4.500", "4,50", "1,000.00", "4 500", "+5", "-5", "1e3"] {
+      keeper.check_refused(typed)
+    }
+
+    for typed in ["4", "4.5", " 4.50 ", "1000.00"] { keeper.enter(typed) }
+    expect keeper.tab.is_visible("$1,013.00 in credit")
+  })
+}
+
+test "in a German browser, a payment may have a comma in place of the point" {
+  play(() => {
+    keeper = Typist("de-DE", :payment)
+    for typed in ["4,50", "4.50"] { keeper.enter(typed) }
+    for typed in ["4,500", "1.000,00", "+5", "1e3"] { keeper.check_refused(typed) }
+    expect keeper.tab.is_visible("$9.00 in credit")
+  })
+}
+
+test "a price is typed plainly too, and can be saved again untouched" {
+  play(() => {
+    keeper = Typist(each("en-US", "de-DE"), each(MoneyField.flock_price, MoneyField.own_price))
+    for typed in ["1e2", "+5"] { keeper.check_refused(typed) }
+    keeper.enter("4.50")
+    keeper.tab.reload()
+    keeper.tab.click(keeper.field.button)
+    expect keeper.tab.count(css(".toast")) == 1 and keeper.tab.count(css(".field-error")) == 0
+    expect keeper.saved() == 4.5
+  })
+}
+
+test "emptying an own price puts the household back on the flock's" {
+  play(() => {
+    keeper = Typist(each("en-US", "de-DE"), :own_price)
+    keeper.enter("3")
+    keeper.check_refused("four")
+    keeper.enter(each("", " "))
+    expect keeper.saved() is none and keeper.tab.is_visible("$4.50 a carton")
+  })
+}
+
+test "an amount that was refused is still refused when a reload brings it back" {
+  play(() => {
+    keeper = Typist("en-US", :payment)
+    keeper.enter("4,500")
+    test_tabs.wait(5s)
+    keeper.tab.reload()
+    expect keeper.tab.value("Amount") == "4,500"
+    keeper.tab.click("Record")
+    expect keeper.saved() == 0 and keeper.tab.count(css(".field-error")) == 1
+  })
+}
