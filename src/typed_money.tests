@@ -105,3 +105,67 @@ test "an amount that was refused is still refused when a reload brings it back" 
     expect keeper.saved() == 0 and keeper.tab.count(css(".field-error")) == 1
   })
 }
+
+type Whole = Int where 0 <= it <= 10_999
+type Digit = Int where 0 <= it <= 9
+type Mark = point | comma
+
+// A number in its parts, so that its worth is known without reading its text.
+data Numeral { whole: Whole?, mark: Mark?, tenths: Digit?, hundredths: Digit? }
+
+fn Numeral.decimals(self) -> List<Int> {
+  if @mark is none { [] } else { [@tenths, @hundredths].filter_map(it => it.map(n => Int(n))) }
+}
+
+fn Numeral.text(self) -> Text {
+  mark = match @mark {
+    none => ""
+    some(:point) => "."
+    some(:comma) => ","
+  }
+
+  "{@whole.map(it => Text("{it}")) else ""}{mark}{@decimals().map(it => Text("{it}")).join("")}"
+}
+
+fn Numeral.cents(self) -> Int {
+  100 * (@whole else 0) + 10 * (@decimals().get(0) else 0) + (@decimals().get(1) else 0)
+}
+
+// Ways to write something else, each of which has to be refused.
+fn slips(plain: Str) -> List<Text> {
+  [
+    "+{plain}", "-{plain}", "${plain}", "{plain}e0", "{plain}E1", "0x{plain}", "{plain}.000",
+    "{plain},000", "{plain} 000", "{plain}'000", "{plain}_000", "1,00{plain}", "1.00{plain}",
+    "{plain}..",
+  ]
+}
+
+test "every field saves a plain number in its range exactly, and refuses all else" (
+  numeral: Numeral,
+  field: MoneyField,
+  language: Language,
+) {
+  set_time_limit(2m)
+  if numeral.whole is none and numeral.decimals().is_empty() { return }
+  play(() => {
+    keeper = Typist(language.tag, field)
+    for typed in slips(numeral.text()) + [".", ","] { keeper.check_refused(typed) }
+
+    (least, most) = if field is :payment { (1, 999_999) } else { (0, 99_999) }
+    if least <= numeral.cents() <= most and (language.has_comma or numeral.mark != :comma) {
+      keeper.enter(" {numeral.text()} ")
+      expect keeper.saved()?.units == numeral.cents()
+    } else {
+      keeper.check_refused(numeral.text())
+    }
+  })
+}
+
+table Language  | tag: Str | has_comma: Bool {
+  american      | "en-US"  | false
+  german        | "de-DE"  | true
+  swiss         | "de-CH"  | false
+  french        | "fr"     | true
+  south_african | "en-ZA"  | true
+  egyptian      | "ar-EG"  | false
+}
