@@ -39,7 +39,7 @@ None.
 - An **entry** is a payment, a write-off, a refund or an extra charge. It's never edited or deleted. A keeper can void it, for good, and it stays listed as void.
 - An entry that's sent again after a lost reply counts once.
 - **Paid** records a payment of the balance shown, and is refused if the balance is no longer that.
-- Amounts are exact. One that's out of range, or has more than two decimals, is refused and never rounded.
+- An amount is saved only if it was typed plainly, and then exactly as typed. One that's out of range, or has more than two decimals, is refused and never rounded.
 
 ### Emails
 - Taking a household off the round cancels its waiting emails, even if it's let in again. One that's already on its way to the relay may still arrive.
@@ -78,7 +78,7 @@ None.
 - Weeks that were confirmed before there were prices cost nothing.
 - A new price stops a confirmation even if it's only that of a household that's skipping. One that has been changed back only stops one press, and only if the keeper's screen showed it meanwhile.
 - The sign is any 1 to 3 characters, and starts as "$". It's only a label, so a new one shows on old amounts too, though not in an email that's already waiting.
-- An amount is typed as a plain number with a point, and no sign or comma. "4,50" and "4.500" are refused.
+- An amount or a price is typed as the digits 0 to 9, with at most one decimal mark and at most two digits after it, so ".5" and "4." will do. The mark is a point, or also a comma in a browser whose language writes decimals that way. Spaces around it are ignored. Anything else, such as "4,500", "+5" or "1e3", is refused with a message beside the field, which keeps what was typed.
 - A typed entry is from 0.01 to 9,999.99, with a note of up to 100 characters. Paid has no upper limit. Either is dated that day in the keeper's time zone.
 - A keeper can record an entry for any household, even one that's waiting, off the round, disabled or without an account, and for their own.
 - Voiding an entry that's already void changes nothing, and isn't refused.

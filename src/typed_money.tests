@@ -1,10 +1,10 @@
 // What's made of the text in each field that takes an amount or a price.
 import test_tabs { BrowserTab, css, open_blank_tab }
-import server/scenarios
-import ../share/money { Money }
+import server/scenarios { wait }
+import ../share/money { Money, Price }
 import ./account { sign_in_by_form }
 import ./charges { Neighbors }
-import ./flock
+import ./flock { set_price }
 import ./main { play }
 import ./overview
 
@@ -98,11 +98,23 @@ test "an amount that was refused is still refused when a reload brings it back" 
   play(() => {
     keeper = Typist("en-US", :payment)
     keeper.enter("4,500")
-    test_tabs.wait(5s)
+    wait(5s)
     keeper.tab.reload()
     expect keeper.tab.value("Amount") == "4,500"
     keeper.tab.click("Record")
     expect keeper.saved() == 0 and keeper.tab.count(css(".field-error")) == 1
+  })
+}
+
+test "a price that isn't plain is still refused after someone else's change comes in" {
+  play(() => {
+    keeper = Typist("en-US", :flock_price)
+    keeper.tab.type("Price of a carton", "1e2")
+    price: Price = each(4.5, 5)
+    set_price(keeper.neighbors.keeper, price, sign: "€")
+    wait(5s)
+    for _ in 0..3 { keeper.tab.press_in("Price of a carton", "enter") }
+    expect keeper.saved() == price and keeper.tab.value("Price of a carton") == "1e2"
   })
 }
 

@@ -5,7 +5,8 @@ import text_search
 import widgets/combobox
 import widgets/toasts
 import ../../src/flock
-import ./layout { Field, MoneyField, Shell }
+import ./layout { Field, Shell }
+import ./money_field { MoneyField }
 
 view FlockScreen() at "/flock" in Shell {
   live details = await Server.flock.details()
@@ -28,7 +29,12 @@ view FlockScreen() at "/flock" in Shell {
   >
     <h1>"Your flock"</h1>
     <Field label="Name of the round" value={edit @draft.name} required/>
-    <MoneyField label="Price of a carton" value={edit @draft.price} required/>
+    <MoneyField
+      label="Price of a carton"
+      value={edit @draft.price}
+      typed={@draft.price.text()}
+      required
+    />
     <Field label="Currency sign" value={edit @draft.sign} required/>
     <label>
       "Where and when to collect"

@@ -93,10 +93,6 @@ pub view HouseholdLink(id: Str, number: Int, name: Str) {
 // the div.
 pub view Field(label: Str, ...input) {<div><label>{label} <input .../></label></div>}
 
-pub view MoneyField(label: Str, ...input) {
-  <Field label={label} inputmode="decimal" autocomplete="off" .../>
-}
-
 pub view CartonsField(...input) {
   <Field label="Cartons a week" type="number" inputmode="numeric" min="0" required .../>
 }

@@ -4,7 +4,8 @@ import editing { Draft }
 import widgets/toasts
 import ../../share/money { EntryKind }
 import ../../src/ledger { NewEntry, OwnPrice }
-import ./layout { Field, MoneyField }
+import ./layout { Field }
+import ./money_field { MoneyField }
 import ./words { kind_name }
 
 pub view OwnPriceForm(id: Text, saved: OwnPrice) {
@@ -18,7 +19,7 @@ pub view OwnPriceForm(id: Text, saved: OwnPrice) {
       toasts.show("Price saved.", kind: :success)
     }
   >
-    <MoneyField label="Own price" value={edit @draft.price}/>
+    <MoneyField label="Own price" value={edit @draft.price} typed={@draft.price.text()}/>
     <small class="muted">"Leave it empty for the flock's price."</small>
     <button>"Save price"</button>
   </form>
@@ -47,7 +48,7 @@ pub view EntryForm(id: Text) {
         for kind in EntryKind.all { <option value={kind.name}>{kind_name(kind)}</option> }
       </select>
     </label>
-    <MoneyField label="Amount" value={edit @draft.amount} required/>
+    <MoneyField label="Amount" value={edit @draft.amount} typed={@draft.amount.text()} required/>
     <Field label="Note" value={edit @draft.note} autocomplete="off"/>
     <small class="muted">"The note is optional, and the household can read it."</small>
 
