@@ -3,6 +3,7 @@ import calls { Edit }
 import test_tabs { BrowserTab, css }
 import server/scenarios { becomes_true }
 import ./account { signed_in }
+import ./charges { Neighbors }
 import ./flock { FlockDetails, set_price }
 import ./households { Details, number_week, save_details, skip_week }
 import ./ledger { recording }
@@ -149,14 +150,7 @@ test "a household's number can be read on a phone, whatever its name is" with sc
     tab.resize(width, 800)
     check_numbers(tab, ".line", width)
     confirm_week(keeper, 9)
-    lists: List<(Text, Text)> = [
-      ("/week", ".packing"),
-      ("/week", ".next"),
-      ("/households", ".roster"),
-      ("/money", ".balances"),
-      ("/history/{week(0)}", ".packing"),
-    ]
-    for (screen, list) in lists {
+    for (screen, list) in lists_once_confirmed() {
       tab.visit(screen)
       check_numbers(tab, list, width)
     }
@@ -173,4 +167,36 @@ fn check_numbers(tab: BrowserTab, list: Str, width: Int) {
     expect box.x >= 0.0 and box.x + box.width <= F64(width)
     expect not others.any(other => other.overlaps(box))
   }
+}
+
+test "a household whose name can't be seen is opened by its number, and can pay"
+    with scenarios, test_tabs {
+  set_time_limit(2m)
+  play(() => {
+    Neighbors { keeper, cy, .. } = Neighbors()
+    save_details(cy.client, cy.id, Details { name: each("\u{200e}", "\u{301}", "."), cartons: 1 })
+    confirm_week(keeper, 7)
+    tab = keeper.open_tab("/")
+    tab.resize(390, 800)
+    for (screen, list) in lists_once_confirmed() {
+      tab.visit(screen)
+      tab.tap(css("{list} .badge", text: "Household 3"))
+      expect tab.address() == "/households/{cy.id}"
+    }
+
+    tab.type("Amount", "2")
+    tab.click("Record")
+    expect tab.is_visible("$2.50 owed")
+  })
+}
+
+// Each of the keeper's lists of households, and the screen that it's on.
+fn lists_once_confirmed() -> List<(Text, Text)> {
+  [
+    ("/week", ".packing"),
+    ("/week", ".next"),
+    ("/households", ".roster"),
+    ("/money", ".balances"),
+    ("/history/{week(0)}", ".packing"),
+  ]
 }
