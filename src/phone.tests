@@ -190,6 +190,49 @@ test "a household whose name can't be seen is opened by its number, and can pay"
   })
 }
 
+test "in every list, a tap on a number opens that household, whatever anyone's name is"
+    with scenarios, test_tabs {
+  set_time_limit(3m)
+  play(() => {
+    keeper = signed_in("admin")
+    set_price(keeper, 1)
+
+    // One of each kind: plain, of no width, blank to the eye, a lone accent, reaching over the rows
+    // above and below, right to left, the longest, and another household's number.
+    names: List<Text> = [
+      "Ada",
+      "\u{200f}",
+      "\u{2800}",
+      "\u{301}",
+      "a{"\u{30d}".repeat(59)}",
+      "a{"\u{329}".repeat(59)}",
+      "\u{202e}{word(59)}",
+      word(60),
+      "Household 1",
+    ]
+    ids = names.map(name => keeper.send(Server.roster.add(name, 1)))
+    tab = keeper.open_tab("/week")
+    tab.resize(390, 800)
+    var missed = missed_taps(tab, "/week", ".line", ids)
+    confirm_week(keeper, 20)
+    for (screen, list) in lists_once_confirmed() { missed += missed_taps(tab, screen, list, ids) }
+    expect missed == []
+  })
+}
+
+// The numbers in this list that don't open their own households. `ids` are in order of signing up.
+fn missed_taps(tab: BrowserTab, screen: Str, list: Str, ids: [Text]) -> List<Text> {
+  var missed = List<Text>()
+  tab.visit(screen)
+  for index, id in ids {
+    tab.tap(css("{list} .badge", text: "Household {index + 1}"))
+    if tab.address() != "/households/{id}" { missed.push("{screen} {list} {index + 1}") }
+    if tab.address() != screen { tab.back() }
+  }
+
+  missed
+}
+
 // Each of the keeper's lists of households, and the screen that it's on.
 fn lists_once_confirmed() -> List<(Text, Text)> {
   [
