@@ -10,6 +10,7 @@ None.
 - A household sets its own order, skips its own weeks or gives them their own numbers, and sees its own shares and its place in line.
 - A household never sees another's name, order, own numbers, share, skipped weeks or count of empty weeks. A skip can mean an empty house. In a very small round, its own share and place can still let it guess that someone skipped a lean week, or skipped while they had empty weeks.
 - A keeper sees every household, lets them in, takes them off the round, and confirms each week.
+- A keeper can reach every household that a list should have, and open it with a tap.
 - Nobody changes a household's order, or a week's own number, but that household. A keeper does it only for a household that has no account.
 - Only a household and the keepers see its price, its balance and its statement, with the notes on it.
 - Only a keeper sets a price, records or voids an entry, or opens Money.
@@ -55,7 +56,7 @@ None.
 - Weeks that an earlier release confirmed count toward empty weeks, and keep their own order and shares.
 - From two empty weeks, the keeper's line and the household's own page say "2 weeks without eggs" beside its missed cartons. A confirmed week keeps the counts that it was dealt by.
 - Any screen that explains the line gives the exception too.
-- A household can take any name, with no approval. The keeper's lists show each one's sign-up number, counted from 1, as "Household 2", and no name can hide it.
+- A household can take any name, with no approval. The keeper's lists show each one's sign-up number, counted from 1, as "Household 2", and no name can hide it. Pressing the number or the name opens the household.
 - A standing order is 0 to 12 cartons a week. An order of 0 is a pause, and counts as skipping, except in a week that has its own number.
 - A week runs from Monday to Sunday, in the time zone that the keeper sets, and can only be confirmed while it lasts.
 - A household can skip any of the next 12 weeks, or take a skip back, until that week is confirmed or over.

@@ -76,8 +76,9 @@ fieldset[name=code] { display: contents }
 .line a, .roster a { color: inherit; font-weight: 600; text-decoration: none }
 .line a:hover, .roster a:hover { text-decoration: underline }
 .line > li > div { min-width: min-content }
+.household { display: block; width: fit-content }
 .household .badge { white-space: nowrap }
-.household a { display: block; width: fit-content; overflow: hidden }  /* Stacked accents could cover the number. */
+.household .name { display: block; overflow: hidden }  /* Stacked accents could cover the number. */
 .roster > li { flex-wrap: wrap }
 .roster > li > div { flex: 1 1 9rem }
 :is(.line, .roster) > li > * { align-self: center }

@@ -10,7 +10,9 @@ import ./roster
 with scenarios, test_tabs
 
 fn listed_in(tab: BrowserTab) -> List<Text> {
-  tab.texts(css(".balances :is(.badge, a, td:last-child)")).chunks(3).map(row => row.join(" | "))
+  tab.texts(css(".balances :is(.badge, .name, td:last-child)"))
+    .chunks(3)
+    .map(row => row.join(" | "))
 }
 
 test "most owed is first, and what's owed and what's in credit are totaled apart" {
@@ -30,7 +32,7 @@ test "most owed is first, and what's owed and what's in credit are totaled apart
 
     keeper.send(recording(ann.id, :refund, 11))
     wait(5s)
-    expect tab.texts(css(".balances a")) == ["cy", "bo"]
+    expect tab.texts(css(".balances .name")) == ["cy", "bo"]
     expect tab.texts(css(".amounts dd")) == ["$21.00", "$0.00"]
   })
 }
@@ -58,7 +60,7 @@ test "a household that never collects and is disabled stays listed until it pays
     keeper.send(Server.people.set_disabled(cy.id, true))
     tab = keeper.open_tab("/money")
     expect listed_in(tab) == ["Household 3 | cy | $4.50 owed"]
-    tab.click("cy")
+    tab.click("Household 3 cy")
     tab.type("Amount", "4.50")
     tab.click("Record")
     tab.click("Money")

@@ -30,7 +30,7 @@ test "the keeper sees how the cartons would be dealt, and confirms just that" {
 
     tab = keeper.open_tab("/")
     expect tab.is_visible("1 household is waiting to join")
-    expect tab.texts(css(".line a")) == ["cy", "bo", "di", "ann"]
+    expect tab.texts(css(".line .name")) == ["cy", "bo", "di", "ann"]
     expect tab.texts(css(".line .place")) == ["1", "2", "3", "4"]
     expect tab.texts(css(".line small"))
       == ["3 missed before", "2 missed before", "1 missed before", "None missed before"]
@@ -85,7 +85,7 @@ test "an order that changes under the keeper's eyes is marked, and stops their f
       css("body"),
       "The orders or prices have changed since this screen was drawn",
     )
-    expect tab.texts(css(".line li:has(.badge.warning) a")) == ["ann"]
+    expect tab.texts(css(".line li:has(.badge.warning) .name")) == ["ann"]
     expect standings(keeper) == ["ann 0", "bo 0"]
     press_confirm(tab)
     expect standings(keeper) == ["ann 3", "bo 0"]

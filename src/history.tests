@@ -18,10 +18,10 @@ test "a confirmed week stays as it was dealt, while the next week's line moves o
     tab = keeper.open_tab("/week")
     expect tab.is_visible("Confirmed") and not tab.is_visible("Confirm the week")
     expect tab.texts(css(".figures dd")) == ["5", "3", "2", "0"]
-    expect tab.texts(css(".packing a")) == ["ann", "bo"]
+    expect tab.texts(css(".packing .name")) == ["ann", "bo"]
     expect tab.texts(css(".packing .portion")) == ["2 of 2", "1 of 3"]
     expect tab.is_visible("The line for Mar 8 – 14")
-    expect tab.texts(css(".next a")) == ["bo", "ann"]
+    expect tab.texts(css(".next .name")) == ["bo", "ann"]
     expect tab.texts(css(".next .portion")) == ["Wants 3", "Wants 5"]
   })
 }

@@ -80,7 +80,7 @@ test "the keeper orders only for a household that has no account" with test_tabs
     keeper = signed_in("admin")
     ((_, ann_id), gran_id) = (regular(keeper, "ann", 2), keeper.send(Server.roster.add("Gran", 1)))
     tab = keeper.open_tab("/households")
-    tab.click("Gran")
+    tab.click(css(".name", text: "Gran"))
     tab.type("Cartons a week", "3")
     tab.click("Save order")
     expect keeper.send(Server.overview.of(gran_id)).details.cartons == 3

@@ -66,7 +66,7 @@ test "the keeper's screen and a lean deal go by each week's own number" {
     expect tab.texts(css(".packing .portion")) == ["1 of 1", "3 of 3", "2 of 4"]
     expect tab.texts(css(".total dd")) == ["$27.00"]
     expect [ann, bo, cy].map(it => overview_of(it).past[0].short) == [0, 0, 2]
-    expect tab.texts(css(".next a")) == ["cy", "ann", "bo"]
+    expect tab.texts(css(".next .name")) == ["cy", "ann", "bo"]
     expect tab.texts(css(".next .portion")) == ["Wants 1", "Wants 3", "Wants 3"]
   })
 }

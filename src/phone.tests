@@ -162,7 +162,7 @@ fn check_numbers(tab: BrowserTab, list: Str, width: Int) {
   numbers = css("{list} .household .badge")
   expect tab.texts(numbers).sorted() == ["Household 1", "Household 2", "Household 3", "Household 4"]
   expect not tab.overflows_horizontally(css("html, {list} .household, {list} .badge"))
-  others = tab.bounding_boxes(css("{list} :is(a, small, button, .place, .portion)"))
+  others = tab.bounding_boxes(css("{list} :is(.name, small, button, .place, .portion)"))
   for box in tab.bounding_boxes(numbers) {
     expect box.x >= 0.0 and box.x + box.width <= F64(width)
     expect not others.any(other => other.overlaps(box))

@@ -41,7 +41,7 @@ test "the keeper lets one household in, turns one down, and adds one" with test_
 
     expect tab.texts(css(".wide h2"))
       == ["Waiting to join (1)", "On the round (2)", "Off the round (1)"]
-    expect tab.texts(css(".on_round a")) == ["Ada", "cy"]
+    expect tab.texts(css(".on_round .name")) == ["Ada", "cy"]
     expect tab.texts(css(".on_round small"))
       == ["1 carton a week · you order for them", "3 cartons a week · cy@example.com"]
     expect cy.send(Server.overview.mine())?.status == :on_round

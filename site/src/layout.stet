@@ -82,11 +82,12 @@ view NavLink(to: Str, children: view()) {
 }
 
 // How a keeper's lists name a household. Names are free, so only the number tells two apart.
+// A name may even be invisible, so the number is part of the link.
 pub view HouseholdLink(id: Str, number: Int, name: Str) {
-  <div class="household">
+  <a class="household" href="/households/{id}">
     <span class="badge">{household_number(number)}</span>
-    <a href="/households/{id}">{name}</a>
-  </div>
+    <span class="name">{name}</span>
+  </a>
 }
 
 // An input and its label. If what's typed is refused, Stet puts the reason after the label, inside
