@@ -267,3 +267,35 @@ test "a skipped week isn't dealt, charged or missed, whatever its own number is"
     expect shown.empty_weeks == 0 and shown.statement.balance == 0
   })
 }
+
+test "Remove is refused if a newer number was saved behind the dialog" {
+  play(() => {
+    ann = Neighbors().ann
+    (tab, other) = (ann.client.open_tab("/"), ann.client.open_tab("/"))
+    save_number(tab, "Mar 1 – 7", "5")
+    tab.click("Change cartons for Mar 1 – 7")
+    tab.type("Cartons", "6")
+    wait(5s)
+    save_number(other, "Mar 1 – 7", "7")
+    wait(5s)
+    tab.click("Remove")
+    expect overview_of(ann).planned[0].asked == 7 and tab.count(css("dialog .form-error")) == 1
+
+    tab.click("Cancel")
+    tab.click("Change cartons for Mar 1 – 7")
+    expect tab.value("Cartons") == "7"
+    tab.click("Remove")
+    expect first_weeks(tab)[0] == "3 cartons"
+  })
+}
+
+test "Remove works at the first press, whatever has been typed" {
+  play(() => {
+    tab = Neighbors().ann.client.open_tab("/")
+    save_number(tab, "Mar 1 – 7", "5")
+    tab.click("Change cartons for Mar 1 – 7")
+    tab.type("Cartons", each("6", "13", ""))
+    tab.click("Remove")
+    expect first_weeks(tab)[0] == "3 cartons" and tab.count(css("dialog")) == 0
+  })
+}
