@@ -11,6 +11,7 @@ import ./notices { mailed_to }
 import ./overview { Overview }
 import ./roster
 import ./round { confirm_week }
+import ../share/cartons { OwnNumber }
 
 with scenarios, test_tabs
 
@@ -297,5 +298,56 @@ test "Remove works at the first press, whatever has been typed" {
     tab.type("Cartons", each("6", "13", ""))
     tab.click("Remove")
     expect first_weeks(tab)[0] == "3 cartons" and tab.count(css("dialog")) == 0
+  })
+}
+
+// What can happen while the dialog is open. There are few numbers, so that they often coincide.
+type Few = Int where 4 <= it <= 6
+type Meanwhile = typing(Few) | number_elsewhere(Few?) | skip_elsewhere(Bool)
+
+fn choice_of(neighbor: Neighbor) -> WeekChoice {
+  planned = copy overview_of(neighbor).planned[0]
+  WeekChoice { own_number: planned.own_number, is_skipped: planned.is_skipped }
+}
+
+test "the dialog changes only a week that it has shown, and says so if it changes nothing" (
+  steps: [Meanwhile; 3],
+  is_removing: Bool,
+) {
+  play(() => {
+    ann = Neighbors().ann
+    tab = ann.client.open_tab("/")
+    save_number(tab, "Mar 1 – 7", "5")
+    tab.click("Change cartons for Mar 1 – 7")
+    var shown: List<Text> = ["5"]
+    var is_disturbed = false
+    for step in steps {
+      from = choice_of(ann)
+      match step {
+        :typing(number) => tab.type("Cartons", "{number}")
+        :number_elsewhere(number) => {
+          change = Edit.of(from, WeekChoice { own_number: number.map(it => OwnNumber(it)) })
+          _ = ann.client.send(Server.households.set_own_number(ann.id, week(0), change))
+        }
+        :skip_elsewhere(is_skipped) =>
+          ann.client.send(Server.households.set_skip(ann.id, week(0), is_skipped))
+      }
+
+      wait(5s)
+      shown.push(tab.value("Cartons"))
+      if choice_of(ann) != from { is_disturbed = true }
+    }
+
+    (before, typed) = (choice_of(ann), tab.value("Cartons"))
+    removes = is_removing and before.own_number is not none
+    tab.click(if removes { "Remove" } else { "Save" })
+    after = choice_of(ann)
+    if tab.count(css("dialog")) == 1 {
+      expect is_disturbed and after == before
+      expect tab.count(css("dialog :is(.form-error, .field-error)")) > 0
+    } else {
+      expect after.own_number == if removes { none } else { typed.to_int() }
+      if before.own_number is some(replaced) { expect shown.has("{replaced}") }
+    }
   })
 }
