@@ -65,7 +65,7 @@ None.
 - Of a skip and an own number, the later decides. Skipping a week that has its own number orders nothing, and taking the skip back brings the number back. Saving a number for a skipped week takes the skip back. Removing one leaves the skip.
 - Setting, changing or removing this week's own number is a change to its order, and stops a confirmation from an older screen. So does a new standing order, even if this week has its own number.
 - Skipping a later week, or changing its own number, isn't a change to this week's order, so it doesn't stop the keeper from confirming.
-- Saving or removing an own number is refused if that week's number or skip has changed since it was shown.
+- Saving or removing an own number is refused if that week's number or skip has changed since it was shown. A newer number doesn't show in a dialog that has been typed in, so Remove there stays refused until the dialog shows it or is opened again.
 - The list under Households gives each standing order, whatever this week's own number is.
 - Adding a household, letting one in, taking one off or renaming one also stops a confirmation from an older screen, unless it has been undone since, which leaves the shares as they were shown.
 - A household that keeps changing its order or its name holds up both confirming and being taken off. Disabling its account stops that.

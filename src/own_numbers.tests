@@ -279,8 +279,11 @@ test "Remove is refused if a newer number was saved behind the dialog" {
     wait(5s)
     save_number(other, "Mar 1 – 7", "7")
     wait(5s)
-    tab.click("Remove")
-    expect overview_of(ann).planned[0].asked == 7 and tab.count(css("dialog .form-error")) == 1
+    for _ in 0..2 {
+      tab.click("Remove")
+      expect overview_of(ann).planned[0].asked == 7
+      expect tab.has_text(css("dialog .form-error"), "nothing was removed")
+    }
 
     tab.click("Cancel")
     tab.click("Change cartons for Mar 1 – 7")
@@ -290,12 +293,42 @@ test "Remove is refused if a newer number was saved behind the dialog" {
   })
 }
 
+test "Remove is refused if a newer number overtakes it" {
+  play(() => {
+    ann = Neighbors().ann
+    _ = ann.client.send(number_week(ann.id, 0, 5))
+    tab = ann.client.open_tab("/")
+    tab.click("Change cartons for Mar 1 – 7")
+    tab.set_network(:late_request(2s))
+    tab.click("Remove")
+    _ = ann.client.send(number_week(ann.id, 0, 7, from: 5))
+    wait(5s)
+    expect overview_of(ann).planned[0].asked == 7
+    expect tab.has_text(css("dialog .form-error"), "nothing was removed")
+  })
+}
+
 test "Remove works at the first press, whatever has been typed" {
   play(() => {
     tab = Neighbors().ann.client.open_tab("/")
     save_number(tab, "Mar 1 – 7", "5")
     tab.click("Change cartons for Mar 1 – 7")
     tab.type("Cartons", each("6", "13", ""))
+    tab.click("Remove")
+    expect first_weeks(tab)[0] == "3 cartons" and tab.count(css("dialog")) == 0
+  })
+}
+
+test "Remove deletes a newer number once the dialog shows it" {
+  play(() => {
+    ann = Neighbors().ann
+    tab = ann.client.open_tab("/")
+    save_number(tab, "Mar 1 – 7", "5")
+    tab.click("Change cartons for Mar 1 – 7")
+    _ = ann.client.send(number_week(ann.id, 0, 7, from: 5))
+    wait(5s)
+    expect tab.value("Cartons") == "7"
+    if each(false, true) { tab.type("Cartons", "6") }
     tab.click("Remove")
     expect first_weeks(tab)[0] == "3 cartons" and tab.count(css("dialog")) == 0
   })

@@ -12,7 +12,12 @@ import ./words { week_name }
 pub view OwnNumberDialog(household: Overview, monday: Date, on.close) {
   <dialog.Dialog aria-label={week_name(monday)} on.close={on.close()}>
     if household.planned.first_where(it => it.monday == monday) is some(week) {
-      <OwnNumberForm household={household} week={week} on.close={on.close()}/>
+      <OwnNumberForm
+        household={household}
+        week={week}
+        key={(household.id, monday)}
+        on.close={on.close()}
+      />
     } else {
       <div class="stack">
         <h2>{week_name(monday)}</h2>
@@ -27,9 +32,26 @@ view OwnNumberForm(household: Overview, week: PlannedWeek, on.close) {
   live saved = WeekChoice { own_number: week.own_number, is_skipped: week.is_skipped }
   var draft = Draft.of(@saved)
 
+  // What Remove deletes. A change from elsewhere doesn't show in a field that has been typed in.
+  var last_shown = @saved
+  var was_refused = false
+
+  task follow_the_field {
+    run while @draft.value() == @saved
+    restart on @saved
+
+    @last_shown = @saved
+  }
+
   fn remove() {
-    change = Edit.of(@saved, WeekChoice { ..@saved, own_number: none })
-    _ = await Server.households.set_own_number(household.id, week.monday, change)
+    @was_refused = false
+    change = Edit.of(@last_shown, WeekChoice { ..@last_shown, own_number: none })
+    _ = await Server.households.set_own_number(household.id, week.monday, change) catch error {
+      if error.code != "changed_elsewhere" { fail error }
+      @was_refused = true
+      return
+    }
+
     await on.close()
   }
 
@@ -66,5 +88,10 @@ view OwnNumberForm(household: Overview, week: PlannedWeek, on.close) {
       }
       <button type="button" class="ghost" on.click={on.close()}>"Cancel"</button>
     </footer>
+    if @was_refused {
+      <p class="form-error" role="alert">
+        "This week was changed elsewhere, so nothing was removed. Cancel, and open it again."
+      </p>
+    }
   </form>
 }
