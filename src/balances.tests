@@ -1,5 +1,6 @@
 import test_tabs { BrowserTab, css }
-import server/scenarios { wait }
+import server/scenarios { TestClient, wait }
+import ./account { signed_in }
 import ./charges { Neighbors, after_first_week }
 import ./ledger { give_price, recording }
 import ./main { play }
@@ -74,5 +75,45 @@ test "a household can't open Money" {
     expect ann.send(Server.balances.list()) fails e and e.kind is :forbidden
     expect not ann.open_tab("/").is_visible("Money")
     expect not ann.open_tab("/money").screen().contains("$")
+  })
+}
+
+// Each owes $1.00.
+fn add_debtors(keeper: TestClient, count: Size) -> List<Text> {
+  List.filled_by(count, number => {
+    id = keeper.send(Server.roster.add("House {number}", 1))
+    keeper.send(recording(id, :extra_charge, 1))
+    id
+  })
+}
+
+// Goes back to the table's first page, and then reads each up to the last.
+fn on_every_page(tab: BrowserTab, cells: Str) -> List<Text> {
+  while can_press(tab, "Previous page") { tab.click("Previous page") }
+  var found = tab.texts(css(cells))
+  while can_press(tab, "Next page") {
+    tab.click("Next page")
+    found += tab.texts(css(cells))
+  }
+
+  found
+}
+
+fn can_press(tab: BrowserTab, button: Str) -> Bool {
+  tab.is_visible(button) and tab.is_enabled(button)
+}
+
+test "every household that owes can be reached as the list gets shorter" {
+  play(() => {
+    keeper = signed_in("admin")
+    ids = add_debtors(keeper, 26)
+    tab = keeper.open_tab("/money")
+    tab.type("Rows per page", "10")
+    for (paid, left) in [(1, 25), (14, 11)] {
+      for id in ids[left..left + paid] { keeper.send(Server.ledger.pay_off(id, 1)) }
+      wait(5s)
+      expect tab.texts(css(".amounts dd"))[0] == "${left}.00"
+      expect on_every_page(tab, ".balances .name") == List.filled_by(left, it => Text("House {it}"))
+    }
   })
 }
