@@ -88,12 +88,12 @@ fn add_debtors(keeper: TestClient, count: Size) -> List<Text> {
 }
 
 // Goes back to the table's first page, and then reads each up to the last.
-fn on_every_page(tab: BrowserTab, cells: Str) -> List<Text> {
+fn names_on_every_page(tab: BrowserTab) -> List<Text> {
   while can_press(tab, "Previous page") { tab.click("Previous page") }
-  var found = tab.texts(css(cells))
+  var found = tab.texts(css(".balances .name"))
   while can_press(tab, "Next page") {
     tab.click("Next page")
-    found += tab.texts(css(cells))
+    found += tab.texts(css(".balances .name"))
   }
 
   found
@@ -113,7 +113,37 @@ test "every household that owes can be reached as the list gets shorter" {
       for id in ids[left..left + paid] { keeper.send(Server.ledger.pay_off(id, 1)) }
       wait(5s)
       expect tab.texts(css(".amounts dd"))[0] == "${left}.00"
-      expect on_every_page(tab, ".balances .name") == List.filled_by(left, it => Text("House {it}"))
+      expect names_on_every_page(tab) == List.filled_by(left, it => Text("House {it}"))
+    }
+  })
+}
+
+type Owing = Int where 1 <= it <= 30
+
+table PageSize | label: Str {
+  small        | "10"
+  usual        | "25"
+  large        | "50"
+}
+
+test "all who owe can be reached, whatever the size of a page and however the list changes" (
+  rounds: [(PageSize, Owing); 3],
+) {
+  set_time_limit(2m)
+  play(() => {
+    keeper = signed_in("admin")
+    ids = add_debtors(keeper, 30)
+    tab = keeper.open_tab("/money")
+    var owed = ids.size
+    for (size, owing) in rounds {
+      if tab.is_visible("Rows per page") { tab.type("Rows per page", size.label) }
+      for id in ids[min(owed, owing)..max(owed, owing)] {
+        keeper.send(recording(id, if owing < owed { :payment } else { :extra_charge }, 1))
+      }
+
+      owed = owing
+      wait(5s)
+      expect names_on_every_page(tab) == List.filled_by(owing, it => Text("House {it}"))
     }
   })
 }
