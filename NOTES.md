@@ -86,4 +86,5 @@ None.
 - A statement has each week's charge above 0 and each entry, newest first. A week is listed where it was confirmed, and not at its Monday.
 - Every packing list, even an old week's, shows that week's charge and the balance now. Paid and the tick for collecting don't affect each other.
 - Money lists each household whose balance isn't zero, on the round or not. Most owed is first, and a tie goes by sign-up number. What's owed and what's in credit are totaled separately. Each balance is beside its name, even on a phone.
+- A table has page buttons if it has more than 25 rows, or more than one page of the size that was chosen.
 - An email's paragraph about money comes just before the place in line. It leaves out a charge of 0, and is left out if the balance is 0 too.

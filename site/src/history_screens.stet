@@ -8,6 +8,7 @@ import ../../src/history { WeekSummary }
 import ./confirmed_week { PackingList }
 import ./laying_chart { LayingChart }
 import ./layout { Shell }
+import ./page_buttons { PageButtons }
 
 view HistoryScreen() at "/history" in Shell {
   live weeks = await Server.history.summaries()
@@ -52,5 +53,5 @@ view WeeksTable(weeks: List<WeekSummary>, sign: Str) {
       }
     }
   </data_table.Table>
-  if weeks.size > data_table.Query {}.page_size { <data_table.Footer table={@table}/> }
+  <PageButtons table={@table}/>
 }

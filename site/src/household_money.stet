@@ -7,6 +7,7 @@ import ../../share/money { in_money }
 import ../../src/ledger
 import ../../src/statement { Line, Recorded, Statement }
 import ./money_forms { EntryForm, OwnPriceForm }
+import ./page_buttons { PageButtons }
 import ./words { balance_in_words, kind_name }
 
 pub view HouseholdMoney(id: Text, statement: Statement, is_keeper: Bool) {
@@ -55,7 +56,7 @@ view StatementTable(id: Text, lines: List<Line>, sign: Text, is_keeper: Bool) {
       }
     }
   </data_table.Table>
-  if lines.size > data_table.Query {}.page_size { <data_table.Footer table={@table}/> }
+  <PageButtons table={@table}/>
 }
 
 fn line_id(line: Line) -> Text {

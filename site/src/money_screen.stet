@@ -3,6 +3,7 @@ import extra/data_table
 import ../../share/money { in_money }
 import ../../src/balances { Balance }
 import ./layout { HouseholdLink, Shell }
+import ./page_buttons { PageButtons }
 import ./words { balance_in_words }
 
 view MoneyScreen() at "/money" in Shell {
@@ -41,5 +42,5 @@ view BalanceTable(households: List<Balance>, sign: Text) {
       }
     }
   </data_table.Table>
-  if households.size > data_table.Query {}.page_size { <data_table.Footer table={@table}/> }
+  <PageButtons table={@table}/>
 }

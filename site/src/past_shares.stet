@@ -2,6 +2,7 @@
 import locale
 import extra/data_table
 import ../../src/overview { PastShare }
+import ./page_buttons { PageButtons }
 
 pub view PastShares(shares: List<PastShare>) {
   live columns = [
@@ -24,5 +25,5 @@ pub view PastShares(shares: List<PastShare>) {
       }
     }
   </data_table.Table>
-  if shares.size > data_table.Query {}.page_size { <data_table.Footer table={@table}/> }
+  <PageButtons table={@table}/>
 }
