@@ -83,11 +83,13 @@ Also, a household that's taken off the round has no email left waiting, and only
 - All that the page shows, including sign-up numbers, weeks without eggs and One-off marks, that it fits a phone, and that it sends back the line that it drew.
 - The words of the emails, and who gets one, including after mail has been held up.
 - That a valid request to join, order, skip or set an own number is accepted.
-- That an order or own number from an out-of-date form is refused. REVIEWS.md has a case that gets through.
+- That an order or own number from an out-of-date form is refused, and so is Remove.
+- That no screen shows a control before its script has come, and that a skip or a pause then counts at the first press. This runs against the built server.
+- That a tap on its number opens a household in every list, whatever its name is, and that Money's pages have every household as the list grows and shrinks.
 - Which twelve weeks are offered, that a skip is refused once its week is confirmed or over, and that a new order or number is the one that was typed.
 - That the keeper's packing lists and history match the saved weeks.
 - A week's total, the two totals under Money, and a statement's lines, dates and order.
-- That a typed amount is read exactly or refused, and that the flock's price is saved as it was typed.
+- That an amount or a price is saved exactly if it's typed plainly, and is otherwise refused, in six browser languages. The page judges the typing, and the server only the range and the cents.
 - That an entry whose reply is lost is saved once, even after a reload or a crash.
 - That disabling an account takes its household off the round, and keeps it off.
 - That no call at all gives away another household's name, order, skips, own numbers, share, empty weeks or money, or where to collect.
@@ -96,7 +98,7 @@ Also, a household that's taken off the round has no email left waiting, and only
 - A round of 500 households on the built server.
 
 ## Reading the code
-Start with share/dealing.stet, which has the line and the deal, and src/round.stet, which confirms a week. `Order.asked` says what a household orders for a week. src/ledger.stet records entries. No balance is saved, and `access.balance` adds each one up. src/state.stet has the saved data and its rules, and src/access.stet says who may see what. The screens are in site/src/. src/line_spec.stet, src/line_lemmas.stet, src/no_long_wait.stet, src/money_spec.stet and src/privacy.stet are only for proofs.
+Start with share/dealing.stet, which has the line and the deal, and src/round.stet, which confirms a week. `Order.asked` says what a household orders for a week. src/ledger.stet records entries. No balance is saved, and `access.balance` adds each one up. src/state.stet has the saved data and its rules, and src/access.stet says who may see what. The screens are in site/src/, and are drawn only in the browser. src/line_spec.stet, src/line_lemmas.stet, src/no_long_wait.stet, src/money_spec.stet and src/privacy.stet are only for proofs.
 
 The page uses Stet's look, data_table, dialog, toasts, tooltips, combobox, avatar and icons. The line, the packing list and the lists of households and accounts use the look's lists in place of data_table. The line's order is its meaning, so it mustn't be sorted, and the others are names with buttons. The chart is drawn by hand, since this copy of Stet has no part for one.
 

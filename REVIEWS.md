@@ -1,4 +1,5 @@
 # Reviews
+The five bugs below have been fixed. The owner has decided that the eight numbered points stay as they are.
 
 ## 2027-01-08, at e06f09f (own numbers)
 One small bug. I found no wrong share, charge or balance, no leak and no panic. Ann, Bo and Cy below signed up in that order, order 3, 3 and 1, and pay $4.50. Today is Monday, March 1.
