@@ -3,15 +3,17 @@ import server/access_test { Customer }
 import server/scenarios { TestClient, anonymous }
 import server/two_worlds
 import ../share/cartons { Cartons }
-import ./account { joined, signed_in }
-import ./flock { FlockDetails, set_price }
+import ./flock { FlockDetails }
+import ./helpers {
+  confirm_week, confirming, entry_of, give_price, invited, joined, newcomer, number_week, recording,
+  regular, reorder, set_price, signed_in, skip_week,
+}
 import ./history
-import ./households { Details, WeekChoice, number_week, reorder, skip_week }
-import ./ledger { give_price, recording }
+import ./households { Details, WeekChoice }
+import ./ledger
 import ./main { pass_weeks, play, week }
-import ./people { invited }
-import ./roster { entry_of, newcomer, regular }
-import ./round { confirm_week, confirming }
+import ./people
+import ./roster
 
 // This fails if a user can see or change what's another's, or use what's only for staff. It finds
 // each export by itself.

@@ -1,11 +1,9 @@
 import test_tabs { BrowserTab, css }
 import server/scenarios { TestClient, wait }
-import ./account { signed_in }
-import ./charges { Neighbors, after_first_week }
-import ./ledger { give_price, recording }
+import ./helpers { Neighbors, after_first_week, confirm_week, give_price, recording, signed_in }
+import ./ledger
 import ./main { play }
 import ./people
-import ./round { confirm_week }
 import ./roster
 
 with scenarios, test_tabs

@@ -1,46 +1,12 @@
-// What confirming a week charges. The other tests about money start from `Neighbors` too.
+// What confirming a week charges.
 import test_tabs { css }
-import server/scenarios { TestClient, wait }
-import ../share/money { Money }
+import server/scenarios { wait }
 import ../share/refusals { orders_changed }
-import ./account { signed_in }
-import ./deal_screen { press_confirm }
-import ./flock { set_price }
+import ./helpers { Neighbors, confirm_week, press_confirm, set_price, skip_week }
 import ./history
-import ./households { skip_week }
 import ./main { pass_weeks, play, week }
-import ./overview
-import ./roster { regular }
-import ./round { confirm_week }
 
 with scenarios, test_tabs
-
-pub data Neighbor { client: TestClient, id: Text }
-pub data Neighbors { keeper: TestClient, ann: Neighbor, bo: Neighbor, cy: Neighbor }
-
-// They order 3, 3 and 1, at $4.50.
-pub fn Neighbors.new() -> Neighbors {
-  keeper = signed_in("admin")
-  set_price(keeper, 4.5)
-  (ann, bo, cy) = (regular(keeper, "ann", 3), regular(keeper, "bo", 3), regular(keeper, "cy", 1))
-  Neighbors {
-    keeper,
-    ann: Neighbor { client: ann.0, id: ann.1 },
-    bo: Neighbor { client: bo.0, id: bo.1 },
-    cy: Neighbor { client: cy.0, id: cy.1 },
-  }
-}
-
-// Ann gets 2, Bo 2 and Cy 1.
-pub fn after_first_week() -> Neighbors {
-  neighbors = Neighbors()
-  confirm_week(neighbors.keeper, 5)
-  neighbors
-}
-
-pub fn Neighbors.balances(self) -> List<Money> {
-  [@ann.id, @bo.id, @cy.id].map(id => @keeper.send(Server.overview.of(id)).statement.balance)
-}
 
 test "a week's total is shown before it's confirmed, and a later price leaves it alone" {
   play(() => {

@@ -1,18 +1,12 @@
 // The keeper's screen for the week that's being dealt.
-import test_tabs { BrowserTab, css }
+import test_tabs { css }
 import server/scenarios { becomes_true, wait }
-import ./account { signed_in }
-import ./households { reorder, skip_week }
+import ./helpers {
+  confirm_week, newcomer, press_confirm, regular, reorder, signed_in, skip_week, standings,
+}
 import ./main { pass_weeks, play }
-import ./roster { newcomer, regular }
-import ./round { confirm_week, standings }
 
 with scenarios, test_tabs
-
-pub fn press_confirm(tab: BrowserTab) {
-  tab.click("Confirm the week")
-  tab.click("Confirm")
-}
 
 test "the keeper sees how the cartons would be dealt, and confirms just that" {
   play(() => {

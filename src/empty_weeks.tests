@@ -3,13 +3,11 @@ import calls { Seen }
 import test_tabs { css }
 import server/scenarios { TestClient, anonymous, checkpoint }
 import ../share/cartons { Stock }
-import ./account { signed_in }
+import ./helpers { confirm_week, entry_of, mailed_to, regular, reorder, signed_in, skip_week }
 import ./history
-import ./households { reorder, skip_week }
 import ./main { pass_weeks, play, week }
-import ./notices { mailed_to }
-import ./roster { entry_of, regular }
-import ./round { confirm_week }
+import ./roster
+import ./round
 
 with scenarios
 

@@ -1,6 +1,6 @@
 import test_tabs { css }
-import server/scenarios { TestClient }
-import ./account { joined, signed_in }
+import server/scenarios
+import ./helpers { joined, signed_in }
 import ./main { play }
 
 with scenarios
@@ -29,11 +29,6 @@ test "a made-up time zone is refused, and so is a change by a household" {
     renamed = Edit.of(saved, FlockDetails { ..saved, name: "Ann's now" })
     expect joined("ann").send(Server.flock.update(renamed)) fails e and e.kind is :forbidden
   })
-}
-
-pub fn set_price(keeper: TestClient, price: Price, sign: Sign = "$") {
-  saved = keeper.send(Server.flock.details())
-  _ = keeper.send(Server.flock.update(Edit.of(saved, FlockDetails { ..saved, price, sign })))
 }
 
 test "a price is saved exactly as it's typed, or else refused" with test_tabs {

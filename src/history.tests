@@ -1,10 +1,7 @@
 import test_tabs { css }
 import server/scenarios
-import ./account { signed_in }
-import ./households { reorder }
+import ./helpers { confirm_week, regular, reorder, signed_in }
 import ./main { pass_weeks, play, week }
-import ./roster { regular }
-import ./round { confirm_week }
 
 with scenarios
 

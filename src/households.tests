@@ -1,11 +1,12 @@
 import test_tabs { css, open_blank_tab, open_tab }
-import server/scenarios { TestClient, anonymous }
-import ./account { join_by_form, joined, sign_in_by_form, signed_in }
+import server/scenarios { anonymous }
+import ./helpers {
+  invited, join_by_form, joined, regular, reorder, sign_in_by_form, signed_in, skip_week,
+}
 import ./main { play, week }
 import ./overview
-import ./people { invited }
 import ./roles { Role }
-import ./roster { regular }
+import ./roster
 
 with scenarios
 
@@ -145,30 +146,4 @@ test "only the next twelve weeks can be skipped" {
         and e.message == "Choose one of the next 12 weeks."
     }
   })
-}
-
-pub fn skip_week(id: Str, number: Int) -> calls.ExportCall<()> {
-  Server.households.set_skip(id, week(number), true)
-}
-
-// `from` is what the week had before, and none removes it.
-pub fn number_week(
-  id: Str,
-  number: Int,
-  to: OwnNumber?,
-  from: OwnNumber? = none,
-) -> calls.ExportCall<WeekChoice> {
-  change = Edit.of(WeekChoice { own_number: from }, WeekChoice { own_number: to })
-  Server.households.set_own_number(id, week(number), change)
-}
-
-pub fn reorder(id: Str, name: Str, from: Cartons, to: Cartons) -> calls.ExportCall<Details> {
-  change = Edit.of(Details { name, cartons: from }, Details { name, cartons: to })
-  Server.households.update(id, change)
-}
-
-// Saves these over whatever the household has now.
-pub fn save_details(client: TestClient, id: Str, details: Details) {
-  saved = client.send(Server.overview.of(id)).details
-  _ = client.send(Server.households.update(id, Edit.of(saved, details)))
 }

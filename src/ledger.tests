@@ -1,30 +1,19 @@
 import calls { Seen }
 import tasks
 import test_tabs { css }
-import server/scenarios { TestClient, kill, start, wait }
+import server/scenarios { kill, start, wait }
 import ../share/refusals { orders_changed }
-import ./charges { Neighbors, after_first_week }
-import ./deal_screen { press_confirm }
-import ./flock { set_price }
+import ./helpers {
+  Neighbors, after_first_week, confirming, entry_of, give_price, invited, newcomer, press_confirm,
+  pricing, recording, set_price, skip_week,
+}
 import ./history
-import ./households { skip_week }
 import ./main { play }
 import ./overview
-import ./people { invited }
-import ./roster { entry_of, newcomer }
-import ./round { confirming }
+import ./people
+import ./roster
 
 with scenarios
-
-// The call that the household's screen would make, if a keeper drew it now.
-pub fn pricing(keeper: TestClient, id: Str, price: Price?) -> calls.ExportCall<OwnPrice> {
-  saved = keeper.send(Server.overview.of(id)).statement.own_price
-  Server.ledger.set_own_price(id, Edit.of(saved, OwnPrice { price }))
-}
-
-pub fn give_price(keeper: TestClient, id: Str, price: Price?) {
-  _ = keeper.send(pricing(keeper, id, price))
-}
 
 test "a keeper gives a household its own price, and removes it" with test_tabs {
   play(() => {
@@ -64,15 +53,6 @@ test "a confirmation goes through if nobody in the line ends up with a different
     keeper.send(drawn)
     expect keeper.send(Server.history.current())?.totals.charged == 22.5
   })
-}
-
-pub fn recording(
-  id: Str,
-  kind: EntryKind,
-  amount: Amount,
-  note: EntryNote = "",
-) -> calls.ExportCall<()> {
-  Server.ledger.record(id, NewEntry { kind, amount, note })
 }
 
 test "a new own price stops an older screen, and a payment doesn't" with test_tabs {

@@ -2,7 +2,7 @@
 import time { Date }
 import server/scenarios
 import ../share/calendar
-import ./account { joined }  // so that stet eval has it
+import ./helpers { joined }  // so that stet eval has it
 
 // Starts the server and runs a scene. Put any settings that the server needs here, as in "LIMIT=5".
 pub fn play(scene: fn()) {

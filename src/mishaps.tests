@@ -4,16 +4,18 @@ import tasks
 import test_tabs
 import server/scenarios { kill, move_clock, start, wait }
 import ../share/refusals { orders_changed }
-import ./account { signed_in }
-import ./deal_screen { press_confirm }
 import ./flock { FlockDetails }
-import ./households { number_week, skip_week }
+import ./helpers {
+  confirm_week, confirming, entry_of, invited, newcomer, number_week, press_confirm, regular,
+  signed_in, skip_week, standings,
+}
+import ./history
+import ./households
 import ./main { pass_weeks, play, week }
 import ./overview
-import ./people { invited }
-import ./roster { entry_of, newcomer, regular }
-import ./round { confirm_week, confirming, standings }
-import ./history
+import ./people
+import ./roster
+import ./round
 
 with scenarios
 

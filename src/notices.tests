@@ -1,30 +1,20 @@
 import calls { Edit, Seen }
 import test_tabs
 import server/saved_state
-import server/scenarios { Checkpoint, checkpoint, last_as_reply, set_peer, start, wait }
-import ./account { signed_in }
-import ./charges { Neighbors }
-import ./flock { FlockDetails, set_price }
-import ./ledger { recording }
-import ./households { Details, save_details, skip_week }
-import ./main { pass_weeks, play, week }
-import ./overview { set_pickup }
-import ./people
-import ./roster { entry_of, regular }
-import ./round { confirm_week }
+import server/scenarios { checkpoint, set_peer, start, wait }
 import ./balances
+import ./flock { FlockDetails }
+import ./helpers {
+  Neighbors, confirm_week, entry_of, mailed_to, recording, regular, save_details, set_pickup,
+  set_price, signed_in, skip_week,
+}
 import ./history
+import ./households { Details }
+import ./main { pass_weeks, play, week }
+import ./people
+import ./roster
 
 with scenarios
-
-// The paragraphs of the one email to them, without its footer.
-pub fn mailed_to(name: Str, since: Checkpoint) -> List<Text> {
-  sent = since.outgoing_calls("MAIL {name}@example.com")
-  expect sent.size == 1
-  body = last_as_reply(sent).body
-  lines = body.cut_text("To change your order").0.lines()
-  lines.filter(line => not line.is_blank()).map(line => Text(line))
-}
 
 test "each household is mailed its own share and its next place" {
   play(() => {

@@ -1,19 +1,11 @@
-import calls { Edit, Seen }
+import calls { Seen }
 import test_tabs { css }
-import server/scenarios { TestClient, becomes_true }
-import ./account { signed_in }
-import ./flock { FlockDetails }
-import ./households { skip_week }
+import server/scenarios { becomes_true }
+import ./helpers { confirm_week, entry_of, newcomer, regular, set_pickup, signed_in, skip_week }
 import ./main { pass_weeks, play }
-import ./roster { entry_of, newcomer, regular }
-import ./round { confirm_week }
+import ./roster
 
 with scenarios, test_tabs
-
-pub fn set_pickup(keeper: TestClient, pickup: flock.Note) {
-  saved = keeper.send(Server.flock.details())
-  _ = keeper.send(Server.flock.update(Edit.of(saved, FlockDetails { ..saved, pickup })))
-}
 
 test "a household sees its share and its new place as soon as the week is confirmed" {
   play(() => {

@@ -3,15 +3,14 @@ import calls { Edit }
 import test_tabs { BrowserTab, css }
 import server/scenarios { checkpoint, kill, start, wait }
 import ../share/calendar
-import ./charges { Neighbor, Neighbors }
-import ./deal_screen { press_confirm }
-import ./households { WeekChoice, number_week, reorder, skip_week }
+import ../share/cartons { OwnNumber }
+import ./helpers {
+  Neighbor, Neighbors, confirm_week, mailed_to, number_week, press_confirm, reorder, skip_week,
+}
+import ./households { WeekChoice }
 import ./main { pass_weeks, play, week }
-import ./notices { mailed_to }
 import ./overview { Overview }
 import ./roster
-import ./round { confirm_week }
-import ../share/cartons { OwnNumber }
 
 with scenarios, test_tabs
 

@@ -2,12 +2,11 @@
 import tasks
 import test_tabs { css }
 import server/scenarios { wait }
-import ./charges { Neighbors, after_first_week }
-import ./households { reorder }
-import ./ledger { give_price, recording }
+import ./helpers {
+  Neighbors, after_first_week, confirm_week, give_price, invited, recording, reorder,
+}
+import ./ledger
 import ./main { pass_weeks, play, week }
-import ./people { invited }
-import ./round { confirm_week }
 
 with scenarios
 

@@ -2,15 +2,15 @@
 import calls { Edit }
 import test_tabs { BrowserTab, css }
 import server/scenarios { becomes_true }
-import ./account { signed_in }
-import ./charges { Neighbors }
-import ./flock { FlockDetails, set_price }
-import ./households { Details, number_week, save_details, skip_week }
-import ./ledger { recording }
+import ./flock { FlockDetails }
+import ./helpers {
+  Neighbors, confirm_week, number_week, recording, regular, save_details, set_price, signed_in,
+  skip_week,
+}
+import ./households { Details }
 import ./main { play, week }
 import ./people
-import ./roster { regular }
-import ./round { confirm_week }
+import ./roster
 
 // A link to a map has no spaces either.
 fn word(letters: Size) -> Text { "w".repeat(letters) }

@@ -1,33 +1,12 @@
 import test_tabs { BrowserTab, css }
-import server/scenarios { TestClient }
-import ./account { joined, signed_in }
-import ./households { Details, save_details }
+import server/scenarios
+import ./helpers { confirm_week, entry_of, newcomer, regular, save_details, signed_in }
+import ./households { Details }
 import ./main { play, week }
 import ./overview
 import ./people
-import ./round { confirm_week }
 
 with scenarios
-
-pub fn entry_of(keeper: TestClient, name: Str) -> Entry {
-  entries = keeper.send(Server.roster.list())
-  copy (entries.first_where(entry => entry.name == name) else panic("not listed"))
-}
-
-// Returns someone who has asked to join, under their own name.
-pub fn newcomer(name: Str, cartons: Cartons = 1) -> TestClient {
-  client = joined(name)
-  client.send(Server.households.ask_to_join(name, cartons))
-  client
-}
-
-// Returns someone who is on the round, and their household's id.
-pub fn regular(keeper: TestClient, name: Str, cartons: Cartons) -> (TestClient, Text) {
-  client = newcomer(name, cartons)
-  entry = entry_of(keeper, name)
-  keeper.send(Server.roster.let_in(Seen.of(entry)))
-  (client, entry.id)
-}
 
 test "the keeper lets one household in, turns one down, and adds one" with test_tabs {
   play(() => {

@@ -1,24 +1,14 @@
-import server/scenarios { TestClient }
-import ./account { signed_in }
-import ./flock { set_price }
-import ./households { Details, number_week, reorder, save_details, skip_week }
+import server/scenarios
+import ./helpers {
+  confirm_week, confirming, entry_of, invited, newcomer, number_week, regular, reorder,
+  save_details, set_price, signed_in, skip_week, standings,
+}
+import ./households { Details }
 import ./main { pass_weeks, play, week }
-import ./people { invited }
-import ./roster { entry_of, newcomer, regular }
+import ./people
+import ./roster
 
 with scenarios
-
-pub fn confirm_week(keeper: TestClient, on_hand: Stock) { keeper.send(confirming(keeper, on_hand)) }
-
-// The call that the keeper's screen would make, if it were drawn now.
-pub fn confirming(keeper: TestClient, on_hand: Stock) -> calls.ExportCall<()> {
-  Server.round.confirm(Seen.of(keeper.send(Server.round.sheet())), on_hand)
-}
-
-// Each household in line, with the cartons that it has missed.
-pub fn standings(keeper: TestClient) -> List<Text> {
-  keeper.send(Server.round.sheet()).line.map(request => "{request.name} {request.missed}")
-}
 
 test "those who went short move to the front, and what they miss adds up" {
   play(() => {

@@ -6,19 +6,20 @@ import zone
 import server/scenarios { Checkpoint, TestClient, checkpoint, kill, start, wait }
 import ../share/cartons { Cartons, OwnNumber, Stock }
 import ../share/money { EntryKind, Money }
-import ./account { signed_in }
 import ./balances
-import ./flock { set_price }
+import ./helpers {
+  confirm_week, entry_of, give_price, mailed_to, newcomer, recording, reorder, save_details,
+  set_price, signed_in, skip_week,
+}
 import ./history
-import ./households { Details, WeekChoice, save_details, skip_week }
-import ./ledger { give_price, recording }
+import ./households { Details, WeekChoice }
+import ./ledger
 import ./main { pass_weeks, play, week }
 import ./model { Home, Model, deal_by_hand }
-import ./notices { mailed_to }
 import ./overview
 import ./people
-import ./roster { entry_of, newcomer }
-import ./round { Sheet, confirm_week }
+import ./roster
+import ./round { Sheet }
 
 test "thirty weeks of good and lean laying are dealt as the model deals them"
     with scenarios, test_tabs {

@@ -2,13 +2,12 @@
 import calls { Edit }
 import test_tabs { BrowserTab, css }
 import server/scenarios { kill, start, wait }
-import ./charges { Neighbors, after_first_week }
-import ./flock { FlockDetails, set_price }
-import ./households { skip_week }
-import ./ledger { give_price, recording }
+import ./flock { FlockDetails }
+import ./helpers {
+  Neighbors, after_first_week, confirm_week, give_price, invited, recording, set_price, skip_week,
+  standings,
+}
 import ./main { pass_weeks, play }
-import ./people { invited }
-import ./round { confirm_week, standings }
 
 with scenarios, test_tabs
 

@@ -2,9 +2,8 @@
 import test_tabs { BrowserTab, css, open_blank_tab }
 import server/scenarios { wait }
 import ../share/money { Money, Price }
-import ./account { sign_in_by_form }
-import ./charges { Neighbors }
-import ./flock { set_price }
+import ./flock
+import ./helpers { Neighbors, set_price, sign_in_by_form }
 import ./main { play }
 import ./overview
 
