@@ -1,12 +1,12 @@
 import calls { Edit, Seen }
 import server/access_test { Customer }
-import server/scenarios { TestClient, anonymous }
+import server/scenarios { anonymous }
 import server/two_worlds
 import ../share/cartons { Cartons }
 import ./flock { FlockDetails }
 import ./helpers {
-  confirm_week, confirming, entry_of, give_price, invited, joined, newcomer, number_week, recording,
-  regular, reorder, set_price, signed_in, skip_week,
+  Neighbor, confirm_week, confirming, entry_of, give_price, invited, joined, newcomer, numbering,
+  recording, regular, set_price, signed_in,
 }
 import ./history
 import ./households { Details, WeekChoice }
@@ -32,17 +32,17 @@ test "only staff can tell what a member's email address is" with scenarios {
   set_time_limit(5m)
   two_worlds.run(play, worlds => {
     admin = signed_in("admin")
-    ((bo, bo_id), _) = (regular(admin, "bo", 2), invited("cy"))
+    (bo, _) = (regular(admin, "bo", 2), invited("cy"))
     _ = worlds.secretly_either(
       owner: admin,
-      outsiders: [bo, anonymous()],
+      outsiders: [bo.client, anonymous()],
       () => admin.post_call(Server.people.invite("Ann", "ann@example.com", :member)),
       () => admin.post_call(Server.people.invite("Ann", "amy@example.com", :member)),
     )
-    _ = bo.send(reorder(bo_id, "bo", from: 2, to: 3))
-    bo.send(skip_week(bo_id, 1))
-    _ = bo.send(number_week(bo_id, 4, 5))
-    try_paying_off(bo, bo_id)
+    bo.reorder(from: 2, to: 3)
+    bo.skip_week(1)
+    bo.set_own_number(week(4), 5)
+    try_paying_off(bo, bo.id)
   })
 }
 
@@ -50,11 +50,11 @@ test "a household can't tell what another is called, orders, or skips" with scen
   set_time_limit(5m)
   two_worlds.run(play, worlds => {
     (keeper, _) = invited("helper", :staff)
-    ((ann, ann_id), (bo, bo_id)) = (regular(keeper, "ann", 2), regular(keeper, "bo", 2))
-    _ = worlds.secretly(owner: ann, outsiders: [bo, anonymous()], () => {
-      for number in [0, 3] { ann.send(skip_week(ann_id, number)) }
+    (ann, bo) = (regular(keeper, "ann", 2), regular(keeper, "bo", 2))
+    _ = worlds.secretly(owner: ann.client, outsiders: [bo.client, anonymous()], () => {
+      for week_number in [0, 3] { ann.skip_week(week_number) }
       change = Edit.of(Details { name: "ann", cartons: 2 }, Details { name: "Ashes", cartons: 5 })
-      ann.post_call(Server.households.update(ann_id, change))
+      ann.client.post_call(Server.households.update(ann.id, change))
     })
 
     // These are good weeks. In a lean one, Bo's own share has to depend on what others order.
@@ -63,10 +63,10 @@ test "a household can't tell what another is called, orders, or skips" with scen
       pass_weeks(1)
     }
 
-    _ = bo.send(reorder(bo_id, "bo", from: 2, to: 3))
-    bo.send(skip_week(bo_id, 3))
-    _ = bo.send(number_week(bo_id, 4, 5))
-    try_paying_off(bo, bo_id)
+    bo.reorder(from: 2, to: 3)
+    bo.skip_week(3)
+    bo.set_own_number(week(4), 5)
+    try_paying_off(bo, bo.id)
   })
 }
 
@@ -74,20 +74,20 @@ test "a household can't tell which weeks another has given their own numbers" wi
   set_time_limit(5m)
   two_worlds.run(play, worlds => {
     (keeper, _) = invited("helper", :staff)
-    ((ann, ann_id), (bo, bo_id)) = (regular(keeper, "ann", 2), regular(keeper, "bo", 2))
-    _ = worlds.secretly(owner: ann, outsiders: [bo, anonymous()], () => {
-      _ = ann.send(number_week(ann_id, 0, 7))
-      ann.post_call(number_week(ann_id, 1, 5))
+    (ann, bo) = (regular(keeper, "ann", 2), regular(keeper, "bo", 2))
+    _ = worlds.secretly(owner: ann.client, outsiders: [bo.client, anonymous()], () => {
+      ann.set_own_number(week(0), 7)
+      ann.client.post_call(numbering(ann.id, week(1), 5))
     })
 
     confirm_week(keeper, 9)
 
     // A right guess at her number mustn't be refused differently from a wrong one.
-    expect bo.send(number_week(ann_id, 1, 1, from: 5)) fails e and e.kind is :not_found
-    _ = bo.send(reorder(bo_id, "bo", from: 2, to: 3))
-    bo.send(skip_week(bo_id, 3))
-    _ = bo.send(number_week(bo_id, 4, 5))
-    try_paying_off(bo, bo_id)
+    expect bo.client.send(numbering(ann.id, week(1), 1, from: 5)) fails e and e.kind is :not_found
+    bo.reorder(from: 2, to: 3)
+    bo.skip_week(3)
+    bo.set_own_number(week(4), 5)
+    try_paying_off(bo, bo.id)
   })
 }
 
@@ -95,20 +95,20 @@ test "a household can't tell what another was dealt, or how many it has missed" 
   set_time_limit(5m)
   two_worlds.run(play, worlds => {
     (keeper, _) = invited("helper", :staff)
-    (_, (bo, bo_id)) = (regular(keeper, "ann", 6), regular(keeper, "bo", 1))
+    (_, bo) = (regular(keeper, "ann", 6), regular(keeper, "bo", 1))
 
     // Either way, Bo gets his carton and is second in line.
     (lean, leaner) = (confirming(keeper, 5), confirming(keeper, 3))
     _ = worlds.secretly_either(
       owner: keeper,
-      outsiders: [bo, anonymous()],
+      outsiders: [bo.client, anonymous()],
       () => keeper.post_call(lean),
       () => keeper.post_call(leaner),
     )
-    _ = bo.send(reorder(bo_id, "bo", from: 1, to: 3))
-    bo.send(skip_week(bo_id, 1))
-    _ = bo.send(number_week(bo_id, 4, 5))
-    try_paying_off(bo, bo_id)
+    bo.reorder(from: 1, to: 3)
+    bo.skip_week(1)
+    bo.set_own_number(week(4), 5)
+    try_paying_off(bo, bo.id)
   })
 }
 
@@ -116,7 +116,7 @@ test "a household can't tell how many empty weeks another has" with scenarios {
   set_time_limit(5m)
   two_worlds.run(play, worlds => {
     (keeper, _) = invited("helper", :staff)
-    (_, (bo, bo_id)) = (regular(keeper, "ann", 2), regular(keeper, "bo", 0))
+    (_, bo) = (regular(keeper, "ann", 2), regular(keeper, "bo", 0))
     confirm_week(keeper, 0)
     pass_weeks(1)
 
@@ -124,14 +124,14 @@ test "a household can't tell how many empty weeks another has" with scenarios {
     (empty, lean) = (confirming(keeper, 0), confirming(keeper, 1))
     _ = worlds.secretly_either(
       owner: keeper,
-      outsiders: [bo, anonymous()],
+      outsiders: [bo.client, anonymous()],
       () => keeper.post_call(empty),
       () => keeper.post_call(lean),
     )
-    _ = bo.send(reorder(bo_id, "bo", from: 0, to: 3))
-    bo.send(skip_week(bo_id, 2))
-    _ = bo.send(number_week(bo_id, 4, 5))
-    try_paying_off(bo, bo_id)
+    bo.reorder(from: 0, to: 3)
+    bo.skip_week(2)
+    bo.set_own_number(week(4), 5)
+    try_paying_off(bo, bo.id)
   })
 }
 
@@ -139,20 +139,20 @@ test "only a household with cartons to collect can tell where they are" with sce
   set_time_limit(5m)
   two_worlds.run(play, worlds => {
     (keeper, _) = invited("helper", :staff)
-    (_, (bo, bo_id)) = (regular(keeper, "ann", 1), regular(keeper, "bo", 1))
+    (_, bo) = (regular(keeper, "ann", 1), regular(keeper, "bo", 1))
     saved = keeper.send(Server.flock.details())
     change = Edit.of(saved, FlockDetails { ..saved, pickup: "On the porch" })
     mal = newcomer("mal")
-    _ = worlds.secretly(owner: keeper, outsiders: [bo, mal, anonymous()], () => {
+    _ = worlds.secretly(owner: keeper, outsiders: [bo.client, mal.client, anonymous()], () => {
       keeper.post_call(Server.flock.update(change))
     })
 
-    try_paying_off(mal, bo_id)
+    try_paying_off(mal, bo.id)
     confirm_week(keeper, 1)
-    _ = bo.send(reorder(bo_id, "bo", from: 1, to: 3))
-    bo.send(skip_week(bo_id, 1))
-    _ = bo.send(number_week(bo_id, 4, 5))
-    try_paying_off(bo, bo_id)
+    bo.reorder(from: 1, to: 3)
+    bo.skip_week(1)
+    bo.set_own_number(week(4), 5)
+    try_paying_off(bo, bo.id)
   })
 }
 
@@ -161,26 +161,26 @@ test "a household can't tell another's price, charges, entries or balance" with 
   two_worlds.run(play, worlds => {
     (keeper, _) = invited("helper", :staff)
     set_price(keeper, 4.5)
-    ((_, ann_id), (bo, bo_id)) = (regular(keeper, "ann", 2), regular(keeper, "bo", 2))
-    _ = worlds.secretly(owner: keeper, outsiders: [bo, anonymous()], () => {
-      give_price(keeper, ann_id, 7)
-      keeper.send(recording(ann_id, :extra_charge, 12, "A new box"))
-      keeper.send(recording(ann_id, :payment, 3))
-      keeper.post_call(Server.ledger.void(ann_id, 1))
+    (ann, bo) = (regular(keeper, "ann", 2), regular(keeper, "bo", 2))
+    _ = worlds.secretly(owner: keeper, outsiders: [bo.client, anonymous()], () => {
+      give_price(keeper, ann.id, 7)
+      keeper.send(recording(ann.id, :extra_charge, 12, "A new box"))
+      keeper.send(recording(ann.id, :payment, 3))
+      keeper.post_call(Server.ledger.void(ann.id, 1))
     })
 
     confirm_week(keeper, 3)
-    keeper.send(recording(bo_id, :payment, 1))
-    _ = bo.send(reorder(bo_id, "bo", from: 2, to: 3))
-    bo.send(skip_week(bo_id, 1))
-    _ = bo.send(number_week(bo_id, 4, 5))
-    try_paying_off(bo, ann_id)
+    keeper.send(recording(bo.id, :payment, 1))
+    bo.reorder(from: 2, to: 3)
+    bo.skip_week(1)
+    bo.set_own_number(week(4), 5)
+    try_paying_off(bo, ann.id)
   })
 }
 
 // two_worlds can't make up this call's arguments by itself.
-fn try_paying_off(outsider: TestClient, id: Str) {
-  expect outsider.send(Server.ledger.pay_off(id, 26)) fails e and e.kind is :forbidden
+fn try_paying_off(outsider: Neighbor, id: Str) {
+  expect outsider.client.send(Server.ledger.pay_off(id, 26)) fails e and e.kind is :forbidden
 }
 
 test "weeks that were dealt with no head start count toward one" {
@@ -225,22 +225,21 @@ fn play_after_a_week(scene: fn()) {
 fn set_up_users(name: Str) -> Customer {
   (signed_out, admin) = (joined("old-{name}"), signed_in("admin"))
   user = newcomer(name, 2)
-  entry = entry_of(admin, name)
-  user.send(skip_week(entry.id, 3))
+  user.skip_week(3)
   skipped = WeekChoice { is_skipped: true }
   change = Edit.of(skipped, WeekChoice { ..skipped, own_number: 5 })
-  user.send(skip_week(entry.id, 4))
-  _ = user.send(Server.households.set_own_number(entry.id, week(4), change))
-  admin.send(recording(entry.id, :extra_charge, 5, "A box for {name}"))
-  admin.send(recording(entry.id, :payment, 2))
-  admin.send(Server.ledger.void(entry.id, 1))
+  user.skip_week(4)
+  _ = user.client.send(Server.households.set_own_number(user.id, week(4), change))
+  admin.send(recording(user.id, :extra_charge, 5, "A box for {name}"))
+  admin.send(recording(user.id, :payment, 2))
+  admin.send(Server.ledger.void(user.id, 1))
   _ = admin.send(Server.history.week_of(week(0)))
   expect signed_out.post("/_calls/sign_out", "").status() == 204
   ((clerk, _), (leaver, leaver_id)) =
     (invited("clerk-{name}", :staff), invited("left-{name}", :staff))
-  admin.send(Server.roster.let_in(Seen.of(entry)))
+  admin.send(Server.roster.let_in(Seen.of(entry_of(admin, name))))
   Customer {
-    people: [user],
+    people: [copy user.client],
     staff: [copy admin, copy clerk],  // They may see every user's data.
     staff_only: [
       "/_calls/people/*",

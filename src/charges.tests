@@ -2,7 +2,7 @@
 import test_tabs { css }
 import server/scenarios { wait }
 import ../share/refusals { orders_changed }
-import ./helpers { Neighbors, confirm_week, press_confirm, set_price, skip_week }
+import ./helpers { Neighbors, confirm_week, press_confirm, set_price }
 import ./history
 import ./main { pass_weeks, play, week }
 
@@ -22,7 +22,7 @@ test "a week's total is shown before it's confirmed, and a later price leaves it
     expect neighbors.balances() == [9, 9, 4.5]
 
     set_price(keeper, 5)
-    bo.client.send(skip_week(bo.id, 1))
+    bo.skip_week(1)
     pass_weeks(1)
     confirm_week(keeper, 9)
     expect neighbors.balances() == [24, 9, 9.5]

@@ -1,9 +1,7 @@
 // The keeper's screen for the week that's being dealt.
 import test_tabs { css }
 import server/scenarios { becomes_true, wait }
-import ./helpers {
-  confirm_week, newcomer, press_confirm, regular, reorder, signed_in, skip_week, standings,
-}
+import ./helpers { confirm_week, newcomer, press_confirm, regular, signed_in, standings }
 import ./main { pass_weeks, play }
 
 with scenarios, test_tabs
@@ -17,8 +15,8 @@ test "the keeper sees how the cartons would be dealt, and confirms just that" {
       regular(keeper, "cy", 4),
       newcomer("ed"),
     )
-    (di, di_id) = regular(keeper, "di", 2)
-    di.send(skip_week(di_id, 1))
+    di = regular(keeper, "di", 2)
+    di.skip_week(1)
     confirm_week(keeper, 4)
     pass_weeks(1)
 
@@ -68,11 +66,11 @@ test "nothing is confirmed without a sensible count, or if the keeper backs out"
 test "an order that changes under the keeper's eyes is marked, and stops their first press" {
   play(() => {
     keeper = signed_in("admin")
-    ((ann, id), _) = (regular(keeper, "ann", 2), regular(keeper, "bo", 1))
+    (ann, _) = (regular(keeper, "ann", 2), regular(keeper, "bo", 1))
     tab = keeper.open_tab("/week")
     tab.type("Cartons on hand", "2")
     tab.click("Confirm the week")
-    _ = ann.send(reorder(id, "ann", from: 2, to: 4))
+    ann.reorder(from: 2, to: 4)
     wait(5s)
     tab.click("Confirm")
     expect tab.has_text(
@@ -89,12 +87,12 @@ test "an order that changes under the keeper's eyes is marked, and stops their f
 test "an order that overtakes the keeper's confirmation has it refused" {
   play(() => {
     keeper = signed_in("admin")
-    (ann, id) = regular(keeper, "ann", 2)
+    ann = regular(keeper, "ann", 2)
     tab = keeper.open_tab("/week")
     tab.type("Cartons on hand", "1")
     tab.set_network(:late_request(2s))
     press_confirm(tab)
-    ann.send(skip_week(id, 0))
+    ann.skip_week(0)
     expect becomes_true(10s, () => tab.has_text(css("body"), "so nothing was confirmed"))
     expect becomes_true(10s, () => tab.texts(css(".portion")) == ["Skipped"])
     expect standings(keeper) == ["ann 0"]

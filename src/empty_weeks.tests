@@ -3,19 +3,13 @@ import calls { Seen }
 import test_tabs { css }
 import server/scenarios { TestClient, anonymous, checkpoint }
 import ../share/cartons { Stock }
-import ./helpers { confirm_week, entry_of, mailed_to, regular, reorder, signed_in, skip_week }
+import ./helpers { Neighbor, Neighbors, confirm_week, entry_of, mailed_to, regular, signed_in }
 import ./history
 import ./main { pass_weeks, play, week }
 import ./roster
 import ./round
 
 with scenarios
-
-// Ann, Bo and Cy order 3, 3 and 1. Returns Cy, and Cy's id.
-fn two_large_orders_and_a_small(keeper: TestClient) -> (TestClient, Text) {
-  _ = (regular(keeper, "ann", 3), regular(keeper, "bo", 3))
-  regular(keeper, "cy", 1)
-}
 
 // Confirms this week and moves on to the next. Returns what each got, in the line's order.
 fn deal_week(keeper: TestClient, on_hand: Stock) -> List<Text> {
@@ -32,8 +26,7 @@ fn line(keeper: TestClient) -> List<(Text, Int, Int)> {
 
 test "a small order goes first after two empty weeks, and to the back once it has a carton" {
   play(() => {
-    keeper = signed_in("admin")
-    _ = two_large_orders_and_a_small(keeper)
+    keeper = Neighbors().keeper
     for _ in 0..2 { expect deal_week(keeper, 2) == ["ann 1", "bo 1", "cy 0"] }
     expect line(keeper) == [("cy", 2, 2), ("ann", 0, 4), ("bo", 0, 4)]
     expect deal_week(keeper, 2) == ["cy 1", "ann 1", "bo 0"]
@@ -47,43 +40,42 @@ type Absence = skips | pauses | is_taken_off
 
 test "a week that's skipped, paused, spent off the round or never confirmed leaves the count alone" {
   play(() => {
-    _ = two_large_orders_and_a_small(signed_in("admin"))
+    cy = Neighbors().cy
     absence = Absence.all[each(0..Absence.all.size)]
     expect deal_week(signed_in("admin"), 2) == ["ann 1", "bo 1", "cy 0"]
-    deal_without_cy(1, absence)
+    deal_without(cy, 1, absence)
     pass_weeks(1)
 
     keeper = signed_in("admin")
     expect line(keeper)[2] == ("cy", 1, 1)
     expect deal_week(keeper, 2) == ["ann 1", "bo 1", "cy 0"]
     expect line(keeper)[0] == ("cy", 2, 2)
-    deal_without_cy(4, absence)
+    deal_without(cy, 4, absence)
     expect line(keeper)[0] == ("cy", 2, 2)
     expect deal_week(keeper, 2) == ["cy 1", "ann 1", "bo 0"]
   })
 }
 
-fn deal_without_cy(week_number: Int, absence: Absence) {
-  (keeper, cy) = (signed_in("admin"), signed_in("cy"))
-  id = entry_of(keeper, "cy").id
+// Both sign in again, since a session doesn't last for all these weeks.
+fn deal_without(neighbor: Neighbor, week_number: Int, absence: Absence) {
+  (keeper, absent) = (signed_in("admin"), Neighbor { ..neighbor, client: signed_in(neighbor.name) })
   match absence {
-    :skips => cy.send(skip_week(id, week_number))
-    :pauses => _ = cy.send(reorder(id, "cy", from: 1, to: 0))
-    :is_taken_off => keeper.send(Server.roster.take_off(Seen.of(entry_of(keeper, "cy"))))
+    :skips => absent.skip_week(week_number)
+    :pauses => absent.reorder(from: 1, to: 0)
+    :is_taken_off => keeper.send(Server.roster.take_off(Seen.of(entry_of(keeper, absent.name))))
   }
 
-  expect deal_week(keeper, 2).filter(it => it != "cy 0") == ["ann 1", "bo 1"]
+  expect deal_week(keeper, 2).filter(it => it != "{absent.name} 0") == ["ann 1", "bo 1"]
   match absence {
     :skips => {}
-    :pauses => _ = cy.send(reorder(id, "cy", from: 0, to: 1))
-    :is_taken_off => keeper.send(Server.roster.let_in(Seen.of(entry_of(keeper, "cy"))))
+    :pauses => absent.reorder(from: 0, to: 1)
+    :is_taken_off => keeper.send(Server.roster.let_in(Seen.of(entry_of(keeper, absent.name))))
   }
 }
 
 test "a week with no cartons is empty for everyone, and the most empty weeks go first" {
   play(() => {
-    keeper = signed_in("admin")
-    _ = two_large_orders_and_a_small(keeper)
+    keeper = Neighbors().keeper
     for on_hand in [2, 0, 0] { _ = deal_week(keeper, on_hand) }
     expect line(keeper) == [("cy", 3, 3), ("ann", 2, 8), ("bo", 2, 8)]
     expect deal_week(keeper, 1) == ["cy 1", "ann 0", "bo 0"]
@@ -93,8 +85,7 @@ test "a week with no cartons is empty for everyone, and the most empty weeks go 
 
 test "a short week isn't an empty one" with test_tabs {
   play(() => {
-    keeper = signed_in("admin")
-    _ = two_large_orders_and_a_small(keeper)
+    keeper = Neighbors().keeper
     for _ in 0..3 { expect deal_week(keeper, 3) == ["ann 1", "bo 1", "cy 1"] }
     expect line(keeper) == [("ann", 0, 6), ("bo", 0, 6), ("cy", 0, 0)]
     expect not keeper.open_tab("/week").screen().contains("without eggs")
@@ -114,10 +105,9 @@ test "a head start lasts for each time round, and then the large order is in fro
 test "from two empty weeks, the keeper and that household are shown them, with its new place"
     with test_tabs {
   play(() => {
-    keeper = signed_in("admin")
-    (cy, _) = two_large_orders_and_a_small(keeper)
+    Neighbors { keeper, cy, .. } = Neighbors()
     _ = deal_week(keeper, 2)
-    for tab in [keeper.open_tab("/week"), cy.open_tab("/")] {
+    for tab in [keeper.open_tab("/week"), cy.client.open_tab("/")] {
       expect not tab.screen().contains("without eggs")
       tab.close()
     }
@@ -126,7 +116,7 @@ test "from two empty weeks, the keeper and that household are shown them, with i
     _ = deal_week(keeper, 2)
     expect keeper.open_tab("/week").texts(css(".line small"))
       == ["2 missed before · 2 weeks without eggs", "4 missed before", "4 missed before"]
-    own = cy.open_tab("/")
+    own = cy.client.open_tab("/")
     expect own.is_visible("1st of 3")
       and own.is_visible("2 cartons missed so far. 2 weeks without eggs.")
     expect mailed_to("cy", since)[1].contains("number 1 of 3")
@@ -138,8 +128,8 @@ test "from two empty weeks, the keeper and that household are shown them, with i
 test "each screen that explains the line gives the exception" with test_tabs {
   play(() => {
     keeper = signed_in("admin")
-    (ann, _) = regular(keeper, "ann", 1)
-    for client in [keeper, ann, anonymous()] {
+    ann = regular(keeper, "ann", 1)
+    for client in [keeper, ann.client, anonymous()] {
       expect client.open_tab("/").has_text(css("main"), "anyone left with no eggs twice running")
     }
   })

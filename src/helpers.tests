@@ -1,9 +1,11 @@
 // What the scenes share. `play`, which starts one, and its calendar are in main.tests.
 //
 // `Server.FILE.NAME(…)` makes the call that the page would. A client's `send` sends it and returns
-// the result, or fails as it would on the page. `post_call` returns the whole reply.
+// the result, or fails as it would on the page. `post_call` returns the whole reply. A helper
+// whose name ends in "ing", such as `skipping`, only makes its call, for any client to send.
 import calls { Edit, Seen }
 import test_tabs { BrowserTab }
+import time { Date }
 import server/scenarios {
   Checkpoint, Reply, TestClient, anonymous, as_user, becomes_true, checkpoint, last_as_reply,
 }
@@ -78,36 +80,32 @@ pub fn sign_in_by_form(tab: BrowserTab, name: Str, password: Str) {
 
 // ## Households
 
-pub data Neighbor { client: TestClient, id: Text }
+// A household that has an account. `name` is what it signed up with.
+pub data Neighbor { client: TestClient, id: Text, name: Text }
 
-// Returns someone who has asked to join, under their own name.
-pub fn newcomer(name: Str, cartons: Cartons = 1) -> TestClient {
+// Has asked to join, and is waiting.
+pub fn newcomer(name: Str, cartons: Cartons = 1) -> Neighbor {
   client = joined(name)
   client.send(Server.households.ask_to_join(name, cartons))
-  client
+  id = client.send(Server.overview.mine())?.id else panic("it has just asked")
+  Neighbor { client, id, name }
 }
 
-// Returns someone who is on the round, and their household's id.
-pub fn regular(keeper: TestClient, name: Str, cartons: Cartons) -> (TestClient, Text) {
-  client = newcomer(name, cartons)
-  entry = entry_of(keeper, name)
-  keeper.send(Server.roster.let_in(Seen.of(entry)))
-  (client, entry.id)
+// Is on the round.
+pub fn regular(keeper: TestClient, name: Str, cartons: Cartons) -> Neighbor {
+  neighbor = newcomer(name, cartons)
+  keeper.send(Server.roster.let_in(Seen.of(entry_of(keeper, name))))
+  neighbor
 }
 
 pub data Neighbors { keeper: TestClient, ann: Neighbor, bo: Neighbor, cy: Neighbor }
 
-// They order 3, 3 and 1, at $4.50.
-pub fn Neighbors.new() -> Neighbors {
+// They order 3, 3 and 1.
+pub fn Neighbors.new(price: Price = 4.5) -> Neighbors {
   keeper = signed_in("admin")
-  set_price(keeper, 4.5)
+  set_price(keeper, price)
   (ann, bo, cy) = (regular(keeper, "ann", 3), regular(keeper, "bo", 3), regular(keeper, "cy", 1))
-  Neighbors {
-    keeper,
-    ann: Neighbor { client: ann.0, id: ann.1 },
-    bo: Neighbor { client: bo.0, id: bo.1 },
-    cy: Neighbor { client: cy.0, id: cy.1 },
-  }
+  Neighbors { keeper, ann, bo, cy }
 }
 
 // Ann gets 2, Bo 2 and Cy 1.
@@ -123,24 +121,43 @@ pub fn Neighbors.balances(self) -> List<Money> {
 
 // ## Orders
 
-pub fn reorder(id: Str, name: Str, from: Cartons, to: Cartons) -> calls.ExportCall<Details> {
+pub fn reordering(id: Str, name: Str, from: Cartons, to: Cartons) -> calls.ExportCall<Details> {
   change = Edit.of(Details { name, cartons: from }, Details { name, cartons: to })
   Server.households.update(id, change)
 }
 
-pub fn skip_week(id: Str, number: Int) -> calls.ExportCall<()> {
-  Server.households.set_skip(id, week(number), true)
+pub fn skipping(id: Str, week_number: Int, is_skipped: Bool = true) -> calls.ExportCall<()> {
+  Server.households.set_skip(id, week(week_number), is_skipped)
 }
 
-// `from` is what the week had before, and none removes it.
-pub fn number_week(
+// An `own_number` of none removes it, and `from` is the one that the week had before.
+pub fn numbering(
   id: Str,
-  number: Int,
-  to: OwnNumber?,
+  monday: Date,
+  own_number: OwnNumber?,
   from: OwnNumber? = none,
 ) -> calls.ExportCall<WeekChoice> {
-  change = Edit.of(WeekChoice { own_number: from }, WeekChoice { own_number: to })
-  Server.households.set_own_number(id, week(number), change)
+  change = Edit.of(WeekChoice { own_number: from }, WeekChoice { own_number })
+  Server.households.set_own_number(id, monday, change)
+}
+
+pub fn Neighbor.reorder(self, from: Cartons, to: Cartons) {
+  _ = @client.send(reordering(@id, @name, from, to))
+}
+
+pub fn Neighbor.skip_week(self, week_number: Int) { @client.send(skipping(@id, week_number)) }
+
+pub fn Neighbor.unskip_week(self, week_number: Int) {
+  @client.send(skipping(@id, week_number, is_skipped: false))
+}
+
+pub fn Neighbor.set_own_number(
+  self,
+  monday: Date,
+  own_number: OwnNumber?,
+  from: OwnNumber? = none,
+) {
+  _ = @client.send(numbering(@id, monday, own_number, from))
 }
 
 // Saves these over whatever the household has now.

@@ -1,6 +1,6 @@
 import test_tabs { css }
 import server/scenarios
-import ./helpers { confirm_week, regular, reorder, signed_in }
+import ./helpers { confirm_week, regular, signed_in }
 import ./main { pass_weeks, play, week }
 
 with scenarios
@@ -8,9 +8,9 @@ with scenarios
 test "a confirmed week stays as it was dealt, while the next week's line moves on" with test_tabs {
   play(() => {
     keeper = signed_in("admin")
-    ((ann, id), _) = (regular(keeper, "ann", 2), regular(keeper, "bo", 3))
+    (ann, _) = (regular(keeper, "ann", 2), regular(keeper, "bo", 3))
     confirm_week(keeper, 3)
-    _ = ann.send(reorder(id, "ann", from: 2, to: 5))
+    ann.reorder(from: 2, to: 5)
 
     tab = keeper.open_tab("/week")
     expect tab.is_visible("Confirmed") and not tab.is_visible("Confirm the week")
@@ -26,8 +26,7 @@ test "a confirmed week stays as it was dealt, while the next week's line moves o
 test "the keeper ticks off the households that had something to collect" with test_tabs {
   play(() => {
     keeper = signed_in("admin")
-    ((ann, _), _, _) =
-      (regular(keeper, "ann", 2), regular(keeper, "bo", 3), regular(keeper, "cy", 1))
+    (ann, _, _) = (regular(keeper, "ann", 2), regular(keeper, "bo", 3), regular(keeper, "cy", 1))
     confirm_week(keeper, 2)
     tab = keeper.open_tab("/week")
     tab.click("Collected by Household 2 (bo)")
@@ -41,7 +40,8 @@ test "the keeper ticks off the households that had something to collect" with te
     expect not tab.is_visible("Collected by Household 3 (cy)")
     expect keeper.send(Server.history.set_collected(3, week(0), true)) fails e
       and e.message == "There's nothing to collect."
-    expect ann.send(Server.history.set_collected(1, week(0), true)) fails e and e.kind is :forbidden
+    expect ann.client.send(Server.history.set_collected(1, week(0), true)) fails e
+      and e.kind is :forbidden
   })
 }
 

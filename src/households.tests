@@ -1,7 +1,7 @@
 import test_tabs { css, open_blank_tab, open_tab }
 import server/scenarios { anonymous }
 import ./helpers {
-  invited, join_by_form, joined, regular, reorder, sign_in_by_form, signed_in, skip_week,
+  invited, join_by_form, joined, regular, reordering, sign_in_by_form, signed_in, skipping,
 }
 import ./main { play, week }
 import ./overview
@@ -55,60 +55,61 @@ test "an account has one household, and a visitor has none" {
 
 test "a household changes its order, but not to more than the limit" with test_tabs {
   play(() => {
-    (ann, _) = regular(signed_in("admin"), "ann", 2)
-    tab = ann.open_tab("/")
+    ann = regular(signed_in("admin"), "ann", 2)
+    tab = ann.client.open_tab("/")
     tab.type("Cartons a week", "13")
     tab.click("Save order")
     expect tab.is_visible("Choose from 0 to 12 cartons.")
     tab.type("Cartons a week", "3")
     tab.type("Household name", "The Ashes")
     tab.click("Save order")
-    expect ann.send(Server.overview.mine())?.details == Details { name: "The Ashes", cartons: 3 }
+    expect ann.client.send(Server.overview.mine())?.details
+      == Details { name: "The Ashes", cartons: 3 }
   })
 }
 
 test "an order from one device doesn't overwrite a newer one from another" {
   play(() => {
-    (ann, id) = regular(signed_in("admin"), "ann", 2)
-    _ = ann.send(reorder(id, "ann", from: 2, to: 4))
-    expect ann.send(reorder(id, "ann", from: 2, to: 1)) fails e and e.code == "changed_elsewhere"
-    expect ann.send(Server.overview.of(id)).details.cartons == 4
+    ann = regular(signed_in("admin"), "ann", 2)
+    ann.reorder(from: 2, to: 4)
+    expect ann.reorder(from: 2, to: 1) fails e and e.code == "changed_elsewhere"
+    expect ann.client.send(Server.overview.of(ann.id)).details.cartons == 4
   })
 }
 
 test "the keeper orders only for a household that has no account" with test_tabs {
   play(() => {
     keeper = signed_in("admin")
-    ((_, ann_id), gran_id) = (regular(keeper, "ann", 2), keeper.send(Server.roster.add("Gran", 1)))
+    (ann, gran_id) = (regular(keeper, "ann", 2), keeper.send(Server.roster.add("Gran", 1)))
     tab = keeper.open_tab("/households")
     tab.click(css(".name", text: "Gran"))
     tab.type("Cartons a week", "3")
     tab.click("Save order")
     expect keeper.send(Server.overview.of(gran_id)).details.cartons == 3
 
-    tab.visit("/households/{ann_id}")
+    tab.visit("/households/{ann.id}")
     expect tab.has_text(css(".order"), "2 cartons a week") and not tab.is_visible("Save order")
-    expect keeper.send(reorder(ann_id, "ann", from: 2, to: 0)) fails e and e.kind is :forbidden
+    expect keeper.send(reordering(ann.id, "ann", from: 2, to: 0)) fails e and e.kind is :forbidden
     expect tab.is_disabled("Skip Mar 1 – 7")
-    expect keeper.send(skip_week(ann_id, 0)) fails e and e.kind is :forbidden
+    expect keeper.send(skipping(ann.id, 0)) fails e and e.kind is :forbidden
   })
 }
 
 test "a household can't see or change another's order" {
   play(() => {
     keeper = signed_in("admin")
-    ((_, ann_id), (bo, _)) = (regular(keeper, "ann", 2), regular(keeper, "bo", 2))
-    for id in [ann_id, keeper.send(Server.roster.add("ann", 2))] {
-      expect bo.send(Server.overview.of(id)) fails e and e.kind is :not_found
-      expect bo.send(reorder(id, "ann", from: 2, to: 0)) fails e and e.kind is :not_found
-      expect bo.send(skip_week(id, 0)) fails e and e.kind is :not_found
+    (ann, bo) = (regular(keeper, "ann", 2), regular(keeper, "bo", 2))
+    for id in [ann.id, keeper.send(Server.roster.add("ann", 2))] {
+      expect bo.client.send(Server.overview.of(id)) fails e and e.kind is :not_found
+      expect bo.client.send(reordering(id, "ann", from: 2, to: 0)) fails e and e.kind is :not_found
+      expect bo.client.send(skipping(id, 0)) fails e and e.kind is :not_found
     }
   })
 }
 
 test "a household skips two weeks, and takes one of them back" with test_tabs {
   play(() => {
-    tab = regular(signed_in("admin"), "ann", 2).0.open_tab("/")
+    tab = regular(signed_in("admin"), "ann", 2).client.open_tab("/")
     tab.click("Skip Mar 8 – 14")
     tab.click("Skip Mar 29 – Apr 4")
     expect tab.texts(css(".planner span"))[..3] == ["2 cartons", "Skipped", "2 cartons"]
@@ -138,11 +139,11 @@ test "a week's name reads properly however the reader writes dates" with test_ta
 
 test "only the next twelve weeks can be skipped" {
   play(() => {
-    (ann, id) = regular(signed_in("admin"), "ann", 2)
-    ann.send(skip_week(id, 11))
-    expect ann.send(skip_week(id, -1)) fails e and e.message == "That week is over."
+    ann = regular(signed_in("admin"), "ann", 2)
+    ann.skip_week(11)
+    expect ann.skip_week(-1) fails e and e.message == "That week is over."
     for day in [week(12), calendar.days_after(week(0), 1)] {
-      expect ann.send(Server.households.set_skip(id, day, true)) fails e
+      expect ann.client.send(Server.households.set_skip(ann.id, day, true)) fails e
         and e.message == "Choose one of the next 12 weeks."
     }
   })

@@ -5,7 +5,7 @@ import server/scenarios { kill, start, wait }
 import ../share/refusals { orders_changed }
 import ./helpers {
   Neighbors, after_first_week, confirming, entry_of, give_price, invited, newcomer, press_confirm,
-  pricing, recording, set_price, skip_week,
+  pricing, recording, set_price,
 }
 import ./history
 import ./main { play }
@@ -37,7 +37,7 @@ test "a keeper gives a household its own price, and removes it" with test_tabs {
 test "a new own price stops a confirmation, even if its household is skipping" {
   play(() => {
     Neighbors { keeper, cy, .. } = Neighbors()
-    cy.client.send(skip_week(cy.id, 0))
+    cy.skip_week(0)
     stale = confirming(keeper, 5)
     give_price(keeper, cy.id, 4)
     expect keeper.send(stale) fails e and e.message == orders_changed
@@ -86,15 +86,10 @@ test "a new own price stops an older screen, and a payment doesn't" with test_ta
 test "an entry can be recorded for any household, and for nobody else" {
   play(() => {
     Neighbors { keeper, ann, bo, .. } = Neighbors()
-    _ = newcomer("di")
+    di = newcomer("di")
     keeper.send(Server.roster.take_off(Seen.of(entry_of(keeper, "ann"))))
     keeper.send(Server.people.set_disabled(bo.id, true))
-    for id in [
-      ann.id,
-      bo.id,
-      entry_of(keeper, "di").id,
-      keeper.send(Server.roster.add("Gran", 1)),
-    ] {
+    for id in [ann.id, bo.id, di.id, keeper.send(Server.roster.add("Gran", 1))] {
       keeper.send(recording(id, :extra_charge, 0.01))
       expect keeper.send(Server.overview.of(id)).statement.balance == 0.01
     }

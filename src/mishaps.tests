@@ -6,11 +6,10 @@ import server/scenarios { kill, move_clock, start, wait }
 import ../share/refusals { orders_changed }
 import ./flock { FlockDetails }
 import ./helpers {
-  confirm_week, confirming, entry_of, invited, newcomer, number_week, press_confirm, regular,
-  signed_in, skip_week, standings,
+  confirm_week, confirming, entry_of, invited, newcomer, numbering, press_confirm, regular,
+  signed_in, skipping, standings,
 }
 import ./history
-import ./households
 import ./main { pass_weeks, play, week }
 import ./overview
 import ./people
@@ -35,8 +34,8 @@ test "of two keepers who confirm at once, one does, and the week is as they deal
 test "if a skip races the confirmation, just one of them goes through" {
   play(() => {
     keeper = signed_in("admin")
-    (ann, id) = regular(keeper, "ann", 5)
-    attempts = [(copy keeper, confirming(keeper, 1)), (ann, skip_week(id, 0))]
+    ann = regular(keeper, "ann", 5)
+    attempts = [(copy keeper, confirming(keeper, 1)), (copy ann.client, skipping(ann.id, 0))]
     simulate(only: [], () => {
       is_done = tasks.map_index(2, i => attempts[i].0.post_call(attempts[i].1).status() == 200)
       expect is_done[0] != is_done[1]
@@ -48,14 +47,14 @@ test "if a skip races the confirmation, just one of them goes through" {
 test "if an own number races the confirmation, just one of them goes through" {
   play(() => {
     keeper = signed_in("admin")
-    (ann, id) = regular(keeper, "ann", 5)
-    (confirmation, numbering) = (confirming(keeper, 1), number_week(id, 0, 2))
+    ann = regular(keeper, "ann", 5)
+    (confirmation, change) = (confirming(keeper, 1), numbering(ann.id, week(0), 2))
     simulate(only: [], () => {
       statuses = tasks.map_index(2, i => {
         if i == 0 {
           keeper.post_call(confirmation).status()
         } else {
-          ann.post_call(numbering).status()
+          ann.client.post_call(change).status()
         }
       })
 
@@ -67,12 +66,16 @@ test "if an own number races the confirmation, just one of them goes through" {
 
 test "of own numbers that are saved at once, each week keeps one" {
   play(() => {
-    (ann, id) = regular(signed_in("admin"), "ann", 2)
-    attempts = [number_week(id, 0, 4), number_week(id, 0, 5), number_week(id, 1, 6)]
+    ann = regular(signed_in("admin"), "ann", 2)
+    attempts = [
+      numbering(ann.id, week(0), 4),
+      numbering(ann.id, week(0), 5),
+      numbering(ann.id, week(1), 6),
+    ]
     simulate(only: [], () => {
-      statuses = tasks.map_index(3, i => ann.post_call(attempts[i]).status())
+      statuses = tasks.map_index(3, i => ann.client.post_call(attempts[i]).status())
       expect statuses == [200, 400, 200] or statuses == [400, 200, 200]
-      expect ann.send(Server.overview.of(id)).planned[..3].map(it => Int(it.asked))
+      expect ann.client.send(Server.overview.of(ann.id)).planned[..3].map(it => Int(it.asked))
         == [if statuses[0] == 200 { 4 } else { 5 }, 6, 2]
     })
   })
@@ -139,7 +142,7 @@ test "a week ends at the keeper's midnight, and a change of zone doesn't reopen 
 test "a skip that's made and undone is noticed, even if the date has slipped back into last week" {
   play(() => {
     keeper = signed_in("admin")
-    (ann, id) = regular(keeper, "ann", 2)
+    ann = regular(keeper, "ann", 2)
     stale = confirming(keeper, 1)
 
     // Either way, it's 11 on Sunday night.
@@ -151,8 +154,8 @@ test "a skip that's made and undone is noticed, even if the date has slipped bac
       move_clock(-10h)
     }
 
-    ann.send(skip_week(id, 0))
-    ann.send(Server.households.set_skip(id, week(0), false))
+    ann.skip_week(0)
+    ann.unskip_week(0)
     wait(2h)
     expect keeper.send(stale) fails e and e.message == orders_changed
     confirm_week(keeper, 1)

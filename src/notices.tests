@@ -6,7 +6,7 @@ import ./balances
 import ./flock { FlockDetails }
 import ./helpers {
   Neighbors, confirm_week, entry_of, mailed_to, recording, regular, save_details, set_pickup,
-  set_price, signed_in, skip_week,
+  set_price, signed_in,
 }
 import ./history
 import ./households { Details }
@@ -41,10 +41,10 @@ test "each household is mailed its own share and its next place" {
 test "nobody is mailed who skipped, has no account, or asked not to be" with test_tabs {
   play(() => {
     keeper = signed_in("admin")
-    ((ann, _), (bo, bo_id)) = (regular(keeper, "ann", 1), regular(keeper, "bo", 1))
+    (ann, bo) = (regular(keeper, "ann", 1), regular(keeper, "bo", 1))
     _ = keeper.send(Server.roster.add("Gran", 1))
-    bo.send(skip_week(bo_id, 0))
-    tab = ann.open_tab("/")
+    bo.skip_week(0)
+    tab = ann.client.open_tab("/")
     tab.click("Email me my share")
     tab.click("Save order")
     since = checkpoint()
@@ -57,11 +57,11 @@ test "nobody is mailed who skipped, has no account, or asked not to be" with tes
 test "turning emails off stops one that's waiting for the relay" {
   play(() => {
     keeper = signed_in("admin")
-    ((ann, id), _) = (regular(keeper, "ann", 1), regular(keeper, "bo", 1))
+    (ann, _) = (regular(keeper, "ann", 1), regular(keeper, "bo", 1))
     set_peer("smtp", :down)
     confirm_week(keeper, 9)
     wait(1m)
-    save_details(ann, id, Details { name: "ann", cartons: 1, wants_mail: false })
+    save_details(ann.client, ann.id, Details { name: "ann", cartons: 1, wants_mail: false })
     since = checkpoint()
     set_peer("smtp", :ok)
     wait(1h)
@@ -145,8 +145,7 @@ test "money comes just before the place in line, with the keeper's date and sign
 
 test "weeks with no price say nothing of money, and cost nothing once there is one" {
   play(() => {
-    keeper = signed_in("admin")
-    _ = (regular(keeper, "ann", 3), regular(keeper, "bo", 3), regular(keeper, "cy", 1))
+    keeper = Neighbors(price: 0).keeper
     for _ in 0..4 {
       since = checkpoint()
       confirm_week(keeper, 5)
@@ -207,12 +206,12 @@ test "an email that's held up goes once, with its dates, to just those who staye
       match happening {
         :restart => start([])
         :disabled(who) => {
-          keeper.send(Server.people.set_disabled(homes[who].1, true))
+          keeper.send(Server.people.set_disabled(homes[who].id, true))
           disabled.add(who)
         }
         :disabled_and_enabled(who) => {
           for is_disabled in [true, false] {
-            keeper.send(Server.people.set_disabled(homes[who].1, is_disabled))
+            keeper.send(Server.people.set_disabled(homes[who].id, is_disabled))
           }
 
           disabled.swap_remove(who)
@@ -231,7 +230,7 @@ test "an email that's held up goes once, with its dates, to just those who staye
         }
         :saves_order(who, wants_mail) => {
           if disabled.has(who) { continue }
-          save_details(signed_in(who.name), homes[who].1, Details {
+          save_details(signed_in(who.name), homes[who].id, Details {
             name: who.name,
             cartons: 2,
             wants_mail,

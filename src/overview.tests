@@ -1,7 +1,7 @@
 import calls { Seen }
 import test_tabs { css }
 import server/scenarios { becomes_true }
-import ./helpers { confirm_week, entry_of, newcomer, regular, set_pickup, signed_in, skip_week }
+import ./helpers { confirm_week, entry_of, newcomer, regular, set_pickup, signed_in }
 import ./main { pass_weeks, play }
 import ./roster
 
@@ -11,10 +11,9 @@ test "a household sees its share and its new place as soon as the week is confir
   play(() => {
     keeper = signed_in("admin")
     set_pickup(keeper, "On the porch")
-    ((ann, _), _, (cy, _)) =
-      (regular(keeper, "ann", 1), regular(keeper, "bo", 2), regular(keeper, "cy", 3))
+    (ann, _, cy) = (regular(keeper, "ann", 1), regular(keeper, "bo", 2), regular(keeper, "cy", 3))
     _ = newcomer("di")
-    tab = cy.open_tab("/")
+    tab = cy.client.open_tab("/")
     expect tab.texts(css(".headline")) == ["3 cartons ordered", "3rd of 3"]
     expect tab.is_visible("Place in line this week")
 
@@ -25,23 +24,23 @@ test "a household sees its share and its new place as soon as the week is confir
     expect tab.has_text(css(".share"), "The 2 cartons missed")
     expect tab.texts(css(".queue .place")) == ["1", "", ""]
     expect tab.texts(css(".planner small"))[0] == "Mar 8 – 14"
-    expect ann.open_tab("/").texts(css(".headline")) == ["1 of 1 carton", "3rd of 3"]
+    expect ann.client.open_tab("/").texts(css(".headline")) == ["1 of 1 carton", "3rd of 3"]
   })
 }
 
 test "past weeks are listed newest first, and a skipped one adds nothing to what's missed" {
   play(() => {
     keeper = signed_in("admin")
-    (ann, id) = regular(keeper, "ann", 3)
-    ann.send(skip_week(id, 2))
+    ann = regular(keeper, "ann", 3)
+    ann.skip_week(2)
     for on_hand in [1, 0] {
       confirm_week(keeper, on_hand)
       pass_weeks(1)
     }
 
-    expect ann.open_tab("/").texts(css(".headline")) == ["Skipped", "1st of 1"]
+    expect ann.client.open_tab("/").texts(css(".headline")) == ["Skipped", "1st of 1"]
     confirm_week(keeper, 0)
-    tab = ann.open_tab("/")
+    tab = ann.client.open_tab("/")
     expect tab.texts(css(".headline")) == ["Skipped", "1st of 1"]
     expect tab.is_visible("5 cartons missed so far.")
     expect tab.texts(css("td")).chunks(4).map(row => row.join(" | "))
@@ -54,7 +53,7 @@ test "a household that's let in after the week is confirmed starts next week" {
     keeper = signed_in("admin")
     _ = regular(keeper, "ann", 1)
     confirm_week(keeper, 9)
-    expect regular(keeper, "bo", 2).0.open_tab("/").texts(css(".headline"))
+    expect regular(keeper, "bo", 2).client.open_tab("/").texts(css(".headline"))
       == ["None this week", "2nd of 2"]
   })
 }
@@ -63,8 +62,8 @@ test "someone who hasn't been let in has no place, and isn't told where the eggs
   play(() => {
     set_pickup(signed_in("admin"), "On the porch")
     stranger = newcomer("mal")
-    expect stranger.send(Server.overview.my_place()) is none
-    expect stranger.send(Server.overview.mine())?.pickup == ""
+    expect stranger.client.send(Server.overview.my_place()) is none
+    expect stranger.client.send(Server.overview.mine())?.pickup == ""
   })
 }
 
@@ -72,15 +71,15 @@ test "a household that's taken off can still collect that week's share, but no l
   play(() => {
     keeper = signed_in("admin")
     set_pickup(keeper, "On the porch")
-    (ann, _) = regular(keeper, "ann", 2)
+    ann = regular(keeper, "ann", 2)
     confirm_week(keeper, 2)
     keeper.send(Server.roster.take_off(Seen.of(entry_of(keeper, "ann"))))
-    tab = ann.open_tab("/")
+    tab = ann.client.open_tab("/")
     expect tab.texts(css(".headline")) == ["2 of 2 cartons"] and tab.is_visible("On the porch")
     tab.close()
 
     pass_weeks(1)
-    expect ann.send(Server.overview.mine())?.pickup == ""
-    expect ann.open_tab("/").count(css(".headline")) == 0
+    expect ann.client.send(Server.overview.mine())?.pickup == ""
+    expect ann.client.open_tab("/").count(css(".headline")) == 0
   })
 }

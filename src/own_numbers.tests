@@ -5,7 +5,7 @@ import server/scenarios { checkpoint, kill, start, wait }
 import ../share/calendar
 import ../share/cartons { OwnNumber }
 import ./helpers {
-  Neighbor, Neighbors, confirm_week, mailed_to, number_week, press_confirm, reorder, skip_week,
+  Neighbor, Neighbors, confirm_week, mailed_to, numbering, press_confirm, skipping,
 }
 import ./households { WeekChoice }
 import ./main { pass_weeks, play, week }
@@ -39,7 +39,7 @@ fn remove_number(tab: BrowserTab, week_name: Str) {
 test "a week's own number is dealt, charged and emailed, and the weeks around it are as usual" {
   play(() => {
     Neighbors { keeper, cy, .. } = Neighbors()
-    _ = cy.client.send(number_week(cy.id, 1, 4))
+    cy.set_own_number(week(1), 4)
     var news = List<Text>()
     for _ in 0..3 {
       since = checkpoint()
@@ -58,7 +58,8 @@ test "a week's own number is dealt, charged and emailed, and the weeks around it
 test "the keeper's screen and a lean deal go by each week's own number" {
   play(() => {
     Neighbors { keeper, ann, bo, cy } = Neighbors()
-    _ = (ann.client.send(number_week(ann.id, 0, 1)), cy.client.send(number_week(cy.id, 0, 4)))
+    ann.set_own_number(week(0), 1)
+    cy.set_own_number(week(0), 4)
     tab = keeper.open_tab("/week")
     expect tab.has_text(css(".counter"), "8 cartons ordered.")
     tab.type("Cartons on hand", "6")
@@ -74,10 +75,8 @@ test "the keeper's screen and a lean deal go by each week's own number" {
 test "a paused household orders for a single week, which counts like any other" {
   play(() => {
     Neighbors { keeper, ann, bo, cy } = Neighbors()
-    _ = (
-      cy.client.send(reorder(cy.id, "cy", from: 1, to: 0)),
-      cy.client.send(number_week(cy.id, 0, 2)),
-    )
+    cy.reorder(from: 1, to: 0)
+    cy.set_own_number(week(0), 2)
     tab = cy.client.open_tab("/")
     expect tab.texts(css(".share .headline")) == ["2 cartons ordered"]
     expect first_weeks(tab) == ["2 cartons, One-off", "Paused", "Paused", "Paused"]
@@ -151,12 +150,15 @@ test "the keeper gives an own number only to a household that has no account" {
     gran = keeper.send(Server.overview.of(gran_id))
     expect gran.past[0].got == 6 and gran.statement.balance == 27
 
-    _ = ann.client.send(number_week(ann.id, 1, 5))
+    ann.set_own_number(week(1), 5)
     tab.visit("/households/{ann.id}")
     expect first_weeks(tab)[0] == "5 cartons, One-off"
     expect not tab.is_visible("Change cartons for Mar 8 – 14")
     expect bo.client.send(Server.overview.of(ann.id)) fails e and e.kind is :not_found
-    for call in [number_week(ann.id, 1, 4, from: 5), number_week(ann.id, 1, none, from: 5)] {
+    for call in [
+      numbering(ann.id, week(1), 4, from: 5),
+      numbering(ann.id, week(1), none, from: 5),
+    ] {
       expect keeper.send(call) fails e and e.kind is :forbidden
       expect bo.client.send(call) fails e and e.kind is :not_found
     }
@@ -223,18 +225,19 @@ test "a number is saved and removed without complaint, whatever the network does
 test "only the twelve weeks to come can have their own numbers" {
   play(() => {
     Neighbors { keeper, ann, .. } = Neighbors()
-    _ = ann.client.send(number_week(ann.id, 11, 5))
-    expect ann.client.send(number_week(ann.id, -1, 5)) fails e and e.message == "That week is over."
-    change = Edit.of(WeekChoice {}, WeekChoice { own_number: 5 })
+    ann.set_own_number(week(11), 5)
+    expect ann.set_own_number(week(-1), 5) fails e and e.message == "That week is over."
     for day in [week(12), calendar.days_after(week(0), 1)] {
-      expect ann.client.send(Server.households.set_own_number(ann.id, day, change)) fails e
-        and e.message == "Choose one of the next 12 weeks."
+      expect ann.set_own_number(day, 5) fails e and e.message == "Choose one of the next 12 weeks."
     }
 
-    _ = ann.client.send(number_week(ann.id, 0, 2))
+    ann.set_own_number(week(0), 2)
     confirm_week(keeper, 20)
-    _ = ann.client.send(number_week(ann.id, 12, 5))
-    for call in [number_week(ann.id, 0, 5, from: 2), number_week(ann.id, 0, none, from: 2)] {
+    ann.set_own_number(week(12), 5)
+    for call in [
+      numbering(ann.id, week(0), 5, from: 2),
+      numbering(ann.id, week(0), none, from: 2),
+    ] {
       expect ann.client.send(call) fails e and e.message.contains("already been confirmed")
     }
   })
@@ -243,13 +246,9 @@ test "only the twelve weeks to come can have their own numbers" {
 test "a late save doesn't undo a newer number or a newer skip" {
   play(() => {
     ann = Neighbors().ann
-    late = number_week(ann.id, 0, 5)
+    late = numbering(ann.id, week(0), 5)
     is_skipped = each(true, false)
-    if is_skipped {
-      ann.client.send(skip_week(ann.id, 0))
-    } else {
-      _ = ann.client.send(number_week(ann.id, 0, 1))
-    }
+    if is_skipped { ann.skip_week(0) } else { ann.set_own_number(week(0), 1) }
 
     expect ann.client.send(late) fails e and e.code == "changed_elsewhere"
     expect overview_of(ann).planned[0].asked == if is_skipped { 0 } else { 1 }
@@ -259,8 +258,8 @@ test "a late save doesn't undo a newer number or a newer skip" {
 test "a skipped week isn't dealt, charged or missed, whatever its own number is" {
   play(() => {
     Neighbors { keeper, ann, .. } = Neighbors()
-    _ = ann.client.send(number_week(ann.id, 0, 5))
-    ann.client.send(skip_week(ann.id, 0))
+    ann.set_own_number(week(0), 5)
+    ann.skip_week(0)
     confirm_week(keeper, each(0, 20))
     shown = overview_of(ann)
     expect shown.past.map(it => (it.asked, it.got, it.short)) == [(0, 0, 0)]
@@ -295,12 +294,12 @@ test "Remove is refused if a newer number was saved behind the dialog" {
 test "Remove is refused if a newer number overtakes it" {
   play(() => {
     ann = Neighbors().ann
-    _ = ann.client.send(number_week(ann.id, 0, 5))
+    ann.set_own_number(week(0), 5)
     tab = ann.client.open_tab("/")
     tab.click("Change cartons for Mar 1 – 7")
     tab.set_network(:late_request(2s))
     tab.click("Remove")
-    _ = ann.client.send(number_week(ann.id, 0, 7, from: 5))
+    ann.set_own_number(week(0), 7, from: 5)
     wait(5s)
     expect overview_of(ann).planned[0].asked == 7
     expect tab.has_text(css("dialog .form-error"), "nothing was removed")
@@ -324,7 +323,7 @@ test "Remove deletes a newer number once the dialog shows it" {
     tab = ann.client.open_tab("/")
     save_number(tab, "Mar 1 – 7", "5")
     tab.click("Change cartons for Mar 1 – 7")
-    _ = ann.client.send(number_week(ann.id, 0, 7, from: 5))
+    ann.set_own_number(week(0), 7, from: 5)
     wait(5s)
     expect tab.value("Cartons") == "7"
     if each(false, true) { tab.type("Cartons", "6") }
@@ -361,8 +360,7 @@ test "the dialog changes only a week that it has shown, and says so if it change
           change = Edit.of(from, WeekChoice { own_number: number.map(it => OwnNumber(it)) })
           _ = ann.client.send(Server.households.set_own_number(ann.id, week(0), change))
         }
-        :skip_elsewhere(is_skipped) =>
-          ann.client.send(Server.households.set_skip(ann.id, week(0), is_skipped))
+        :skip_elsewhere(is_skipped) => ann.client.send(skipping(ann.id, 0, is_skipped))
       }
 
       wait(5s)

@@ -2,9 +2,7 @@
 import tasks
 import test_tabs { css }
 import server/scenarios { wait }
-import ./helpers {
-  Neighbors, after_first_week, confirm_week, give_price, invited, recording, reorder,
-}
+import ./helpers { Neighbors, after_first_week, confirm_week, give_price, invited, recording }
 import ./ledger
 import ./main { pass_weeks, play, week }
 
@@ -79,7 +77,7 @@ test "Paid clears more than can be typed" with test_tabs {
   play(() => {
     neighbors = Neighbors()
     Neighbors { keeper, ann, .. } = neighbors
-    _ = ann.client.send(reorder(ann.id, "ann", from: 3, to: 12))
+    ann.reorder(from: 3, to: 12)
     give_price(keeper, ann.id, 999.99)
     confirm_week(keeper, 16)
     tab = keeper.open_tab("/week")

@@ -3,10 +3,7 @@ import calls { Edit }
 import test_tabs { BrowserTab, css }
 import server/scenarios { becomes_true }
 import ./flock { FlockDetails }
-import ./helpers {
-  Neighbors, confirm_week, number_week, recording, regular, save_details, set_price, signed_in,
-  skip_week,
-}
+import ./helpers { Neighbors, confirm_week, recording, regular, save_details, set_price, signed_in }
 import ./households { Details }
 import ./main { play, week }
 import ./people
@@ -31,10 +28,10 @@ test "every screen fits a phone, with the longest word that each field takes"
 
     _ = keeper.send(Server.flock.update(Edit.of(saved, longest)))
     keeper.send(Server.people.invite(word(100), "{word(60)}@example.com", :member))
-    (ann, id) = regular(keeper, "ann", 12)
-    save_details(ann, id, Details { name: word(60), cartons: 12 })
+    ann = regular(keeper, "ann", 12)
+    save_details(ann.client, ann.id, Details { name: word(60), cartons: 12 })
 
-    keeper.send(recording(id, :extra_charge, 9_999.99, word(100)))
+    keeper.send(recording(ann.id, :extra_charge, 9_999.99, word(100)))
 
     tab = keeper.open_tab("/week")
     tab.resize(390, 800)
@@ -44,7 +41,7 @@ test "every screen fits a phone, with the longest word that each field takes"
     confirm_week(keeper, 2)
     screens: List<Text> = [
       "/week", "/households", "/people", "/history", "/history/{week(0)}", "/flock", "/account",
-      "/join", "/money", "/households/{id}",
+      "/join", "/money", "/households/{ann.id}",
     ]
     for screen in screens {
       tab.visit(screen)
@@ -91,10 +88,10 @@ test "the largest amounts fit a small phone, and Paid and Void can be reached"
 test "the weeks to come fit a phone, and so does choosing an own number" with scenarios, test_tabs {
   set_time_limit(2m)
   play(() => {
-    (ann, id) = regular(signed_in("admin"), "ann", 12)
-    for number in [0, 4] { _ = ann.send(number_week(id, number, 12)) }
-    ann.send(skip_week(id, 4))
-    tab = ann.open_tab("/")
+    ann = regular(signed_in("admin"), "ann", 12)
+    for monday in [week(0), week(4)] { ann.set_own_number(monday, 12) }
+    ann.skip_week(4)
+    tab = ann.client.open_tab("/")
     tab.resize(each(320, 360, 390), 700)
     expect not tab.overflows_horizontally(css("html, .week, .week > *"))
     pencils = tab.bounding_boxes(css(".week footer button"))

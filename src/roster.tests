@@ -1,6 +1,6 @@
 import test_tabs { BrowserTab, css }
 import server/scenarios
-import ./helpers { confirm_week, entry_of, newcomer, regular, save_details, signed_in }
+import ./helpers { Neighbors, confirm_week, entry_of, newcomer, save_details, signed_in }
 import ./households { Details }
 import ./main { play, week }
 import ./overview
@@ -23,8 +23,8 @@ test "the keeper lets one household in, turns one down, and adds one" with test_
     expect tab.texts(css(".on_round .name")) == ["Ada", "cy"]
     expect tab.texts(css(".on_round small"))
       == ["1 carton a week · you order for them", "3 cartons a week · cy@example.com"]
-    expect cy.send(Server.overview.mine())?.status == :on_round
-    expect bo.send(Server.overview.mine())?.status == :off_round
+    expect cy.client.send(Server.overview.mine())?.status == :on_round
+    expect bo.client.send(Server.overview.mine())?.status == :off_round
   })
 }
 
@@ -32,9 +32,9 @@ test "a household can't let itself in, add another or see the list" {
   play(() => {
     ann = newcomer("ann")
     seen = Seen.of(entry_of(signed_in("admin"), "ann"))
-    expect ann.send(Server.roster.let_in(seen)) fails e and e.kind is :forbidden
-    expect ann.send(Server.roster.add("Ann again", 1)) fails e and e.kind is :forbidden
-    expect ann.send(Server.roster.list()) fails e and e.kind is :forbidden
+    expect ann.client.send(Server.roster.let_in(seen)) fails e and e.kind is :forbidden
+    expect ann.client.send(Server.roster.add("Ann again", 1)) fails e and e.kind is :forbidden
+    expect ann.client.send(Server.roster.list()) fails e and e.kind is :forbidden
   })
 }
 
@@ -62,10 +62,8 @@ test "a household is off the round while its account is disabled" {
 test "each of the keeper's lists tells two of the same name apart, by a number that stays"
     with test_tabs {
   play(() => {
-    keeper = signed_in("admin")
-    (_, (bo, id), _) =
-      (regular(keeper, "ann", 3), regular(keeper, "bo", 3), regular(keeper, "cy", 1))
-    save_details(bo, id, Details { name: "ann", cartons: 3 })
+    Neighbors { keeper, bo, .. } = Neighbors()
+    save_details(bo.client, bo.id, Details { name: "ann", cartons: 3 })
     (first, second, third) = ("Household 1 ann", "Household 2 ann", "Household 3 cy")
     tab = keeper.open_tab("/week")
     expect listed(tab, ".line") == [first, second, third]

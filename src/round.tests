@@ -1,7 +1,7 @@
 import server/scenarios
 import ./helpers {
-  confirm_week, confirming, entry_of, invited, newcomer, number_week, regular, reorder,
-  save_details, set_price, signed_in, skip_week, standings,
+  confirm_week, confirming, entry_of, invited, newcomer, regular, save_details, set_price,
+  signed_in, standings,
 }
 import ./households { Details }
 import ./main { pass_weeks, play, week }
@@ -25,9 +25,9 @@ test "those who went short move to the front, and what they miss adds up" {
 test "nobody goes short by skipping, pausing or waiting, or in a week that's never confirmed" {
   play(() => {
     keeper = signed_in("admin")
-    ((ann, ann_id), _, _) = (regular(keeper, "ann", 3), regular(keeper, "bo", 0), newcomer("cy", 3))
+    (ann, _, _) = (regular(keeper, "ann", 3), regular(keeper, "bo", 0), newcomer("cy", 3))
     _ = regular(keeper, "di", 1)
-    ann.send(skip_week(ann_id, 1))
+    ann.skip_week(1)
     pass_weeks(1)
     confirm_week(keeper, 0)
     keeper.send(Server.roster.let_in(Seen.of(entry_of(keeper, "cy"))))
@@ -65,24 +65,24 @@ type Change =
 test "confirming is refused if an order, a price or the round changed after the screen was drawn" {
   play(() => {
     keeper = signed_in("admin")
-    ((ann, id), _) = (regular(keeper, "ann", 2), newcomer("bo"))
+    (ann, _) = (regular(keeper, "ann", 2), newcomer("bo"))
     stale = confirming(keeper, 5)
     change = Change.all[each(0..Change.all.size)]
     match change {
-      :more | :more_and_back => _ = ann.send(reorder(id, "ann", from: 2, to: 3))
-      :skip | :skip_and_back => ann.send(skip_week(id, 0))
-      :own_number | :own_number_and_back => _ = ann.send(number_week(id, 0, 3))
-      :renamed => save_details(ann, id, Details { name: "The Ashes", cartons: 2 })
+      :more | :more_and_back => ann.reorder(from: 2, to: 3)
+      :skip | :skip_and_back => ann.skip_week(0)
+      :own_number | :own_number_and_back => ann.set_own_number(week(0), 3)
+      :renamed => save_details(ann.client, ann.id, Details { name: "The Ashes", cartons: 2 })
       :let_in => keeper.send(Server.roster.let_in(Seen.of(entry_of(keeper, "bo"))))
       :added => _ = keeper.send(Server.roster.add("Gran", 1))
       :taken_off => keeper.send(Server.roster.take_off(Seen.of(entry_of(keeper, "ann"))))
-      :disabled => keeper.send(Server.people.set_disabled(id, true))
+      :disabled => keeper.send(Server.people.set_disabled(ann.id, true))
       :repriced => set_price(keeper, 0.01)
     }
 
-    if change == :more_and_back { _ = ann.send(reorder(id, "ann", from: 3, to: 2)) }
-    if change == :skip_and_back { ann.send(Server.households.set_skip(id, week(0), false)) }
-    if change == :own_number_and_back { _ = ann.send(number_week(id, 0, none, from: 3)) }
+    if change == :more_and_back { ann.reorder(from: 3, to: 2) }
+    if change == :skip_and_back { ann.unskip_week(0) }
+    if change == :own_number_and_back { ann.set_own_number(week(0), none, from: 3) }
     expect keeper.send(stale) fails e and e.message == orders_changed
     confirm_week(keeper, 5)
   })
@@ -91,15 +91,15 @@ test "confirming is refused if an order, a price or the round changed after the 
 test "a change that leaves this week's orders alone doesn't hold the keeper up" {
   play(() => {
     keeper = signed_in("admin")
-    (ann, id) = regular(keeper, "ann", 2)
-    _ = ann.send(number_week(id, 0, 4))
+    ann = regular(keeper, "ann", 2)
+    ann.set_own_number(week(0), 4)
     drawn = confirming(keeper, 5)
-    ann.send(skip_week(id, 1))
-    _ = ann.send(number_week(id, 2, 5))
-    _ = ann.send(number_week(id, 0, 4, from: 4))
-    ann.send(Server.households.set_skip(id, week(0), false))
-    _ = ann.send(reorder(id, "ann", from: 2, to: 2))
-    save_details(ann, id, Details { name: "ann", cartons: 2, wants_mail: false })
+    ann.skip_week(1)
+    ann.set_own_number(week(2), 5)
+    ann.set_own_number(week(0), 4, from: 4)
+    ann.unskip_week(0)
+    ann.reorder(from: 2, to: 2)
+    save_details(ann.client, ann.id, Details { name: "ann", cartons: 2, wants_mail: false })
     _ = newcomer("bo")
     set_price(keeper, 9)
     set_price(keeper, 0, sign: "€")
@@ -147,12 +147,12 @@ test "a keeper can't favor a household by sending a line of their own" {
 test "a confirmed week can't be confirmed again or skipped, and a new order leaves it alone" {
   play(() => {
     keeper = signed_in("admin")
-    (ann, id) = regular(keeper, "ann", 3)
+    ann = regular(keeper, "ann", 3)
     again = confirming(keeper, 3)
     confirm_week(keeper, 1)
     expect keeper.send(again) fails e and e.message.contains("already been confirmed")
-    expect ann.send(skip_week(id, 0)) fails e and e.message.contains("already been confirmed")
-    _ = ann.send(reorder(id, "ann", from: 3, to: 12))
+    expect ann.skip_week(0) fails e and e.message.contains("already been confirmed")
+    ann.reorder(from: 3, to: 12)
     expect standings(keeper) == ["ann 2"]
   })
 }
@@ -171,8 +171,8 @@ test "a week can't be confirmed before it begins, or once it's over" {
 test "a household can't see the line or confirm a week" {
   play(() => {
     keeper = signed_in("admin")
-    (ann, _) = regular(keeper, "ann", 3)
-    expect ann.send(Server.round.sheet()) fails e and e.kind is :forbidden
-    expect ann.send(confirming(keeper, 3)) fails e and e.kind is :forbidden
+    ann = regular(keeper, "ann", 3)
+    expect ann.client.send(Server.round.sheet()) fails e and e.kind is :forbidden
+    expect ann.client.send(confirming(keeper, 3)) fails e and e.kind is :forbidden
   })
 }

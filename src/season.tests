@@ -8,8 +8,8 @@ import ../share/cartons { Cartons, OwnNumber, Stock }
 import ../share/money { EntryKind, Money }
 import ./balances
 import ./helpers {
-  confirm_week, entry_of, give_price, mailed_to, newcomer, recording, reorder, save_details,
-  set_price, signed_in, skip_week,
+  confirm_week, entry_of, give_price, mailed_to, newcomer, recording, save_details, set_price,
+  signed_in, skipping,
 }
 import ./history
 import ./households { Details, WeekChoice }
@@ -35,7 +35,7 @@ test "thirty weeks of good and lean laying are dealt as the model deals them"
     for number in 0..30 {
       for edit member in line {
         member.asked = if chance.below(5) == 0 { 0 } else { member.cartons }
-        if member.asked == 0 { keeper.send(skip_week(member.id, number)) }
+        if member.asked == 0 { keeper.send(skipping(member.id, number)) }
       }
 
       on_hand = chance.below(36)
@@ -226,7 +226,7 @@ fn Season.sign_up(edit self, cartons: Cartons, has_account: Bool) {
   number = @model.homes.size
   name = login(number)
   if has_account {
-    @accounts[number] = newcomer(name, cartons)
+    @accounts[number] = newcomer(name, cartons).client
   } else {
     _ = @keeper.send(Server.roster.add(name, cartons))
   }

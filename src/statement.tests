@@ -4,8 +4,7 @@ import test_tabs { BrowserTab, css }
 import server/scenarios { kill, start, wait }
 import ./flock { FlockDetails }
 import ./helpers {
-  Neighbors, after_first_week, confirm_week, give_price, invited, recording, set_price, skip_week,
-  standings,
+  Neighbors, after_first_week, confirm_week, give_price, invited, recording, set_price, standings,
 }
 import ./main { pass_weeks, play }
 
@@ -28,7 +27,7 @@ test "a statement has each week's charge at that week's price, and none of nothi
   play(() => {
     Neighbors { keeper, ann, bo, cy } = after_first_week()
     set_price(keeper, 5)
-    bo.client.send(skip_week(bo.id, 1))
+    bo.skip_week(1)
     give_price(keeper, cy.id, 0)
     pass_weeks(1)
     confirm_week(keeper, 9)
