@@ -1,12 +1,11 @@
-import calls { Edit, Seen }
+import calls { Edit }
 import server/access_test { Customer }
 import server/scenarios { anonymous }
 import server/two_worlds
 import ../share/cartons { Cartons }
-import ./flock { FlockDetails }
 import ./helpers {
-  Neighbor, confirm_week, confirming, entry_of, give_price, invited, joined, newcomer, numbering,
-  recording, regular, set_price, signed_in,
+  Neighbor, changing_flock, confirm_week, confirming, give_price, invited, joined, let_in, newcomer,
+  numbering, recording, regular, set_price, signed_in,
 }
 import ./history
 import ./households { Details, WeekChoice }
@@ -140,11 +139,10 @@ test "only a household with cartons to collect can tell where they are" with sce
   two_worlds.run(play, worlds => {
     (keeper, _) = invited("helper", :staff)
     (_, bo) = (regular(keeper, "ann", 1), regular(keeper, "bo", 1))
-    saved = keeper.send(Server.flock.details())
-    change = Edit.of(saved, FlockDetails { ..saved, pickup: "On the porch" })
+    change = changing_flock(keeper, it => { it.pickup = "On the porch" })
     mal = newcomer("mal")
     _ = worlds.secretly(owner: keeper, outsiders: [bo.client, mal.client, anonymous()], () => {
-      keeper.post_call(Server.flock.update(change))
+      keeper.post_call(change)
     })
 
     try_paying_off(mal, bo.id)
@@ -237,7 +235,7 @@ fn set_up_users(name: Str) -> Customer {
   expect signed_out.post("/_calls/sign_out", "").status() == 204
   ((clerk, _), (leaver, leaver_id)) =
     (invited("clerk-{name}", :staff), invited("left-{name}", :staff))
-  admin.send(Server.roster.let_in(Seen.of(entry_of(admin, name))))
+  let_in(admin, name)
   Customer {
     people: [copy user.client],
     staff: [copy admin, copy clerk],  // They may see every user's data.

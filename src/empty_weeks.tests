@@ -1,12 +1,12 @@
 // Households that have gone without eggs, and their head start in the line.
-import calls { Seen }
 import test_tabs { css }
 import server/scenarios { TestClient, anonymous, checkpoint }
 import ../share/cartons { Stock }
-import ./helpers { Neighbor, Neighbors, confirm_week, entry_of, mailed_to, regular, signed_in }
+import ./helpers {
+  Neighbor, Neighbors, confirm_week, let_in, mailed_to, regular, signed_in, take_off,
+}
 import ./history
 import ./main { pass_weeks, play, week }
-import ./roster
 import ./round
 
 with scenarios
@@ -62,14 +62,14 @@ fn deal_without(neighbor: Neighbor, week_number: Int, absence: Absence) {
   match absence {
     :skips => absent.skip_week(week_number)
     :pauses => absent.reorder(from: 1, to: 0)
-    :is_taken_off => keeper.send(Server.roster.take_off(Seen.of(entry_of(keeper, absent.name))))
+    :is_taken_off => take_off(keeper, absent.name)
   }
 
   expect deal_week(keeper, 2).filter(it => it != "{absent.name} 0") == ["ann 1", "bo 1"]
   match absence {
     :skips => {}
     :pauses => absent.reorder(from: 0, to: 1)
-    :is_taken_off => keeper.send(Server.roster.let_in(Seen.of(entry_of(keeper, absent.name))))
+    :is_taken_off => let_in(keeper, absent.name)
   }
 }
 

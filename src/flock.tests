@@ -1,6 +1,6 @@
 import test_tabs { css }
 import server/scenarios
-import ./helpers { joined, signed_in }
+import ./helpers { changing_flock, joined, set_zone, signed_in }
 import ./main { play }
 
 with scenarios
@@ -22,12 +22,9 @@ test "the keeper names the round, and its days follow their time zone" with test
 test "a made-up time zone is refused, and so is a change by a household" {
   play(() => {
     keeper = signed_in("admin")
-    saved = keeper.send(Server.flock.details())
-    moved = Edit.of(saved, FlockDetails { ..saved, zone: "Narnia" })
-    expect keeper.send(Server.flock.update(moved)) fails e
-      and e.message == "Choose a time zone from the list."
-    renamed = Edit.of(saved, FlockDetails { ..saved, name: "Ann's now" })
-    expect joined("ann").send(Server.flock.update(renamed)) fails e and e.kind is :forbidden
+    expect set_zone(keeper, "Narnia") fails e and e.message == "Choose a time zone from the list."
+    renamed = changing_flock(keeper, it => { it.name = "Ann's now" })
+    expect joined("ann").send(renamed) fails e and e.kind is :forbidden
   })
 }
 
@@ -65,8 +62,7 @@ test "the sign is any one to three characters" with test_tabs {
 
 test "a household can't set the price" {
   play(() => {
-    saved = signed_in("admin").send(Server.flock.details())
-    raised = Edit.of(saved, FlockDetails { ..saved, price: 9 })
-    expect joined("ann").send(Server.flock.update(raised)) fails e and e.kind is :forbidden
+    raised = changing_flock(signed_in("admin"), it => { it.price = 9 })
+    expect joined("ann").send(raised) fails e and e.kind is :forbidden
   })
 }

@@ -94,7 +94,7 @@ pub fn newcomer(name: Str, cartons: Cartons = 1) -> Neighbor {
 // Is on the round.
 pub fn regular(keeper: TestClient, name: Str, cartons: Cartons) -> Neighbor {
   neighbor = newcomer(name, cartons)
-  keeper.send(Server.roster.let_in(Seen.of(entry_of(keeper, name))))
+  let_in(keeper, name)
   neighbor
 }
 
@@ -166,21 +166,48 @@ pub fn save_details(client: TestClient, id: Str, details: Details) {
   _ = client.send(Server.households.update(id, Edit.of(saved, details)))
 }
 
-// ## The round and the flock
+// ## The round
 
 pub fn entry_of(keeper: TestClient, name: Str) -> Entry {
   entries = keeper.send(Server.roster.list())
   copy (entries.first_where(entry => entry.name == name) else panic("not listed"))
 }
 
-pub fn set_price(keeper: TestClient, price: Price, sign: Sign = "$") {
+pub fn let_in(keeper: TestClient, name: Str) {
+  keeper.send(Server.roster.let_in(Seen.of(entry_of(keeper, name))))
+}
+
+pub fn take_off(keeper: TestClient, name: Str) {
+  keeper.send(Server.roster.take_off(Seen.of(entry_of(keeper, name))))
+}
+
+// ## The flock
+
+// The call that the Flock screen would make, if a keeper drew it now and made this edit.
+pub fn changing_flock(
+  keeper: TestClient,
+  make_edit: fn(edit FlockDetails),
+) -> calls.ExportCall<FlockDetails> {
   saved = keeper.send(Server.flock.details())
-  _ = keeper.send(Server.flock.update(Edit.of(saved, FlockDetails { ..saved, price, sign })))
+  var edited = copy saved
+  make_edit(edit edited)
+  Server.flock.update(Edit.of(saved, edited))
+}
+
+pub fn change_flock(keeper: TestClient, make_edit: fn(edit FlockDetails)) {
+  _ = keeper.send(changing_flock(keeper, make_edit))
+}
+
+pub fn set_price(keeper: TestClient, price: Price, sign: Sign = "$") {
+  change_flock(keeper, it => { (it.price, it.sign) = (price, sign) })
 }
 
 pub fn set_pickup(keeper: TestClient, pickup: flock.Note) {
-  saved = keeper.send(Server.flock.details())
-  _ = keeper.send(Server.flock.update(Edit.of(saved, FlockDetails { ..saved, pickup })))
+  change_flock(keeper, it => { it.pickup = pickup })
+}
+
+pub fn set_zone(keeper: TestClient, zone: Str) {
+  change_flock(keeper, it => { it.zone = zone })
 }
 
 // ## Confirming

@@ -1,11 +1,10 @@
-import calls { Seen }
 import tasks
 import test_tabs { css }
 import server/scenarios { kill, start, wait }
 import ../share/refusals { orders_changed }
 import ./helpers {
-  Neighbors, after_first_week, confirming, entry_of, give_price, invited, newcomer, press_confirm,
-  pricing, recording, set_price,
+  Neighbors, after_first_week, confirming, give_price, invited, newcomer, press_confirm, pricing,
+  recording, set_price, take_off,
 }
 import ./history
 import ./main { play }
@@ -87,7 +86,7 @@ test "an entry can be recorded for any household, and for nobody else" {
   play(() => {
     Neighbors { keeper, ann, bo, .. } = Neighbors()
     di = newcomer("di")
-    keeper.send(Server.roster.take_off(Seen.of(entry_of(keeper, "ann"))))
+    take_off(keeper, "ann")
     keeper.send(Server.people.set_disabled(bo.id, true))
     for id in [ann.id, bo.id, di.id, keeper.send(Server.roster.add("Gran", 1))] {
       keeper.send(recording(id, :extra_charge, 0.01))

@@ -1,13 +1,12 @@
 // People who act at once, networks that lose things, and servers that crash.
-import calls { Edit, Seen }
+import calls { Seen }
 import tasks
 import test_tabs
 import server/scenarios { kill, move_clock, start, wait }
 import ../share/refusals { orders_changed }
-import ./flock { FlockDetails }
 import ./helpers {
   confirm_week, confirming, entry_of, invited, newcomer, numbering, press_confirm, regular,
-  signed_in, skipping, standings,
+  set_zone, signed_in, skipping, standings,
 }
 import ./history
 import ./main { pass_weeks, play, week }
@@ -125,16 +124,14 @@ test "a week is saved whole and once, even if the server crashes or its disk fai
 test "a week ends at the keeper's midnight, and a change of zone doesn't reopen an earlier one" {
   play(() => {
     keeper = signed_in("admin")
-    in_utc = keeper.send(Server.flock.details())
-    in_hawaii = FlockDetails { ..in_utc, zone: "Pacific/Honolulu" }
 
     // It's 11 on Sunday night there.
-    _ = keeper.send(Server.flock.update(Edit.of(in_utc, in_hawaii)))
+    set_zone(keeper, "Pacific/Honolulu")
     expect keeper.send(Server.round.sheet()).monday == week(-1)
     earlier = confirming(keeper, 1)
-    _ = keeper.send(Server.flock.update(Edit.of(in_hawaii, in_utc)))
+    set_zone(keeper, "UTC")
     if each(true, false) { confirm_week(keeper, 1) } else { wait(1h) }
-    _ = keeper.send(Server.flock.update(Edit.of(in_utc, in_hawaii)))
+    set_zone(keeper, "Pacific/Honolulu")
     expect keeper.send(earlier) fails e and e.message == "That week is over."
   })
 }
@@ -146,13 +143,7 @@ test "a skip that's made and undone is noticed, even if the date has slipped bac
     stale = confirming(keeper, 1)
 
     // Either way, it's 11 on Sunday night.
-    if each(true, false) {
-      in_utc = keeper.send(Server.flock.details())
-      in_hawaii = FlockDetails { ..in_utc, zone: "Pacific/Honolulu" }
-      _ = keeper.send(Server.flock.update(Edit.of(in_utc, in_hawaii)))
-    } else {
-      move_clock(-10h)
-    }
+    if each(true, false) { set_zone(keeper, "Pacific/Honolulu") } else { move_clock(-10h) }
 
     ann.skip_week(0)
     ann.unskip_week(0)
@@ -166,12 +157,7 @@ test "a week still ends at the keeper's midnight when the clocks have just gone 
   play(() => {
     pass_weeks(3)
     keeper = signed_in("admin")
-    in_utc = keeper.send(Server.flock.details())
-    _ = keeper.send(Server.flock.update(Edit.of(in_utc, FlockDetails {
-      ..in_utc,
-      zone: "Europe/London",
-    })))
-
+    set_zone(keeper, "Europe/London")
     drawn = confirming(keeper, 1)
 
     // Summer time begins on Sunday March 28, so that day ends at 23:00 UTC.

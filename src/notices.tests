@@ -1,12 +1,10 @@
-import calls { Edit, Seen }
 import test_tabs
 import server/saved_state
 import server/scenarios { checkpoint, set_peer, start, wait }
 import ./balances
-import ./flock { FlockDetails }
 import ./helpers {
-  Neighbors, confirm_week, entry_of, mailed_to, recording, regular, save_details, set_pickup,
-  set_price, signed_in,
+  Neighbors, confirm_week, let_in, mailed_to, recording, regular, save_details, set_pickup,
+  set_price, set_zone, signed_in, take_off,
 }
 import ./history
 import ./households { Details }
@@ -80,8 +78,8 @@ test "an email that's two weeks late is still true, and isn't sent to someone wh
     if is_relay_down { set_peer("smtp", :down) } else { start(["MAIL_FROM=nonsense"]) }
     since = checkpoint()
     confirm_week(keeper, 9)
-    keeper.send(Server.roster.take_off(Seen.of(entry_of(keeper, "ann"))))
-    keeper.send(Server.roster.let_in(Seen.of(entry_of(keeper, "ann"))))
+    take_off(keeper, "ann")
+    let_in(keeper, "ann")
     pass_weeks(2)
 
     if is_relay_down { set_peer("smtp", :ok) } else { start(["MAIL_FROM=app@example.com"]) }
@@ -127,9 +125,9 @@ test "money comes just before the place in line, with the keeper's date and sign
   play(() => {
     keeper = Neighbors().keeper
     wait(48h)
-    saved = keeper.send(Server.flock.details())
-    moved = FlockDetails { ..saved, pickup: "On the porch", zone: "Pacific/Honolulu", sign: "€" }
-    _ = keeper.send(Server.flock.update(Edit.of(saved, moved)))
+    set_pickup(keeper, "On the porch")
+    set_zone(keeper, "Pacific/Honolulu")
+    set_price(keeper, 4.5, sign: "€")
     since = checkpoint()
     confirm_week(keeper, 1)
     wait(1m)
@@ -218,12 +216,10 @@ test "an email that's held up goes once, with its dates, to just those who staye
           canceled.add(who)
         }
         :taken_off(who) => {
-          keeper.send(Server.roster.take_off(Seen.of(entry_of(keeper, who.name))))
+          take_off(keeper, who.name)
           canceled.add(who)
         }
-        :let_in(who) => if not disabled.has(who) {
-          keeper.send(Server.roster.let_in(Seen.of(entry_of(keeper, who.name))))
-        }
+        :let_in(who) => if not disabled.has(who) { let_in(keeper, who.name) }
         :week_passes => {
           pass_weeks(1)
           keeper = signed_in("admin")

@@ -1,9 +1,7 @@
-import calls { Seen }
 import test_tabs { css }
 import server/scenarios { becomes_true }
-import ./helpers { confirm_week, entry_of, newcomer, regular, set_pickup, signed_in }
+import ./helpers { confirm_week, newcomer, regular, set_pickup, signed_in, take_off }
 import ./main { pass_weeks, play }
-import ./roster
 
 with scenarios, test_tabs
 
@@ -73,7 +71,7 @@ test "a household that's taken off can still collect that week's share, but no l
     set_pickup(keeper, "On the porch")
     ann = regular(keeper, "ann", 2)
     confirm_week(keeper, 2)
-    keeper.send(Server.roster.take_off(Seen.of(entry_of(keeper, "ann"))))
+    take_off(keeper, "ann")
     tab = ann.client.open_tab("/")
     expect tab.texts(css(".headline")) == ["2 of 2 cartons"] and tab.is_visible("On the porch")
     tab.close()

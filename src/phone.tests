@@ -1,9 +1,9 @@
 // How the screens fit a phone. This needs layout, so it runs in Chromium.
-import calls { Edit }
 import test_tabs { BrowserTab, css }
 import server/scenarios { becomes_true }
-import ./flock { FlockDetails }
-import ./helpers { Neighbors, confirm_week, recording, regular, save_details, set_price, signed_in }
+import ./helpers {
+  Neighbors, change_flock, confirm_week, recording, regular, save_details, set_price, signed_in,
+}
 import ./households { Details }
 import ./main { play, week }
 import ./people
@@ -17,16 +17,8 @@ test "every screen fits a phone, with the longest word that each field takes"
   set_time_limit(2m)
   play(() => {
     keeper = signed_in("admin")
-    saved = keeper.send(Server.flock.details())
-    longest = FlockDetails {
-      ..saved,
-      name: word(30),
-      pickup: word(500),
-      price: 999.99,
-      sign: "WWW",
-    }
-
-    _ = keeper.send(Server.flock.update(Edit.of(saved, longest)))
+    change_flock(keeper, it => { (it.name, it.pickup) = (word(30), word(500)) })
+    set_price(keeper, 999.99, sign: "WWW")
     keeper.send(Server.people.invite(word(100), "{word(60)}@example.com", :member))
     ann = regular(keeper, "ann", 12)
     save_details(ann.client, ann.id, Details { name: word(60), cartons: 12 })

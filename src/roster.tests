@@ -1,6 +1,6 @@
 import test_tabs { BrowserTab, css }
 import server/scenarios
-import ./helpers { Neighbors, confirm_week, entry_of, newcomer, save_details, signed_in }
+import ./helpers { Neighbors, confirm_week, entry_of, let_in, newcomer, save_details, signed_in }
 import ./households { Details }
 import ./main { play, week }
 import ./overview
@@ -50,7 +50,7 @@ test "a screen that's out of date can't turn down a household that has been let 
 test "a household is off the round while its account is disabled" {
   play(() => {
     (keeper, _) = (signed_in("admin"), newcomer("ann"))
-    keeper.send(Server.roster.let_in(Seen.of(entry_of(keeper, "ann"))))
+    let_in(keeper, "ann")
     keeper.send(Server.people.set_disabled(entry_of(keeper, "ann").id, true))
     entry = entry_of(keeper, "ann")
     expect entry.status == :off_round

@@ -1,7 +1,7 @@
 import server/scenarios
 import ./helpers {
-  confirm_week, confirming, entry_of, invited, newcomer, regular, save_details, set_price,
-  signed_in, standings,
+  confirm_week, confirming, invited, let_in, newcomer, regular, save_details, set_price, signed_in,
+  standings, take_off,
 }
 import ./households { Details }
 import ./main { pass_weeks, play, week }
@@ -30,7 +30,7 @@ test "nobody goes short by skipping, pausing or waiting, or in a week that's nev
     ann.skip_week(1)
     pass_weeks(1)
     confirm_week(keeper, 0)
-    keeper.send(Server.roster.let_in(Seen.of(entry_of(keeper, "cy"))))
+    let_in(keeper, "cy")
     expect standings(keeper) == ["di 1", "ann 0", "bo 0", "cy 0"]
   })
 }
@@ -40,10 +40,10 @@ test "a household that comes back to the round still has its missed cartons" {
     keeper = signed_in("admin")
     _ = regular(keeper, "ann", 3)
     confirm_week(keeper, 1)
-    keeper.send(Server.roster.take_off(Seen.of(entry_of(keeper, "ann"))))
+    take_off(keeper, "ann")
     pass_weeks(1)
     confirm_week(keeper, 0)
-    keeper.send(Server.roster.let_in(Seen.of(entry_of(keeper, "ann"))))
+    let_in(keeper, "ann")
     expect standings(keeper) == ["ann 2"]
   })
 }
@@ -73,9 +73,9 @@ test "confirming is refused if an order, a price or the round changed after the 
       :skip | :skip_and_back => ann.skip_week(0)
       :own_number | :own_number_and_back => ann.set_own_number(week(0), 3)
       :renamed => save_details(ann.client, ann.id, Details { name: "The Ashes", cartons: 2 })
-      :let_in => keeper.send(Server.roster.let_in(Seen.of(entry_of(keeper, "bo"))))
+      :let_in => let_in(keeper, "bo")
       :added => _ = keeper.send(Server.roster.add("Gran", 1))
-      :taken_off => keeper.send(Server.roster.take_off(Seen.of(entry_of(keeper, "ann"))))
+      :taken_off => take_off(keeper, "ann")
       :disabled => keeper.send(Server.people.set_disabled(ann.id, true))
       :repriced => set_price(keeper, 0.01)
     }

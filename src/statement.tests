@@ -1,10 +1,9 @@
 // A household's statement, and the keeper's forms beside it.
-import calls { Edit }
 import test_tabs { BrowserTab, css }
 import server/scenarios { kill, start, wait }
-import ./flock { FlockDetails }
 import ./helpers {
-  Neighbors, after_first_week, confirm_week, give_price, invited, recording, set_price, standings,
+  Neighbors, after_first_week, confirm_week, give_price, invited, recording, set_price, set_zone,
+  standings,
 }
 import ./main { pass_weeks, play }
 
@@ -149,12 +148,7 @@ test "an entry has the keeper's date, and keeps its place among the weeks if the
     wait(24h)
     keeper.send(recording(ann.id, :payment, 1))
     confirm_week(keeper, 5)
-    in_utc = keeper.send(Server.flock.details())
-    _ = keeper.send(Server.flock.update(Edit.of(in_utc, FlockDetails {
-      ..in_utc,
-      zone: "Pacific/Honolulu",
-    })))
-
+    set_zone(keeper, "Pacific/Honolulu")
     keeper.send(recording(ann.id, :payment, 2))
     pass_weeks(1)
     confirm_week(keeper, 1)
