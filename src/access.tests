@@ -5,7 +5,7 @@ import server/two_worlds
 import ../share/cartons { Cartons }
 import ./helpers {
   Neighbor, changing_flock, confirm_week, confirming, give_price, invited, joined, let_in, newcomer,
-  numbering, recording, regular, set_price, signed_in,
+  numbering, recording, regular, save_details, set_price, signed_in,
 }
 import ./history
 import ./households { Details, WeekChoice }
@@ -25,7 +25,7 @@ test "each route keeps users apart" with scenarios {
   ])
 }
 
-// The test above lets a `:shared` route send anything. The next two play a scene twice, changing
+// The test above lets a `:shared` route send anything. Those below play a scene twice, changing
 // only a secret, and fail if any route then sends an outsider something different.
 test "only staff can tell what a member's email address is" with scenarios {
   set_time_limit(5m)
@@ -38,10 +38,7 @@ test "only staff can tell what a member's email address is" with scenarios {
       () => admin.post_call(Server.people.invite("Ann", "ann@example.com", :member)),
       () => admin.post_call(Server.people.invite("Ann", "amy@example.com", :member)),
     )
-    bo.reorder(from: 2, to: 3)
-    bo.skip_week(1)
-    bo.set_own_number(week(4), 5)
-    try_paying_off(bo, bo.id)
+    send_unguessable_calls(bo, week_to_skip: 1, debtor: bo)
   })
 }
 
@@ -62,10 +59,7 @@ test "a household can't tell what another is called, orders, or skips" with scen
       pass_weeks(1)
     }
 
-    bo.reorder(from: 2, to: 3)
-    bo.skip_week(3)
-    bo.set_own_number(week(4), 5)
-    try_paying_off(bo, bo.id)
+    send_unguessable_calls(bo, week_to_skip: 3, debtor: bo)
   })
 }
 
@@ -83,10 +77,7 @@ test "a household can't tell which weeks another has given their own numbers" wi
 
     // A right guess at her number mustn't be refused differently from a wrong one.
     expect bo.client.send(numbering(ann.id, week(1), 1, from: 5)) fails e and e.kind is :not_found
-    bo.reorder(from: 2, to: 3)
-    bo.skip_week(3)
-    bo.set_own_number(week(4), 5)
-    try_paying_off(bo, bo.id)
+    send_unguessable_calls(bo, week_to_skip: 3, debtor: bo)
   })
 }
 
@@ -104,10 +95,7 @@ test "a household can't tell what another was dealt, or how many it has missed" 
       () => keeper.post_call(lean),
       () => keeper.post_call(leaner),
     )
-    bo.reorder(from: 1, to: 3)
-    bo.skip_week(1)
-    bo.set_own_number(week(4), 5)
-    try_paying_off(bo, bo.id)
+    send_unguessable_calls(bo, week_to_skip: 1, debtor: bo)
   })
 }
 
@@ -127,10 +115,7 @@ test "a household can't tell how many empty weeks another has" with scenarios {
       () => keeper.post_call(empty),
       () => keeper.post_call(lean),
     )
-    bo.reorder(from: 0, to: 3)
-    bo.skip_week(2)
-    bo.set_own_number(week(4), 5)
-    try_paying_off(bo, bo.id)
+    send_unguessable_calls(bo, week_to_skip: 2, debtor: bo)
   })
 }
 
@@ -145,12 +130,9 @@ test "only a household with cartons to collect can tell where they are" with sce
       keeper.post_call(change)
     })
 
-    try_paying_off(mal, bo.id)
+    try_paying_off(mal, bo)
     confirm_week(keeper, 1)
-    bo.reorder(from: 1, to: 3)
-    bo.skip_week(1)
-    bo.set_own_number(week(4), 5)
-    try_paying_off(bo, bo.id)
+    send_unguessable_calls(bo, week_to_skip: 1, debtor: bo)
   })
 }
 
@@ -169,16 +151,22 @@ test "a household can't tell another's price, charges, entries or balance" with 
 
     confirm_week(keeper, 3)
     keeper.send(recording(bo.id, :payment, 1))
-    bo.reorder(from: 2, to: 3)
-    bo.skip_week(1)
-    bo.set_own_number(week(4), 5)
-    try_paying_off(bo, ann.id)
+    send_unguessable_calls(bo, week_to_skip: 1, debtor: ann)
   })
 }
 
-// two_worlds can't make up this call's arguments by itself.
-fn try_paying_off(outsider: Neighbor, id: Str) {
-  expect outsider.client.send(Server.ledger.pay_off(id, 26)) fails e and e.kind is :forbidden
+// two_worlds has each outsider try every mutation, with made-up arguments. Those of an order, a
+// skip, an own number and Paid have to agree with what's saved, so it may find none, or only get a
+// refusal. Each scene ends with real ones, so that their replies are compared too.
+fn send_unguessable_calls(outsider: Neighbor, week_to_skip: Int, debtor: Neighbor) {
+  save_details(outsider.client, outsider.id, Details { name: outsider.name, cartons: 3 })
+  outsider.skip_week(week_to_skip)
+  outsider.set_own_number(week(4), 5)
+  try_paying_off(outsider, debtor)
+}
+
+fn try_paying_off(outsider: Neighbor, debtor: Neighbor) {
+  expect outsider.client.send(Server.ledger.pay_off(debtor.id, 26)) fails e and e.kind is :forbidden
 }
 
 test "weeks that were dealt with no head start count toward one" {
