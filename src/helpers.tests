@@ -4,7 +4,7 @@
 // the result, or fails as it would on the page. `post_call` returns the whole reply. A helper
 // whose name ends in "ing", such as `skipping`, only makes its call, for any client to send.
 import calls { Edit, Seen }
-import test_tabs { BrowserTab }
+import test_tabs { BrowserTab, css }
 import time { Date }
 import server/scenarios {
   Checkpoint, Reply, TestClient, anonymous, as_user, becomes_true, checkpoint, last_as_reply,
@@ -248,6 +248,10 @@ pub fn recording(
   note: EntryNote = "",
 ) -> calls.ExportCall<()> {
   Server.ledger.record(id, NewEntry { kind, amount, note })
+}
+
+pub fn statement_in(tab: BrowserTab) -> List<Text> {
+  tab.texts(css(".statement td:nth-child(-n+3)")).chunks(3).map(row => row.join(" | "))
 }
 
 // ## Mail

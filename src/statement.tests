@@ -3,15 +3,11 @@ import test_tabs { BrowserTab, css }
 import server/scenarios { kill, start, wait }
 import ./helpers {
   Neighbors, after_first_week, confirm_week, give_price, invited, recording, set_price, set_zone,
-  standings,
+  standings, statement_in,
 }
 import ./main { pass_weeks, play }
 
 with scenarios, test_tabs
-
-pub fn statement_in(tab: BrowserTab) -> List<Text> {
-  tab.texts(css(".statement td:nth-child(-n+3)")).chunks(3).map(row => row.join(" | "))
-}
 
 fn balance_in(tab: BrowserTab) -> Text { copy tab.texts(css(".account dd"))[1] }
 
