@@ -6,8 +6,8 @@ import ./money { Money, Price }
 // What a household asks for in one week, which is 0 if it skips. `missed` is how many cartons it
 // has gone short by in all past weeks, and `number` is lower for one that signed up earlier.
 // `empty_weeks` is how often it has asked and got nothing, since it was last dealt a carton.
-// `revision` is that of its order for the week. `price` is what it pays for each carton, which was
-// nothing in the weeks that were saved before there were prices.
+// `revision` counts the changes to what it orders for this week. `price` is what it pays for each
+// carton, which was nothing in the weeks that were saved before there were prices.
 pub data Request {
   key id: Text,
   name: Text,

@@ -30,8 +30,8 @@ test "whoever has missed most goes first, and a tie goes to whoever signed up fi
 }
 
 test "two or more empty weeks go ahead of any missed cartons, and one doesn't" {
-  standings = [(0, 9, 0), (1, 1, 1), (2, 2, 2), (3, 4, 2), (4, 3, 3), (5, 4, 2)]
-  requests = standings.map(((number, missed, empty_weeks)) => {
+  ranks = [(0, 9, 0), (1, 1, 1), (2, 2, 2), (3, 4, 2), (4, 3, 3), (5, 4, 2)]
+  requests = ranks.map(((number, missed, empty_weeks)) => {
     Request { id: "{number}", name: "", number, missed, empty_weeks, asked: 1 }
   })
 

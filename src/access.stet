@@ -165,7 +165,7 @@ fn whole_line(db: State, monday: Date) -> List<Request> {
 }
 
 fn request_of(db: State, id: Str, member: Household, monday: Date) -> Request {
-  standing = unseal(id, db.orders.get(id) else panic("a household is saved with its order"))
+  order = unseal(id, db.orders.get(id) else panic("a household is saved with its order"))
   (missed, empty_weeks) = gone_without(db, id)
   Request {
     id,
@@ -173,8 +173,8 @@ fn request_of(db: State, id: Str, member: Household, monday: Date) -> Request {
     number: member.number,
     missed,
     empty_weeks,
-    asked: standing.asked(monday),
-    revision: standing.revision_in(monday),
+    asked: order.asked(monday),
+    revision: order.revision_in(monday),
     price: saved_price(db, id) else db.flock.price,
   }
 }

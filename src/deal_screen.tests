@@ -1,7 +1,7 @@
 // The keeper's screen for the week that's being dealt.
 import test_tabs { css }
 import server/scenarios { becomes_true, wait }
-import ./helpers { confirm_week, newcomer, press_confirm, regular, signed_in, standings }
+import ./helpers { confirm_week, missed_in_line, newcomer, press_confirm, regular, signed_in }
 import ./main { pass_weeks, play }
 
 with scenarios, test_tabs
@@ -40,7 +40,7 @@ test "the keeper sees how the cartons would be dealt, and confirms just that" {
     tab.click("Confirm the week")
     expect tab.has_text(css("dialog"), "You'll deal 6 cartons, which is 2 short.")
     tab.click("Confirm")
-    expect standings(keeper) == ["cy 4", "bo 3", "di 1", "ann 0"]
+    expect missed_in_line(keeper) == ["cy 4", "bo 3", "di 1", "ann 0"]
   })
 }
 
@@ -59,7 +59,7 @@ test "nothing is confirmed without a sensible count, or if the keeper backs out"
     expect tab.value("Cartons on hand") == "0"
     tab.click("Confirm the week")
     tab.click("Cancel")
-    expect standings(keeper) == ["ann 0"]
+    expect missed_in_line(keeper) == ["ann 0"]
   })
 }
 
@@ -78,9 +78,9 @@ test "an order that changes under the keeper's eyes is marked, and stops their f
       "The orders or prices have changed since this screen was drawn",
     )
     expect tab.texts(css(".line li:has(.badge.warning) .name")) == ["ann"]
-    expect standings(keeper) == ["ann 0", "bo 0"]
+    expect missed_in_line(keeper) == ["ann 0", "bo 0"]
     press_confirm(tab)
-    expect standings(keeper) == ["ann 3", "bo 0"]
+    expect missed_in_line(keeper) == ["ann 3", "bo 0"]
   })
 }
 
@@ -95,6 +95,6 @@ test "an order that overtakes the keeper's confirmation has it refused" {
     ann.skip_week(0)
     expect becomes_true(10s, () => tab.has_text(css("body"), "so nothing was confirmed"))
     expect becomes_true(10s, () => tab.texts(css(".portion")) == ["Skipped"])
-    expect standings(keeper) == ["ann 0"]
+    expect missed_in_line(keeper) == ["ann 0"]
   })
 }

@@ -7,11 +7,11 @@ import ../share/money { Price, Sign }
 import ./state { State }
 
 pub type FlockName = state.FlockName
-pub type Note = state.Note
+pub type Pickup = state.Pickup
 
 pub data FlockDetails {
   name: FlockName,
-  pickup: Note,
+  pickup: Pickup,
   zone: Text?,
   price: Price = 0,
   sign: Sign = "$",

@@ -21,7 +21,7 @@ import ./overview
 import ./people
 import ./reset
 import ./roles { Role }
-import ./roster { Entry }
+import ./roster { Listing }
 import ./round
 
 // ## Accounts
@@ -168,17 +168,17 @@ pub fn save_details(client: TestClient, id: Str, details: Details) {
 
 // ## The round
 
-pub fn entry_of(keeper: TestClient, name: Str) -> Entry {
-  entries = keeper.send(Server.roster.list())
-  copy (entries.first_where(entry => entry.name == name) else panic("not listed"))
+pub fn listing_of(keeper: TestClient, name: Str) -> Listing {
+  listings = keeper.send(Server.roster.list())
+  copy (listings.first_where(listing => listing.name == name) else panic("not listed"))
 }
 
 pub fn let_in(keeper: TestClient, name: Str) {
-  keeper.send(Server.roster.let_in(Seen.of(entry_of(keeper, name))))
+  keeper.send(Server.roster.let_in(Seen.of(listing_of(keeper, name))))
 }
 
 pub fn take_off(keeper: TestClient, name: Str) {
-  keeper.send(Server.roster.take_off(Seen.of(entry_of(keeper, name))))
+  keeper.send(Server.roster.take_off(Seen.of(listing_of(keeper, name))))
 }
 
 // ## The flock
@@ -202,7 +202,7 @@ pub fn set_price(keeper: TestClient, price: Price, sign: Sign = "$") {
   change_flock(keeper, it => { (it.price, it.sign) = (price, sign) })
 }
 
-pub fn set_pickup(keeper: TestClient, pickup: flock.Note) {
+pub fn set_pickup(keeper: TestClient, pickup: flock.Pickup) {
   change_flock(keeper, it => { it.pickup = pickup })
 }
 
@@ -225,7 +225,7 @@ pub fn press_confirm(tab: BrowserTab) {
 }
 
 // Each household in line, with the cartons that it has missed.
-pub fn standings(keeper: TestClient) -> List<Text> {
+pub fn missed_in_line(keeper: TestClient) -> List<Text> {
   keeper.send(Server.round.sheet()).line.map(request => "{request.name} {request.missed}")
 }
 

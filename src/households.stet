@@ -51,7 +51,7 @@ export mutation update(
   household = access.household_to_change(db, user, id)
   var order = access.order(db, user, id)
   details = change.over(Details(household, order))
-  if details.cartons != order.cartons { order.revision += 1 }
+  if details.cartons != order.cartons { order.standing_changes += 1 }
   order.cartons = details.cartons
   order.wants_mail = details.wants_mail
   db.households.put(id, Household { ..household, name: details.name })

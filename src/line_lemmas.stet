@@ -59,7 +59,7 @@ pub proof fn one_more_row_counts<K: Exact + Equal, V: Exact>(
 
 // Two states may differ in every order, skip and name, and still have the same line. So a place
 // holds until the round or its history changes, and gives none of those three away.
-pub proof fn only_standings_set_the_line(
+pub proof fn only_ranks_set_the_line(
   db: State,
   line: [Request],
   monday: Date,
@@ -67,7 +67,7 @@ pub proof fn only_standings_set_the_line(
   other_line: [Request],
   other_monday: Date,
 ) {
-  require db.is_numbered(), have_same_standings(db, other_db)
+  require db.is_numbered(), have_same_ranks(db, other_db)
   require is_the_line(db, line, monday), is_the_line(other_db, other_line, other_monday)
   claim line.size == other_line.size
     and every at in 0..line.size { line[at].id == other_line[at].id }
@@ -87,7 +87,7 @@ pub proof fn only_standings_set_the_line(
   prove every at in 0..line.size { identical(ranks[at], other_ranks[at]) }
 }
 
-pub spec fn have_same_standings(db: State, other_db: State) -> Bool {
+pub spec fn have_same_ranks(db: State, other_db: State) -> Bool {
   db.households.count_in(:all) == other_db.households.count_in(:all) and every id: Text {
     db.households.row(id)?.status == other_db.households.row(id)?.status
       and db.households.row(id)?.number == other_db.households.row(id)?.number
@@ -111,7 +111,7 @@ pub proof fn one_line_settles_a_place(
       if db.is_numbered() and is_the_line(db, other, day) { dealing.is_place_in(other, id, told) }
     }
   } by {
-    only_standings_set_the_line(db, line, monday, db, other, day)
+    only_ranks_set_the_line(db, line, monday, db, other, day)
   }
 }
 

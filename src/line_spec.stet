@@ -6,14 +6,13 @@ import server/private_rows { Private }
 import ../share/dealing { Place, Request, Share }
 import ./state { State }
 
-// Each household on the round is there once, as it's saved, and in the order of their standings.
+// Each household on the round is there once, as it's saved, and in order of rank. A household's
+// rank is its empty weeks, its missed cartons and its sign-up number.
 pub spec fn is_the_line(db: State, line: [Request], monday: Date) -> Bool {
   has_everyone(db, line)
     and line.all_distinct(request => request.id)
     and dealing.is_in_order(line)
-    and every request in line {
-      is_latest(db, request, monday) and has_its_standing(db, request)
-    }
+    and every request in line { is_latest(db, request, monday) and has_its_rank(db, request) }
 }
 
 // It's the household's place in any line that `round.confirm` could deal along. `State.rules` shows
@@ -42,7 +41,7 @@ pub spec fn is_latest(db: State, request: Request, monday: Date) -> Bool {
     and stored.read(reader)?.revision_in(monday) == request.revision
 }
 
-pub spec fn has_its_standing(db: State, request: Request) -> Bool {
+pub spec fn has_its_rank(db: State, request: Request) -> Bool {
   db.households.row(request.id) is some(household)
     and request.name == household.name
     and request.number == household.number

@@ -5,8 +5,8 @@ import test_tabs
 import server/scenarios { kill, move_clock, start, wait }
 import ../share/refusals { orders_changed }
 import ./helpers {
-  confirm_week, confirming, entry_of, invited, newcomer, numbering, press_confirm, regular,
-  set_zone, signed_in, skipping, standings,
+  confirm_week, confirming, invited, listing_of, missed_in_line, newcomer, numbering, press_confirm,
+  regular, set_zone, signed_in, skipping,
 }
 import ./history
 import ./main { pass_weeks, play, week }
@@ -25,7 +25,7 @@ test "of two keepers who confirm at once, one does, and the week is as they deal
     simulate(only: [], () => {
       is_done = tasks.map_index(2, i => attempts[i].0.post_call(attempts[i].1).status() == 200)
       expect is_done[0] != is_done[1]
-      expect standings(first) == [if is_done[0] { "ann 4" } else { "ann 3" }]
+      expect missed_in_line(first) == [if is_done[0] { "ann 4" } else { "ann 3" }]
     })
   })
 }
@@ -38,7 +38,7 @@ test "if a skip races the confirmation, just one of them goes through" {
     simulate(only: [], () => {
       is_done = tasks.map_index(2, i => attempts[i].0.post_call(attempts[i].1).status() == 200)
       expect is_done[0] != is_done[1]
-      expect standings(keeper) == [if is_done[0] { "ann 4" } else { "ann 0" }]
+      expect missed_in_line(keeper) == [if is_done[0] { "ann 4" } else { "ann 0" }]
     })
   })
 }
@@ -58,7 +58,7 @@ test "if an own number races the confirmation, just one of them goes through" {
       })
 
       expect statuses == [200, 400] or statuses == [400, 200]
-      expect standings(keeper) == [if statuses[0] == 200 { "ann 4" } else { "ann 0" }]
+      expect missed_in_line(keeper) == [if statuses[0] == 200 { "ann 4" } else { "ann 0" }]
     })
   })
 }
@@ -83,12 +83,15 @@ test "of own numbers that are saved at once, each week keeps one" {
 test "if letting a household in races disabling its account, it ends up off the round" {
   play(() => {
     (keeper, _) = (signed_in("admin"), newcomer("ann"))
-    entry = entry_of(keeper, "ann")
-    attempts = [Server.roster.let_in(Seen.of(entry)), Server.people.set_disabled(entry.id, true)]
+    listing = listing_of(keeper, "ann")
+    attempts = [
+      Server.roster.let_in(Seen.of(listing)),
+      Server.people.set_disabled(listing.id, true),
+    ]
     simulate(only: [], () => {
       statuses = tasks.map_index(2, i => keeper.post_call(attempts[i]).status())
       expect statuses == [200, 200] or statuses == [400, 200]
-      expect entry_of(keeper, "ann").status == :off_round
+      expect listing_of(keeper, "ann").status == :off_round
     })
   })
 }
@@ -103,7 +106,7 @@ test "a week is confirmed once, whatever the network does" with test_tabs {
     press_confirm(tab)
     wait(45s)
     expect tab.is_visible("Confirmed") and not tab.screen().contains("already been confirmed")
-    expect standings(keeper) == ["ann 3"]
+    expect missed_in_line(keeper) == ["ann 3"]
   })
 }
 
@@ -117,7 +120,7 @@ test "a week is saved whole and once, even if the server crashes or its disk fai
     same_call.send(call)
     kill()
     start([])
-    expect standings(keeper) == ["bo 3", "ann 1"]
+    expect missed_in_line(keeper) == ["bo 3", "ann 1"]
   })
 }
 

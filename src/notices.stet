@@ -75,8 +75,8 @@ data Bill { today: Date, balance: Money, sign: Text }
 fn add_notice(edit tx: Tx, monday: Date, share: Share, place: Place, pickup: Str, bill: Bill) {
   subject: Text = "Your eggs for {week_of(monday)}"
   next_week = week_of(calendar.days_after(monday, 7))
-  standing: Text = "You're number {place.number} of {place.out_of} in line for {next_week}."
-  paragraphs = [news(monday, share, pickup), about_money(share.charge(), bill), standing]
+  place_in_line: Text = "You're number {place.number} of {place.out_of} in line for {next_week}."
+  paragraphs = [news(monday, share, pickup), about_money(share.charge(), bill), place_in_line]
   text = paragraphs.filter(it => not it.is_empty()).join("\n\n")
   id = share.request.id
   Notices {}.add(edit tx, id, Notice { household_id: id, subject, text })

@@ -9,11 +9,11 @@ import ./notices
 import ./state { Household, Order, State }
 
 // What a keeper goes by when they let a household in, or take it off.
-pub data Entry { key id: Text, name: Text, number: Int, status: Status, cartons: Int }
+pub data Listing { key id: Text, name: Text, number: Int, status: Status, cartons: Int }
 
-fn Entry.new(db: State, keeper: Staff, id: Str, household: Household) -> Entry {
+fn Listing.new(db: State, keeper: Staff, id: Str, household: Household) -> Listing {
   order = access.order(db, User.of_staff(keeper), id)
-  Entry {
+  Listing {
     id,
     name: household.name,
     number: household.number,
@@ -22,8 +22,8 @@ fn Entry.new(db: State, keeper: Staff, id: Str, household: Household) -> Entry {
   }
 }
 
-export query list(keeper: Staff, db: State) -> List<Entry> {
-  access.all_households(db, keeper).map(((id, household)) => Entry(db, keeper, id, household))
+export query list(keeper: Staff, db: State) -> List<Listing> {
+  access.all_households(db, keeper).map(((id, household)) => Listing(db, keeper, id, household))
 }
 
 // For a neighbor who would rather phone. Returns the household's id.
@@ -40,7 +40,7 @@ export mutation add(
   id
 }
 
-export mutation let_in(keeper: Staff, edit db: State, edit tx: Tx, seen: Seen<Entry>) {
+export mutation let_in(keeper: Staff, edit db: State, edit tx: Tx, seen: Seen<Listing>) {
   if tx.members.get(seen.value.id)?.disabled == true {
     fail calls.invalid("Their account is disabled. Enable it under Accounts first.")
   }
@@ -48,14 +48,14 @@ export mutation let_in(keeper: Staff, edit db: State, edit tx: Tx, seen: Seen<En
   set_status(edit db, keeper, seen, :on_round)
 }
 
-export mutation take_off(keeper: Staff, edit db: State, edit tx: Tx, seen: Seen<Entry>) {
+export mutation take_off(keeper: Staff, edit db: State, edit tx: Tx, seen: Seen<Listing>) {
   set_status(edit db, keeper, seen, :off_round)
   notices.cancel_for(edit tx, seen.value.id)
 }
 
-fn set_status(edit db: State, keeper: Staff, seen: Seen<Entry>, status: Status) {
+fn set_status(edit db: State, keeper: Staff, seen: Seen<Listing>, status: Status) {
   id = seen.value.id
   household = access.household(db, User.of_staff(keeper), id)
-  seen.check_unchanged(Entry(db, keeper, id, household))
+  seen.check_unchanged(Listing(db, keeper, id, household))
   db.households.put(id, Household { ..household, status })
 }

@@ -1,6 +1,6 @@
 import test_tabs { BrowserTab, css }
 import server/scenarios
-import ./helpers { Neighbors, confirm_week, entry_of, let_in, newcomer, save_details, signed_in }
+import ./helpers { Neighbors, confirm_week, let_in, listing_of, newcomer, save_details, signed_in }
 import ./households { Details }
 import ./main { play, week }
 import ./overview
@@ -31,7 +31,7 @@ test "the keeper lets one household in, turns one down, and adds one" with test_
 test "a household can't let itself in, add another or see the list" {
   play(() => {
     ann = newcomer("ann")
-    seen = Seen.of(entry_of(signed_in("admin"), "ann"))
+    seen = Seen.of(listing_of(signed_in("admin"), "ann"))
     expect ann.client.send(Server.roster.let_in(seen)) fails e and e.kind is :forbidden
     expect ann.client.send(Server.roster.add("Ann again", 1)) fails e and e.kind is :forbidden
     expect ann.client.send(Server.roster.list()) fails e and e.kind is :forbidden
@@ -41,7 +41,7 @@ test "a household can't let itself in, add another or see the list" {
 test "a screen that's out of date can't turn down a household that has been let in" {
   play(() => {
     (keeper, _) = (signed_in("admin"), newcomer("ann"))
-    seen = Seen.of(entry_of(keeper, "ann"))
+    seen = Seen.of(listing_of(keeper, "ann"))
     keeper.send(Server.roster.let_in(seen))
     expect keeper.send(Server.roster.take_off(seen)) fails e and e.code == "changed_elsewhere"
   })
@@ -51,10 +51,10 @@ test "a household is off the round while its account is disabled" {
   play(() => {
     (keeper, _) = (signed_in("admin"), newcomer("ann"))
     let_in(keeper, "ann")
-    keeper.send(Server.people.set_disabled(entry_of(keeper, "ann").id, true))
-    entry = entry_of(keeper, "ann")
-    expect entry.status == :off_round
-    expect keeper.send(Server.roster.let_in(Seen.of(entry))) fails e
+    keeper.send(Server.people.set_disabled(listing_of(keeper, "ann").id, true))
+    listing = listing_of(keeper, "ann")
+    expect listing.status == :off_round
+    expect keeper.send(Server.roster.let_in(Seen.of(listing))) fails e
       and e.message.starts_with("Their account is disabled.")
   })
 }

@@ -1,7 +1,7 @@
 import server/scenarios
 import ./helpers {
-  confirm_week, confirming, invited, let_in, newcomer, regular, save_details, set_price, signed_in,
-  standings, take_off,
+  confirm_week, confirming, invited, let_in, missed_in_line, newcomer, regular, save_details,
+  set_price, signed_in, take_off,
 }
 import ./households { Details }
 import ./main { pass_weeks, play, week }
@@ -15,10 +15,10 @@ test "those who went short move to the front, and what they miss adds up" {
     keeper = signed_in("admin")
     _ = (regular(keeper, "ann", 1), regular(keeper, "bo", 2), regular(keeper, "cy", 3))
     confirm_week(keeper, 2)
-    expect standings(keeper) == ["cy 3", "bo 1", "ann 0"]
+    expect missed_in_line(keeper) == ["cy 3", "bo 1", "ann 0"]
     pass_weeks(1)
     confirm_week(keeper, 4)
-    expect standings(keeper) == ["cy 4", "bo 2", "ann 0"]
+    expect missed_in_line(keeper) == ["cy 4", "bo 2", "ann 0"]
   })
 }
 
@@ -31,7 +31,7 @@ test "nobody goes short by skipping, pausing or waiting, or in a week that's nev
     pass_weeks(1)
     confirm_week(keeper, 0)
     let_in(keeper, "cy")
-    expect standings(keeper) == ["di 1", "ann 0", "bo 0", "cy 0"]
+    expect missed_in_line(keeper) == ["di 1", "ann 0", "bo 0", "cy 0"]
   })
 }
 
@@ -44,7 +44,7 @@ test "a household that comes back to the round still has its missed cartons" {
     pass_weeks(1)
     confirm_week(keeper, 0)
     let_in(keeper, "ann")
-    expect standings(keeper) == ["ann 2"]
+    expect missed_in_line(keeper) == ["ann 2"]
   })
 }
 
@@ -120,7 +120,7 @@ test "a keeper who is disabled or demoted can't confirm from the screen that the
       expect helper.send(drawn) fails e and e.kind is :forbidden
     }
 
-    expect standings(head) == ["ann 0"]
+    expect missed_in_line(head) == ["ann 0"]
   })
 }
 
@@ -153,7 +153,7 @@ test "a confirmed week can't be confirmed again or skipped, and a new order leav
     expect keeper.send(again) fails e and e.message.contains("already been confirmed")
     expect ann.skip_week(0) fails e and e.message.contains("already been confirmed")
     ann.reorder(from: 3, to: 12)
-    expect standings(keeper) == ["ann 2"]
+    expect missed_in_line(keeper) == ["ann 2"]
   })
 }
 

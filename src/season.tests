@@ -8,7 +8,7 @@ import ../share/cartons { Cartons, OwnNumber, Stock }
 import ../share/money { EntryKind, Money }
 import ./balances
 import ./helpers {
-  confirm_week, entry_of, give_price, mailed_to, newcomer, recording, save_details, set_price,
+  confirm_week, give_price, listing_of, mailed_to, newcomer, recording, save_details, set_price,
   signed_in, skipping,
 }
 import ./history
@@ -231,21 +231,21 @@ fn Season.sign_up(edit self, cartons: Cartons, has_account: Bool) {
     _ = @keeper.send(Server.roster.add(name, cartons))
   }
 
-  id = entry_of(@keeper, name).id
+  id = listing_of(@keeper, name).id
   @model.homes.push(Home { id, number, name, cartons, has_account, is_on_round: not has_account })
 }
 
 fn Season.carry_out(edit self, who: Int, deed: Deed) {
   home = copy @model.homes[who]
-  entry = Seen.of(entry_of(@keeper, home.name))
+  listing = Seen.of(listing_of(@keeper, home.name))
   orderer: TestClient? = if home.has_account { @accounts.get(who) } else { @keeper }
   match deed {
     :let_in => {
-      expect is_accepted(@keeper, Server.roster.let_in(entry)) == (not home.is_disabled)
+      expect is_accepted(@keeper, Server.roster.let_in(listing)) == (not home.is_disabled)
       @model.homes[who].is_on_round = not home.is_disabled
     }
     :take_off => {
-      @keeper.send(Server.roster.take_off(entry))
+      @keeper.send(Server.roster.take_off(listing))
       @model.homes[who].is_on_round = false
     }
     :toggle_disabled => if home.has_account {
@@ -266,21 +266,21 @@ fn Season.carry_out(edit self, who: Int, deed: Deed) {
       @model.reorder(who, cartons)
     }
     :toggle_skip(weeks_ahead) => if orderer is some(client) {
-      number = @model.this_week + weeks_ahead
-      call = Server.households.set_skip(home.id, week(number), not home.skips.has(number))
-      expect is_accepted(client, call) == @model.toggle_skip(who, number)
+      week_number = @model.this_week + weeks_ahead
+      call = skipping(home.id, week_number, is_skipped: not home.skips.has(week_number))
+      expect is_accepted(client, call) == @model.toggle_skip(who, week_number)
     }
     :own_number(weeks_ahead, cartons) => if orderer is some(client) {
-      number = @model.this_week + weeks_ahead
+      week_number = @model.this_week + weeks_ahead
       seen = WeekChoice {
-        own_number: OwnNumber.of(home.own_numbers.get(number) else 0),
-        is_skipped: home.skips.has(number),
+        own_number: OwnNumber.of(home.own_numbers.get(week_number) else 0),
+        is_skipped: home.skips.has(week_number),
       }
 
       change = Edit.of(seen, WeekChoice { ..seen, own_number: cartons })
-      call = Server.households.set_own_number(home.id, week(number), change)
+      call = Server.households.set_own_number(home.id, week(week_number), change)
       expect is_accepted(client, call)
-        == @model.set_own_number(who, number, cartons.map(it => Int(it)))
+        == @model.set_own_number(who, week_number, cartons.map(it => Int(it)))
     }
     :own_price(steps_up) => {
       cents = steps_up.map(it => it * step_in_cents)
@@ -401,7 +401,7 @@ fn Season.check_history(self) {
     expect past.sum(it => it.short) == home.missed
     expect shown.empty_weeks == home.empty_weeks
     expect shown.statement.price.units == (home.own_price else @model.price)
-    counted = shown.statement.lines.filter(it => not (it.item is :entry(entry) and entry.is_void))
+    counted = shown.statement.rows.filter(it => not (it.item is :entry(entry) and entry.is_void))
     expect shown.statement.balance.units == home.balance
     expect counted.sum(it => it.amount.units) == home.balance
     for number, line in @model.confirmed {

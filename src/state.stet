@@ -25,11 +25,12 @@ pub type HouseholdName = Text
 pub type FlockName = Text
   where not it.is_blank() and it.char_count() <= 30, "Enter a name of up to 30 characters."
 
-pub type Note = Text where it.char_count() <= 500, "Keep it to 500 characters."
+// Where and when to collect, in the keeper's words.
+pub type Pickup = Text where it.char_count() <= 500, "Keep it to 500 characters."
 
 pub data Flock {
   name: FlockName = "Egg Round",
-  pickup: Note = "",
+  pickup: Pickup = "",
   zone: Text = "UTC",
   price: Price = 0,
   sign: Sign = "$",
@@ -47,18 +48,23 @@ pub type Status = waiting | on_round | off_round
 // A household with no account is one that the keeper orders for.
 pub data Household { name: HouseholdName, number: Int, status: Status, has_account: Bool }
 
-// `cartons` is the standing order, and `skips` and `own_numbers` go by a week's Monday. `revision`
-// goes up with each change to `cartons`, and `week_changes` counts those to each single week.
+// `cartons` is the standing order, and `skips` and `own_numbers` go by a week's Monday.
+// `standing_changes` counts the changes to `cartons`, and `week_changes` those to each single week.
 pub data Order {
   cartons: Cartons,
   skips: List<Date> = [],
-  revision: Int = 0,
+  standing_changes: Int = 0,
   week_changes: Map<Date, Int> = Map(),
   wants_mail: Bool = true,
   own_numbers: Map<Date, OwnNumber> = Map(),
 }
 
-pub Order is store.Row { week_changes as "skip_changes" }
+// Saved rows keep the names that these had in earlier releases. A week's only change was a skip
+// until there were own numbers, and at first an order had just one count.
+pub Order is store.Row {
+  standing_changes as "revision"
+  week_changes as "skip_changes"
+}
 
 pub fn Order.asked(self, monday: Date) -> Cartons {
   claim if any skipped in @skips { skipped == monday } {
@@ -72,10 +78,10 @@ pub fn Order.asked(self, monday: Date) -> Cartons {
   if @skips.has(monday) { 0 } else { @own_numbers.get(monday) else @cartons }
 }
 
-// This goes up with each change that touches the week, so that one is noticed even if it's then
-// changed back.
+// A week's revision goes up with each change that touches that week, so that one is noticed even if
+// it's then changed back.
 pub fn Order.revision_in(self, monday: Date) -> Int {
-  @revision + (@week_changes.get(monday) else 0)
+  @standing_changes + (@week_changes.get(monday) else 0)
 }
 
 pub fn Order.set_skip(edit self, monday: Date, is_skipped: Bool) {

@@ -46,8 +46,8 @@ fn share(
 }
 
 fn set_order(edit db: State, id: Str, cartons: Cartons) {
-  revision = if db.orders.has(id) { 2 } else { 1 }
-  db.orders.put(id, Private(id, Order { cartons, revision }))
+  standing_changes = if db.orders.has(id) { 2 } else { 1 }
+  db.orders.put(id, Private(id, Order { cartons, standing_changes }))
 }
 
 fn household(status: Status, number: Int = 0) -> Household {
@@ -117,7 +117,7 @@ test "only a household changes its order, if it has an account" {
 }
 
 test "a change to a week's order raises its revision" {
-  saved = Order { cartons: 2, revision: 1 }
+  saved = Order { cartons: 2, standing_changes: 1 }
   next_week = calendar.days_after(this_week, 7)
   for changed in [
     Order { ..saved, cartons: 3 },
@@ -125,16 +125,17 @@ test "a change to a week's order raises its revision" {
     Order { ..saved, skips: [next_week] },
     Order { ..saved, own_numbers: Map.of_pairs([(next_week, 2)]) },
   ] {
-    expect not may_save("ann", changed) and may_save("ann", Order { ..changed, revision: 2 })
+    expect not may_save("ann", changed)
+      and may_save("ann", Order { ..changed, standing_changes: 2 })
   }
 
   expect not may_save("di", Order { cartons: 2 })
-  expect not may_save("ann", Order { ..saved, revision: 0 })
+  expect not may_save("ann", Order { ..saved, standing_changes: 0 })
   expect may_save("ann", Order { ..saved, wants_mail: false })
 }
 
 test "a skip is counted for its own week alone, and the count outlasts the skip" {
-  saved = Order { cartons: 2, revision: 1 }
+  saved = Order { cartons: 2, standing_changes: 1 }
   var changed = copy saved
   changed.set_skip(last_week, true)
   expect may_save("ann", changed)

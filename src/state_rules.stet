@@ -82,7 +82,7 @@ fn weeks_follow_the_line(before: State, after: State) -> Bool {
     for ((_, place), stored) in after.shares.all().under(monday).to_list() {
       share = opened(stored)
       if place != shares.size + 1 or share.request.id != stored.owner { return false }
-      if not has_true_standing(before, share.request) { return false }
+      if not has_true_rank(before, share.request) { return false }
       shares.push(share)
     }
 
@@ -92,7 +92,7 @@ fn weeks_follow_the_line(before: State, after: State) -> Bool {
   })
 }
 
-fn has_true_standing(db: State, request: dealing.Request) -> Bool {
+fn has_true_rank(db: State, request: dealing.Request) -> Bool {
   past = db.shares.all_with_key(it => it.household, request.id).values()
   var empty_weeks = 0
   for stored in past {
@@ -176,7 +176,7 @@ pub fn is_counted_in_every_week(earlier: Order, later: Order) -> Bool {
   }
 
   // The first test covers all the weeks that neither order names.
-  has_kept_count(earlier.revision, later.revision, earlier.cartons != later.cartons)
+  has_kept_count(earlier.standing_changes, later.standing_changes, earlier.cartons != later.cartons)
     and earlier.skips.all(monday => is_counted_in(monday, earlier, later))
     and later.skips.all(monday => is_counted_in(monday, earlier, later))
     and earlier.own_numbers.all((monday, _) => is_counted_in(monday, earlier, later))

@@ -2,8 +2,8 @@
 import test_tabs { BrowserTab, css }
 import server/scenarios { kill, start, wait }
 import ./helpers {
-  Neighbors, after_first_week, confirm_week, give_price, invited, recording, set_price, set_zone,
-  standings, statement_in,
+  Neighbors, after_first_week, confirm_week, give_price, invited, missed_in_line, recording,
+  set_price, set_zone, statement_in,
 }
 import ./main { pass_weeks, play }
 
@@ -51,7 +51,7 @@ test "each kind of entry moves the balance its own way, and only its household r
     tab.visit("/households/{cy.id}")
     record_by_form(tab, :extra_charge, "12.00")
     expect neighbors.balances() == [-11, 4.5, 16.5]
-    expect standings(keeper) == ["ann 1", "bo 1", "cy 0"]
+    expect missed_in_line(keeper) == ["ann 1", "bo 1", "cy 0"]
 
     own = bo.client.open_tab("/")
     expect own.is_visible("Cracked box") and own.is_visible("−$4.50")

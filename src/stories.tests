@@ -2,8 +2,8 @@
 import test_tabs { css }
 import server/scenarios { checkpoint, wait }
 import ./helpers {
-  Neighbors, after_first_week, confirm_week, entry_of, give_price, let_in, mailed_to, newcomer,
-  recording, save_details, signed_in, standings, statement_in,
+  Neighbors, after_first_week, confirm_week, give_price, let_in, listing_of, mailed_to,
+  missed_in_line, newcomer, recording, save_details, signed_in, statement_in,
 }
 import ./history
 import ./households { Details }
@@ -104,7 +104,7 @@ test "a week that's never confirmed leaves nothing behind, even with an own numb
     pass_weeks(1)
     tab = neighbors.keeper.open_tab("/week")
     expect tab.texts(css(".line .portion")) == ["Wants 3", "Wants 3", "Wants 1"]
-    expect standings(neighbors.keeper) == ["ann 0", "bo 0", "cy 0"]
+    expect missed_in_line(neighbors.keeper) == ["ann 0", "bo 0", "cy 0"]
     expect neighbors.keeper.send(Server.history.summaries()).is_empty()
     expect neighbors.balances() == [0, 0, 0]
   })
@@ -120,7 +120,7 @@ test "a household that's disabled and comes back keeps its number, place, price 
     pass_weeks(1)
     confirm_week(keeper, 20)
     keeper.send(Server.people.set_disabled(bo.id, false))
-    expect entry_of(keeper, "bo").status == :off_round
+    expect listing_of(keeper, "bo").status == :off_round
 
     let_in(keeper, "bo")
     pass_weeks(1)

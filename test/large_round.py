@@ -48,8 +48,9 @@ with tempfile.TemporaryDirectory() as data:
         line = keeper.call("round/sheet")["line"]
         assert line[0]["number"] == 200
         assert all(request["asked"] == 1 + request["number"] % 12 for request in line)
-        planned = keeper.call("overview/of", id=first_id)["planned"]
-        assert [week["asked"] for week in planned] == list(range(1, 13))
+        first = keeper.call("overview/of", id=first_id)
+        assert [week["asked"] for week in first["planned"]] == list(range(1, 13))
+        assert len(first["statement"]["lines"]) == 2
         money = keeper.call("balances/list")
         assert [household["number"] for household in money["households"]] == list(range(100, 500))
         assert (money["owed"], money["in_credit"]) == (699_993, 800_001)

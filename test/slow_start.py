@@ -18,8 +18,8 @@ def regular(name, cartons):
     code = wait_for("the code", lambda: re.search(mail, log_file.read_text()))[1]
     client.call("account/join", name=name, email=email, password=password, code=code)
     client.call("households/ask_to_join", name=name, cartons=cartons)
-    entry = next(entry for entry in keeper.call("roster/list") if entry["name"] == name)
-    keeper.call("roster/let_in", seen=entry)
+    listing = next(listing for listing in keeper.call("roster/list") if listing["name"] == name)
+    keeper.call("roster/let_in", seen=listing)
     return client
 
 

@@ -19,8 +19,8 @@ view DealScreen() at "/week" in Shell {
   live sheet = await Server.round.sheet()
   live confirmed = await Server.history.current()
   live details = await Server.flock.details()
-  live entries = await Server.roster.list()
-  live waiting = @entries.count(entry => entry.status == :waiting)
+  live listings = await Server.roster.list()
+  live waiting = @listings.count(listing => listing.status == :waiting)
 
   <title>"This week"</title>
   if @details.zone == "UTC" and @details.pickup.is_blank() {

@@ -5,7 +5,7 @@ import widgets/dialog
 import ../../share/cartons { in_cartons }
 import ../../share/money { in_money }
 import ../../src/ledger
-import ../../src/statement { Line, Recorded, Statement }
+import ../../src/statement { StatementRow, Recorded, Statement }
 import ./money_forms { EntryForm, OwnPriceForm }
 import ./page_buttons { PageButtons }
 import ./words { balance_in_words, kind_name }
@@ -22,33 +22,33 @@ pub view HouseholdMoney(id: Text, statement: Statement, is_keeper: Bool) {
     </div>
     if is_keeper { <EntryForm id={id}/> }
   </div>
-  if not statement.lines.is_empty() {
-    <StatementTable id={id} lines={statement.lines} sign={statement.sign} is_keeper={is_keeper}/>
+  if not statement.rows.is_empty() {
+    <StatementTable id={id} rows={statement.rows} sign={statement.sign} is_keeper={is_keeper}/>
   }
 }
 
-view StatementTable(id: Text, lines: List<Line>, sign: Text, is_keeper: Bool) {
+view StatementTable(id: Text, rows: List<StatementRow>, sign: Text, is_keeper: Bool) {
   live columns = [
     data_table.column("item", "For", sortable: false),
     data_table.column("day", "Date", sortable: false),
     data_table.column("amount", "Amount", sortable: false),
     data_table.actions_column("Actions", width: 88),
   ].filter(column => is_keeper or not column.is_actions)
-  live table = data_table.table(lines, line => line_id(line), @columns)
+  live table = data_table.table(rows, row => row_id(row), @columns)
 
   <h2>"Statement"</h2>
   <data_table.Table table={@table} label="Statement" class="statement">
-    view cell(line, field) {
-      match (field, line.item) {
+    view cell(row, field) {
+      match (field, row.item) {
         ("item", :week(eggs)) => "{in_cartons(eggs.cartons)} at {in_money(eggs.price, sign)}"
         ("item", :entry(entry)) => <EntryTitle entry={entry}/>
-        ("day", :week(_)) => "Week of {locale.date(line.day)}"
-        ("day", :entry(_)) => "{locale.date(line.day)}"
-        ("amount", :entry(entry)) if entry.is_void => <s>{signed_amount(line, sign)}</s>
-        ("amount", _) => "{signed_amount(line, sign)}"
+        ("day", :week(_)) => "Week of {locale.date(row.day)}"
+        ("day", :entry(_)) => "{locale.date(row.day)}"
+        ("amount", :entry(entry)) if entry.is_void => <s>{signed_amount(row, sign)}</s>
+        ("amount", _) => "{signed_amount(row, sign)}"
         (_, :entry(entry)) if not entry.is_void => <VoidButton
           id={id}
-          line={line}
+          row={row}
           entry={entry}
           sign={sign}
         />
@@ -59,15 +59,15 @@ view StatementTable(id: Text, lines: List<Line>, sign: Text, is_keeper: Bool) {
   <PageButtons table={@table}/>
 }
 
-fn line_id(line: Line) -> Text {
-  match line.item {
-    :week(_) => "week {line.day}"
+fn row_id(row: StatementRow) -> Text {
+  match row.item {
+    :week(_) => "week {row.day}"
     :entry(entry) => "entry {entry.number}"
   }
 }
 
-fn signed_amount(line: Line, sign: Str) -> Text {
-  "{if line.amount < 0 { "−" } else { "" }}{in_money(line.amount.abs(), sign)}"
+fn signed_amount(row: StatementRow, sign: Str) -> Text {
+  "{if row.amount < 0 { "−" } else { "" }}{in_money(row.amount.abs(), sign)}"
 }
 
 view EntryTitle(entry: Recorded) {
@@ -78,8 +78,8 @@ view EntryTitle(entry: Recorded) {
   </div>
 }
 
-view VoidButton(id: Text, line: Line, entry: Recorded, sign: Text) {
-  live what = "the {kind_name(entry.kind).lower_ascii()} of {in_money(line.amount.abs(), sign)}"
+view VoidButton(id: Text, row: StatementRow, entry: Recorded, sign: Text) {
+  live what = "the {kind_name(entry.kind).lower_ascii()} of {in_money(row.amount.abs(), sign)}"
 
   fn void() {
     detail = "It will count for nothing, and stay listed as void. This can't be undone."

@@ -6,12 +6,12 @@ import widgets/dialog
 import ../../share/cartons { in_cartons }
 import ../../src/households { Status }
 import ../../src/people { Person }
-import ../../src/roster { Entry }
+import ../../src/roster { Listing }
 import ./layout { CartonsField, Field, HouseholdLink, Shell }
 import ./words { numbered_name }
 
 view RosterScreen() at "/households" in Shell {
-  live entries = await Server.roster.list()
+  live listings = await Server.roster.list()
   live accounts = await Server.people.list()
 
   <title>"Households"</title>
@@ -21,22 +21,22 @@ view RosterScreen() at "/households" in Shell {
   </header>
   <div class="columns">
     <div class="wide stack">
-      if @entries.is_empty() {
+      if @listings.is_empty() {
         <p class="empty">
           "Nobody is on the round yet. Give your customers this site's address, and let them in here once they've asked to join."
         </p>
       }
       for status in Status.all {
-        <Group status={status} entries={with_status(@entries, status)} accounts={@accounts}/>
+        <Group status={status} listings={with_status(@listings, status)} accounts={@accounts}/>
       }
     </div>
     <div><AddForm/></div>
   </div>
 }
 
-fn with_status(entries: [Entry], status: Status) -> List<Entry> {
-  var found = entries.filter(entry => entry.status == status)
-  locale.sort_by(edit found, entry => entry.name)
+fn with_status(listings: [Listing], status: Status) -> List<Listing> {
+  var found = listings.filter(listing => listing.status == status)
+  locale.sort_by(edit found, listing => listing.name)
   found
 }
 
@@ -46,22 +46,25 @@ table heading(status: Status) -> Str {
   :off_round => "Off the round"
 }
 
-view Group(status: Status, entries: List<Entry>, accounts: List<Person>) {
-  if not entries.is_empty() {
+view Group(status: Status, listings: List<Listing>, accounts: List<Person>) {
+  if not listings.is_empty() {
     <div class="card stack {status.name}">
-      <h2>"{heading(status)} ({entries.size})"</h2>
+      <h2>"{heading(status)} ({listings.size})"</h2>
       <ul class="list roster">
-        for entry in entries {
-          <EntryRow entry={entry} email={accounts.first_where(it => it.id == entry.id)?.email}/>
+        for listing in listings {
+          <ListingRow
+            listing={listing}
+            email={accounts.first_where(it => it.id == listing.id)?.email}
+          />
         }
       </ul>
     </div>
   }
 }
 
-view EntryRow(entry: Entry, email: Text?) {
-  live decision = calls.deciding_on(entry)
-  live who = numbered_name(entry.number, entry.name)
+view ListingRow(listing: Listing, email: Text?) {
+  live decision = calls.deciding_on(listing)
+  live who = numbered_name(listing.number, listing.name)
 
   fn take_off() {
     detail = "They'll get no eggs until you let them in. Their missed cartons are kept."
@@ -71,19 +74,19 @@ view EntryRow(entry: Entry, email: Text?) {
   }
 
   <li>
-    <Avatar name={entry.name}/>
+    <Avatar name={listing.name}/>
     <div>
-      <HouseholdLink id={entry.id} number={entry.number} name={entry.name}/>
-      <small>"{in_cartons(entry.cartons)} a week · {email else "you order for them"}"</small>
+      <HouseholdLink id={listing.id} number={listing.number} name={listing.name}/>
+      <small>"{in_cartons(listing.cartons)} a week · {email else "you order for them"}"</small>
     </div>
     <span class="row end">
-      if entry.status != :on_round {
+      if listing.status != :on_round {
         <button aria-label="Let in {@who}" on.click={await Server.roster.let_in(@decision.seen)}>
           "Let in"
         </button>
       }
-      if entry.status != :off_round {
-        verb = if entry.status == :waiting { "Turn down" } else { "Take off" }
+      if listing.status != :off_round {
+        verb = if listing.status == :waiting { "Turn down" } else { "Take off" }
         <button class="ghost" aria-label="{verb} {@who}" on.click={await take_off()}>{verb}</button>
       }
     </span>
