@@ -222,105 +222,137 @@ pub State is saved_state.Stored {
   staff_role = Role.staff.rank()  // The lowest rank for an export that takes `Staff`.
 
   // This runs after every change, whichever mutation, job or sign-up made it. If a rule is broken,
-  // nothing is saved. A `proved require` also shows that no change can break it.
+  // nothing is saved. `guard_rule` only checks a rule, while `keeps_rule` and its `proved require`
+  // also show that no change can break it. Each rule's condition is in state_rules.stet.
   fn rules(before: State, after: State, edit tx: saved_state.Tx) {
     // A new table won't compile until it's listed here, as a reminder to give it a rule.
     State {
-      flock,
-      names,
-      collected,
-      own_prices,
-      ledger,
+      flock: _,
+      names: _,
       households: _,
       orders: _,
       weeks: _,
       shares: _,
+      collected: _,
+      own_prices: _,
+      ledger: _,
     } = after
 
-    is_keeper = tx.role >= Role.staff.rank()
+    // ## Weeks
 
-    kept_fixed = tx.keeps_rule("a confirmed week stays fixed", weeks_stay_fixed(before, after))
-    proved require kept_fixed
+    // The other rules about weeks only look at a new one, so they all rely on this.
+    var kept = tx.keeps_rule("a confirmed week stays fixed", weeks_stay_fixed(before, after))
+    proved require kept
 
-    // So a new week's shares are later than all the others.
-    if not tx.skips_proof {
-      proved require if before.has_no_stray_shares() { after.has_no_stray_shares() }
-    }
+    kept = tx.keeps_rule(
+      "only a keeper confirms a week, and only while it lasts",
+      keeper_confirms_in_time(before, after, tx),
+    )
+    proved require kept
 
-    in_its_time = only_this_week(before, after, tx.now, is_keeper)
-    kept_time = tx.keeps_rule("only a keeper confirms a week, and only while it lasts", in_its_time)
-    proved require kept_time
+    kept = tx.keeps_rule(
+      "a share is for what its household ordered that week",
+      shares_follow_orders(before, after),
+    )
+    proved require kept
 
-    as_ordered = shares_follow_orders(before, after)
-    kept_shares = tx.keeps_rule("a share is for what its household ordered that week", as_ordered)
-    proved require kept_shares
-
-    as_priced = shares_follow_prices(before, after)
-    kept_prices = tx.keeps_rule("a share is at its household's price", as_priced)
-    proved require kept_prices
+    kept = tx.keeps_rule("a share is at its household's price", shares_follow_prices(before, after))
+    proved require kept
 
     tx.guard_rule("nobody has two shares in a week", one_share_each(before, after))
 
-    adds_up = weeks_add_up(before, after)
-    tx.guard_rule("no carton is made up, or held back while someone is short", adds_up)
+    tx.guard_rule(
+      "no carton is made up, or held back while someone is short",
+      weeks_add_up(before, after),
+    )
 
-    // This is proved of `round.confirm`. The guard is for any other way to confirm that's added.
+    // This counts the shares, so it relies on each being for an order, and on nobody having two.
+    // It's proved of `round.confirm`, and the guard is for any other way to confirm that's added.
     tx.guard_rule("a week is dealt along the whole line", weeks_follow_the_line(before, after))
 
-    may_decide = is_keeper or only_joins_or_renames(before, after, tx.user_id)
-    kept_status = tx.keeps_rule("only a keeper decides who is on the round", may_decide)
-    proved require kept_status
+    // ## Households
 
-    is_canceled = leavers_have_no_mail(before, after, tx)
-    tx.guard_rule("taking a household off cancels its waiting emails", is_canceled)
+    kept = tx.keeps_rule(
+      "only a keeper decides who is on the round",
+      keeper_decides_the_round(before, after, tx),
+    )
+    proved require kept
 
-    same_identity = identities_stay(before, after)
-    kept_identity = tx.keeps_rule("a household keeps its seniority and its account", same_identity)
-    proved require kept_identity
+    tx.guard_rule(
+      "taking a household off cancels its waiting emails",
+      leavers_have_no_mail(before, after, tx),
+    )
 
-    in_turn = newcomer_gets_next_number(before, after)
-    kept_turn = tx.keeps_rule("a new household gets the next number", in_turn)
-    proved require kept_turn
+    kept = tx.keeps_rule(
+      "a household keeps its seniority and its account",
+      identities_stay(before, after),
+    )
+    proved require kept
 
-    // So no two have the same one, and a tie in the line is always settled.
+    // This goes by the count of households, so it relies on the rule above, which lets none go.
+    kept = tx.keeps_rule("a new household gets the next number", numbers_go_in_turn(before, after))
+    proved require kept
+
+    // ## Orders
+
+    kept = tx.keeps_rule(
+      "only a household changes its order, if it has an account",
+      only_own_orders(before, after, tx),
+    )
+    proved require kept
+
+    // This relies on the rule above, which stops an order from being removed or misfiled.
+    kept = tx.keeps_rule(
+      "a change to a week's order raises its revision",
+      revisions_count_changes(before, after),
+    )
+    proved require kept
+
+    // ## The flock and the packing list
+
+    kept = tx.keeps_rule(
+      "only a keeper changes the flock's details",
+      keeper_changes_flock(before, after, tx),
+    )
+    proved require kept
+
+    kept = tx.keeps_rule("only a keeper ticks off a share", keeper_ticks_off(before, after, tx))
+    proved require kept
+
+    // ## Money
+
+    kept = tx.keeps_rule(
+      "only a keeper gives a household its own price",
+      keeper_sets_prices(before, after, tx),
+    )
+    proved require kept
+
+    kept = tx.keeps_rule(
+      "only a keeper records or voids an entry",
+      keeper_records_entries(before, after, tx),
+    )
+    proved require kept
+
+    // This relies on the rule above, which files each entry under its own household.
+    kept = tx.keeps_rule(
+      "an entry never changes, except to be voided",
+      entries_are_only_voided(before, after),
+    )
+    proved require kept
+
+    // ## Accounts
+
+    tx.guard_rule("only a keeper can set someone else's name", only_own_name(before, after, tx))
+
+    // ## What the rules keep true of all the rows
+    // Other proofs rely on these two, which never run. The `if` leaves out the tests, which break
+    // rules on purpose. package.stet lets no other code skip a proof.
     if not tx.skips_proof {
+      // Weeks stay fixed, so a new week's shares are later than all the others.
+      proved require if before.has_no_stray_shares() { after.has_no_stray_shares() }
+
+      // Numbers go in turn and stay, so no two are the same, and a tie is always settled.
       proved require if before.is_numbered() { after.is_numbered() }
     }
-
-    is_own = only_own_orders(before, after, tx.user_id, is_keeper)
-    kept_orders = tx.keeps_rule("only a household changes its order, if it has an account", is_own)
-    proved require kept_orders
-
-    is_counted = revisions_count_changes(before, after)
-    kept_count = tx.keeps_rule("a change to a week's order raises its revision", is_counted)
-    proved require kept_count
-
-    may_set_flock = is_keeper or flock == before.flock
-    kept_flock = tx.keeps_rule("only a keeper changes the flock's details", may_set_flock)
-    proved require kept_flock
-
-    may_tick = collected.all_changes(before.collected, (_, _, _) => is_keeper)
-    kept_ticks = tx.keeps_rule("only a keeper ticks off a share", may_tick)
-    proved require kept_ticks
-
-    may_set_price = own_prices.all_changes(before.own_prices, (id, _, later) => {
-      is_keeper and (later is none or later?.owner == id)
-    })
-
-    kept_own_prices = tx.keeps_rule("only a keeper gives a household its own price", may_set_price)
-    proved require kept_own_prices
-
-    may_record =
-      ledger.all_changes(before.ledger, ((id, _), _, later) => { is_keeper and later?.owner == id })
-
-    kept_ledger = tx.keeps_rule("only a keeper records or voids an entry", may_record)
-    proved require kept_ledger
-
-    only_voided = entries_are_only_voided(before, after)
-    kept_entries = tx.keeps_rule("an entry never changes, except to be voided", only_voided)
-    proved require kept_entries
-
-    only_own_name = names.all_changes(before.names, (member_id, _, _) => member_id == tx.user_id)
-    tx.guard_rule("only a keeper can set someone else's name", only_own_name or is_keeper)
   }
 }

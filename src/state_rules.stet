@@ -1,5 +1,8 @@
-// The tests behind each rule in `State.rules`. Each compares the State before a change and after.
+// The condition of each rule in `State.rules`, in the same order. Each compares the State before a
+// change and after. state.tests and notices.tests break each rule on purpose.
 part of state
+
+fn is_by_keeper(tx: saved_state.Tx) -> Bool { tx.role >= Role.staff.rank() }
 
 // ## Weeks
 
@@ -10,16 +13,9 @@ fn weeks_stay_fixed(before: State, after: State) -> Bool {
     })
 }
 
-// Each share belongs to a confirmed week.
-pub spec fn State.has_no_stray_shares(self) -> Bool {
-  every key: (Date, Int) { @shares.row(key) is none or @weeks.row(key.0) is not none }
-}
-
-pub proof fn a_new_store_has_no_stray_shares() { claim State {}.has_no_stray_shares() }
-
-fn only_this_week(before: State, after: State, now: Moment, is_keeper: Bool) -> Bool {
+fn keeper_confirms_in_time(before: State, after: State, tx: saved_state.Tx) -> Bool {
   after.weeks.all_changes(before.weeks, (monday, _, _) => {
-    is_keeper and monday == before.flock.today(now).monday()
+    is_by_keeper(tx) and monday == before.flock.today(tx.now).monday()
   })
 }
 
@@ -75,7 +71,6 @@ fn weeks_add_up(before: State, after: State) -> Bool {
   })
 }
 
-// `shares_follow_orders` and `one_share_each` have passed, so a count shows that nobody's left out.
 fn weeks_follow_the_line(before: State, after: State) -> Bool {
   after.weeks.all_changes(before.weeks, (monday, _, later) => {
     var shares = List<Share>()
@@ -111,9 +106,10 @@ fn opened(stored: Private<Share>) -> read Share {
 
 // ## Households
 
-fn only_joins_or_renames(before: State, after: State, user_id: Str) -> Bool {
-  after.households.all_changes(before.households, (id, earlier, later) => {
-    id == user_id and later?.status == some(earlier?.status else :waiting)
+// Anyone else may only ask to join, or edit their own household and leave its status as it is.
+fn keeper_decides_the_round(before: State, after: State, tx: saved_state.Tx) -> Bool {
+  is_by_keeper(tx) or after.households.all_changes(before.households, (id, earlier, later) => {
+    id == tx.user_id and later?.status == some(earlier?.status else :waiting)
   })
 }
 
@@ -131,35 +127,25 @@ fn identities_stay(before: State, after: State) -> Bool {
   })
 }
 
-fn newcomer_gets_next_number(before: State, after: State) -> Bool {
+fn numbers_go_in_turn(before: State, after: State) -> Bool {
   (count_before, count_after) = (before.households.size(), after.households.size())
   after.households.all_changes(before.households, (_, earlier, later) => {
     earlier is not none or (later?.number == count_before and count_after == count_before + 1)
   })
 }
 
-// No two households have the same number, and the next to sign up will have a higher one than any.
-pub spec fn State.is_numbered(self) -> Bool {
-  every id: Text {
-    if @households.row(id) is some(household) {
-      household.number < @households.count_in(:all) and every other: Text {
-        other == id or @households.row(other)?.number != household.number
-      }
-    }
-  }
-}
+// ## Orders
 
-pub proof fn a_new_store_is_numbered() { claim State {}.is_numbered() }
-
-fn only_own_orders(before: State, after: State, user_id: Str, is_keeper: Bool) -> Bool {
+fn only_own_orders(before: State, after: State, tx: saved_state.Tx) -> Bool {
   after.orders.all_changes(before.orders, (id, _, later) => {
     later?.owner == id
-      and (id == user_id or (is_keeper and after.households.get(id)?.has_account == false))
+      and (id == tx.user_id
+        or (is_by_keeper(tx) and after.households.get(id)?.has_account == false))
   })
 }
 
 // A revision never goes down, so one that's as it was on the keeper's screen means that the order
-// hasn't changed at any time since. `only_own_orders` stops an order from being removed.
+// hasn't changed at any time since.
 fn revisions_count_changes(before: State, after: State) -> Bool {
   after.orders.all_changes(before.orders, (id, earlier, later) => {
     (some(old_row), some(new_row)) = (earlier, later) else return true
@@ -196,7 +182,29 @@ fn has_kept_count(earlier: Int, later: Int, is_changed: Bool) -> Bool {
   if is_changed { later > earlier } else { later >= earlier }
 }
 
+// ## The flock and the packing list
+
+fn keeper_changes_flock(before: State, after: State, tx: saved_state.Tx) -> Bool {
+  is_by_keeper(tx) or after.flock == before.flock
+}
+
+fn keeper_ticks_off(before: State, after: State, tx: saved_state.Tx) -> Bool {
+  after.collected.all_changes(before.collected, (_, _, _) => is_by_keeper(tx))
+}
+
 // ## Money
+
+fn keeper_sets_prices(before: State, after: State, tx: saved_state.Tx) -> Bool {
+  after.own_prices.all_changes(before.own_prices, (id, _, later) => {
+    is_by_keeper(tx) and (later is none or later?.owner == id)
+  })
+}
+
+fn keeper_records_entries(before: State, after: State, tx: saved_state.Tx) -> Bool {
+  after.ledger.all_changes(before.ledger, ((id, _), _, later) => {
+    is_by_keeper(tx) and later?.owner == id
+  })
+}
 
 fn entries_are_only_voided(before: State, after: State) -> Bool {
   after.ledger.all_changes(before.ledger, ((id, _), earlier, later) => {
@@ -206,3 +214,31 @@ fn entries_are_only_voided(before: State, after: State) -> Bool {
       and (new_entry == old_entry or new_entry == Entry { ..old_entry, is_void: true })
   })
 }
+
+// ## Accounts
+
+fn only_own_name(before: State, after: State, tx: saved_state.Tx) -> Bool {
+  is_by_keeper(tx) or after.names.all_changes(before.names, (id, _, _) => id == tx.user_id)
+}
+
+// ## What the rules keep true of all the rows
+
+// Each share belongs to a confirmed week.
+pub spec fn State.has_no_stray_shares(self) -> Bool {
+  every key: (Date, Int) { @shares.row(key) is none or @weeks.row(key.0) is not none }
+}
+
+pub proof fn a_new_store_has_no_stray_shares() { claim State {}.has_no_stray_shares() }
+
+// No two households have the same number, and the next to sign up will have a higher one than any.
+pub spec fn State.is_numbered(self) -> Bool {
+  every id: Text {
+    if @households.row(id) is some(household) {
+      household.number < @households.count_in(:all) and every other: Text {
+        other == id or @households.row(other)?.number != household.number
+      }
+    }
+  }
+}
+
+pub proof fn a_new_store_is_numbered() { claim State {}.is_numbered() }
