@@ -2,13 +2,13 @@ import calls { Edit }
 import server/access_test { Customer }
 import server/scenarios { anonymous }
 import server/two_worlds
-import ../share/cartons { Cartons }
+import ../share/cartons { Cartons, WeekChoice }
 import ./helpers {
   Neighbor, changing_flock, confirm_week, confirming, give_price, invited, joined, let_in, newcomer,
   numbering, recording, regular, save_details, set_price, signed_in,
 }
 import ./history
-import ./households { Details, WeekChoice }
+import ./households { Details }
 import ./ledger
 import ./main { pass_weeks, play, week }
 import ./people

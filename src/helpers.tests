@@ -9,12 +9,12 @@ import time { Date }
 import server/scenarios {
   Checkpoint, Reply, TestClient, anonymous, as_user, becomes_true, checkpoint, last_as_reply,
 }
-import ../share/cartons { Cartons, OwnNumber, Stock }
+import ../share/cartons { Cartons, OwnNumber, Stock, WeekChoice }
 import ../share/joining { anyone_may_join }
 import ../share/money { Amount, EntryKind, EntryNote, Money, Price, Sign }
 import ./account
 import ./flock { FlockDetails }
-import ./households { Details, WeekChoice }
+import ./households { Details }
 import ./ledger { NewEntry, OwnPrice }
 import ./main { week }
 import ./overview

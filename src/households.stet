@@ -4,7 +4,7 @@ import time { Date }
 import server/backend { Now, Tx, User }
 import server/private_rows { Private }
 import ../share/calendar
-import ../share/cartons { Cartons, OwnNumber }
+import ../share/cartons { Cartons, WeekChoice }
 import ./access
 import ./notices
 import ./round
@@ -51,8 +51,7 @@ export mutation update(
   household = access.household_to_change(db, user, id)
   var order = access.order(db, user, id)
   details = change.over(Details(household, order))
-  if details.cartons != order.cartons { order.standing_changes += 1 }
-  order.cartons = details.cartons
+  order.set_cartons(details.cartons)
   order.wants_mail = details.wants_mail
   db.households.put(id, Household { ..household, name: details.name })
   db.orders.put(id, Private(id, order))
@@ -70,38 +69,21 @@ export mutation set_skip(
 ) {
   // A skip that's accepted is saved, so it can't go on to count as a short week.
   claim if succeeds {
-    saved_order(old db, id) is some(earlier)
-      and saved_order(db, id) is some(later)
-      and later.cartons == earlier.cartons
-      and identical(later.own_numbers, earlier.own_numbers)
+    saved_order(old db, id) is some(before)
+      and saved_order(db, id) is some(after)
+      and after.cartons == before.cartons
+      and identical(after.own_numbers, before.own_numbers)
       and every day: Date {
-        later.skips.has(day) == if day == monday { is_skipped } else { earlier.skips.has(day) }
+        after.skips.has(day) == if day == monday { is_skipped } else { before.skips.has(day) }
       }
   }
 
-  // The rule about revisions needs this.
-  claim if succeeds
-      and saved_order(old db, id) is some(earlier)
-      and saved_order(db, id) is some(later) {
-    identical(later, earlier) or state.is_counted_in_every_week(earlier, later)
-  }
-
-  _ = access.household_to_change(db, user, id)
-  check_is_to_come(db, now, monday)
-  var order = access.order(db, user, id)
-  if order.skips.has(monday) == is_skipped { return }
-  order.set_skip(monday, is_skipped)
-  db.orders.put(id, Private(id, order))
+  order = order_to_plan(db, user, now, id, monday)
+  save_choice(edit db, id, order, monday, WeekChoice { ..order.choice_for(monday), is_skipped })
 }
 
-// `is_skipped` is only compared, so that a late save can't take back a skip that it didn't see.
-pub data WeekChoice { own_number: OwnNumber? = none, is_skipped: Bool = false }
-
-fn WeekChoice.new(order: Order, monday: Date) -> WeekChoice {
-  WeekChoice { own_number: order.own_numbers.get(monday), is_skipped: order.skips.has(monday) }
-}
-
-// Gives a week its own number, or removes that.
+// Gives a week its own number, or removes that. The `is_skipped` in `change` is only compared, so
+// that a late save can't take back a skip that it didn't see.
 export mutation set_own_number(
   user: User,
   edit db: State,
@@ -115,7 +97,7 @@ export mutation set_own_number(
   claim if succeeds {
     saved_order(old db, id) is some(before)
       and saved_order(db, id) is some(after)
-      and change.over(WeekChoice(before, monday)) returns sent
+      and change.over(before.choice_for(monday)) returns sent
       and after.own_numbers.get(monday) == sent.own_number
       and after.asked(monday)
         == (sent.own_number else if before.skips.has(monday) { 0 } else { before.cartons })
@@ -139,30 +121,43 @@ export mutation set_own_number(
     db.weeks.row(monday) is none and monday >= db.flock.today(now).monday()
   }
 
-  // The rule about revisions needs this.
-  claim if succeeds
-      and saved_order(old db, id) is some(before)
-      and saved_order(db, id) is some(after) {
-    identical(after, before) or state.is_counted_in_every_week(before, after)
-  }
-
-  _ = access.household_to_change(db, user, id)
-  check_is_to_come(db, now, monday)
-  var order = access.order(db, user, id)
-  earlier = WeekChoice(order, monday)
-  order.set_own_number(monday, change.over(earlier).own_number)
-  later = WeekChoice(order, monday)
-
-  // A save that changes nothing mustn't hold the keeper up.
-  if later != earlier { db.orders.put(id, Private(id, order)) }
-  later
+  order = order_to_plan(db, user, now, id, monday)
+  saved = order.choice_for(monday)
+  choice = saved.with_own_number(change.over(saved).own_number)
+  save_choice(edit db, id, order, monday, choice)
+  prove saved_order(db, id)?.choice_for(monday) == choice
+  choice
 }
 
-fn check_is_to_come(db: State, now: Moment, monday: Date) {
+// Fails unless the user may change this household's order, and the week is one of those to come.
+fn order_to_plan(db: State, user: User, now: Moment, id: Str, monday: Date) -> Order {
+  _ = access.household_to_change(db, user, id)
   round.check_is_open(db, now, monday)
   if not calendar.weeks_from(db.open_week(now)).has(monday) {
     fail calls.invalid("Choose one of the next {calendar.weeks_to_plan} weeks.")
   }
+
+  access.order(db, user, id)
+}
+
+fn save_choice(edit db: State, id: Str, take order: Order, monday: Date, choice: WeekChoice) {
+  proved require saved_order(db, id) is some(saved) and identical(saved, order)
+  claim db.orders.differs_only_at(old db.orders, id)
+
+  claim saved_order(old db, id) is some(before)
+    and saved_order(db, id) is some(after)
+    and after.cartons == before.cartons
+    and every day: Date {
+      after.choice_for(day) == if day == monday { choice } else { before.choice_for(day) }
+    }
+
+  // The rule about revisions needs this.
+  claim saved_order(old db, id) is some(before)
+    and saved_order(db, id) is some(after)
+    and (identical(after, before) or state.is_counted_in_every_week(before, after))
+
+  is_changed = order.set_choice(monday, choice)
+  if is_changed { db.orders.put(id, Private(id, order)) }
 }
 
 pub spec fn saved_order(db: State, id: Str) -> Order? {

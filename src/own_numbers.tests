@@ -3,11 +3,11 @@ import calls { Edit }
 import test_tabs { BrowserTab, css }
 import server/scenarios { checkpoint, kill, start, wait }
 import ../share/calendar
-import ../share/cartons { OwnNumber }
+import ../share/cartons { OwnNumber, WeekChoice }
 import ./helpers {
   Neighbor, Neighbors, confirm_week, mailed_to, numbering, press_confirm, skipping,
 }
-import ./households { WeekChoice }
+import ./households
 import ./main { pass_weeks, play, week }
 import ./overview { Overview }
 import ./roster

@@ -4,7 +4,7 @@ import random
 import test_tabs { css }
 import zone
 import server/scenarios { Checkpoint, TestClient, checkpoint, kill, start, wait }
-import ../share/cartons { Cartons, OwnNumber, Stock }
+import ../share/cartons { Cartons, OwnNumber, Stock, WeekChoice }
 import ../share/money { EntryKind, Money }
 import ./balances
 import ./helpers {
@@ -12,7 +12,7 @@ import ./helpers {
   signed_in, skipping,
 }
 import ./history
-import ./households { Details, WeekChoice }
+import ./households { Details }
 import ./ledger
 import ./main { pass_weeks, play, week }
 import ./model { Home, Model, deal_by_hand }

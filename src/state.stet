@@ -9,7 +9,7 @@ import server/private_rows { Private }
 import server/saved_state
 import server/store
 import ../share/calendar
-import ../share/cartons { Cartons, OwnNumber, Stock }
+import ../share/cartons { Cartons, OwnNumber, Stock, WeekChoice }
 import ../share/dealing { Share }
 import ../share/money { EntryKind, EntryNote, Money, Price, Sign }
 import ./notices
@@ -84,47 +84,60 @@ pub fn Order.revision_in(self, monday: Date) -> Int {
   @standing_changes + (@week_changes.get(monday) else 0)
 }
 
-pub fn Order.set_skip(edit self, monday: Date, is_skipped: Bool) {
-  claim every day: Date {
-    @skips.has(day) == if day == monday { is_skipped } else { (old @skips).has(day) }
-  }
-
-  // It makes a keeper's screen out of date if that shows this week, and not otherwise.
-  claim every day: Date {
-    @revision_in(day) == old @revision_in(day) + if day == monday { 1 } else { 0 }
-  }
-
-  claim is_counted_in_every_week(old self, self)
-
-  if is_skipped { @skips.push(monday) } else { @skips.retain(other => other != monday) }
-  @week_changes.get_or_insert(monday, 0) += 1
+pub fn Order.choice_for(self, monday: Date) -> WeekChoice {
+  WeekChoice { own_number: @own_numbers.get(monday), is_skipped: @skips.has(monday) }
 }
 
-// A household that asks for a number wants eggs that week, so that takes back a skip.
-pub fn Order.set_own_number(edit self, monday: Date, number: OwnNumber?) {
-  claim every day: Date {
-    @own_numbers.get(day) == if day == monday { number } else { (old @own_numbers).get(day) }
+// The next two are the ways to change what's ordered. Each counts its change, so that a keeper's
+// screen is out of date if it shows a week that the change touches. A save that changes nothing
+// isn't counted, since it mustn't hold the keeper up.
+
+pub fn Order.set_cartons(edit self, cartons: Cartons) {
+  claim @standing_changes == old @standing_changes + Int(cartons != old @cartons)
+
+  if cartons == @cartons { return }
+  @cartons = cartons
+  @standing_changes += 1
+}
+
+// Returns whether that changed anything.
+pub fn Order.set_choice(edit self, monday: Date, choice: WeekChoice) -> ignorable Bool {
+  claim result == (choice != old @choice_for(monday))
+  claim if choice.own_number == (old @own_numbers).get(monday) {
+    identical(@own_numbers, old @own_numbers)
   }
 
   claim every day: Date {
-    @skips.has(day) == ((old @skips).has(day) and (day != monday or number is none))
+    @skips.has(day) == if day == monday { choice.is_skipped } else { (old @skips).has(day) }
   }
 
-  // It makes a keeper's screen out of date if that shows this week, and not otherwise.
   claim every day: Date {
-    @revision_in(day) == old @revision_in(day) + if day == monday { 1 } else { 0 }
+    @own_numbers.get(day)
+      == if day == monday { choice.own_number } else { (old @own_numbers).get(day) }
+  }
+
+  claim every day: Date {
+    @revision_in(day) == old @revision_in(day) + Int(result and day == monday)
   }
 
   claim is_counted_in_every_week(old self, self)
 
-  if number is some(count) {
-    @own_numbers[monday] = count
-    @skips.retain(other => other != monday)
-  } else {
-    @own_numbers.swap_remove(monday)
+  current = @choice_for(monday)
+  if choice == current { return false }
+  if choice.is_skipped != current.is_skipped {
+    if choice.is_skipped { @skips.push(monday) } else { @skips.retain(other => other != monday) }
+  }
+
+  if choice.own_number != current.own_number {
+    if choice.own_number is some(count) {
+      @own_numbers[monday] = count
+    } else {
+      @own_numbers.swap_remove(monday)
+    }
   }
 
   @week_changes.get_or_insert(monday, 0) += 1
+  true
 }
 
 pub data Week { on_hand: Stock }

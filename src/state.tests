@@ -137,18 +137,28 @@ test "a change to a week's order raises its revision" {
 test "a skip is counted for its own week alone, and the count outlasts the skip" {
   saved = Order { cartons: 2, standing_changes: 1 }
   var changed = copy saved
-  changed.set_skip(last_week, true)
+  changed.set_choice(last_week, WeekChoice { is_skipped: true })
   expect may_save("ann", changed)
-  changed.set_skip(last_week, false)
+  changed.set_choice(last_week, WeekChoice {})
   expect changed.revision_in(last_week) == 3 and changed.revision_in(this_week) == 1
   expect not is_counted_in_every_week(changed, saved)
 }
 
+test "a save that changes nothing isn't counted" {
+  var saved = Order { cartons: 2 }
+  choice = WeekChoice { own_number: 5, is_skipped: true }
+  expect saved.set_choice(this_week, choice)
+  var again = copy saved
+  again.set_cartons(2)
+  expect not again.set_choice(this_week, choice) and not again.set_choice(last_week, WeekChoice {})
+  expect again == saved
+}
+
 test "changing or removing a week's own number has to be counted too" {
   var saved = Order { cartons: 2 }
-  saved.set_own_number(this_week, 5)
+  saved.set_choice(this_week, WeekChoice { own_number: 5 })
   var changed = copy saved
-  changed.set_own_number(this_week, if each(true, false) { 4 } else { none })
+  changed.set_choice(this_week, WeekChoice { own_number: if each(true, false) { 4 } else { none } })
   expect is_counted_in_every_week(saved, changed)
   expect not is_counted_in_every_week(saved, Order { ..changed, week_changes: saved.week_changes })
 }

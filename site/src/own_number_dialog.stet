@@ -3,8 +3,8 @@ import calls { Edit }
 import editing { Draft }
 import time { Date }
 import widgets/dialog
-import ../../share/cartons { in_cartons }
-import ../../src/households { WeekChoice }
+import ../../share/cartons { WeekChoice, in_cartons }
+import ../../src/households
 import ../../src/overview { Overview, PlannedWeek }
 import ./layout { Field }
 import ./words { week_name }
