@@ -29,9 +29,14 @@ export mutation ask_to_join(user: User, edit db: State, name: HouseholdName, car
     fail calls.invalid("You've already asked to join the round.")
   }
 
-  number = db.households.size()
-  db.households.insert(user.id, Household { name, number, status: :waiting, has_account: true })
-  db.orders.insert(user.id, Private(user.id, Order { cartons }))
+  sign_up(edit db, user.id, name, cartons, has_account: true)
+}
+
+// A household with an account waits to be let in. One that a keeper adds has none, and doesn't.
+pub fn sign_up(edit db: State, id: Str, name: HouseholdName, cartons: Cartons, has_account: Bool) {
+  status: Status = if has_account { :waiting } else { :on_round }
+  db.households.insert(id, Household { name, number: db.households.size(), status, has_account })
+  db.orders.insert(id, Private(id, Order { cartons }))
 }
 
 export mutation update(

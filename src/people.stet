@@ -10,9 +10,9 @@ import server/password_reset
 import ./account
 import ./account { UserName }
 import ./account_mail
-import ./notices
 import ./roles
 import ./roles { Role }
+import ./roster
 import ./state { database, State }
 
 // If the role went to whoever joined first, a stranger could take over a new server. If no admin
@@ -91,8 +91,7 @@ export mutation set_disabled(
 ) {
   if is_disabled {
     members.disable(edit tx, id, members.as_staff(staff), database)
-    _ = db.households.update(id, household => { household.status = :off_round })
-    notices.cancel_for(edit tx, id)
+    roster.leave_round(edit db, edit tx, id)
   } else {
     members.enable(edit tx, id, members.as_staff(staff), database)
   }

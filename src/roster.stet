@@ -1,12 +1,11 @@
 // The keeper's list of households, and who is on the round.
 import calls { Seen }
 import server/backend { Staff, Tx, User }
-import server/private_rows { Private }
 import ../share/cartons { Cartons }
 import ./access
 import ./households { HouseholdName, Status }
 import ./notices
-import ./state { Household, Order, State }
+import ./state { Household, State }
 
 // What a keeper goes by when they let a household in, or take it off.
 pub data Listing { key id: Text, name: Text, number: Int, status: Status, cartons: Int }
@@ -34,9 +33,8 @@ export mutation add(
   name: HouseholdName,
   cartons: Cartons,
 ) -> Text {
-  (id, number) = (tx.new_id(), db.households.size())
-  db.households.insert(id, Household { name, number, status: :on_round, has_account: false })
-  db.orders.insert(id, Private(id, Order { cartons }))
+  id = tx.new_id()
+  households.sign_up(edit db, id, name, cartons, has_account: false)
   id
 }
 
@@ -45,17 +43,25 @@ export mutation let_in(keeper: Staff, edit db: State, edit tx: Tx, seen: Seen<Li
     fail calls.invalid("Their account is disabled. Enable it under Accounts first.")
   }
 
-  set_status(edit db, keeper, seen, :on_round)
+  household = as_seen(db, keeper, seen)
+  db.households.put(seen.value.id, Household { ..household, status: :on_round })
 }
 
 export mutation take_off(keeper: Staff, edit db: State, edit tx: Tx, seen: Seen<Listing>) {
-  set_status(edit db, keeper, seen, :off_round)
-  notices.cancel_for(edit tx, seen.value.id)
+  _ = as_seen(db, keeper, seen)
+  leave_round(edit db, edit tx, seen.value.id)
 }
 
-fn set_status(edit db: State, keeper: Staff, seen: Seen<Listing>, status: Status) {
+// The id may be that of an account with no household, and then this does nothing.
+pub fn leave_round(edit db: State, edit tx: Tx, id: Str) {
+  _ = db.households.update(id, household => { household.status = :off_round })
+  notices.cancel_for(edit tx, id)
+}
+
+// Fails if the household has changed since the keeper was shown it.
+fn as_seen(db: State, keeper: Staff, seen: Seen<Listing>) -> Household {
   id = seen.value.id
   household = access.household(db, User.of_staff(keeper), id)
   seen.check_unchanged(Listing(db, keeper, id, household))
-  db.households.put(id, Household { ..household, status })
+  household
 }
