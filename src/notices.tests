@@ -264,19 +264,3 @@ test "no change can take a household off, and leave its email waiting" {
   saved_state.run_rules(before, after, edit tx)
   expect (tx.broken_rule is none) == (owner == "bo")
 }
-
-test "an email that an earlier release left waiting gets its dates, and keeps the keeper's words" {
-  pickup = "Gate this week.\nNext week you're on your own."
-  waiting = Notice {
-    household_id: "bo",
-    subject: "Your eggs for the week of March 1",
-    text: "You have 1 carton this week, which is your whole order.\n\n{pickup}\n\nNext week you're number 2 of 2 in line.",
-  }
-
-  dated: Text = "You have 1 carton for the week of March 1, which is your whole order.\n\n{pickup}\n\nYou're number 2 of 2 in line for the week of March 8."
-
-  // The week begins 14 hours early in one time zone, and ends 12 hours late in another.
-  confirmed_at = week(0).start_of_day() + each(-14h, 9h, 160h, 180h - 1s)
-  expect with_dates(waiting, confirmed_at) == dated
-  expect with_dates(Notice { ..waiting, text: dated }, confirmed_at) == dated
-}

@@ -8,7 +8,7 @@ import ./flock
 import ./history
 import ./households
 import ./ledger
-import ./notices
+import ./notice_sending
 import ./overview
 import ./people
 import ./reset
@@ -39,7 +39,7 @@ pub fn add(edit router: backend.Router) {
   backend.add_sign_out(edit router, database)
   router.background(() => account_mail.send_codes(database))
   router.background(() => account_mail.send_links(database))
-  router.background(() => notices.send_all())
+  router.background(() => notice_sending.send_all())
 }
 
 // Says who sent each request.
