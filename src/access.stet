@@ -6,13 +6,11 @@ import server/backend { Staff, User }
 import server/private_rows { Private }
 import ../share/dealing { Place, Request, Share }
 import ../share/money { Money, Price }
-import ./line_spec {
-  ShareRow, has_everyone, is_empty_week, is_its_place, is_the_line, own_rows_are_enough,
-  saved_share,
-}
+import ./line_spec { has_everyone, is_empty_week, is_its_place, is_the_line, saved_share }
 import ./money_spec { balance_of, charge_to, effect_on, saved_entry }
 import ./roles { Role }
 import ./state { Entry, Household, Order, State }
+import ./sum_lemmas { own_rows_are_enough }
 
 // Returns none until the user has asked to join the round.
 pub fn own_household(db: State, user: User) -> Household? { db.households.get(user.id) }
@@ -198,6 +196,8 @@ fn gone_without(db: State, id: Str) -> (Int, Int) {
   proof own_rows_are_enough(rows, db.shares.entries(), row => Int(is_empty_week(db, row.0, id)))
   (missed, rows.sum(row => Int(has_asked_since(last_dealt, row, id))))
 }
+
+type ShareRow = ((Date, Int), Private<Share>)
 
 fn last_week_dealt(rows: [ShareRow], id: Str) -> Date? {
   claim every row in rows {

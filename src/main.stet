@@ -14,9 +14,12 @@ import server/private_rows
 import server/saved_state
 import ./access
 import ./people
-import ./privacy
 import ./routes
 import ./state { database }
+
+// Nothing calls these, but a file's claims are only proved if the program imports it.
+import ./no_long_wait
+import ./privacy
 
 // Only these can look inside a private row.
 claim never uses private_rows.read_as except [

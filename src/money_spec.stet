@@ -3,9 +3,10 @@
 import server/private_rows { Private }
 import ../share/dealing { Share }
 import ../share/money { Price }
-import ./line_spec { one_more_row_counts, own_rows_are_enough, saved_share }
-import ./no_long_wait { Confirmation, got, is_dealt }
+import ./confirmation_spec { Confirmation, got, is_dealt }
+import ./line_spec { saved_share }
 import ./state { Entry, State }
+import ./sum_lemmas { one_more_row_counts, own_rows_are_enough }
 
 pub spec fn price_of(db: State, id: Str) -> Price? {
   own = db.own_prices.row(id) else return db.flock.price

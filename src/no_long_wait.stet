@@ -1,41 +1,15 @@
-// Proves that a household with two empty weeks isn't kept waiting while another is served twice.
-// Nothing calls this code. `round.confirm` claims `is_dealt` of each week that it saves.
-import time { Date }
-import ../share/dealing { Request, Share }
-import ./line_spec { empty_weeks_of, is_empty_week, is_the_line, own_rows_are_enough, saved_share }
-import ./round { adds_just }
+// Proves how a confirmed week moves a household's empty weeks, and from that, that one with two
+// isn't kept waiting while another is served twice. Nothing calls this code.
+import ./confirmation_spec { Confirmation, got, has_asked, is_dealt }
+import ./line_spec { empty_weeks_of, is_empty_week, saved_share }
 import ./state { State }
-
-pub spec data Confirmation {
-  before: State,
-  after: State,
-  monday: Date,
-  line: List<Request>,
-  shares: List<Share>,
-}
-
-// The week is dealt along the true line, saved, and later than any other.
-pub spec fn is_dealt(week: Confirmation) -> Bool {
-  is_the_line(week.before, week.line, week.monday)
-    and dealing.is_dealt_along(week.line, week.shares)
-    and week.shares.size < Int.max_value()  // so that each place is an Int
-    and adds_just(week.before, week.after, week.monday, week.shares)
-    and every key: (Date, Int) { week.before.shares.row(key) is none or key.0 < week.monday }
-}
+import ./sum_lemmas { one_more_row_counts, own_rows_are_enough }
 
 // Between two confirmations, anything may change but the saved shares.
 pub spec fn is_season(weeks: [Confirmation]) -> Bool {
   (every week in weeks { is_dealt(week) }) and every at in 1..weeks.size {
     identical(weeks[at].before.shares, weeks[at - 1].after.shares)
   }
-}
-
-pub spec fn got(week: Confirmation, id: Str) -> Int {
-  week.shares.first_where(share => share.request.id == id)?.got else 0
-}
-
-pub spec fn has_asked(week: Confirmation, id: Str) -> Bool {
-  any share in week.shares { share.request.id == id and share.request.asked > 0 }
 }
 
 // Through any run of weeks in which the household asks and gets none, another gets one at most.
@@ -128,7 +102,7 @@ proof fn no_carton_keeps_them(week: Confirmation, id: Str) {
   )
   if rows.find_where(row => row.0.0 == week.monday and row.1.owner == id) is some(at) {
     prove is_empty_week(after, rows[at].0, id) == has_asked(week, id)
-    line_spec.one_more_row_counts(old_rows, rows, at, row => Int(is_empty_week(after, row.0, id)))
+    one_more_row_counts(old_rows, rows, at, row => Int(is_empty_week(after, row.0, id)))
   } else {
     prove not has_asked(week, id)
     own_rows_are_enough(old_rows, rows, row => Int(is_empty_week(after, row.0, id)))

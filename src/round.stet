@@ -7,8 +7,8 @@ import ../share/cartons { Stock }
 import ../share/dealing { Request, Share }
 import ../share/refusals { orders_changed }
 import ./access
+import ./confirmation_spec { Confirmation, adds_just, is_dealt }
 import ./line_spec { is_the_line }
-import ./no_long_wait { Confirmation, is_dealt }
 import ./notices
 import ./roles { Role }
 import ./state { State, Week }
@@ -46,7 +46,7 @@ export mutation confirm(
       and adds_just(old db, db, seen.value.monday, dealing.deal(seen.value.line, on_hand))
   }
 
-  // So what no_long_wait.stet proves of a season holds of the weeks that are confirmed here.
+  // So what no_long_wait.stet and money_spec.stet prove holds of the weeks that are confirmed here.
   claim if succeeds and (old db).has_no_stray_shares() {
     is_dealt(Confirmation {
       before: old db,
@@ -82,19 +82,6 @@ export mutation confirm(
 spec fn is_due(db: State, now: Moment, monday: Date) -> Bool {
   monday == db.flock.today(now).monday()
     and every confirmed: Date { db.weeks.row(confirmed) is none or confirmed < monday }
-}
-
-// Each share is filed under its place and its own household, and no other row changes.
-pub spec fn adds_just(before: State, after: State, monday: Date, shares: [Share]) -> Bool {
-  every key: (Date, Int) {
-    if key.0 == monday and 1 <= key.1 <= shares.size {
-      share = shares[key.1 - 1]
-      after.shares.row(key) is some(stored)
-        and stored.read(private_rows.read_as(share.request.id)) == share
-    } else {
-      identical(after.shares.row(key), before.shares.row(key))
-    }
-  }
 }
 
 fn save_shares(edit db: State, monday: Date, shares: [Share]) {
