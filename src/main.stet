@@ -17,7 +17,7 @@ import ./people
 import ./routes
 import ./state { database }
 
-// Nothing calls these, but a file's claims are only proved if the program imports it.
+// Nothing calls these. They're imported so that their claims are proved with the server's.
 import ./no_long_wait
 import ./privacy
 
