@@ -26,7 +26,8 @@ README.md explains *own number*, *missed cartons*, *empty weeks* and *entry*.
 - A confirmed week stays fixed, with the counts that it was dealt by.
 - Confirming is refused if the line has changed since the keeper's screen was drawn, and is held up by no other change:
   - A new standing order, or a change to this week's skip or own number, stops it even if it was then changed back. A new standing order does so even if this week has its own number.
-  - A household that has joined or left the round, or has a new name or price, stops it even if it's skipping. If that has been undone, it stops only one press, and only if the screen showed it meanwhile.
+  - A household that has joined or left the round, or has a new name or price, stops it even if it's skipping. Once that's undone, the server accepts the older line again.
+  - An open screen follows each change, but still refuses the next press of Confirm, even if the change has been undone.
   - A change to a later week doesn't stop it, and nor does recording or voiding an entry.
 
 ### Money

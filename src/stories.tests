@@ -1,9 +1,10 @@
-// Short stories that each cross several features, with the answers that the owner worked out.
-import test_tabs { css }
+// Short stories that each cross several features, with answers from the owner or from README.md.
+import test_tabs { css, open_tab }
 import server/scenarios { checkpoint, wait }
 import ./helpers {
   Neighbors, after_first_week, confirm_week, give_price, let_in, listing_of, mailed_to,
-  missed_in_line, newcomer, recording, save_details, signed_in, statement_in,
+  missed_in_line, newcomer, press_confirm, recording, save_details, sign_in_by_form, signed_in,
+  statement_in,
 }
 import ./history
 import ./households { Details }
@@ -14,6 +15,42 @@ import ./roster
 import ./round
 
 with scenarios, test_tabs
+
+test "the first week in README.md goes as it says" {
+  play(() => {
+    tab = open_tab("/")
+    sign_in_by_form(tab, "admin", "a-password")
+    tab.click("Flock")
+    tab.type("Price of a carton", "4.50")
+    tab.click("Save")
+    tab.click("Households")
+    for (name, cartons) in [("Ann", 3), ("Bo", 3), ("Cy", 1)] {
+      tab.type("Household name", name)
+      tab.type("Cartons a week", "{cartons}")
+      tab.click("Add to the round")
+    }
+
+    tab.click("This week")
+    tab.type("Cartons on hand", "5")
+    expect tab.texts(css(".total dd")) == ["$22.50"]
+    press_confirm(tab)
+    expect tab.texts(css(".packing :is(.name, .portion, .dues span)"))
+        .chunks(3)
+        .map(it => it.join(" | "))
+      == [
+        "Ann | 2 of 3 | $9.00 charged",
+        "Bo | 2 of 3 | $9.00 charged",
+        "Cy | 1 of 1 | $4.50 charged",
+      ]
+    expect tab.texts(css(".next small"))
+      == ["1 missed before", "1 missed before", "None missed before"]
+
+    tab.click("Paid by Household 1 (Ann)")
+    tab.click("Money")
+    expect tab.texts(css(".balances .name")) == ["Bo", "Cy"]
+    expect tab.texts(css(".amounts dd"))[0] == "$13.50"
+  })
+}
 
 test "a household plans its weeks while it's waiting, and they count once it's let in" {
   play(() => {
