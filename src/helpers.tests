@@ -85,17 +85,24 @@ pub data Neighbor { client: TestClient, id: Text, name: Text }
 
 // Has asked to join, and is waiting.
 pub fn newcomer(name: Str, cartons: Cartons = 1) -> Neighbor {
-  client = joined(name)
-  client.send(Server.households.ask_to_join(name, cartons))
+  client = asked_to_join(name, cartons)
   id = client.send(Server.overview.mine())?.id else panic("it has just asked")
   Neighbor { client, id, name }
 }
 
-// Is on the round.
+// Is on the round. This makes no call that it can do without, since a simulation tries fewer of its
+// faults when a scene is longer.
 pub fn regular(keeper: TestClient, name: Str, cartons: Cartons) -> Neighbor {
-  neighbor = newcomer(name, cartons)
-  let_in(keeper, name)
-  neighbor
+  client = asked_to_join(name, cartons)
+  listing = listing_of(keeper, name)
+  keeper.send(Server.roster.let_in(Seen.of(listing)))
+  Neighbor { client, id: listing.id, name }
+}
+
+fn asked_to_join(name: Str, cartons: Cartons) -> TestClient {
+  client = joined(name)
+  client.send(Server.households.ask_to_join(name, cartons))
+  client
 }
 
 pub data Neighbors { keeper: TestClient, ann: Neighbor, bo: Neighbor, cy: Neighbor }
